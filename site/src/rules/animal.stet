@@ -1,0 +1,77 @@
+// One scavenger: what it has in reserve, and what it's doing. Where it is isn't the rules' concern.
+import ./kinds { Caution, Kind, Reserve, Smell }
+
+pub const max_whales = 8
+pub type WhaleId = Int where 0 <= it < max_whales
+
+// An animal that's `gone` has starved, or hasn't been born yet.
+pub type Activity = resting | searching | feeding(WhaleId) | leaving | gone
+
+pub type Animal {
+  pub readonly kind: Kind,
+  pub readonly caution: Caution = 100,
+  pub readonly reserve: Reserve = 0,
+  pub readonly activity: Activity = :gone,
+}
+  claim @reserve <= @kind.capacity
+  claim (@activity == :gone) == (@reserve == 0)
+  // Nothing but a smell gets a resting animal up.
+  claim every method except [sniff] {
+    if old @activity == :resting { @activity is :resting | :gone }
+  }
+
+pub fn Animal.unborn(kind: Kind) -> Animal { Animal { kind } }
+
+pub fn Animal.threshold(self) -> Int { kinds.threshold(@kind, @caution, @reserve) }
+
+pub fn Animal.is_feeding_at(self, whale: WhaleId) -> Bool { @activity == :feeding(whale) }
+
+// How much more it can hold.
+pub fn Animal.appetite(self) -> Reserve { @kind.capacity - @reserve }
+
+// What a beat of its present activity costs.
+pub fn Animal.cost(self) -> Reserve {
+  match @activity {
+    :resting => @kind.resting_cost
+    :feeding(_) => @kind.feeding_cost
+    :searching | :leaving => @kind.swimming_cost
+    :gone => 0
+  }
+}
+
+// A new animal is already on the move, whether it has just hatched or has swum in from outside.
+pub fn Animal.begin(edit self, caution: Caution, reserve: Reserve) {
+  require @activity == :gone and 0 < reserve <= @kind.capacity
+
+  self = Animal { kind: @kind, caution, reserve, activity: :searching }
+}
+
+pub fn Animal.sniff(edit self, smell: Smell) {
+  if @activity == :resting and smell > @threshold() { @activity = :searching }
+}
+
+pub fn Animal.sit_down(edit self, whale: WhaleId) {
+  if @activity == :searching { @activity = :feeding(whale) }
+}
+
+pub fn Animal.leave(edit self) {
+  if @activity is :searching | :feeding(_) { @activity = :leaving }
+}
+
+pub fn Animal.rest(edit self) {
+  if @activity is :searching | :leaving { @activity = :resting }
+}
+
+pub fn Animal.swallow(edit self, food: Reserve) {
+  require @activity is :feeding(_) and food <= @appetite()
+
+  @reserve += food
+}
+
+// Gives up `wanted`, or all that's left if that's less, and returns how much it was.
+pub fn Animal.spend(edit self, wanted: Reserve) -> Reserve {
+  spent = min(wanted, @reserve)
+  @reserve -= spent
+  if @reserve == 0 { @activity = :gone }
+  spent
+}

@@ -1,0 +1,51 @@
+// The three kinds of diner, and the two sums that they live by: when to set out, and when to leave.
+import ./carcass { Layer }
+
+// A reserve of energy, or a change to one.
+pub type Reserve = Int where 0 <= it <= 1_000_000
+
+// Time in the rules passes in beats. A `mouthful` is the most that an animal can eat in one, and
+// each cost is what it burns in one. The higher its `rummaging`, the sooner a kind finds it hard to
+// fill its mouth at a crowded or dwindling table.
+pub table Kind | layer: Layer | capacity: Reserve | mouthful: Reserve | rummaging: Int
+    | resting_cost: Reserve | feeding_cost: Reserve | swimming_cost: Reserve {
+  hagfish  | :hide  | 600_000 | 2_200 | 40   | 70 | 500 | 900
+  amphipod | :flesh | 60_000  | 260   | 60   | 8  | 60  | 80
+  worm     | :bone  | 3_000   | 30    | 4000 | 1  | 10  | 4
+}
+
+// The strength of a smell. It's about 1000 just downstream of a whale.
+pub type Smell = Int where 0 <= it <= 1_000_000
+
+// Some animals need more convincing than others. The average is 100.
+pub type Caution = Int where 50 <= it <= 150
+
+// The smell that a resting animal will put up with. A starving one gambles on a trace, and a full
+// one waits until the food is close.
+pub fn threshold(kind: Kind, caution: Caution, reserve: Reserve) -> Int {
+  claim result > 0  // Clean water never tempts anyone.
+
+  percent_full = reserve * 100 / kind.capacity
+  caution * (400 + percent_full * percent_full) / 1000
+}
+
+pub proof fn hunger_lowers_the_threshold(
+  kind: Kind,
+  caution: Caution,
+  hungry: Reserve,
+  fed: Reserve,
+) {
+  claim if hungry <= fed {
+    threshold(kind, caution, hungry) <= threshold(kind, caution, fed)
+  }
+
+  claim threshold(kind, caution, 0) * 20 < threshold(kind, caution, kind.capacity)
+}
+
+// What each of `crowd` diners can eat in a beat, when `open` energy lies uncovered in their layer.
+pub fn share(kind: Kind, open: Int, crowd: Size) -> Reserve {
+  require open >= 0 and crowd > 0
+  claim result <= kind.mouthful and result * crowd <= open
+
+  min(kind.mouthful, open / crowd / kind.rummaging)
+}
