@@ -24,7 +24,9 @@ pub fn Animal.unborn(kind: Kind) -> Animal { Animal { kind } }
 
 pub fn Animal.threshold(self) -> Int { kinds.threshold(@kind, @caution, @reserve) }
 
-pub fn Animal.is_feeding_at(self, whale: WhaleId) -> Bool { @activity == :feeding(whale) }
+pub fn Animal.is_diner(self, kind: Kind, whale: WhaleId) -> Bool {
+  @kind == kind and @activity == :feeding(whale)
+}
 
 // How much more it can hold.
 pub fn Animal.appetite(self) -> Reserve { @kind.capacity - @reserve }

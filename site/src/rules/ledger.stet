@@ -1,0 +1,114 @@
+// All of the energy on the plain, and every way in which it can move. Other modules decide where
+// animals swim, but they can only change a Ledger through these methods, so its claims hold
+// whatever they do.
+import ./animal { Animal, WhaleId, max_whales }
+import ./carcass { Bulk, Carcass, Energy, Layer, PatchId }
+import ./kinds { Caution, Kind, Reserve, Smell }
+
+// An animal's place in the ledger. When it dies, the place is kept for another of its kind.
+pub type AnimalId = Size
+
+// Energy comes in as whales that are `lowered`, or is `brought` in the reserves of animals that
+// swim in from outside. `crowds` counts the diners of each kind at each whale.
+pub type Ledger {
+  pub readonly whales: List<Carcass>,
+  pub readonly animals: List<Animal>,
+  pub readonly lowered: Int = 0,
+  pub readonly brought: Int = 0,
+  pub readonly spent: Int = 0,
+  crowds: List<[Size; 3]>,
+} where whales.size == max_whales and crowds.size == max_whales
+  // All of it is still in tissues, in animals, or in the tally of what's been spent.
+  claim @lowered + @brought
+    == @whales.sum(whale => whale.energy()) + @animals.sum(animal => animal.reserve) + @spent
+  claim every whale in 0..max_whales {
+    every kind: Kind {
+      @crowds[whale][Int(kind)] == @animals.count(animal => animal.is_diner(kind, whale))
+    }
+  }
+  // What's spent never comes back, and energy has just the two ways in.
+  claim every method { @spent >= old @spent }
+  claim every method except [lower] { @lowered == old @lowered }
+  claim every method except [admit] { @brought == old @brought }
+  // Nothing but a smell gets a resting animal up.
+  claim every method except [sniff] {
+    @animals.size == old @animals.size and every id, before in old @animals {
+      before.activity != :resting or @animals[id].activity is :resting | :gone
+    }
+  }
+
+// `places` has the kind of animal that each place is for.
+pub fn Ledger.new(places: [Kind]) -> Ledger {
+  Ledger {
+    whales: List.filled(max_whales, Carcass.new(0)),
+    animals: places.map(kind => Animal.unborn(kind)),
+    crowds: List.filled(max_whales, [0; 3]),
+  }
+}
+
+pub fn Ledger.in_tissues(self) -> Int { @whales.sum(whale => whale.energy()) }
+
+pub fn Ledger.in_animals(self) -> Int { @animals.sum(animal => animal.reserve) }
+
+pub fn Ledger.crowd(self, kind: Kind, whale: WhaleId) -> Size { @crowds[whale][Int(kind)] }
+
+// ## Arrivals
+
+// A whale can only take the place of one that's been finished.
+pub fn Ledger.lower(edit self, whale: WhaleId, bulk: Bulk) {
+  require @whales[whale].energy() == 0
+  claim @whales[whale] == Carcass.new(bulk)
+
+  @whales[whale] = Carcass.new(bulk)
+  @lowered += @whales[whale].energy()
+}
+
+pub fn Ledger.admit(edit self, id: AnimalId, caution: Caution, reserve: Reserve) {
+  require id < @animals.size and @animals[id].activity == :gone
+  require 0 < reserve <= @animals[id].kind.capacity
+
+  @animals[id].begin(caution, reserve)
+  @brought += reserve
+}
+
+// ## Waiting and swimming
+
+// A resting animal sets out if, and only if, the smell exceeds its own threshold.
+pub fn Ledger.sniff(edit self, id: AnimalId, smell: Smell) {
+  require id < @animals.size
+  spec before = (old @animals)[id]
+  claim if before.activity == :resting {
+    is_tempted = smell > kinds.threshold(before.kind, before.caution, before.reserve)
+    @animals[id].activity == (if is_tempted { :searching } else { :resting })
+  }
+
+  claim every other, animal in old @animals { other == id or @animals[other] == animal }
+
+  @animals[id].sniff(smell)
+}
+
+pub fn Ledger.rest(edit self, id: AnimalId) {
+  require id < @animals.size
+
+  @animals[id].rest()
+}
+
+// Charges an animal for a beat of whatever it's doing. It starves if that takes all that it has.
+pub fn Ledger.burn(edit self, id: AnimalId) {
+  require id < @animals.size
+  spec before = (old @animals)[id]
+  claim @animals[id].reserve == max(before.reserve - before.cost(), 0)
+
+  edit animal = @animals[id]
+  if animal.activity is :feeding(whale) and animal.reserve <= animal.cost() {
+    @crowds[whale][Int(animal.kind)] -= 1
+  }
+
+  @spent += animal.spend(animal.cost())
+}
+
+// Microbes burn a little of whatever lies open, so the scraps that diners leave don't cover the
+// next layer forever.
+pub fn Ledger.rot(edit self, whale: WhaleId, patch: PatchId, layer: Layer, amount: Energy) {
+  @spent += @whales[whale].remove(patch, layer, amount)
+}
