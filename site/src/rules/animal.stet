@@ -28,6 +28,10 @@ pub fn Animal.is_diner(self, kind: Kind, whale: WhaleId) -> Bool {
   @kind == kind and @activity == :feeding(whale)
 }
 
+pub fn Animal.is_vacant(self, kind: Kind) -> Bool { @kind == kind and @activity == :gone }
+
+pub fn Animal.can_spawn(self) -> Bool { @reserve == @kind.capacity }
+
 // How much more it can hold.
 pub fn Animal.appetite(self) -> Reserve { @kind.capacity - @reserve }
 

@@ -30,6 +30,8 @@ pub type Ledger {
   claim every method { @spent >= old @spent }
   claim every method except [lower] { @lowered == old @lowered }
   claim every method except [admit] { @brought == old @brought }
+  // Tissue only goes to a diner's mouth or to the microbes.
+  claim every method except [lower, bite, rot] { @whales == old @whales }
   // Nothing but a smell gets a resting animal up.
   claim every method except [sniff] {
     @animals.size == old @animals.size and every id, before in old @animals {
@@ -111,4 +113,86 @@ pub fn Ledger.burn(edit self, id: AnimalId) {
 // next layer forever.
 pub fn Ledger.rot(edit self, whale: WhaleId, patch: PatchId, layer: Layer, amount: Energy) {
   @spent += @whales[whale].remove(patch, layer, amount)
+}
+
+// ## Feeding
+
+// Whether this kind would get more than it costs to stay at a whale, in a crowd of this size.
+fn Ledger.repays(self, kind: Kind, whale: WhaleId, crowd: Size) -> Bool {
+  kinds.share(kind, @whales[whale].open(kind.layer), crowd) > kind.feeding_cost
+}
+
+// A searcher that reaches a whale joins in if a share would repay it, and otherwise turns away.
+pub fn Ledger.arrive(edit self, id: AnimalId, whale: WhaleId) {
+  require id < @animals.size
+  spec before = (old @animals)[id]
+  spec open = (old @whales)[whale].open(before.kind.layer)
+  claim if before.activity == :searching {
+    share = kinds.share(before.kind, open, old @crowd(before.kind, whale) + 1)
+    @animals[id].activity
+      == (if share > before.kind.feeding_cost { :feeding(whale) } else { :leaving })
+  }
+
+  if @animals[id].activity != :searching { return }
+  kind = @animals[id].kind
+  if @repays(kind, whale, @crowd(kind, whale) + 1) {
+    @animals[id].sit_down(whale)
+    @crowds[whale][Int(kind)] += 1
+  } else {
+    @animals[id].leave()
+  }
+}
+
+// A diner leaves if, and only if, its share no longer repays staying.
+pub fn Ledger.reconsider(edit self, id: AnimalId) {
+  require id < @animals.size
+  spec before = (old @animals)[id]
+  claim if before.activity is :feeding(whale) {
+    diners = (old @animals).count(animal => animal.is_diner(before.kind, whale))
+    share = kinds.share(before.kind, (old @whales)[whale].open(before.kind.layer), diners)
+    @animals[id].activity
+      == (if share > before.kind.feeding_cost { :feeding(whale) } else { :leaving })
+  }
+
+  :feeding(whale) = @animals[id].activity else return
+  kind = @animals[id].kind
+  if not @repays(kind, whale, @crowd(kind, whale)) {
+    @animals[id].leave()
+    @crowds[whale][Int(kind)] -= 1
+  }
+}
+
+// A diner eats its share from one patch, as far as its appetite and the open layer there allow.
+pub fn Ledger.bite(edit self, id: AnimalId, patch: PatchId) {
+  require id < @animals.size
+  spec before = (old @animals)[id]
+  claim @spent == old @spent
+  claim if before.activity is :feeding(whale) {
+    (kind, was) = (before.kind, (old @whales)[whale])
+    share = kinds.share(kind, was.open(kind.layer), old @crowd(kind, whale))
+    eaten = min(share, min(before.appetite(), was.patches[patch].open(kind.layer)))
+    @animals[id].reserve == before.reserve + eaten
+      and @whales[whale].patches[patch].left(kind.layer)
+        == was.patches[patch].left(kind.layer) - eaten
+  } else {
+    @animals[id] == before
+  }
+
+  :feeding(whale) = @animals[id].activity else return
+  kind = @animals[id].kind
+  share = kinds.share(kind, @whales[whale].open(kind.layer), @crowd(kind, whale))
+  food = @whales[whale].remove(patch, kind.layer, min(share, @animals[id].appetite()))
+  @animals[id].swallow(food)
+}
+
+// A parent gives a third of its capacity to one young, which hatches in the vacant place `young`.
+// If the plain has no place for it, that energy is spent on eggs that are lost.
+pub fn Ledger.spawn(edit self, parent: AnimalId, young: AnimalId?, caution: Caution) {
+  require parent < @animals.size and @animals[parent].can_spawn()
+  require if young is some(id) {
+    id < @animals.size and @animals[id].is_vacant(@animals[parent].kind)
+  }
+
+  dowry = @animals[parent].spend(@animals[parent].kind.capacity / 3)
+  if young is some(id) { @animals[id].begin(caution, dowry) } else { @spent += dowry }
 }

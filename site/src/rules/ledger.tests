@@ -19,3 +19,59 @@ test "swimming costs more than waiting, and can cost everything" {
   expect ledger.animals.map(animal => animal.activity) == [:resting, :gone]
   expect (ledger.brought, ledger.in_animals(), ledger.spent) == (18_000, 8_300, 9_700)
 }
+
+// A small whale in place 0, and a half-fed animal of each of these kinds that has swum up to it.
+fn table_for(diners: [Kind]) -> Ledger {
+  var ledger = Ledger.new(diners)
+  ledger.lower(0, 10)
+  for id, kind in diners {
+    ledger.admit(id, 100, kind.capacity / 2)
+    ledger.arrive(id, 0)
+  }
+
+  ledger
+}
+
+test "only hagfish find anything to eat on a fresh whale" {
+  ledger = table_for(Kind.all)
+  expect ledger.animals.map(animal => animal.activity) == [:feeding(0), :leaving, :leaving]
+}
+
+test "a bite moves a mouthful from the whale to the diner" {
+  var ledger = table_for([:hagfish])
+  ledger.bite(0, 5)
+  expect ledger.animals[0].reserve == 302_200
+  expect ledger.whales[0].patches[5].hide == 67_800
+}
+
+test "an amphipod eats where the hide is open, and gets nothing where it isn't" {
+  var ledger = Ledger.new([:amphipod])
+  ledger.lower(0, 10)
+  ledger.rot(0, 4, :hide, 70_000)
+  ledger.admit(0, 100, 1_000)
+  ledger.arrive(0, 0)
+  ledger.bite(0, 5)
+  expect ledger.animals[0].reserve == 1_000
+  ledger.bite(0, 4)
+  expect ledger.animals[0].reserve == 1_260
+}
+
+test "a crowded table turns latecomers away, and thins as the food runs out" {
+  // There's 1,680,000 of hide, and each hagfish needs 501 × 40 of it to be worth staying for.
+  var ledger = table_for(List.filled(100, Kind.hagfish))
+  expect ledger.crowd(:hagfish, 0) == 83
+
+  for patch in 0..12 { ledger.rot(0, patch, :hide, 70_000) }
+  for id in 0..100 { ledger.reconsider(id) }
+  expect ledger.crowd(:hagfish, 0) == 41
+  expect ledger.animals.count(animal => animal.activity == :leaving) == 59
+}
+
+test "a full parent's dowry goes to its young, or is spent if there's no place for one" {
+  var ledger = Ledger.new([:worm, :worm, :worm])
+  for id in 0..2 { ledger.admit(id, 100, 3_000) }
+  ledger.spawn(0, 2, 70)
+  ledger.spawn(1, none, 70)
+  expect ledger.animals.map(animal => animal.reserve) == [2_000, 2_000, 1_000]
+  expect ledger.spent == 1_000
+}
