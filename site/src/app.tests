@@ -18,6 +18,23 @@ fn color(tab: BrowserTab, x: F64, y: F64) -> TestColor {
   tab.color_at(css("canvas"), x * 4.0, y * 4.0)
 }
 
+fn click(tab: BrowserTab, x: F64, y: F64) {
+  tab.point_at(css("canvas"), x * 4.0, y * 4.0)
+  tab.pointer_down()
+  tab.pointer_up()
+}
+
+// Only the last frames are drawn, since a GPU in software is slow.
+fn skip(tab: BrowserTab, time: Duration) {
+  tab.set_gpu_drawing(false)
+  wait(time - 200ms)
+  tab.set_gpu_drawing(true)
+  wait(200ms)
+}
+
+// Skin is a slate blue, where the mud is always nearer to green.
+fn is_skin(seen: TestColor) -> Bool { seen.b - seen.g > seen.g - seen.r > 0 and seen.b > 60 }
+
 fn is_mud(seen: TestColor) -> Bool { seen.r < seen.g < seen.b and 25 < seen.b < 110 }
 
 test "the floor is dark blue mud, and is drawn again after the GPU is lost" {
@@ -36,4 +53,13 @@ test "a browser without WebGPU is told so" {
   tab = open_tab("/")
   wait(100ms)
   expect tab.texts(role(:alert)) == ["This page needs a browser that has WebGPU."]
+}
+
+test "a click lowers a whale at that spot" {
+  set_time_limit(120s)
+  tab = open_sea()
+  expect not is_skin(color(tab, 60.0, 60.0))
+  click(tab, 60.0, 60.0)
+  skip(tab, 6s)
+  expect is_skin(color(tab, 60.0, 60.0)) and is_mud(color(tab, 130.0, 20.0))
 }

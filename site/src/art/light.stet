@@ -6,8 +6,8 @@ import ../sea/plain
 // No sunlight reaches this deep, so the light is a survey lamp's. It comes from the top left.
 pub const toward_lamp = vec2(-0.6, -0.8)
 
-const gloom = rgb(0.05, 0.125, 0.21)
-const lamplight = rgb(0.72, 0.74, 0.62)
+const gloom = rgb(0.085, 0.135, 0.21)
+const lamplight = rgb(0.85, 0.85, 0.68)
 
 // A pool of lamplight on the floor.
 pub data Pool { at: Vec2 = Vec2.zero(), radius: F32 = 1.0, strength: F32 = 0.0 }

@@ -3,8 +3,10 @@
 import browser
 import gpu
 import graphics { Frame, RenderPass }
-import shading { Camera2d, black, transparent }
+import shading { Camera2d, smoothstep, transparent }
 import ../sea/world { World }
+import ../sea/fall { Fall }
+import ./carcass
 import ./film
 import ./light { Light, Pool }
 import ./seabed { Stone }
@@ -19,12 +21,13 @@ pub fn Scene.draw(edit self, canvas: HTMLCanvasElement, world: World, camera: Ca
     time: F32(world.time),
     pixel: camera.size.y / F32(frame.height),
     current: world.current,
-    pools: [Pool {}; 8],
+    pools: pools_of_light(world),
   }
 
   picture = frame.render_to_texture(frame.width, frame.height, transparent, (edit pass) => {
     pass.camera = camera
     @draw_floor(edit pass, light)
+    draw_whales(edit pass, world.falls, light)
   })
 
   film.develop(frame, picture)
@@ -37,5 +40,36 @@ fn Scene.draw_floor(self, edit pass: RenderPass, light: Light) {
     :premultiplied,
     stone => stone.quad(),
     (pixel, stone) => stone.color_at(pixel, light),
+  )
+}
+
+// A lamp comes on over each whale as it sinks.
+fn pools_of_light(world: World) -> [Pool; 8] {
+  var pools = [Pool {}; 8]
+  for fall in world.falls {
+    radius = fall.whale.species.length * 0.52
+    pools[fall.id] = Pool {
+      at: fall.whale.at,
+      radius,
+      strength: smoothstep(0, 2.5, fall.age) * 1.5,
+    }
+  }
+
+  pools
+}
+
+fn draw_whales(edit pass: RenderPass, falls: [Fall], light: Light) {
+  whales = gpu.Buffer.of(falls.map(fall => carcass.Sprite.of(fall)))
+  pass.draw_quads(
+    whales,
+    :alpha,
+    whale => whale.shadow_quad(),
+    (pixel, whale) => whale.shadow_at(pixel),
+  )
+  pass.draw_quads(
+    whales,
+    :alpha,
+    whale => whale.quad(),
+    (pixel, whale) => whale.color_at(pixel, light),
   )
 }

@@ -10,6 +10,10 @@ import ../sea/world { World }
 var screen: HTMLCanvasElement? = none
 var scene: Scene? = none
 pub var lacks_gpu = false
+var taps: List<Vec2> = []
+
+// `at` runs from (0, 0) to (1, 1) across the window.
+pub fn tap(at: Vec2) { @taps.push(at) }
 
 pub fn draw_on(canvas: HTMLCanvasElement) { @screen = canvas }
 
@@ -31,7 +35,7 @@ task find_gpu {
 task play {
   run while @screen is some(canvas)
 
-  var world = World()
+  var world = World.new(1)
   var last_frame = await Window.next_frame()
   loop {
     now = await Window.next_frame()
@@ -40,6 +44,8 @@ task play {
     seconds = F32(min(now - last_frame, 250.0) / 1000.0)
     last_frame = now
     if edit @scene is some(stage) {
+      for at in replace(edit @taps, []) { _ = world.lower(:humpback, at * plain.size) }
+
       world.step(seconds)
       graphics.resize_to_display(canvas, most_pixels: 3_000_000)
       stage.draw(canvas, world, Camera2d { top_left: Vec2.zero(), size: plain.size })

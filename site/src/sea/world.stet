@@ -1,11 +1,46 @@
 // Everything on the plain, and how it moves on. None of it needs a GPU.
+import random { Rng }
+import shading { Vec2 }
+import ../rules/animal { WhaleId, max_whales }
+import ../rules/ledger { Ledger }
 import ./current { Current }
+import ./fall { Fall }
+import ./landing
+import ./whale { Species }
 
-pub type World { pub readonly current: Current, pub readonly time: F64 = 0.0 }
+// `falls` runs from the oldest to the newest.
+pub type World {
+  pub readonly ledger: Ledger,
+  pub readonly falls: List<Fall> = [],
+  pub readonly current: Current,
+  pub readonly time: F64 = 0.0,
+  rng: Rng,
+}
 
-pub fn World.new() -> World { World { current: Current.toward(0.15) } }
+pub fn World.new(seed: Int) -> World {
+  World { ledger: Ledger.new([]), current: Current.toward(0.15), rng: random.new(seed) }
+}
+
+// Lowers a whale as near to `at` as there's room, and returns false if there's none.
+pub fn World.lower(edit self, species: Species, at: Vec2) -> Bool {
+  id = @vacancy() else return false
+  others = @falls.map(fall => fall.whale)
+  whale = landing.find(species, at, others, @rng.below(1_000_000)) else return false
+  @ledger.lower(id, species.bulk)
+  @falls.push(Fall.new(id, whale))
+  true
+}
+
+fn World.vacancy(self) -> WhaleId? {
+  for id in 0..max_whales {
+    if not @falls.any(fall => fall.id == id) { return id }
+  }
+
+  none
+}
 
 pub fn World.step(edit self, seconds: F32) {
   @time += seconds
   @current.step(seconds)
+  for edit fall in @falls { fall.step(seconds) }
 }

@@ -1,0 +1,93 @@
+// A whale's soft parts.
+import graphics { Fragment }
+import shading {
+  Quad, Rgb, Rgba, Vec2, abs, black, exp, fract, noise, rgb, saturate, sin, smoothstep, vec2,
+}
+import ../sea/fall { Fall }
+import ../sea/whale { Species, Whale }
+import ./light { Light, facing, mottle, toward_lamp }
+import ./outline { Surface }
+
+table skin_color(species: Species) -> Rgb {
+  :minke    => rgb(0.075, 0.085, 0.11)
+  :humpback => rgb(0.06, 0.08, 0.125)
+  :blue     => rgb(0.13, 0.22, 0.34)
+}
+
+// `height` runs from 1.0 when a whale comes into sight to 0.0 on the floor.
+pub data Sprite { whale: Whale, height: F32 }
+
+// A sinking whale swings slowly round, and its body flexes.
+pub fn Sprite.of(fall: Fall) -> Sprite {
+  height = fall.height()
+  tailward = fall.whale.tailward.rotate(shading.direction(height * fall.whale.curl))
+  curl = fall.whale.curl * (1 + sin(height * 7) * 0.6)
+  Sprite { whale: Whale { ..fall.whale, tailward, curl }, height }
+}
+
+// It's nearer to the viewer while it sinks, and so looks larger.
+fn Sprite.scale(self) -> F32 { 1 / (1 - @height * 0.6) }
+
+pub fn Sprite.quad(self) -> Quad {
+  half = @whale.tailward * (@whale.species.length * @scale() * 0.62)
+  Quad { center: @whale.at, across: half, down: half.perpendicular() * 0.76 }
+}
+
+pub fn Sprite.color_at(self, pixel: Fragment, light: Light) -> Rgba? {
+  place = @whale.at + (pixel.position_2d() - @whale.at) / @scale()
+  on_body = @whale.to_body(place)
+  surface = outline.surface(@whale, on_body)
+  blur = 1 + @height * @height * 12
+  solid = light.coverage(surface.distance * @whale.species.length / blur)
+  if solid == 0 { return none }
+
+  lit = facing(surface.tilt.rotate(@whale.tailward))
+  color = @skin(on_body, surface) * (0.12 + lit * lit * 1.25) + rgb(0.07, 0.1, 0.12) * lit.powi(26)
+  (color * light.at(place)).with_alpha(solid * smoothstep(1, 0.7, @height))
+}
+
+// The skin is dark above, and paler on the flippers and low on the flanks.
+fn Sprite.skin(self, at: Vec2, surface: Surface) -> Rgb {
+  blotches = mottle(at * vec2(22, 34) + @whale.at)
+  paleness = smoothstep(0.45, 0.8, surface.on_fin * 0.9 + (blotches - 0.5) * 0.8)
+  dapple = smoothstep(0.5, 0.75, mottle(at * vec2(60, 85)))
+  back = skin_color(@whale.species) * (0.8 + blotches * 0.4 + dapple * 0.45)
+  back.mix(rgb(0.62, 0.68, 0.7), max(paleness, @barnacles(at))) * @creases(at, surface)
+}
+
+// Barnacles crowd on the snout.
+fn Sprite.barnacles(self, at: Vec2) -> F32 {
+  crowding = smoothstep(0.22, 0.0, at.x) * noise(at * 30 + @whale.at)
+  smoothstep(0.93, 0.99, noise(at.rotate(vec2(170, 90))) + crowding * 0.3) * 0.55
+}
+
+// The line of the mouth, the two blowholes and the ridge of the back, as a factor for the color.
+fn Sprite.creases(self, at: Vec2, surface: Surface) -> F32 {
+  (x, y) = (at.x, abs(at.y))
+  jaw = @whale.half_width(x - 0.018) * (0.7 + smoothstep(0.17, 0.27, x) * 0.3)
+  mouth =
+    exp(-((y - jaw) / 0.0028).powi(2)) * smoothstep(0.27, 0.24, x) * smoothstep(0.012, 0.022, x)
+  blowholes = smoothstep(
+    1.2,
+    0.6,
+    vec2((x - 0.205) / 0.014, (y - 0.007 - (x - 0.205) * 0.25) / 0.003).length(),
+  )
+  crest = smoothstep(0.45, 0.66, x) * smoothstep(0.95, 0.85, x) + smoothstep(0.2, 0.17, x) * 0.6
+  lampward = -toward_lamp.cross(@whale.tailward)
+  ridge = at.y / 0.005 * exp(-(y / 0.006).powi(2)) * crest * lampward
+  (1 - mouth * 0.8) * (1 - blowholes * 0.9) * (1 + ridge * 0.9)
+}
+
+pub fn Sprite.shadow_quad(self) -> Quad {
+  Quad.square(@whale.at - toward_lamp * @shadow_offset(), @whale.species.length * 0.75)
+}
+
+fn Sprite.shadow_offset(self) -> F32 { 1.1 + @height * 14 }
+
+// The shadow draws in and sharpens as the whale nears the floor.
+pub fn Sprite.shadow_at(self, pixel: Fragment) -> Rgba {
+  on_body = @whale.to_body(pixel.position_2d() + toward_lamp * @shadow_offset())
+  distance = outline.surface(@whale, on_body).distance * @whale.species.length
+  softness = 1.1 + @height * 5
+  black.with_alpha(smoothstep(softness, -softness * 0.7, distance) * 0.8 * (1 - @height))
+}
