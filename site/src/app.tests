@@ -63,3 +63,25 @@ test "a click lowers a whale at that spot" {
   skip(tab, 6s)
   expect is_skin(color(tab, 60.0, 60.0)) and is_mud(color(tab, 130.0, 20.0))
 }
+
+// The average of a square of 3 by 3 samples, a meter or two apart, which evens out specks and
+// wisps.
+fn wash(tab: BrowserTab, x: F64, y: F64) -> TestColor {
+  samples = List.filled_by(9, k => color(tab, x + F64(k % 3) * 1.5, y + F64(k / 3) * 1.5))
+  TestColor {
+    r: samples.sum(c => c.r) / 9,
+    g: samples.sum(c => c.g) / 9,
+    b: samples.sum(c => c.b) / 9,
+  }
+}
+
+test "a whale's smell turns the water green downstream, and not upstream" {
+  set_time_limit(120s)
+  tab = open_sea()
+  click(tab, 60.0, 50.0)
+  skip(tab, 5s)
+  (upstream, downstream) = (wash(tab, 20.0, 45.0), wash(tab, 95.0, 55.0))
+  skip(tab, 12s)
+  expect wash(tab, 95.0, 55.0).g > downstream.g + 12
+  expect wash(tab, 20.0, 45.0).g < upstream.g + 4
+}

@@ -10,12 +10,29 @@ import ./carcass
 import ./film
 import ./light { Light, Pool }
 import ./seabed { Stone }
+import ./water { Flake, Smells }
+import ./wisps { Knot }
 
-pub type Scene { stones: gpu.Buffer<Stone> }
+// `time` is the world's, when it was last drawn.
+pub type Scene {
+  stones: gpu.Buffer<Stone>,
+  snow: gpu.Buffer<Flake>,
+  smells: Smells,
+  wisps: gpu.Buffer<Knot>,
+  time: F64 = 0.0,
+}
 
-pub fn Scene.new() -> Scene { Scene { stones: gpu.Buffer.of(seabed.stones()) } }
+pub fn Scene.new() -> Scene {
+  Scene {
+    stones: gpu.Buffer.of(seabed.stones()),
+    snow: water.snow(),
+    smells: Smells(),
+    wisps: wisps.knots(),
+  }
+}
 
 pub fn Scene.draw(edit self, canvas: HTMLCanvasElement, world: World, camera: Camera2d) {
+  @catch_up(world)
   var frame = Frame.new(canvas)
   light = Light {
     time: F32(world.time),
@@ -27,10 +44,20 @@ pub fn Scene.draw(edit self, canvas: HTMLCanvasElement, world: World, camera: Ca
   picture = frame.render_to_texture(frame.width, frame.height, transparent, (edit pass) => {
     pass.camera = camera
     @draw_floor(edit pass, light)
+    @draw_smells(edit pass, light)
     draw_whales(edit pass, world.falls, light)
+    @draw_snow(edit pass, light)
   })
 
   film.develop(frame, picture)
+}
+
+fn Scene.catch_up(edit self, world: World) {
+  (current, seconds) = (world.current, F32(min(world.time - @time, 1.0)))
+  @time = world.time
+  @snow.each((_, edit flake) => flake.drift(current, seconds))
+  wisps.drift(edit @wisps, world, seconds)
+  @smells.copy_from(world.plume)
 }
 
 fn Scene.draw_floor(self, edit pass: RenderPass, light: Light) {
@@ -71,5 +98,24 @@ fn draw_whales(edit pass: RenderPass, falls: [Fall], light: Light) {
     :alpha,
     whale => whale.quad(),
     (pixel, whale) => whale.color_at(pixel, light),
+  )
+}
+
+fn Scene.draw_smells(self, edit pass: RenderPass, light: Light) {
+  pass.fill_with_alpha(:add, pixel => @smells.veil(pixel.position_2d(), light).opaque())
+  pass.draw_quads(
+    @wisps,
+    :add,
+    knot => knot.quad(@wisps, light),
+    (pixel, knot) => knot.color_at(pixel),
+  )
+}
+
+fn Scene.draw_snow(self, edit pass: RenderPass, light: Light) {
+  pass.draw_quads(
+    @snow,
+    :add,
+    flake => flake.quad(light),
+    (pixel, flake) => flake.color_at(pixel, light),
   )
 }

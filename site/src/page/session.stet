@@ -46,7 +46,7 @@ task play {
     if edit @scene is some(stage) {
       for at in replace(edit @taps, []) { _ = world.lower(:humpback, at * plain.size) }
 
-      world.step(seconds)
+      world.advance(seconds)
       graphics.resize_to_display(canvas, most_pixels: 3_000_000)
       stage.draw(canvas, world, Camera2d { top_left: Vec2.zero(), size: plain.size })
     }

@@ -6,14 +6,19 @@ import ../rules/ledger { Ledger }
 import ./current { Current }
 import ./fall { Fall }
 import ./landing
+import ./plume { Plume }
 import ./whale { Species }
+
+const beat_seconds: F32 = 0.1
 
 // `falls` runs from the oldest to the newest.
 pub type World {
   pub readonly ledger: Ledger,
   pub readonly falls: List<Fall> = [],
   pub readonly current: Current,
+  pub readonly plume: Plume = Plume(),
   pub readonly time: F64 = 0.0,
+  beats: Int = 0,
   rng: Rng,
 }
 
@@ -39,8 +44,28 @@ fn World.vacancy(self) -> WhaleId? {
   none
 }
 
-pub fn World.step(edit self, seconds: F32) {
+pub fn World.turn_current(edit self, heading: F32) { @current.goal = heading }
+
+// Things move at every step, however short, and the rules take their turn once a beat.
+pub fn World.advance(edit self, seconds: F32) {
+  steps = (seconds / beat_seconds - 0.01).ceil().to_int_clamped(1, 10_000)
+  for _ in 0..steps {
+    @move(seconds / F32(steps))
+    if @time >= F64(@beats + 1) * F64(beat_seconds) { @beat() }
+  }
+}
+
+fn World.move(edit self, seconds: F32) {
   @time += seconds
   @current.step(seconds)
   for edit fall in @falls { fall.step(seconds) }
+}
+
+fn World.beat(edit self) {
+  @beats += 1
+  for fall in @falls {
+    if fall.has_landed() { fall.rot(edit @ledger, edit @plume) }
+  }
+
+  @plume.drift(@current, beat_seconds)
 }

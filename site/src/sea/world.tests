@@ -25,3 +25,23 @@ test "a full plain refuses another whale, and gains no energy from it" {
   while world.lower(:minke, plain.center) {}
   expect world.falls.size == 8 and world.ledger.lowered == 8 * 40_800_000
 }
+
+test "a whale smells of hide alone, downstream, and only once it has landed" {
+  var world = World.new(1)
+  expect world.lower(:humpback, vec2(60, 50))
+  world.advance(4.5)
+  expect world.plume.cells.all(cell => cell.length() == 0) and world.ledger.spent == 0
+
+  world.advance(15)
+  expect world.plume.smell(:hide, vec2(90, 55)) > 300
+  expect world.plume.smell(:hide, vec2(30, 45)) == 0
+  expect world.plume.cells.all(cell => cell.y == 0 and cell.z == 0)
+}
+
+test "the rules run at the same rate at any frame rate" {
+  for rate in [4, 10, 60, 144] {
+    var world = World.new(1)
+    for _ in 0..rate * 3 { world.advance(1 / F32(rate)) }
+    expect 29 <= world.beats <= 30
+  }
+}
