@@ -52,7 +52,7 @@ fn Sprite.skin(self, at: Vec2, surface: Surface) -> Rgb {
   paleness = smoothstep(0.45, 0.8, surface.on_fin * 0.9 + (blotches - 0.5) * 0.8)
   dapple = smoothstep(0.5, 0.75, mottle(at * vec2(60, 85)))
   back = skin_color(@whale.species) * (0.8 + blotches * 0.4 + dapple * 0.45)
-  back.mix(rgb(0.62, 0.68, 0.7), max(paleness, @barnacles(at))) * @creases(at, surface)
+  back.mix(rgb(0.62, 0.68, 0.7), max(paleness, @barnacles(at))) * @creases(at)
 }
 
 // Barnacles crowd on the snout.
@@ -62,7 +62,7 @@ fn Sprite.barnacles(self, at: Vec2) -> F32 {
 }
 
 // The line of the mouth, the two blowholes and the ridge of the back, as a factor for the color.
-fn Sprite.creases(self, at: Vec2, surface: Surface) -> F32 {
+fn Sprite.creases(self, at: Vec2) -> F32 {
   (x, y) = (at.x, abs(at.y))
   jaw = @whale.half_width(x - 0.018) * (0.7 + smoothstep(0.17, 0.27, x) * 0.3)
   mouth =

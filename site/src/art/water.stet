@@ -25,7 +25,7 @@ pub fn Smells.copy_from(edit self, source: Plume) { @grid.cells = gpu.Buffer.of(
 
 // A faint smell is exaggerated, since that's enough to wake the hungriest animals.
 pub fn color_of(smell: Vec3) -> Rgb {
-  seen = smell / sqrt((smell.x + smell.y + smell.z) * 1000 + 40_000)
+  seen = smell / sqrt((smell.x + smell.y + smell.z) * 2600 + 250_000)
   hide_smell * seen.x + flesh_smell * seen.y + bone_smell * (seen.z * 0.55)
 }
 

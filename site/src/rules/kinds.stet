@@ -9,12 +9,12 @@ pub type Reserve = Int where 0 <= it <= 1_000_000
 // fill its mouth at a crowded or dwindling table.
 pub table Kind | layer: Layer | capacity: Reserve | mouthful: Reserve | rummaging: Int
     | resting_cost: Reserve | feeding_cost: Reserve | swimming_cost: Reserve {
-  hagfish  | :hide  | 600_000 | 2_200 | 40   | 70 | 500 | 900
-  amphipod | :flesh | 60_000  | 260   | 60   | 8  | 60  | 80
-  worm     | :bone  | 3_000   | 30    | 4000 | 1  | 10  | 4
+  hagfish  | :hide  | 600_000 | 2_800 | 40   | 70 | 500 | 900
+  amphipod | :flesh | 60_000  | 300   | 60   | 8  | 60  | 80
+  worm     | :bone  | 6_000   | 70    | 3000 | 1  | 10  | 4
 }
 
-// The strength of a smell. It's about 1000 just downstream of a whale.
+// The strength of a smell. It's about 2000 just downstream of a whale.
 pub type Smell = Int where 0 <= it <= 1_000_000
 
 // Some animals need more convincing than others. The average is 100.

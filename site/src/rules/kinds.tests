@@ -1,10 +1,10 @@
 test "the threshold rises steeply as an animal fills up, and with its caution" {
   expect [0, 300_000, 600_000].map(reserve => threshold(:hagfish, 100, reserve)) == [40, 290, 1040]
-  expect threshold(:worm, 50, 1_500) == 145 and threshold(:worm, 150, 1_500) == 435
+  expect threshold(:worm, 50, 3_000) == 145 and threshold(:worm, 150, 3_000) == 435
 }
 
 test "a share is a mouthful until the table is crowded or nearly bare" {
-  expect share(:hagfish, 16_000_000, 10) == 2_200
+  expect share(:hagfish, 16_000_000, 10) == 2_800
   expect share(:hagfish, 16_000_000, 400) == 1_000
   expect share(:hagfish, 40_000, 10) == 100
   expect share(:hagfish, 0, 1) == 0

@@ -40,8 +40,8 @@ test "only hagfish find anything to eat on a fresh whale" {
 test "a bite moves a mouthful from the whale to the diner" {
   var ledger = table_for([:hagfish])
   ledger.bite(0, 5)
-  expect ledger.animals[0].reserve == 302_200
-  expect ledger.whales[0].patches[5].hide == 67_800
+  expect ledger.animals[0].reserve == 302_800
+  expect ledger.whales[0].patches[5].hide == 67_200
 }
 
 test "an amphipod eats where the hide is open, and gets nothing where it isn't" {
@@ -53,7 +53,7 @@ test "an amphipod eats where the hide is open, and gets nothing where it isn't" 
   ledger.bite(0, 5)
   expect ledger.animals[0].reserve == 1_000
   ledger.bite(0, 4)
-  expect ledger.animals[0].reserve == 1_260
+  expect ledger.animals[0].reserve == 1_300
 }
 
 test "a crowded table turns latecomers away, and thins as the food runs out" {
@@ -69,9 +69,9 @@ test "a crowded table turns latecomers away, and thins as the food runs out" {
 
 test "a full parent's dowry goes to its young, or is spent if there's no place for one" {
   var ledger = Ledger.new([:worm, :worm, :worm])
-  for id in 0..2 { ledger.admit(id, 100, 3_000) }
+  for id in 0..2 { ledger.admit(id, 100, 6_000) }
   ledger.spawn(0, 2, 70)
   ledger.spawn(1, none, 70)
-  expect ledger.animals.map(animal => animal.reserve) == [2_000, 2_000, 1_000]
-  expect ledger.spent == 1_000
+  expect ledger.animals.map(animal => animal.reserve) == [4_000, 4_000, 2_000]
+  expect ledger.spent == 2_000
 }

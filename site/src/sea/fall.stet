@@ -1,19 +1,50 @@
 // A whale that's been lowered. Its energy is in the ledger, and this is the rest of it.
-import shading { Vec3, saturate, vec3 }
+import random { Rng }
+import shading { Vec2, Vec3, saturate, vec2, vec3 }
 import ../rules/animal { WhaleId }
-import ../rules/carcass { Layer, Patch, patch_count }
+import ../rules/carcass { Carcass, Layer, Patch, patch_count }
 import ../rules/ledger { Ledger }
 import ./plume { Plume }
-import ./whale { Whale }
+import ./body { Seat }
+import ./whale { Whale, patch_at }
 
 pub const sinking_seconds: F32 = 5.0
 
 // With no diners, the microbes would take this many beats to get through a layer.
 const beats_to_rot = 5000
 
-pub type Fall { pub readonly id: WhaleId, pub readonly whale: Whale, pub readonly age: F32 = 0.0 }
+pub type Fall {
+  pub readonly id: WhaleId,
+  pub readonly whale: Whale,
+  pub readonly age: F32 = 0.0,
+  seats: List<Seat>,
+}
 
-pub fn Fall.new(id: WhaleId, whale: Whale) -> Fall { Fall { id, whale } }
+pub fn Fall.new(id: WhaleId, whale: Whale) -> Fall {
+  Fall { id, whale, seats: seats_on_trunk(whale) }
+}
+
+fn seats_on_trunk(whale: Whale) -> List<Seat> {
+  List.filled_by(1200, k => {
+    x = 0.01 + shading.random(k) * 0.94
+    on_body = vec2(x, (shading.random(k + 5000) * 2 - 1) * whale.half_width(x))
+    Seat { at: whale.to_plain(on_body), patch: patch_at(on_body) }
+  })
+}
+
+// Looks at a few seats at random, and picks the nearest of those where this layer lies open.
+pub fn Fall.find_seat(self, layer: Layer, from: Vec2, carcass: Carcass, edit rng: Rng) -> Seat? {
+  glanced = List.filled_by(5, _ => @seats[rng.below(@seats.size)])
+  glanced
+    .filter(seat => carcass.patches[seat.patch].open(layer) > 0)
+    .min_by(seat => (seat.at - from).length_squared())
+}
+
+// The first test is only a quick way to rule out most places.
+pub fn Fall.is_within(self, meters: F32, place: Vec2) -> Bool {
+  (place - @whale.at).length() < @whale.species.length * 0.55 + meters
+    and @whale.distance_to(place) < meters
+}
 
 pub fn Fall.has_landed(self) -> Bool { @age >= sinking_seconds }
 
@@ -35,7 +66,7 @@ pub fn Fall.rot(self, edit ledger: Ledger, edit plume: Plume) {
 
 // How much of each smell a patch gives off in a beat.
 pub fn reek(patch: Patch) -> Vec3 {
-  vec3(open_bulk(patch, :hide), open_bulk(patch, :flesh), open_bulk(patch, :bone)) * 1.3
+  vec3(open_bulk(patch, :hide), open_bulk(patch, :flesh), open_bulk(patch, :bone)) * 3.5
 }
 
 fn open_bulk(patch: Patch, layer: Layer) -> F32 { F32(patch.open(layer)) / F32(layer.richness) }

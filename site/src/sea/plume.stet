@@ -13,7 +13,7 @@ const cell_size: F32 = 2.0
 const fading: F32 = 0.04
 
 // How far from a cell, in meters, its water is gathered from, which spreads a plume as it travels.
-const stirring: F32 = 0.5
+const stirring: F32 = 0.8
 
 // The cells come in rows, from the north.
 pub type Plume { pub readonly cells: List<Vec3> } where cells.size == columns * rows

@@ -5,8 +5,10 @@ import ../rules/animal { WhaleId, max_whales }
 import ../rules/ledger { Ledger }
 import ./current { Current }
 import ./fall { Fall }
+import ./foraging { Surroundings }
 import ./landing
 import ./plume { Plume }
+import ./population { Population }
 import ./whale { Species }
 
 const beat_seconds: F32 = 0.1
@@ -14,6 +16,7 @@ const beat_seconds: F32 = 0.1
 // `falls` runs from the oldest to the newest.
 pub type World {
   pub readonly ledger: Ledger,
+  pub readonly population: Population,
   pub readonly falls: List<Fall> = [],
   pub readonly current: Current,
   pub readonly plume: Plume = Plume(),
@@ -23,7 +26,9 @@ pub type World {
 }
 
 pub fn World.new(seed: Int) -> World {
-  World { ledger: Ledger.new([]), current: Current.toward(0.15), rng: random.new(seed) }
+  var ledger = Ledger.new(population.places()), rng = random.new(seed)
+  animals = Population.new(edit ledger, edit rng)
+  World { ledger, population: animals, current: Current.toward(0.15), rng }
 }
 
 // Lowers a whale as near to `at` as there's room, and returns false if there's none.
@@ -59,6 +64,7 @@ fn World.move(edit self, seconds: F32) {
   @time += seconds
   @current.step(seconds)
   for edit fall in @falls { fall.step(seconds) }
+  @population.move(@ledger, @current.mean(), seconds)
 }
 
 fn World.beat(edit self) {
@@ -68,4 +74,7 @@ fn World.beat(edit self) {
   }
 
   @plume.drift(@current, beat_seconds)
+  around = Surroundings { falls: @falls, plume: @plume, current: @current }
+  @population.beat(edit @ledger, around, edit @rng)
+  @falls.retain(fall => @ledger.whales[fall.id].energy() > 0)
 }

@@ -1,4 +1,5 @@
 import shading { vec2 }
+import ../rules/kinds { Kind }
 import ./plain
 
 test "a whale comes down where it's asked to, and its energy enters the ledger" {
@@ -30,7 +31,8 @@ test "a whale smells of hide alone, downstream, and only once it has landed" {
   var world = World.new(1)
   expect world.lower(:humpback, vec2(60, 50))
   world.advance(4.5)
-  expect world.plume.cells.all(cell => cell.length() == 0) and world.ledger.spent == 0
+  expect world.plume.cells.all(cell => cell.length() == 0)
+  expect world.ledger.in_tissues() == world.ledger.lowered
 
   world.advance(15)
   expect world.plume.smell(:hide, vec2(90, 55)) > 300
@@ -44,4 +46,83 @@ test "the rules run at the same rate at any frame rate" {
     for _ in 0..rate * 3 { world.advance(1 / F32(rate)) }
     expect 29 <= world.beats <= 30
   }
+}
+
+fn diners(world: World, kind: Kind) -> Int { world.ledger.crowd(kind, 0) }
+
+fn alive(world: World, kind: Kind) -> Int {
+  world.ledger.animals.count(animal => animal.kind == kind and animal.activity != :gone)
+}
+
+test "hagfish, amphipods and worms take their turns, until the whale is all gone" {
+  set_time_limit(120s)
+  var world = World.new(1)
+  expect world.lower(:humpback, vec2(55, 50))
+  world.advance(25)
+  expect diners(world, :hagfish) > 10 and diners(world, :worm) == 0
+
+  world.advance(55)
+  expect diners(world, :hagfish) == 0 and diners(world, :amphipod) > 200
+
+  world.advance(80)
+  expect diners(world, :amphipod) == 0 and diners(world, :worm) > 300
+
+  world.advance(500)
+  expect world.falls.is_empty() and diners(world, :worm) == 0
+  expect world.ledger.in_animals() + world.ledger.spent == 81_600_000 + world.ledger.brought
+}
+
+test "only the animals that the smell reaches set out" {
+  var world = World.new(1)
+  expect world.lower(:humpback, plain.center)
+  before = world.population.bodies
+  world.advance(25)
+  moved = List
+    .filled_by(population.usual_number(:hagfish), id => id)
+    .filter(id => world.population.bodies[id].at != before[id].at)
+  expect moved.size > 10 and moved.all(id => before[id].at.x > 55)
+}
+
+test "turning the current away leaves searchers to give up, poorer than if they had waited" {
+  var world = World.new(1), waiting = World.new(1)
+  expect world.lower(:minke, vec2(25, 50))
+  world.advance(22)
+  gamblers = List
+    .filled_by(population.usual_number(:hagfish), id => id)
+    .filter(id => world.ledger.animals[id].activity == :searching)
+  world.turn_current(-1.6)
+  world.advance(30)
+  waiting.advance(52)
+
+  losers = gamblers.filter(id => world.ledger.animals[id].activity == :resting)
+  expect losers.size > 0
+  expect losers.all(id => world.ledger.animals[id].reserve < waiting.ledger.animals[id].reserve)
+}
+
+test "with no whales, animals starve, and strays keep each kind from dying out" {
+  set_time_limit(120s)
+  var world = World.new(1)
+  world.advance(700)
+  for kind in Kind.all {
+    expect world.population.starved[Int(kind)] > population.usual_number(kind) / 2
+    expect alive(world, kind) > population.usual_number(kind) / 2
+  }
+}
+
+test "an animal only eats with its mouth on the whale" {
+  var world = World.new(2)
+  expect world.lower(:minke, plain.center)
+  world.advance(20)
+  var meals = 0
+  for _ in 0..400 {
+    before = world.ledger.animals
+    world.advance(0.1)
+    for id, animal in world.ledger.animals {
+      if before[id].activity == :gone or animal.reserve <= before[id].reserve { continue }
+      expect world.falls[0].is_within(0.6, world.population.bodies[id].at)
+      meals += 1
+    }
+  }
+
+  expect meals > 1000
 }

@@ -1,0 +1,88 @@
+// An animal's body: where it is, and how it moves.
+import shading { Vec2, clamp, direction, mix, saturate }
+import ../rules/animal { Activity }
+import ../rules/carcass { PatchId }
+import ../rules/kinds { Kind }
+import ./plain
+
+// In meters a second.
+table swimming_speed(kind: Kind) -> F32 {
+  :hagfish  => 6.5
+  :amphipod => 6.0
+  :worm     => 4.2
+}
+
+// In radians a second.
+table agility(kind: Kind) -> F32 {
+  :hagfish  => 2.6
+  :amphipod => 6.0
+  :worm     => 5.0
+}
+
+// Animals keep close to the floor, where the current has only this share of its strength.
+const drag: F32 = 0.25
+
+// A place to eat on a whale.
+pub data Seat { at: Vec2, patch: PatchId }
+
+// It turns from `heading` toward `aim`. `quirk` is a random number from 0.0 to 1.0 that it keeps
+// for life. `since` counts the seconds since its activity changed, and `patience` those until it
+// gives up on what it's doing. `settled` rises to 1.0 while it stays put.
+pub data Body {
+  at: Vec2,
+  heading: F32 = 0.0,
+  aim: F32 = 0.0,
+  speed: F32 = 0.0,
+  quirk: F32 = 0.0,
+  age: F32 = 0.0,
+  since: F32 = 0.0,
+  patience: F32 = 0.0,
+  settled: F32 = 0.0,
+  seat: Seat? = none,
+}
+
+pub fn Body.is_seated(self) -> Bool {
+  @seat is some(seat) and (seat.at - @at).length_squared() < 0.25
+}
+
+pub fn Body.move(edit self, kind: Kind, activity: Activity, flow: Vec2, seconds: F32) {
+  @age += seconds
+  @since += seconds
+  @patience -= seconds
+  is_still = activity is :resting | :gone or @is_seated()
+  @settled = saturate(@settled + (if is_still { seconds / 3 } else { -seconds * 1.5 }))
+  if activity is :resting | :gone {
+    @coast(seconds)
+  } else if @seat is some(seat) {
+    @approach(seat.at, kind, seconds)
+  } else {
+    @swim(kind, seconds)
+    @at = plain.keep_inside(@at + flow * (drag * seconds), 0.5)
+  }
+}
+
+fn Body.swim(edit self, kind: Kind, seconds: F32) {
+  most = agility(kind) * seconds
+  @heading += clamp(plain.turn_between(@heading, @aim), -most, most)
+  @speed = mix(@speed, swimming_speed(kind) * (0.8 + @quirk * 0.4), seconds * 2.5)
+  @at += direction(@heading) * (@speed * seconds)
+}
+
+fn Body.coast(edit self, seconds: F32) {
+  if @speed == 0 { return }
+  @speed = max(@speed - seconds * 5, 0)
+  @at = plain.keep_inside(@at + direction(@heading) * (@speed * seconds), 0.5)
+}
+
+// The last stretch is a straight glide, or an animal that turns slowly would circle its seat
+// forever.
+fn Body.approach(edit self, goal: Vec2, kind: Kind, seconds: F32) {
+  way = goal - @at
+  if way.length() > swimming_speed(kind) / agility(kind) * 1.5 {
+    @aim = plain.angle_of(way)
+    @swim(kind, seconds)
+  } else {
+    @speed = way.length() * 2.5
+    @at += way * (seconds * 2.5)
+  }
+}

@@ -1,0 +1,118 @@
+// What an animal does in one beat. The ledger decides whether it sets out, eats or leaves, and this
+// tells the ledger what the animal smells and touches, and steers its body.
+import math { pi }
+import random { Rng }
+import shading { Vec2, direction, sin }
+import ../rules/animal { WhaleId }
+import ../rules/kinds { Kind }
+import ../rules/ledger { AnimalId, Ledger }
+import ./body { Body }
+import ./current { Current }
+import ./fall { Fall }
+import ./plain
+import ./plume { Plume }
+
+// A searcher notices food that's this many meters away, and needs its nose no longer.
+const reach: F32 = 5.0
+
+// A searcher can follow a smell that's fainter than any that would have woken it.
+const faintest_trail = 15
+
+pub data Surroundings { falls: [Fall], plume: read Plume, current: Current }
+
+// A random number from `low` to `high`.
+pub fn between(edit rng: Rng, low: F32, high: F32) -> F32 { low + F32(rng.float()) * (high - low) }
+
+pub fn act(
+  id: AnimalId,
+  edit body: Body,
+  edit ledger: Ledger,
+  around: Surroundings,
+  edit rng: Rng,
+) {
+  (kind, before) = (ledger.animals[id].kind, ledger.animals[id].activity)
+  match before {
+    :resting => ledger.sniff(id, around.plume.smell(kind.layer, body.at))
+    :searching => search(id, edit body, edit ledger, around, edit rng)
+    :feeding(whale) => feed(id, whale, edit body, edit ledger, around, edit rng)
+    :leaving => depart(id, edit body, edit ledger, edit rng)
+    :gone => return
+  }
+
+  if ledger.animals[id].activity != before {
+    (body.since, body.seat, body.patience) = (0, none, between(edit rng, 4, 12))
+    if ledger.animals[id].activity == :leaving { turn_away(edit body, around, edit rng) }
+  }
+}
+
+fn search(id: AnimalId, edit body: Body, edit ledger: Ledger, around: Surroundings, edit rng: Rng) {
+  kind = ledger.animals[id].kind
+  if food_within_reach(kind, body.at, ledger, around.falls) is some(whale) {
+    ledger.arrive(id, whale)
+  } else if around.plume.smell(kind.layer, body.at) >= faintest_trail {
+    body.aim = up_the_trail(kind, body.at, around) + between(edit rng, -0.5, 0.5)
+    body.patience = max(body.patience, 4 + body.quirk * 5)
+  } else if body.patience > 0 {
+    // It has lost the trail, and casts from side to side across the current to find it again.
+    body.aim = around.current.heading + pi + sin(body.age * 0.9 + body.quirk * 40) * 1.9
+  } else {
+    ledger.rest(id)
+  }
+}
+
+fn food_within_reach(kind: Kind, at: Vec2, ledger: Ledger, falls: [Fall]) -> WhaleId? {
+  found = try falls.first_where(fall => {
+    fall.has_landed() and fall.is_within(reach, at) and ledger.whales[fall.id].open(kind.layer) > 0
+  })
+
+  found.id
+}
+
+// Upstream, and toward the side where the smell is stronger.
+fn up_the_trail(kind: Kind, at: Vec2, around: Surroundings) -> F32 {
+  upstream = plain.angle_of(around.current.at(at)) + pi
+  aside = direction(upstream).perpendicular() * 3
+  right = around.plume.smell(kind.layer, at + aside)
+  left = around.plume.smell(kind.layer, at - aside)
+  upstream + F32(right - left) / F32(right + left + 1) * 1.5
+}
+
+fn feed(
+  id: AnimalId,
+  whale: WhaleId,
+  edit body: Body,
+  edit ledger: Ledger,
+  around: Surroundings,
+  edit rng: Rng,
+) {
+  ledger.reconsider(id)
+  kind = ledger.animals[id].kind
+  has_food =
+    body.seat is some(seat) and ledger.whales[whale].patches[seat.patch].open(kind.layer) > 0
+
+  // Amphipods never keep to one spot for long.
+  if not has_food or (kind == :amphipod and body.patience <= 0) {
+    fall = around.falls.first_where(fall => fall.id == whale) else return
+    body.seat = fall.find_seat(kind.layer, body.at, ledger.whales[whale], edit rng) else return
+    body.patience = between(edit rng, 1.5, 6)
+  } else if body.is_seated() and body.seat is some(seat) {
+    ledger.bite(id, seat.patch)
+  }
+}
+
+fn turn_away(edit body: Body, around: Surroundings, edit rng: Rng) {
+  at = body.at
+  nearest = around.falls.min_by(fall => fall.whale.distance_to(at)) else return
+  outward = (at - nearest.whale.nearest_on_spine(at)).normalize_or_zero()
+    + (at - nearest.whale.at).normalize_or_zero()
+  body.aim = plain.angle_of(outward) + between(edit rng, -0.7, 0.7)
+}
+
+fn depart(id: AnimalId, edit body: Body, edit ledger: Ledger, edit rng: Rng) {
+  body.aim += between(edit rng, -0.09, 0.09)
+  if plain.keep_inside(body.at, 4) != body.at {
+    body.aim = plain.angle_of(plain.center - body.at) + (body.quirk - 0.5) * 2
+  }
+
+  if body.patience <= 0 { ledger.rest(id) }
+}

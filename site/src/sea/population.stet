@@ -1,0 +1,104 @@
+// The animals' bodies, and their births and deaths. Each body has the same index as its animal in
+// the ledger.
+import math { tau }
+import random { Rng }
+import shading { Vec2, vec2 }
+import ../rules/kinds { Caution, Kind }
+import ../rules/ledger { AnimalId, Ledger }
+import ./body { Body }
+import ./foraging { Surroundings, between }
+import ./plain
+
+// The most of each kind that the plain has room for.
+pub table room_for(kind: Kind) -> Size {
+  :hagfish  => 120
+  :amphipod => 1700
+  :worm     => 1800
+}
+
+// While there are fewer than this, strays come in from the surrounding dark.
+pub table usual_number(kind: Kind) -> Size {
+  :hagfish  => 64
+  :amphipod => 850
+  :worm     => 450
+}
+
+// A starved animal's husk lies where it fell for this long, and its place isn't used meanwhile.
+pub const husk_seconds: F32 = 20.0
+
+// The kind of each place in the ledger. Hagfish come first.
+pub fn places() -> List<Kind> { Kind.all.flat_map(kind => List.filled(room_for(kind), kind)) }
+
+// `starved` counts the deaths of each kind.
+pub type Population { pub readonly bodies: List<Body>, pub readonly starved: [Int; 3] = [0; 3] }
+
+// Scatters the usual number of each kind over the plain, at rest.
+pub fn Population.new(edit ledger: Ledger, edit rng: Rng) -> Population {
+  vacant = Body { at: Vec2.zero(), since: husk_seconds }
+  var population = Population { bodies: List.filled(ledger.animals.size, vacant) }
+  for kind in Kind.all {
+    for _ in 0..usual_number(kind) { population.admit_stray(kind, edit ledger, edit rng) }
+  }
+
+  for id in 0..ledger.animals.size { ledger.rest(id) }
+  population
+}
+
+pub fn Population.move(edit self, ledger: Ledger, flow: Vec2, seconds: F32) {
+  for id, edit body in @bodies {
+    animal = ledger.animals[id]
+    body.move(animal.kind, animal.activity, flow, seconds)
+  }
+}
+
+pub fn Population.beat(edit self, edit ledger: Ledger, around: Surroundings, edit rng: Rng) {
+  var living = [0; 3]
+  for id in 0..@bodies.size {
+    if ledger.animals[id].activity == :gone { continue }
+    living[Int(ledger.animals[id].kind)] += 1
+    foraging.act(id, edit @bodies[id], edit ledger, around, edit rng)
+    if ledger.animals[id].can_spawn() { @spawn(id, edit ledger, edit rng) }
+    @burn(id, edit ledger)
+  }
+
+  for kind in Kind.all {
+    missing = usual_number(kind) - living[Int(kind)]
+    if rng.below(400) < missing { @admit_stray(kind, edit ledger, edit rng) }
+  }
+}
+
+fn Population.burn(edit self, id: AnimalId, edit ledger: Ledger) {
+  ledger.burn(id)
+  if ledger.animals[id].activity == :gone {
+    (@bodies[id].since, @bodies[id].seat) = (0, none)
+    @starved[Int(ledger.animals[id].kind)] += 1
+  }
+}
+
+// The young take after their parent, so caution that pays off spreads.
+fn Population.spawn(edit self, parent: AnimalId, edit ledger: Ledger, edit rng: Rng) {
+  young = @vacancy(ledger.animals[parent].kind, ledger)
+  caution: Caution = (ledger.animals[parent].caution + rng.below(21) - 10).clamp(50, 150)
+  ledger.spawn(parent, young, caution)
+  if young is some(id) { @bodies[id] = new_body(@bodies[parent].at, edit rng) }
+}
+
+fn Population.admit_stray(edit self, kind: Kind, edit ledger: Ledger, edit rng: Rng) {
+  id = @vacancy(kind, ledger) else return
+  ledger.admit(id, 50 + rng.below(101), kind.capacity * (20 + rng.below(60)) / 100)
+  at = vec2(between(edit rng, 0.02, 0.98), between(edit rng, 0.03, 0.97)) * plain.size
+  @bodies[id] = new_body(at, edit rng)
+}
+
+fn Population.vacancy(self, kind: Kind, ledger: Ledger) -> AnimalId? {
+  for id, animal in ledger.animals {
+    if animal.is_vacant(kind) and @bodies[id].since >= husk_seconds { return id }
+  }
+
+  none
+}
+
+fn new_body(at: Vec2, edit rng: Rng) -> Body {
+  heading = between(edit rng, 0, tau)
+  Body { at, heading, aim: heading, quirk: between(edit rng, 0, 1), patience: 2 }
+}
