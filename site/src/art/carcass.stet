@@ -1,12 +1,15 @@
 // A whale's soft parts.
 import graphics { Fragment }
 import shading {
-  Quad, Rgb, Rgba, Vec2, abs, black, exp, fract, noise, rgb, saturate, sin, smoothstep, vec2,
+  Quad, Rgb, Rgba, Vec2, abs, black, clamp, exp, fract, mix, noise, rgb, saturate, sin, smoothstep,
+  vec2,
 }
+import ../rules/carcass { pair_count, patch_count }
 import ../sea/fall { Fall }
 import ../sea/whale { Species, Whale }
 import ./light { Light, facing, mottle, toward_lamp }
 import ./outline { Surface }
+import ./tissue
 
 table skin_color(species: Species) -> Rgb {
   :minke    => rgb(0.075, 0.085, 0.11)
@@ -15,14 +18,14 @@ table skin_color(species: Species) -> Rgb {
 }
 
 // `height` runs from 1.0 when a whale comes into sight to 0.0 on the floor.
-pub data Sprite { whale: Whale, height: F32 }
+pub data Sprite { whale: Whale, height: F32, depths: [F32; patch_count] }
 
 // A sinking whale swings slowly round, and its body flexes.
 pub fn Sprite.of(fall: Fall) -> Sprite {
   height = fall.height()
   tailward = fall.whale.tailward.rotate(shading.direction(height * fall.whale.curl))
   curl = fall.whale.curl * (1 + sin(height * 7) * 0.6)
-  Sprite { whale: Whale { ..fall.whale, tailward, curl }, height }
+  Sprite { whale: Whale { ..fall.whale, tailward, curl }, height, depths: fall.depths }
 }
 
 // It's nearer to the viewer while it sinks, and so looks larger.
@@ -33,6 +36,19 @@ pub fn Sprite.quad(self) -> Quad {
   Quad { center: @whale.at, across: half, down: half.perpendicular() * 0.76 }
 }
 
+// How far the diners have got at a point of the body. It's blended between the four nearest
+// patches, and roughened, so that a wound has a ragged edge.
+fn Sprite.depth_at(self, on_body: Vec2) -> F32 {
+  grain = on_body * 17 + @whale.at
+  at = on_body + vec2(noise(grain) - 0.5, noise(grain + vec2(8, 3)) - 0.5) * 0.05
+  along = clamp(at.x * pair_count - 0.5, 0, pair_count - 1.001)
+  first = along.to_int_clamped(0, pair_count - 2) * 2
+  (rearward, rightward) = (smoothstep(0, 1, fract(along)), smoothstep(-0.035, 0.035, at.y))
+  front = mix(@depths[first], @depths[first + 1], rightward)
+  rear = mix(@depths[first + 2], @depths[first + 3], rightward)
+  mix(front, rear, rearward)
+}
+
 pub fn Sprite.color_at(self, pixel: Fragment, light: Light) -> Rgba? {
   place = @whale.at + (pixel.position_2d() - @whale.at) / @scale()
   on_body = @whale.to_body(place)
@@ -41,9 +57,12 @@ pub fn Sprite.color_at(self, pixel: Fragment, light: Light) -> Rgba? {
   solid = light.coverage(surface.distance * @whale.species.length / blur)
   if solid == 0 { return none }
 
+  thinness = max(surface.tilt.length(), surface.on_fin)
+  skin = @skin(on_body, surface)
+  wound = tissue.color_at(on_body * @whale.species.length, @depth_at(on_body), thinness, skin)
   lit = facing(surface.tilt.rotate(@whale.tailward))
-  color = @skin(on_body, surface) * (0.12 + lit * lit * 1.25) + rgb(0.07, 0.1, 0.12) * lit.powi(26)
-  (color * light.at(place)).with_alpha(solid * smoothstep(1, 0.7, @height))
+  color = wound.rgb() * (0.1 + lit * lit * 1.2) + rgb(0.07, 0.1, 0.12) * lit.powi(26)
+  (color * light.at(place)).with_alpha(solid * wound.a * smoothstep(1, 0.7, @height))
 }
 
 // The skin is dark above, and paler on the flippers and low on the flanks.
@@ -89,5 +108,6 @@ pub fn Sprite.shadow_at(self, pixel: Fragment) -> Rgba {
   on_body = @whale.to_body(pixel.position_2d() + toward_lamp * @shadow_offset())
   distance = outline.surface(@whale, on_body).distance * @whale.species.length
   softness = 1.1 + @height * 5
-  black.with_alpha(smoothstep(softness, -softness * 0.7, distance) * 0.8 * (1 - @height))
+  bulk = smoothstep(2.2, 1.5, @depth_at(on_body)) * (1 - @height)
+  black.with_alpha(smoothstep(softness, -softness * 0.7, distance) * 0.8 * bulk)
 }

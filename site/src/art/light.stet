@@ -23,7 +23,7 @@ pub fn Light.at(self, place: Vec2) -> Rgb {
   }
 
   outside = (place - plain.keep_inside(place, 4)).length()
-  (gloom + lamplight * (pooled / (1 + pooled * 0.5))) * smoothstep(34, 0, outside)
+  (gloom + lamplight * (pooled / (1 + pooled * 0.6))) * smoothstep(34, 0, outside)
 }
 
 // How much of a pixel a shape covers, when the pixel is `distance` outside its edge.

@@ -6,6 +6,7 @@ import graphics { Frame, RenderPass }
 import shading { Camera2d, smoothstep, transparent }
 import ../sea/world { World }
 import ../sea/fall { Fall }
+import ./bones
 import ./carcass
 import ./film
 import ./light { Light, Pool }
@@ -74,7 +75,7 @@ fn Scene.draw_floor(self, edit pass: RenderPass, light: Light) {
 fn pools_of_light(world: World) -> [Pool; 8] {
   var pools = [Pool {}; 8]
   for fall in world.falls {
-    radius = fall.whale.species.length * 0.52
+    radius = fall.whale.species.length * 0.47
     pools[fall.id] = Pool {
       at: fall.whale.at,
       radius,
@@ -92,6 +93,12 @@ fn draw_whales(edit pass: RenderPass, falls: [Fall], light: Light) {
     :alpha,
     whale => whale.shadow_quad(),
     (pixel, whale) => whale.shadow_at(pixel),
+  )
+  pass.draw_quads(
+    gpu.Buffer.of(bones.sprites(falls)),
+    :premultiplied,
+    bone => bone.quad(),
+    (pixel, bone) => bone.color_at(pixel, light),
   )
   pass.draw_quads(
     whales,

@@ -16,7 +16,7 @@ pub fn color_at(at: Vec2, light: Light) -> Rgb {
   slope = (height(at) - height(at + toward_lamp * 0.15)) / 0.15
   grain = (noise(at.rotate(vec2(4.1, 2.3))) - 0.5) * light.resolves(0.2)
     + (noise(at.rotate(vec2(-7, 12))) - 0.5) * light.resolves(0.07)
-  mud = rgb(0.04, 0.1, 0.155).mix(rgb(0.11, 0.18, 0.2), mottle(at * 0.045 + vec2(40, 9)))
+  mud = rgb(0.03, 0.08, 0.125).mix(rgb(0.085, 0.145, 0.16), mottle(at * 0.045 + vec2(40, 9)))
   mud * light.at(at) * (1 + slope * 0.85 + grain * 0.17)
 }
 

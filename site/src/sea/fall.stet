@@ -1,11 +1,12 @@
 // A whale that's been lowered. Its energy is in the ledger, and this is the rest of it.
 import random { Rng }
-import shading { Vec2, Vec3, saturate, vec2, vec3 }
+import shading { Vec2, Vec3, mix, saturate, vec2, vec3 }
 import ../rules/animal { WhaleId }
 import ../rules/carcass { Carcass, Layer, Patch, patch_count }
 import ../rules/ledger { Ledger }
 import ./plume { Plume }
 import ./body { Seat }
+import ./skeleton { Bone }
 import ./whale { Whale, patch_at }
 
 pub const sinking_seconds: F32 = 5.0
@@ -13,15 +14,28 @@ pub const sinking_seconds: F32 = 5.0
 // With no diners, the microbes would take this many beats to get through a layer.
 const beats_to_rot = 5000
 
+// `depths` is how far each patch has been eaten: from 0.0 to 1.0 through its hide, on to 2.0
+// through its flesh, and to 3.0 through its bone. It follows the ledger smoothly, for the picture's
+// sake.
 pub type Fall {
   pub readonly id: WhaleId,
   pub readonly whale: Whale,
   pub readonly age: F32 = 0.0,
-  seats: List<Seat>,
+  pub readonly depths: [F32; patch_count] = [0; patch_count],
+  pub readonly bones: List<Bone>,
+  trunk_seats: List<Seat>,
+  bone_seats: List<Seat>,
 }
 
 pub fn Fall.new(id: WhaleId, whale: Whale) -> Fall {
-  Fall { id, whale, seats: seats_on_trunk(whale) }
+  bones = skeleton.of(whale)
+  Fall {
+    id,
+    whale,
+    bones,
+    trunk_seats: seats_on_trunk(whale),
+    bone_seats: skeleton.seats(whale, bones),
+  }
 }
 
 fn seats_on_trunk(whale: Whale) -> List<Seat> {
@@ -32,9 +46,10 @@ fn seats_on_trunk(whale: Whale) -> List<Seat> {
   })
 }
 
-// Looks at a few seats at random, and picks the nearest of those where this layer lies open.
+// A swimmer looks at a few seats at random, and picks the nearest where its layer lies open. A worm
+// takes whichever it drifts onto, so a garden spreads over all of the bare bone.
 pub fn Fall.find_seat(self, layer: Layer, from: Vec2, carcass: Carcass, edit rng: Rng) -> Seat? {
-  glanced = List.filled_by(5, _ => @seats[rng.below(@seats.size)])
+  glanced = if layer == :bone { rng.sample(@bone_seats, 1) } else { rng.sample(@trunk_seats, 5) }
   glanced
     .filter(seat => carcass.patches[seat.patch].open(layer) > 0)
     .min_by(seat => (seat.at - from).length_squared())
@@ -51,7 +66,25 @@ pub fn Fall.has_landed(self) -> Bool { @age >= sinking_seconds }
 // From 1.0 when it comes into sight to 0.0 on the floor.
 pub fn Fall.height(self) -> F32 { saturate(1 - @age / sinking_seconds).pow(1.4) }
 
-pub fn Fall.step(edit self, seconds: F32) { @age += seconds }
+pub fn Fall.step(edit self, carcass: Carcass, seconds: F32) {
+  @age += seconds
+  for id, patch in carcass.patches {
+    @depths[id] = mix(@depths[id], depth_of(patch), seconds * 0.7)
+  }
+}
+
+// The depth jumps when a layer runs out, so that the next one only shows once it's really open.
+fn depth_of(patch: Patch) -> F32 {
+  if patch.hide > 0 { return 0.8 - share_left(patch, :hide) * 0.8 }
+  if patch.flesh > 0 { return 1.85 - share_left(patch, :flesh) * 0.6 }
+  3 - share_left(patch, :bone) * 0.75
+}
+
+fn share_left(patch: Patch, layer: Layer) -> F32 {
+  F32(patch.left(layer)) / F32(patch.bulk * layer.richness)
+}
+
+pub fn Fall.mean_depth(self) -> F32 { @depths.sum() / patch_count }
 
 // For one beat, whatever lies open rots a little, and gives off its smell.
 pub fn Fall.rot(self, edit ledger: Ledger, edit plume: Plume) {

@@ -63,7 +63,7 @@ pub fn World.advance(edit self, seconds: F32) {
 fn World.move(edit self, seconds: F32) {
   @time += seconds
   @current.step(seconds)
-  for edit fall in @falls { fall.step(seconds) }
+  for edit fall in @falls { fall.step(@ledger.whales[fall.id], seconds) }
   @population.move(@ledger, @current.mean(), seconds)
 }
 
@@ -76,5 +76,5 @@ fn World.beat(edit self) {
   @plume.drift(@current, beat_seconds)
   around = Surroundings { falls: @falls, plume: @plume, current: @current }
   @population.beat(edit @ledger, around, edit @rng)
-  @falls.retain(fall => @ledger.whales[fall.id].energy() > 0)
+  @falls.retain(fall => @ledger.whales[fall.id].energy() > 0 or fall.mean_depth() < 2.999)
 }

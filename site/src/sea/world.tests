@@ -126,3 +126,17 @@ test "an animal only eats with its mouth on the whale" {
 
   expect meals > 1000
 }
+
+test "the picture's depths never show a layer that the ledger has covered" {
+  var world = World.new(3)
+  expect world.lower(:minke, vec2(50, 50))
+  for _ in 0..100 {
+    world.advance(1)
+    for id, patch in world.ledger.whales[0].patches {
+      depth = world.falls[0].depths[id]
+      expect (patch.hide == 0 or depth < 1) and (patch.flesh == 0 or depth < 2)
+    }
+  }
+
+  expect world.falls[0].mean_depth() > 2
+}
