@@ -1,5 +1,9 @@
 import test_tabs { BrowserTab, TestColor, css, open_blank_tab, open_tab, role, wait }
 
+import shading { vec2 }
+import ./sea/whale { Whale }
+import ./sea/world { World }
+
 with test_tabs
 
 // The window has the plain's shape, with four pixels to the meter.
@@ -84,4 +88,60 @@ test "a whale's smell turns the water green downstream, and not upstream" {
   skip(tab, 12s)
   expect wash(tab, 95.0, 55.0).g > downstream.g + 12
   expect wash(tab, 20.0, 45.0).g < upstream.g + 4
+}
+
+// Only a hagfish is lilac, with less green than either red or blue.
+fn is_hagfish(seen: TestColor) -> Bool {
+  seen.r > seen.g + 5 and seen.b > seen.g + 15 and seen.r > 70
+}
+
+test "each hagfish is drawn where the world has it" {
+  set_time_limit(120s)
+  tab = open_sea()
+  skip(tab, 4s)
+  var twin = World.new(1)
+  twin.advance(4.2)
+  for backbone in twin.population.spines[..5] {
+    expect backbone.joints[2..8].any(joint => is_hagfish(color(tab, F64(joint.x), F64(joint.y))))
+  }
+}
+
+fn is_flesh(seen: TestColor) -> Bool {
+  70 < seen.r < 180 and seen.r > seen.g + 30 and seen.g > seen.b - 15
+}
+
+fn is_amphipod(seen: TestColor) -> Bool { seen.r > 180 and seen.g > 130 and seen.b < seen.r - 65 }
+
+fn is_bone(seen: TestColor) -> Bool {
+  seen.r > 130 and seen.r - 25 < seen.g <= seen.r + 5 and seen.b < seen.g
+}
+
+fn is_worm(seen: TestColor) -> Bool { seen.r > 130 and seen.r > seen.g * 2 }
+
+// The colors at 60 places along a whale's back.
+fn colors_on(tab: BrowserTab, whale: Whale) -> List<TestColor> {
+  List.filled_by(60, k => {
+    at = whale.to_plain(vec2(0.1 + F32(k) * 0.011, F32(k % 3 - 1) * 0.02))
+    color(tab, F64(at.x), F64(at.y))
+  })
+}
+
+test "a whale shows skin, then flesh under amphipods, and then bones in a red garden" {
+  set_time_limit(5m)
+  tab = open_sea()
+  click(tab, 50.0, 44.0)
+  skip(tab, 6s)
+  var twin = World.new(1)
+  expect twin.lower(:humpback, vec2(50, 44))
+  fresh = colors_on(tab, twin.falls[0].whale)
+  expect fresh.count(is_skin) > 40 and fresh.count(is_flesh) + fresh.count(is_worm) == 0
+
+  tab.set_frame_rate(5)
+  skip(tab, 60s)
+  opened = colors_on(tab, twin.falls[0].whale)
+  expect opened.count(is_flesh) > 10 and opened.count(is_amphipod) > 5
+
+  skip(tab, 80s)
+  garden = colors_on(tab, twin.falls[0].whale)
+  expect garden.count(is_bone) > 5 and garden.count(is_worm) > 10
 }

@@ -6,13 +6,17 @@ import graphics { Frame, RenderPass }
 import shading { Camera2d, smoothstep, transparent }
 import ../sea/world { World }
 import ../sea/fall { Fall }
+import ./amphipods
 import ./bones
 import ./carcass
+import ./critter
 import ./film
+import ./hagfish
 import ./light { Light, Pool }
 import ./seabed { Stone }
 import ./water { Flake, Smells }
 import ./wisps { Knot }
+import ./worms
 
 // `time` is the world's, when it was last drawn.
 pub type Scene {
@@ -47,6 +51,7 @@ pub fn Scene.draw(edit self, canvas: HTMLCanvasElement, world: World, camera: Ca
     @draw_floor(edit pass, light)
     @draw_smells(edit pass, light)
     draw_whales(edit pass, world.falls, light)
+    draw_animals(edit pass, world, light)
     @draw_snow(edit pass, light)
   })
 
@@ -125,4 +130,20 @@ fn Scene.draw_snow(self, edit pass: RenderPass, light: Light) {
     flake => flake.quad(light),
     (pixel, flake) => flake.color_at(pixel, light),
   )
+}
+
+fn draw_animals(edit pass: RenderPass, world: World, light: Light) {
+  pass.draw_quads(
+    gpu.Buffer.of(critter.all(:worm, world)),
+    :premultiplied,
+    worm => worms.quad(worm, light),
+    (pixel, worm) => worms.color_at(worm, pixel, light),
+  )
+  pass.draw_quads(
+    gpu.Buffer.of(critter.all(:amphipod, world)),
+    :premultiplied,
+    amphipod => amphipods.quad(amphipod, light),
+    (pixel, amphipod) => amphipods.color_at(amphipod, pixel, light),
+  )
+  hagfish.draw(edit pass, gpu.Buffer.of(hagfish.sprites(world)), light)
 }

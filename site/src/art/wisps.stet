@@ -3,7 +3,7 @@
 import gpu
 import graphics { Fragment }
 import shading {
-  Quad, Rgb, Rgba, Vec2, black, direction, exp, modulo, noise, smoothstep, sqrt, vec2,
+  Quad, Rgb, Rgba, Vec2, black, direction, exp, modulo, noise, random, smoothstep, sqrt, vec2,
 }
 import ../rules/animal { max_whales }
 import ../rules/carcass { patch_count }
@@ -42,7 +42,9 @@ pub fn drift(edit all: gpu.Buffer<Knot>, world: World, seconds: F32) {
       knot.at = source.at + direction(waver * 9) * 0.5 + current.at(source.at) * age
       knot.color = source.color * (0.25 + waver * waver * 2)
     } else {
-      knot.at += (current.at(knot.at) + turbulence(knot.at, current)) * seconds
+      // The wisps fan out at about the rate that the plume spreads.
+      fanning = current.mean().perpendicular() * ((random(wisp) - 0.5) * 1.3 / sqrt(1 + age))
+      knot.at += (current.at(knot.at) + turbulence(knot.at, current) + fanning) * seconds
     }
 
     knot.age = age

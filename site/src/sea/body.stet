@@ -22,12 +22,13 @@ table agility(kind: Kind) -> F32 {
 // Animals keep close to the floor, where the current has only this share of its strength.
 const drag: F32 = 0.25
 
-// A place to eat on a whale.
-pub data Seat { at: Vec2, patch: PatchId }
+// A place to eat on a whale, and the way to face there.
+pub data Seat { at: Vec2, patch: PatchId, heading: F32 = 0.0 }
 
 // It turns from `heading` toward `aim`. `quirk` is a random number from 0.0 to 1.0 that it keeps
 // for life. `since` counts the seconds since its activity changed, and `patience` those until it
-// gives up on what it's doing. `settled` rises to 1.0 while it stays put.
+// gives up on what it's doing. `settled` rises to 1.0 while it stays put, and `rooted` does so
+// more slowly while it stays at one seat.
 pub data Body {
   at: Vec2,
   heading: F32 = 0.0,
@@ -35,10 +36,17 @@ pub data Body {
   speed: F32 = 0.0,
   quirk: F32 = 0.0,
   age: F32 = 0.0,
+  is_stray: Bool = false,
   since: F32 = 0.0,
   patience: F32 = 0.0,
   settled: F32 = 0.0,
+  rooted: F32 = 0.0,
   seat: Seat? = none,
+}
+
+// The young start out at half of their full size. Strays are already grown.
+pub fn Body.growth(self) -> F32 {
+  if @is_stray { 1 } else { mix(0.5, 1, saturate(@age / 40)) }
 }
 
 pub fn Body.is_seated(self) -> Bool {
@@ -51,10 +59,11 @@ pub fn Body.move(edit self, kind: Kind, activity: Activity, flow: Vec2, seconds:
   @patience -= seconds
   is_still = activity is :resting | :gone or @is_seated()
   @settled = saturate(@settled + (if is_still { seconds / 3 } else { -seconds * 1.5 }))
+  @rooted = saturate(@rooted + (if @is_seated() { seconds / 7 } else { -seconds * 1.5 }))
   if activity is :resting | :gone {
     @coast(seconds)
   } else if @seat is some(seat) {
-    @approach(seat.at, kind, seconds)
+    @approach(seat, kind, seconds)
   } else {
     @swim(kind, seconds)
     @at = plain.keep_inside(@at + flow * (drag * seconds), 0.5)
@@ -76,13 +85,14 @@ fn Body.coast(edit self, seconds: F32) {
 
 // The last stretch is a straight glide, or an animal that turns slowly would circle its seat
 // forever.
-fn Body.approach(edit self, goal: Vec2, kind: Kind, seconds: F32) {
-  way = goal - @at
+fn Body.approach(edit self, seat: Seat, kind: Kind, seconds: F32) {
+  way = seat.at - @at
   if way.length() > swimming_speed(kind) / agility(kind) * 1.5 {
     @aim = plain.angle_of(way)
     @swim(kind, seconds)
   } else {
     @speed = way.length() * 2.5
     @at += way * (seconds * 2.5)
+    @heading += plain.turn_between(@heading, seat.heading) * seconds * @settled * 3
   }
 }

@@ -4,6 +4,7 @@ import shading { Vec2, Vec3, mix, saturate, vec2, vec3 }
 import ../rules/animal { WhaleId }
 import ../rules/carcass { Carcass, Layer, Patch, patch_count }
 import ../rules/ledger { Ledger }
+import ./plain
 import ./plume { Plume }
 import ./body { Seat }
 import ./skeleton { Bone }
@@ -42,7 +43,11 @@ fn seats_on_trunk(whale: Whale) -> List<Seat> {
   List.filled_by(1200, k => {
     x = 0.01 + shading.random(k) * 0.94
     on_body = vec2(x, (shading.random(k + 5000) * 2 - 1) * whale.half_width(x))
-    Seat { at: whale.to_plain(on_body), patch: patch_at(on_body) }
+    at = whale.to_plain(on_body)
+
+    // Diners face the spine, so their tails fan out around the whale.
+    heading = plain.angle_of(whale.nearest_on_spine(at) - at) + shading.random(k + 9000) - 0.5
+    Seat { at, patch: patch_at(on_body), heading }
   })
 }
 

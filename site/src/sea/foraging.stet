@@ -105,7 +105,7 @@ fn turn_away(edit body: Body, around: Surroundings, edit rng: Rng) {
   nearest = around.falls.min_by(fall => fall.whale.distance_to(at)) else return
   outward = (at - nearest.whale.nearest_on_spine(at)).normalize_or_zero()
     + (at - nearest.whale.at).normalize_or_zero()
-  body.aim = plain.angle_of(outward) + between(edit rng, -0.7, 0.7)
+  body.aim = plain.angle_of(outward) + between(edit rng, -1, 1) + between(edit rng, -1.4, 1.4)
 }
 
 fn depart(id: AnimalId, edit body: Body, edit ledger: Ledger, edit rng: Rng) {

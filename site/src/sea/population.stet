@@ -8,6 +8,7 @@ import ../rules/ledger { AnimalId, Ledger }
 import ./body { Body }
 import ./foraging { Surroundings, between }
 import ./plain
+import ./spine { Spine, joint_count }
 
 // The most of each kind that the plain has room for.
 pub table room_for(kind: Kind) -> Size {
@@ -26,16 +27,28 @@ pub table usual_number(kind: Kind) -> Size {
 // A starved animal's husk lies where it fell for this long, and its place isn't used meanwhile.
 pub const husk_seconds: F32 = 20.0
 
+pub fn first_place(kind: Kind) -> AnimalId {
+  Kind.all[..Int(kind)].sum(earlier => room_for(earlier))
+}
+
 // The kind of each place in the ledger. Hagfish come first.
 pub fn places() -> List<Kind> { Kind.all.flat_map(kind => List.filled(room_for(kind), kind)) }
 
-// `starved` counts the deaths of each kind.
-pub type Population { pub readonly bodies: List<Body>, pub readonly starved: [Int; 3] = [0; 3] }
+// Only the hagfish have `spines`. `starved` counts the deaths of each kind.
+pub type Population {
+  pub readonly bodies: List<Body>,
+  pub readonly spines: List<Spine>,
+  pub readonly starved: [Int; 3] = [0; 3],
+}
 
 // Scatters the usual number of each kind over the plain, at rest.
 pub fn Population.new(edit ledger: Ledger, edit rng: Rng) -> Population {
   vacant = Body { at: Vec2.zero(), since: husk_seconds }
-  var population = Population { bodies: List.filled(ledger.animals.size, vacant) }
+  var population = Population {
+    bodies: List.filled(ledger.animals.size, vacant),
+    spines: List.filled(room_for(:hagfish), Spine { joints: [Vec2.zero(); joint_count] }),
+  }
+
   for kind in Kind.all {
     for _ in 0..usual_number(kind) { population.admit_stray(kind, edit ledger, edit rng) }
   }
@@ -48,6 +61,9 @@ pub fn Population.move(edit self, ledger: Ledger, flow: Vec2, seconds: F32) {
   for id, edit body in @bodies {
     animal = ledger.animals[id]
     body.move(animal.kind, animal.activity, flow, seconds)
+    if id < @spines.size and animal.activity != :gone {
+      @spines[id].follow(body, animal.activity, seconds)
+    }
   }
 }
 
@@ -87,12 +103,12 @@ fn Population.admit_stray(edit self, kind: Kind, edit ledger: Ledger, edit rng: 
   id = @vacancy(kind, ledger) else return
   ledger.admit(id, 50 + rng.below(101), kind.capacity * (20 + rng.below(60)) / 100)
   at = vec2(between(edit rng, 0.02, 0.98), between(edit rng, 0.03, 0.97)) * plain.size
-  @bodies[id] = new_body(at, edit rng)
+  @bodies[id] = Body { ..new_body(at, edit rng), is_stray: true }
 }
 
 fn Population.vacancy(self, kind: Kind, ledger: Ledger) -> AnimalId? {
-  for id, animal in ledger.animals {
-    if animal.is_vacant(kind) and @bodies[id].since >= husk_seconds { return id }
+  for id in first_place(kind)..first_place(kind) + room_for(kind) {
+    if ledger.animals[id].is_vacant(kind) and @bodies[id].since >= husk_seconds { return id }
   }
 
   none

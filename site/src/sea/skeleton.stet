@@ -140,12 +140,12 @@ fn flipper_point(whale: Whale, side: F32, at: Vec2) -> Vec2 {
   whale.shoulder() + sweep * (at.x * length) - sweep.perpendicular() * backward
 }
 
-// Places where a worm can take root. A longer or thicker bone has more of them.
+// Places where a worm can take root. A longer bone has more of them.
 pub fn seats(whale: Whale, bones: [Bone]) -> List<Seat> {
   var found = List<Seat>()
   for bone in bones {
-    size = ((bone.to - bone.from).length() + bone.root * 2) * bone.root.sqrt()
-    for _ in 0..(size * 6).to_int_clamped(2, 200) {
+    size = (bone.to - bone.from).length() + bone.root
+    for _ in 0..(size * 4).to_int_clamped(3, 200) {
       at = bone.point(random(found.size), random(found.size + 9000) * 1.8 - 0.9)
       found.push(Seat { at, patch: patch_at(whale.to_body(at)) })
     }

@@ -13,7 +13,7 @@ import ./whale { Species }
 
 const beat_seconds: F32 = 0.1
 
-// `falls` runs from the oldest to the newest.
+// `falls` runs from the oldest to the newest, and `whale_count` includes those that have gone.
 pub type World {
   pub readonly ledger: Ledger,
   pub readonly population: Population,
@@ -21,6 +21,7 @@ pub type World {
   pub readonly current: Current,
   pub readonly plume: Plume = Plume(),
   pub readonly time: F64 = 0.0,
+  whale_count: Int = 0,
   beats: Int = 0,
   rng: Rng,
 }
@@ -35,7 +36,8 @@ pub fn World.new(seed: Int) -> World {
 pub fn World.lower(edit self, species: Species, at: Vec2) -> Bool {
   id = @vacancy() else return false
   others = @falls.map(fall => fall.whale)
-  whale = landing.find(species, at, others, @rng.below(1_000_000)) else return false
+  whale = landing.find(species, at, others, @whale_count * 3) else return false
+  @whale_count += 1
   @ledger.lower(id, species.bulk)
   @falls.push(Fall.new(id, whale))
   true
