@@ -1,10 +1,22 @@
 // Amphipods: amber, shrimplike, and always on their sides.
-import graphics { Fragment }
+import gpu
+import graphics { Fragment, RenderPass }
 import shading {
   Quad, Rgba, Vec2, abs, direction, fract, mix, rgb, saturate, sin, smoothstep, sqrt, vec2,
 }
+import ../sea/world { World }
 import ./critter { Critter }
 import ./light { Light, facing }
+
+pub fn draw(edit pass: RenderPass, world: World, light: Light) {
+  amphipods = gpu.Buffer.of(critter.all(:amphipod, world))
+  pass.draw_quads(
+    amphipods,
+    :premultiplied,
+    amphipod => quad(amphipod, light),
+    (pixel, amphipod) => color_at(amphipod, pixel, light),
+  )
+}
 
 // A resting amphipod digs itself into the mud, where it looks smaller and fainter.
 fn unburied(amphipod: Critter) -> F32 { saturate(amphipod.excitement * 2) }
@@ -15,7 +27,7 @@ fn radius(amphipod: Critter) -> F32 {
 }
 
 // It fidgets for as long as it's awake.
-pub fn quad(amphipod: Critter, light: Light) -> Quad {
+fn quad(amphipod: Critter, light: Light) -> Quad {
   phase = light.time * (5 + amphipod.quirk * 4) + amphipod.quirk * 90
   fidget = saturate(amphipod.excitement)
   forward = direction(amphipod.heading + sin(phase) * 0.25 * fidget) * radius(amphipod)
@@ -25,7 +37,7 @@ pub fn quad(amphipod: Critter, light: Light) -> Quad {
 }
 
 // The result is premultiplied.
-pub fn color_at(amphipod: Critter, pixel: Fragment, light: Light) -> Rgba? {
+fn color_at(amphipod: Critter, pixel: Fragment, light: Light) -> Rgba? {
   // x runs from the tail to the head, and y from the back to the legs, along an arched spine.
   flat = (pixel.uv * 2 - vec2(1, 1)) * vec2(1, 0.7)
   (x, y) = (flat.x, flat.y + 0.2 - flat.x * flat.x * (0.55 + amphipod.settled * 0.5))

@@ -1,5 +1,6 @@
 // The skeleton.
-import graphics { Fragment }
+import gpu
+import graphics { Fragment, RenderPass }
 import shading { Quad, Rgb, Rgba, Vec2, abs, mix, noise, rgb, saturate, smoothstep, sqrt, vec2 }
 import ../sea/fall { Fall }
 import ../sea/skeleton { Bone }
@@ -8,16 +9,26 @@ import ./light { Light, facing, mottle, toward_lamp }
 const shadow_reach: F32 = 0.5
 
 // `depth` is how far the diners have got in the bone's patch, as in a Fall.
-pub data Sprite { bone: Bone, depth: F32 }
+data Sprite { bone: Bone, depth: F32 }
+
+pub fn draw(edit pass: RenderPass, falls: [Fall], light: Light) {
+  bones = gpu.Buffer.of(sprites(falls))
+  pass.draw_quads(
+    bones,
+    :premultiplied,
+    bone => bone.quad(),
+    (pixel, bone) => bone.color_at(pixel, light),
+  )
+}
 
 // A whale's bones aren't drawn until there's a hole to see them through.
-pub fn sprites(falls: [Fall]) -> List<Sprite> {
+fn sprites(falls: [Fall]) -> List<Sprite> {
   falls
     .filter(fall => fall.depths.any(depth => depth > 1.5))
     .flat_map(fall => fall.bones.map(bone => Sprite { bone, depth: fall.depths[bone.patch] }))
 }
 
-pub fn Sprite.quad(self) -> Quad {
+fn Sprite.quad(self) -> Quad {
   margin = max(@bone.root, @bone.tip) * 1.4 + abs(@bone.bow) + shadow_reach * 2
   Quad.stroke(@bone.from, @bone.to, margin)
 }
@@ -34,7 +45,7 @@ fn Sprite.offset(self, place: Vec2) -> (Vec2, F32) {
 }
 
 // The result is premultiplied, since it includes the bone's shadow.
-pub fn Sprite.color_at(self, pixel: Fragment, light: Light) -> Rgba {
+fn Sprite.color_at(self, pixel: Fragment, light: Light) -> Rgba {
   place = pixel.position_2d()
   decay = smoothstep(2.35, 3.0, @depth)
   pits = mottle(place * 2.2)

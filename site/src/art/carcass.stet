@@ -1,5 +1,6 @@
 // A whale's soft parts.
-import graphics { Fragment }
+import gpu
+import graphics { Fragment, RenderPass }
 import shading {
   Quad, Rgb, Rgba, Vec2, abs, black, clamp, exp, fract, mix, noise, rgb, saturate, sin, smoothstep,
   vec2,
@@ -18,10 +19,30 @@ table skin_color(species: Species) -> Rgb {
 }
 
 // `height` runs from 1.0 when a whale comes into sight to 0.0 on the floor.
-pub data Sprite { whale: Whale, height: F32, depths: [F32; patch_count] }
+data Sprite { whale: Whale, height: F32, depths: [F32; patch_count] }
+
+pub fn draw(edit pass: RenderPass, falls: [Fall], light: Light) {
+  whales = gpu.Buffer.of(falls.map(Sprite.of))
+  pass.draw_quads(
+    whales,
+    :alpha,
+    whale => whale.quad(),
+    (pixel, whale) => whale.color_at(pixel, light),
+  )
+}
+
+pub fn draw_shadows(edit pass: RenderPass, falls: [Fall]) {
+  whales = gpu.Buffer.of(falls.map(Sprite.of))
+  pass.draw_quads(
+    whales,
+    :alpha,
+    whale => whale.shadow_quad(),
+    (pixel, whale) => whale.shadow_at(pixel),
+  )
+}
 
 // A sinking whale swings slowly round, and its body flexes.
-pub fn Sprite.of(fall: Fall) -> Sprite {
+fn Sprite.of(fall: Fall) -> Sprite {
   height = fall.height()
   tailward = fall.whale.tailward.rotate(shading.direction(height * fall.whale.curl))
   curl = fall.whale.curl * (1 + sin(height * 7) * 0.6)
@@ -31,7 +52,7 @@ pub fn Sprite.of(fall: Fall) -> Sprite {
 // It's nearer to the viewer while it sinks, and so looks larger.
 fn Sprite.scale(self) -> F32 { 1 / (1 - @height * 0.6) }
 
-pub fn Sprite.quad(self) -> Quad {
+fn Sprite.quad(self) -> Quad {
   half = @whale.tailward * (@whale.species.length * @scale() * 0.62)
   Quad { center: @whale.at, across: half, down: half.perpendicular() * 0.76 }
 }
@@ -49,7 +70,7 @@ fn Sprite.depth_at(self, on_body: Vec2) -> F32 {
   mix(front, rear, rearward)
 }
 
-pub fn Sprite.color_at(self, pixel: Fragment, light: Light) -> Rgba? {
+fn Sprite.color_at(self, pixel: Fragment, light: Light) -> Rgba? {
   place = @whale.at + (pixel.position_2d() - @whale.at) / @scale()
   on_body = @whale.to_body(place)
   surface = outline.surface(@whale, on_body)
@@ -97,14 +118,14 @@ fn Sprite.creases(self, at: Vec2) -> F32 {
   (1 - mouth * 0.8) * (1 - blowholes * 0.9) * (1 + ridge * 0.9)
 }
 
-pub fn Sprite.shadow_quad(self) -> Quad {
+fn Sprite.shadow_quad(self) -> Quad {
   Quad.square(@whale.at - toward_lamp * @shadow_offset(), @whale.species.length * 0.75)
 }
 
 fn Sprite.shadow_offset(self) -> F32 { 1.1 + @height * 14 }
 
 // The shadow draws in and sharpens as the whale nears the floor.
-pub fn Sprite.shadow_at(self, pixel: Fragment) -> Rgba {
+fn Sprite.shadow_at(self, pixel: Fragment) -> Rgba {
   on_body = @whale.to_body(pixel.position_2d() + toward_lamp * @shadow_offset())
   distance = outline.surface(@whale, on_body).distance * @whale.species.length
   softness = 1.1 + @height * 5

@@ -16,10 +16,10 @@ const rung_count = (joint_count - 1) * smoothness + 1
 // The ribbon is this many times as wide as the body, to leave room for the fin and the shadow.
 const margin: F32 = 2.2
 
-pub data Sprite { critter: Critter, joints: [Vec2; joint_count], length: F32 }
+data Sprite { critter: Critter, joints: [Vec2; joint_count], length: F32 }
 
 // A swimmer's stroke is a wave that runs down its body.
-pub fn sprites(world: World) -> List<Sprite> {
+fn sprites(world: World) -> List<Sprite> {
   var found = List<Sprite>()
   for id, backbone in world.population.spines {
     (animal, body) = (world.ledger.animals[id], world.population.bodies[id])
@@ -39,8 +39,8 @@ pub fn sprites(world: World) -> List<Sprite> {
 // `along` runs from 0.0 at the nose to 1.0 at the tail, and `across` is in body radii.
 data Rung { along: F32, across: F32, aside: Vec2 }
 
-pub fn draw(edit pass: RenderPass, all: gpu.Buffer<Sprite>, light: Light) {
-  camera = pass.camera
+pub fn draw(edit pass: RenderPass, world: World, light: Light) {
+  (all, camera) = (gpu.Buffer.of(sprites(world)), pass.camera)
   pass.draw(
     :triangle_strip,
     rung_count * 2,

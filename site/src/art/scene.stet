@@ -5,12 +5,12 @@ import gpu
 import graphics { Frame, RenderPass }
 import shading { Camera2d, smoothstep, transparent }
 import ../sea/world { World }
-import ../sea/fall { Fall }
 import ./amphipods
 import ./bones
 import ./carcass
-import ./critter
 import ./film
+import ./furrows { Furrows }
+import ./ground
 import ./hagfish
 import ./light { Light, Pool }
 import ./seabed { Stone }
@@ -22,6 +22,7 @@ import ./worms
 pub type Scene {
   stones: gpu.Buffer<Stone>,
   snow: gpu.Buffer<Flake>,
+  furrows: Furrows,
   smells: Smells,
   wisps: gpu.Buffer<Knot>,
   time: F64 = 0.0,
@@ -31,6 +32,7 @@ pub fn Scene.new() -> Scene {
   Scene {
     stones: gpu.Buffer.of(seabed.stones()),
     snow: water.snow(),
+    furrows: Furrows(),
     smells: Smells(),
     wisps: wisps.knots(),
   }
@@ -48,10 +50,16 @@ pub fn Scene.draw(edit self, canvas: HTMLCanvasElement, world: World, camera: Ca
 
   picture = frame.render_to_texture(frame.width, frame.height, transparent, (edit pass) => {
     pass.camera = camera
-    @draw_floor(edit pass, light)
+    @draw_floor(edit pass, world, light)
     @draw_smells(edit pass, light)
-    draw_whales(edit pass, world.falls, light)
-    draw_animals(edit pass, world, light)
+    carcass.draw_shadows(edit pass, world.falls)
+    bones.draw(edit pass, world.falls, light)
+    carcass.draw(edit pass, world.falls.filter(fall => fall.has_landed()), light)
+    worms.draw(edit pass, world, light)
+    amphipods.draw(edit pass, world, light)
+    hagfish.draw(edit pass, world, light)
+    carcass.draw(edit pass, world.falls.filter(fall => not fall.has_landed()), light)
+    ground.draw_clouds(edit pass, world.falls, light)
     @draw_snow(edit pass, light)
   })
 
@@ -63,11 +71,14 @@ fn Scene.catch_up(edit self, world: World) {
   @time = world.time
   @snow.each((_, edit flake) => flake.drift(current, seconds))
   wisps.drift(edit @wisps, world, seconds)
+  @furrows.catch_up(world.tracks)
   @smells.copy_from(world.plume)
 }
 
-fn Scene.draw_floor(self, edit pass: RenderPass, light: Light) {
+fn Scene.draw_floor(self, edit pass: RenderPass, world: World, light: Light) {
   pass.fill(pixel => seabed.color_at(pixel.position_2d(), light))
+  @furrows.draw(edit pass, world.tracks.lifetime(light.time), light)
+  ground.draw_stains(edit pass, world.falls, light)
   pass.draw_quads(
     @stones,
     :premultiplied,
@@ -91,28 +102,6 @@ fn pools_of_light(world: World) -> [Pool; 8] {
   pools
 }
 
-fn draw_whales(edit pass: RenderPass, falls: [Fall], light: Light) {
-  whales = gpu.Buffer.of(falls.map(fall => carcass.Sprite.of(fall)))
-  pass.draw_quads(
-    whales,
-    :alpha,
-    whale => whale.shadow_quad(),
-    (pixel, whale) => whale.shadow_at(pixel),
-  )
-  pass.draw_quads(
-    gpu.Buffer.of(bones.sprites(falls)),
-    :premultiplied,
-    bone => bone.quad(),
-    (pixel, bone) => bone.color_at(pixel, light),
-  )
-  pass.draw_quads(
-    whales,
-    :alpha,
-    whale => whale.quad(),
-    (pixel, whale) => whale.color_at(pixel, light),
-  )
-}
-
 fn Scene.draw_smells(self, edit pass: RenderPass, light: Light) {
   pass.fill_with_alpha(:add, pixel => @smells.veil(pixel.position_2d(), light).opaque())
   pass.draw_quads(
@@ -130,20 +119,4 @@ fn Scene.draw_snow(self, edit pass: RenderPass, light: Light) {
     flake => flake.quad(light),
     (pixel, flake) => flake.color_at(pixel, light),
   )
-}
-
-fn draw_animals(edit pass: RenderPass, world: World, light: Light) {
-  pass.draw_quads(
-    gpu.Buffer.of(critter.all(:worm, world)),
-    :premultiplied,
-    worm => worms.quad(worm, light),
-    (pixel, worm) => worms.color_at(worm, pixel, light),
-  )
-  pass.draw_quads(
-    gpu.Buffer.of(critter.all(:amphipod, world)),
-    :premultiplied,
-    amphipod => amphipods.quad(amphipod, light),
-    (pixel, amphipod) => amphipods.color_at(amphipod, pixel, light),
-  )
-  hagfish.draw(edit pass, gpu.Buffer.of(hagfish.sprites(world)), light)
 }

@@ -1,13 +1,25 @@
 // Bone worms. A larva is a red spark, and a worm that has taken root opens into a tuft of plumes.
-import graphics { Fragment }
+import gpu
+import graphics { Fragment, RenderPass }
 import shading {
   Quad, Rgba, Vec2, abs, black, direction, fract, mix, rgb, saturate, sin, smoothstep, sqrt,
   transparent, vec2,
 }
+import ../sea/world { World }
 import ./critter { Critter }
 import ./light { Light }
 
 const plume_count = 5
+
+pub fn draw(edit pass: RenderPass, world: World, light: Light) {
+  worms = gpu.Buffer.of(critter.all(:worm, world))
+  pass.draw_quads(
+    worms,
+    :premultiplied,
+    worm => quad(worm, light),
+    (pixel, worm) => color_at(worm, pixel, light),
+  )
+}
 
 // In meters. A tuft grows as its worm fills up, and most of them stay small.
 fn plume_length(worm: Critter) -> F32 {
@@ -18,12 +30,12 @@ fn spark_radius(worm: Critter, light: Light) -> F32 {
   max(0.13 + saturate(worm.excitement) * 0.09, light.pixel * 1.2)
 }
 
-pub fn quad(worm: Critter, light: Light) -> Quad {
+fn quad(worm: Critter, light: Light) -> Quad {
   Quad.square(worm.at, max(plume_length(worm) * 1.6, spark_radius(worm, light)))
 }
 
 // The result is premultiplied.
-pub fn color_at(worm: Critter, pixel: Fragment, light: Light) -> Rgba {
+fn color_at(worm: Critter, pixel: Fragment, light: Light) -> Rgba {
   offset = pixel.position_2d() - worm.at
   glint = smoothstep(1, 0.3, offset.length() / spark_radius(worm, light))
   spark = worm.lit(rgb(1.2, 0.12, 0.2), light).opaque() * glint

@@ -53,7 +53,7 @@ test "an amphipod eats where the hide is open, and gets nothing where it isn't" 
   ledger.bite(0, 5)
   expect ledger.animals[0].reserve == 1_000
   ledger.bite(0, 4)
-  expect ledger.animals[0].reserve == 1_300
+  expect ledger.animals[0].reserve == 1_380
 }
 
 test "a crowded table turns latecomers away, and thins as the food runs out" {

@@ -51,13 +51,15 @@ fn seats_on_trunk(whale: Whale) -> List<Seat> {
   })
 }
 
-// A swimmer looks at a few seats at random, and picks the nearest where its layer lies open. A worm
-// takes whichever it drifts onto, so a garden spreads over all of the bare bone.
+// A swimmer glances at a few seats, and picks one that's near and has plenty left. A worm takes
+// whichever it drifts onto, so a garden spreads over all of the bare bone.
 pub fn Fall.find_seat(self, layer: Layer, from: Vec2, carcass: Carcass, edit rng: Rng) -> Seat? {
   glanced = if layer == :bone { rng.sample(@bone_seats, 1) } else { rng.sample(@trunk_seats, 5) }
-  glanced
-    .filter(seat => carcass.patches[seat.patch].open(layer) > 0)
-    .min_by(seat => (seat.at - from).length_squared())
+  open = glanced.filter(seat => carcass.patches[seat.patch].open(layer) > 0)
+  open.min_by(seat => {
+    plenty = share_left(carcass.patches[seat.patch], layer) + 0.3
+    ((seat.at - from).length() + 4) / plenty
+  })
 }
 
 // The first test is only a quick way to rule out most places.

@@ -9,6 +9,7 @@ import ./foraging { Surroundings }
 import ./landing
 import ./plume { Plume }
 import ./population { Population }
+import ./tracks { Tracks }
 import ./whale { Species }
 
 const beat_seconds: F32 = 0.1
@@ -17,6 +18,7 @@ const beat_seconds: F32 = 0.1
 pub type World {
   pub readonly ledger: Ledger,
   pub readonly population: Population,
+  pub readonly tracks: Tracks,
   pub readonly falls: List<Fall> = [],
   pub readonly current: Current,
   pub readonly plume: Plume = Plume(),
@@ -29,7 +31,13 @@ pub type World {
 pub fn World.new(seed: Int) -> World {
   var ledger = Ledger.new(population.places()), rng = random.new(seed)
   animals = Population.new(edit ledger, edit rng)
-  World { ledger, population: animals, current: Current.toward(0.15), rng }
+  World {
+    ledger,
+    tracks: Tracks(animals.bodies),
+    population: animals,
+    current: Current.toward(0.15),
+    rng,
+  }
 }
 
 // Lowers a whale as near to `at` as there's room, and returns false if there's none.
@@ -78,5 +86,6 @@ fn World.beat(edit self) {
   @plume.drift(@current, beat_seconds)
   around = Surroundings { falls: @falls, plume: @plume, current: @current }
   @population.beat(edit @ledger, around, edit @rng)
+  @tracks.record(@ledger.animals, @population.bodies, F32(@time))
   @falls.retain(fall => @ledger.whales[fall.id].energy() > 0 or fall.mean_depth() < 2.999)
 }
