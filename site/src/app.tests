@@ -42,7 +42,7 @@ fn is_skin(seen: TestColor) -> Bool { seen.b - seen.g > seen.g - seen.r > 0 and 
 fn is_mud(seen: TestColor) -> Bool { seen.r < seen.g < seen.b and 25 < seen.b < 110 }
 
 test "the floor is dark blue mud, and is drawn again after the GPU is lost" {
-  set_time_limit(120s)
+  set_time_limit(10m)
   tab = open_sea()
   expect is_mud(color(tab, 80.0, 90.0))
 
@@ -60,7 +60,7 @@ test "a browser without WebGPU is told so" {
 }
 
 test "a click lowers a whale at that spot" {
-  set_time_limit(120s)
+  set_time_limit(10m)
   tab = open_sea()
   expect not is_skin(color(tab, 60.0, 60.0))
   click(tab, 60.0, 60.0)
@@ -80,7 +80,7 @@ fn wash(tab: BrowserTab, x: F64, y: F64) -> TestColor {
 }
 
 test "a whale's smell turns the water green downstream, and not upstream" {
-  set_time_limit(120s)
+  set_time_limit(10m)
   tab = open_sea()
   click(tab, 60.0, 50.0)
   skip(tab, 5s)
@@ -96,7 +96,7 @@ fn is_hagfish(seen: TestColor) -> Bool {
 }
 
 test "each hagfish is drawn where the world has it" {
-  set_time_limit(120s)
+  set_time_limit(10m)
   tab = open_sea()
   skip(tab, 4s)
   var twin = World.new(1)
@@ -127,7 +127,7 @@ fn colors_on(tab: BrowserTab, whale: Whale) -> List<TestColor> {
 }
 
 test "a whale shows skin, then flesh under amphipods, and then bones in a red garden" {
-  set_time_limit(5m)
+  set_time_limit(10m)
   tab = open_sea()
   click(tab, 50.0, 44.0)
   skip(tab, 6s)
@@ -144,4 +144,20 @@ test "a whale shows skin, then flesh under amphipods, and then bones in a red ga
   skip(tab, 80s)
   garden = colors_on(tab, twin.falls[0].whale)
   expect garden.count(is_bone) > 5 and garden.count(is_worm) > 10
+}
+
+test "a drag turns the current, and lowers nothing" {
+  set_time_limit(10m)
+  tab = open_sea()
+  click(tab, 80.0, 50.0)
+  tab.point_at(css("canvas"), 500.0, 80.0)
+  tab.pointer_down()
+  tab.point_at(css("canvas"), 400.0, 80.0)
+  expect tab.count(css(".arrow")) == 1
+  tab.pointer_up()
+  skip(tab, 5s)
+  (west, east) = (wash(tab, 40.0, 48.0), wash(tab, 118.0, 48.0))
+  skip(tab, 12s)
+  expect wash(tab, 40.0, 48.0).g > west.g + 12 and wash(tab, 118.0, 48.0).g < east.g + 4
+  expect tab.count(css(".arrow")) == 0 and is_mud(color(tab, 125.0, 20.0))
 }

@@ -23,7 +23,7 @@ pub fn draw(edit pass: RenderPass, world: World, light: Light) {
 
 // In meters. A tuft grows as its worm fills up, and most of them stay small.
 fn plume_length(worm: Critter) -> F32 {
-  (0.42 + worm.quirk.powi(5) * 1.0) * (0.75 + worm.fullness * 0.35) * smoothstep(0, 1, worm.rooted)
+  (0.5 + worm.quirk.powi(4) * 1.05) * (0.75 + worm.fullness * 0.35) * smoothstep(0, 1, worm.rooted)
 }
 
 fn spark_radius(worm: Critter, light: Light) -> F32 {
@@ -37,7 +37,7 @@ fn quad(worm: Critter, light: Light) -> Quad {
 // The result is premultiplied.
 fn color_at(worm: Critter, pixel: Fragment, light: Light) -> Rgba {
   offset = pixel.position_2d() - worm.at
-  glint = smoothstep(1, 0.3, offset.length() / spark_radius(worm, light))
+  glint = smoothstep(1, 0.3, offset.length() / spark_radius(worm, light)) * (1 - worm.rooted * 0.7)
   spark = worm.lit(rgb(1.2, 0.12, 0.2), light).opaque() * glint
   if worm.rooted < 0.02 { return spark * worm.opacity }
 
@@ -61,9 +61,12 @@ fn plumes(worm: Critter, at: Vec2, light: Light) -> Rgba {
       + sin(light.time * 1.1 + worm.quirk * 70 + F32(k) * 2.1) * 0.22
     local = at.rotate(direction(angle)) * (1 + fract(worm.quirk * F32(k * 7 + 3)) * 0.4)
     (along, across) = (local.x, abs(local.y - local.x * local.x * 0.22))
-    barbs = sin((along - across * 1.2) * 55) * light.resolves(length * 0.06)
-    width = 0.025 + sqrt(saturate(1 - ((along - 0.6) / 0.4).powi(2))) * (0.135 + barbs * 0.03)
-    solid = light.coverage(max(across - width, abs(along - 0.5) - 0.5) * length)
+    barbs = sin((along - across * 1.2) * 48) * light.resolves(length * 0.09)
+    width = 0.02 + sqrt(saturate(1 - ((along - 0.6) / 0.4).powi(2))) * (0.08 + barbs * 0.05)
+
+    // A plume that's thinner than a pixel only covers part of it.
+    thinness = min(width * 2 * length / light.pixel, 1)
+    solid = light.coverage(max(across - width, abs(along - 0.5) - 0.5) * length) * thinness
     color = rgb(0.9, 0.25, 0.25).mix(red, smoothstep(0.05, 0.35, along))
       * (0.55 + along * 0.65 - across * 1.5 + barbs * 0.1)
     sum = sum.mix(color.opaque(), solid)

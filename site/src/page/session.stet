@@ -2,20 +2,26 @@
 import browser
 import gpu
 import graphics
-import shading { Camera2d, Vec2 }
+import shading { Vec2, vec2 }
 import ../art/scene { Scene }
-import ../sea/plain
 import ../sea/world { World }
+import ./camera { Camera }
+
+// What the viewer has asked for. The world is large and changes at every frame, so it's kept out of
+// the page's vars, and takes its orders from a queue.
+pub type Order = touch(Vec2) | turn_to(F32)
 
 var screen: HTMLCanvasElement? = none
 var scene: Scene? = none
+var orders: List<Order> = []
 pub var lacks_gpu = false
-var taps: List<Vec2> = []
-
-// `at` runs from (0, 0) to (1, 1) across the window.
-pub fn tap(at: Vec2) { @taps.push(at) }
+pub var lens = Camera()
 
 pub fn draw_on(canvas: HTMLCanvasElement) { @screen = canvas }
+
+pub fn order(wish: Order) { @orders.push(wish) }
+
+pub fn drag_view(from: Vec2, to: Vec2, scale: F32) { @lens.drag(from, to, scale) }
 
 // A browser may take its GPU away, as after a long sleep. Only the Scene goes with it, so the world
 // carries on from where it was once there's a GPU again.
@@ -43,12 +49,37 @@ task play {
     // A hidden tab gets no frames, so the gap is limited.
     seconds = F32(min(now - last_frame, 250.0) / 1000.0)
     last_frame = now
-    if edit @scene is some(stage) {
-      for at in replace(edit @taps, []) { _ = world.lower(:humpback, at * plain.size) }
-
-      world.advance(seconds)
-      graphics.resize_to_display(canvas, most_pixels: 3_000_000)
-      stage.draw(canvas, world, Camera2d { top_left: Vec2.zero(), size: plain.size })
-    }
+    if @scene is none { continue }
+    for wish in replace(edit @orders, []) { obey(wish, edit world) }
+    world.advance(seconds)
+    show(world, canvas, seconds)
   }
+}
+
+fn obey(wish: Order, edit world: World) {
+  match wish {
+    :touch(place) => touch(place, edit world)
+    :turn_to(heading) => world.turn_current(heading)
+  }
+}
+
+// Touching a whale takes a closer look at it, or backs away again. Touching the mud lowers one.
+fn touch(place: Vec2, edit world: World) {
+  if world.fall_at(place) is some(fall) {
+    if @lens.is_close() {
+      @lens.pull_back()
+    } else {
+      @lens.look_at(fall.whale.at, fall.whale.species.length * 0.95)
+    }
+  } else {
+    _ = world.lower(:humpback, place)
+  }
+}
+
+fn show(world: World, canvas: HTMLCanvasElement, seconds: F32) {
+  graphics.resize_to_display(canvas, most_pixels: 3_000_000)
+  @lens.resize(vec2(F32(canvas.client_width), F32(canvas.client_height)))
+  @lens.glide(seconds)
+  shown = @lens.shown()
+  if edit @scene is some(stage) { stage.draw(canvas, world, shown) }
 }

@@ -10,7 +10,7 @@ pub type Reserve = Int where 0 <= it <= 1_000_000
 pub table Kind | layer: Layer | capacity: Reserve | mouthful: Reserve | rummaging: Int
     | resting_cost: Reserve | feeding_cost: Reserve | swimming_cost: Reserve {
   hagfish  | :hide  | 600_000 | 2_800 | 40   | 70 | 500 | 900
-  amphipod | :flesh | 60_000  | 380 | 60 | 8 | 110 | 80
+  amphipod | :flesh | 60_000  | 380   | 60   | 8  | 110 | 80
   worm     | :bone  | 6_000   | 70    | 3000 | 1  | 10  | 4
 }
 

@@ -59,6 +59,10 @@ fn World.vacancy(self) -> WhaleId? {
   none
 }
 
+pub fn World.fall_at(self, place: Vec2) -> read Fall? {
+  @falls.first_where(fall => fall.is_within(1.5, place))
+}
+
 pub fn World.turn_current(edit self, heading: F32) { @current.goal = heading }
 
 // Things move at every step, however short, and the rules take their turn once a beat.

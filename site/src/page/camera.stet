@@ -1,0 +1,71 @@
+// The part of the plain that the window shows.
+import shading { Camera2d, Vec2, clamp, exp, mix, vec2 }
+import ../sea/plain
+
+const closest_zoom: F32 = 9.0
+
+// At a `zoom` of 1.0, the plain just covers the window.
+data Framing { center: Vec2 = plain.center, zoom: F32 = 1.0 }
+
+// `window` is its size in CSS pixels. What's shown is `now`, which glides toward `goal`.
+pub type Camera { window: Vec2 = plain.size, now: Framing = Framing {}, goal: Framing = Framing {} }
+
+pub fn Camera.new() -> Camera { Camera {} }
+
+pub fn Camera.resize(edit self, window: Vec2) {
+  @window = window.max(vec2(1, 1))
+  (@now, @goal) = (@limited(@now), @limited(@goal))
+}
+
+fn Camera.pixels_per_meter(self, zoom: F32) -> F32 {
+  (@window / plain.size).max_abs_component() * zoom
+}
+
+pub fn Camera.shown(self) -> Camera2d {
+  size = @window / @pixels_per_meter(@now.zoom)
+  Camera2d { top_left: @now.center - size / 2, size }
+}
+
+pub fn Camera.place_under(self, pixel: Vec2) -> Vec2 {
+  @shown().top_left + pixel / @pixels_per_meter(@now.zoom)
+}
+
+pub fn Camera.pixel_over(self, place: Vec2) -> Vec2 {
+  (place - @shown().top_left) * @pixels_per_meter(@now.zoom)
+}
+
+// What was under the pixel `from` goes to `to`, and everything grows by `scale` about it.
+pub fn Camera.drag(edit self, from: Vec2, to: Vec2, scale: F32) {
+  held = @place_under(from)
+  zoom = @limited(Framing { zoom: @now.zoom * scale }).zoom
+  @now = @limited(Framing { center: held - (to - @window / 2) / @pixels_per_meter(zoom), zoom })
+  @goal = @now
+}
+
+pub fn Camera.zoom_by(edit self, scale: F32) {
+  @goal = @limited(Framing { ..@goal, zoom: @goal.zoom * scale })
+}
+
+// Glides until something that's `span` meters across fits the window, whichever way it lies.
+pub fn Camera.look_at(edit self, center: Vec2, span: F32) {
+  zoom = min(@window.x, @window.y) / span / @pixels_per_meter(1)
+  @goal = @limited(Framing { center, zoom })
+}
+
+pub fn Camera.pull_back(edit self) { @goal = @limited(Framing { ..@goal, zoom: 1 }) }
+
+pub fn Camera.is_close(self) -> Bool { @goal.zoom > 1.05 }
+
+pub fn Camera.glide(edit self, seconds: F32) {
+  share = 1 - exp(seconds * -4)
+  zoom = 1 / mix(1 / @now.zoom, 1 / @goal.zoom, share)
+  @now = Framing { center: @now.center.mix(@goal.center, share), zoom }
+}
+
+// The camera can pull back until the whole plain is in view, and can't be moved off it.
+fn Camera.limited(self, wanted: Framing) -> Framing {
+  widest = min(@window.x / plain.size.x, @window.y / plain.size.y) / @pixels_per_meter(1)
+  zoom = clamp(wanted.zoom, widest, closest_zoom)
+  slack = (plain.size - @window / @pixels_per_meter(zoom)).max(Vec2.zero()) / 2
+  Framing { center: wanted.center.max(plain.center - slack).min(plain.center + slack), zoom }
+}

@@ -1,0 +1,81 @@
+// The canvas, and what the pointer does on it.
+import browser
+import shading { Vec2, vec2 }
+import extra/gestures { Motion }
+import ../sea/plain
+import ./session
+
+// A drag has to be this many pixels long before it shows a direction.
+const shortest_stroke: F32 = 12.0
+
+// A drag that's turning the current, in pixels.
+data Stroke { from: Vec2, to: Vec2 }
+
+var pointers = gestures.Pointers.new()
+var stroke: Stroke? = none
+
+fn pixel(x: F64, y: F64) -> Vec2 { vec2(F32(x), F32(y)) }
+
+// A plain drag turns the current. With a second finger, another button or Shift, it moves the view.
+fn press(event: PointerEvent) {
+  @pointers.press(event)
+  at = pixel(event.x, event.y)
+  is_plain = @pointers.count() == 1 and event.button == 0 and not event.shift
+  @stroke = if is_plain { Stroke { from: at, to: at } } else { none }
+}
+
+fn move(event: PointerEvent) {
+  motion = @pointers.move(event) else return
+  if edit @stroke is some(drawn) {
+    drawn.to = pixel(event.x, event.y)
+    if drawn.is_long_enough() { session.order(:turn_to(drawn.heading())) }
+  } else {
+    move_view(motion)
+  }
+}
+
+fn lift(event: PointerEvent) {
+  if @pointers.lift(event) and @stroke is not none {
+    session.order(:touch(session.lens.place_under(pixel(event.x, event.y))))
+  }
+
+  @stroke = none
+}
+
+fn move_view(motion: Motion) {
+  to = pixel(motion.x, motion.y)
+  session.drag_view(to - pixel(motion.dx, motion.dy), to, F32(motion.scale))
+}
+
+fn Stroke.is_long_enough(self) -> Bool { (@to - @from).length() > shortest_stroke }
+
+fn Stroke.heading(self) -> F32 { plain.angle_of(@to - @from) }
+
+pub view SeaView() {
+  <canvas
+    role="img"
+    aria-label="The deep sea floor from above, where scavengers gather at fallen whales."
+    on.mount={session.draw_on(element)}
+    on.pointerdown={press(event)}
+    on.pointermove={move(event)}
+    on.pointerup={lift(event)}
+    on.pointercancel={
+      @pointers.cancel(event)
+      @stroke = none
+    }
+    on.wheel.prevent={move_view(gestures.wheel(event, always_zooms: true))}
+    on.contextmenu={event.prevent_default()}
+  ></canvas>
+  if @stroke is some(drawn) and drawn.is_long_enough() { <Arrow drawn={drawn}/> }
+}
+
+view Arrow(drawn: Stroke) {
+  length = (drawn.to - drawn.from).length()
+
+  <svg class="overlay arrow" aria-hidden="true">
+    <g transform="translate({drawn.to.x} {drawn.to.y}) rotate({drawn.heading().to_degrees()})">
+      <line x1={-length} y1="0" x2="0" y2="0"/>
+      <polyline points="-12,-8 0,0 -12,8"/>
+    </g>
+  </svg>
+}
