@@ -4,6 +4,7 @@ import gpu
 import graphics
 import shading { Vec2, vec2 }
 import ../art/scene { Scene }
+import ../sea/nature { Nature }
 import ../sea/world { World }
 import ./camera { Camera }
 
@@ -41,7 +42,7 @@ task find_gpu {
 task play {
   run while @screen is some(canvas)
 
-  var world = World.new(1)
+  var world = World.opening(), nature = Nature()
   var last_frame = await Window.next_frame()
   loop {
     now = await Window.next_frame()
@@ -50,16 +51,20 @@ task play {
     seconds = F32(min(now - last_frame, 250.0) / 1000.0)
     last_frame = now
     if @scene is none { continue }
-    for wish in replace(edit @orders, []) { obey(wish, edit world) }
+    for wish in replace(edit @orders, []) { obey(wish, edit world, edit nature) }
+    nature.act(edit world, seconds)
     world.advance(seconds)
     show(world, canvas, seconds)
   }
 }
 
-fn obey(wish: Order, edit world: World) {
+fn obey(wish: Order, edit world: World, edit nature: Nature) {
   match wish {
     :touch(place) => touch(place, edit world)
-    :turn_to(heading) => world.turn_current(heading)
+    :turn_to(heading) => {
+      world.turn_current(heading)
+      nature.hold_the_current()
+    }
   }
 }
 

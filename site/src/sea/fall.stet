@@ -41,7 +41,9 @@ pub fn Fall.new(id: WhaleId, whale: Whale) -> Fall {
 
 fn seats_on_trunk(whale: Whale) -> List<Seat> {
   List.filled_by(1200, k => {
-    x = 0.01 + shading.random(k) * 0.94
+    // Every patch gets its share of seats, though the trunk ends partway through the last pair.
+    spread = shading.random(k)
+    x = spread - max(spread - 0.92, 0) * 0.6
     on_body = vec2(x, (shading.random(k + 5000) * 2 - 1) * whale.half_width(x))
     at = whale.to_plain(on_body)
 
@@ -92,6 +94,15 @@ fn share_left(patch: Patch, layer: Layer) -> F32 {
 }
 
 pub fn Fall.mean_depth(self) -> F32 { @depths.sum() / patch_count }
+
+// Skips ahead to when only the bones are left. All the rest is tallied as spent.
+pub fn Fall.strip(edit self, edit ledger: Ledger) {
+  @age = 120
+  for id in 0..patch_count {
+    for layer in [Layer.hide, :flesh] { ledger.rot(@id, id, layer, ledger.whales[@id].patches[id].left(layer)) }
+    @depths[id] = depth_of(ledger.whales[@id].patches[id])
+  }
+}
 
 // For one beat, whatever lies open rots a little, and gives off its smell.
 pub fn Fall.rot(self, edit ledger: Ledger, edit plume: Plume) {

@@ -3,9 +3,11 @@
 import math { tau }
 import random { Rng }
 import shading { Vec2, vec2 }
+import ../rules/carcass { patch_count }
 import ../rules/kinds { Caution, Kind }
 import ../rules/ledger { AnimalId, Ledger }
 import ./body { Body }
+import ./fall { Fall }
 import ./foraging { Surroundings, between }
 import ./plain
 import ./spine { Spine, joint_count }
@@ -100,10 +102,25 @@ fn Population.spawn(edit self, parent: AnimalId, edit ledger: Ledger, edit rng: 
 }
 
 fn Population.admit_stray(edit self, kind: Kind, edit ledger: Ledger, edit rng: Rng) {
-  id = @vacancy(kind, ledger) else return
-  ledger.admit(id, 50 + rng.below(101), kind.capacity * (20 + rng.below(60)) / 100)
   at = vec2(between(edit rng, 0.02, 0.98), between(edit rng, 0.03, 0.97)) * plain.size
+  _ = @admit(kind, at, edit ledger, edit rng)
+}
+
+// Brings strays straight to a whale, where they stay if it repays them, and otherwise swim off.
+pub fn Population.gather(edit self, kind: Kind, count: Size, fall: Fall, edit ledger: Ledger, edit rng: Rng) {
+  for _ in 0..count {
+    at = fall.whale.patch_center(rng.below(patch_count))
+    id = @admit(kind, at, edit ledger, edit rng) else return
+    ledger.arrive(id, fall.id)
+    @bodies[id].patience = between(edit rng, 4, 12)
+  }
+}
+
+fn Population.admit(edit self, kind: Kind, at: Vec2, edit ledger: Ledger, edit rng: Rng) -> AnimalId? {
+  id = try @vacancy(kind, ledger)
+  ledger.admit(id, 50 + rng.below(101), kind.capacity * (20 + rng.below(60)) / 100)
   @bodies[id] = Body { ..new_body(at, edit rng), is_stray: true }
+  id
 }
 
 fn Population.vacancy(self, kind: Kind, ledger: Ledger) -> AnimalId? {

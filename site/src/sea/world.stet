@@ -1,11 +1,12 @@
 // Everything on the plain, and how it moves on. None of it needs a GPU.
 import random { Rng }
-import shading { Vec2 }
+import shading { Vec2, direction, vec2 }
 import ../rules/animal { WhaleId, max_whales }
+import ../rules/kinds { Kind }
 import ../rules/ledger { Ledger }
 import ./current { Current }
 import ./fall { Fall }
-import ./foraging { Surroundings }
+import ./foraging { Surroundings, between }
 import ./landing
 import ./plume { Plume }
 import ./population { Population }
@@ -23,7 +24,7 @@ pub type World {
   pub readonly current: Current,
   pub readonly plume: Plume = Plume(),
   pub readonly time: F64 = 0.0,
-  whale_count: Int = 0,
+  pub readonly whale_count: Int = 0,
   beats: Int = 0,
   rng: Rng,
 }
@@ -38,6 +39,40 @@ pub fn World.new(seed: Int) -> World {
     current: Current.toward(0.15),
     rng,
   }
+}
+
+// What the viewer sees first: an old whale's skeleton, which its last swimmers are leaving, and a
+// new whale on its way down.
+pub fn World.opening() -> World {
+  var world = World.new(1)
+  _ = world.lower(:humpback, vec2(108, 58))
+  world.falls[0].strip(edit world.ledger)
+  for (kind, count) in [(Kind.hagfish, 22), (:amphipod, 220), (:worm, 380)] {
+    world.population.gather(kind, count, world.falls[0], edit world.ledger, edit world.rng)
+  }
+
+  world.advance(8)
+  _ = world.lower(:humpback, vec2(50, 44))
+  world.advance(1.5)
+  world
+}
+
+// Of a few clear places, the one with the most resting hagfish downstream of it.
+pub fn World.promising_place(edit self) -> Vec2 {
+  places = List.filled_by(8, _ => vec2(between(edit @rng, 25, 135), between(edit @rng, 22, 78)))
+  clear = places.filter(place => not @falls.any(fall => fall.is_within(20, place)))
+  clear.max_by(place => @audience(place)) else places[0]
+}
+
+fn World.audience(self, place: Vec2) -> Int {
+  var count = 0
+  for id in 0..population.room_for(:hagfish) {
+    way = (@population.bodies[id].at - place).normalize_or_zero()
+    is_downstream = way.dot(direction(@current.goal)) > 0.85
+    if is_downstream and @ledger.animals[id].activity == :resting { count += 1 }
+  }
+
+  count
 }
 
 // Lowers a whale as near to `at` as there's room, and returns false if there's none.
