@@ -3,24 +3,42 @@ import browser
 import gpu
 import graphics
 import shading { Vec2, vec2 }
+import widgets/toasts
 import ../art/scene { Scene }
 import ../sea/nature { Nature }
+import ../sea/whale { Species }
 import ../sea/world { World }
 import ./camera { Camera }
 
 // What the viewer has asked for. The world is large and changes at every frame, so it's kept out of
 // the page's vars, and takes its orders from a queue.
-pub type Order = touch(Vec2) | turn_to(F32)
+pub type Order = touch(Vec2) | lower_anywhere | turn_to(F32) | turn_by(F32)
+
+// `rate` is how many of the world's seconds pass in one of the viewer's.
+pub table Pace | rate: F32 {
+  paused | 0.0
+  steady | 1.0
+  fast | 5.0
+}
 
 var screen: HTMLCanvasElement? = none
 var scene: Scene? = none
 var orders: List<Order> = []
 pub var lacks_gpu = false
 pub var lens = Camera()
+pub var species = Species.humpback
+pub var pace = Pace.steady
+pub var heading: F32 = 0.0
 
 pub fn draw_on(canvas: HTMLCanvasElement) { @screen = canvas }
 
 pub fn order(wish: Order) { @orders.push(wish) }
+
+pub fn choose(chosen: Species) { @species = chosen }
+
+pub fn toggle_pace(wanted: Pace) { @pace = if @pace == wanted { :steady } else { wanted } }
+
+pub fn zoom_by(scale: F32) { @lens.zoom_by(scale) }
 
 pub fn drag_view(from: Vec2, to: Vec2, scale: F32) { @lens.drag(from, to, scale) }
 
@@ -52,8 +70,11 @@ task play {
     last_frame = now
     if @scene is none { continue }
     for wish in replace(edit @orders, []) { obey(wish, edit world, edit nature) }
-    nature.act(edit world, seconds)
-    world.advance(seconds)
+    if @pace != :paused {
+      nature.act(edit world, seconds * @pace.rate)
+      world.advance(seconds * @pace.rate)
+    }
+
     show(world, canvas, seconds)
   }
 }
@@ -61,10 +82,20 @@ task play {
 fn obey(wish: Order, edit world: World, edit nature: Nature) {
   match wish {
     :touch(place) => touch(place, edit world)
-    :turn_to(heading) => {
-      world.turn_current(heading)
-      nature.hold_the_current()
-    }
+    :lower_anywhere => lower(world.promising_place(), edit world)
+    :turn_to(goal) => world.turn_current(goal)
+    :turn_by(angle) => world.turn_current(world.current.goal + angle)
+  }
+
+  if wish is :turn_to(_) | :turn_by(_) { nature.hold_the_current() }
+}
+
+// A whale that came down while time stood still couldn't be seen, so lowering one ends a pause.
+fn lower(place: Vec2, edit world: World) {
+  if not world.lower(@species, place) {
+    toasts.show("There's no room for a {@species.name} whale until an old one has gone.")
+  } else if @pace == :paused {
+    @pace = :steady
   }
 }
 
@@ -77,7 +108,7 @@ fn touch(place: Vec2, edit world: World) {
       @lens.look_at(fall.whale.at, fall.whale.species.length * 0.95)
     }
   } else {
-    _ = world.lower(:humpback, place)
+    lower(place, edit world)
   }
 }
 
@@ -85,6 +116,7 @@ fn show(world: World, canvas: HTMLCanvasElement, seconds: F32) {
   graphics.resize_to_display(canvas, most_pixels: 3_000_000)
   @lens.resize(vec2(F32(canvas.client_width), F32(canvas.client_height)))
   @lens.glide(seconds)
+  @heading = world.current.heading
   shown = @lens.shown()
   if edit @scene is some(stage) { stage.draw(canvas, world, shown) }
 }

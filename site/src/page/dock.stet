@@ -1,0 +1,98 @@
+// The controls along the bottom of the window, and their keys.
+import icons { Icon }
+import math { pi, tau }
+import shading { modulo }
+import widgets/shortcuts { Command }
+import ../sea/whale { Species }
+import ./session
+
+pub type Control = lower | turn_left | turn_right | pause | hurry | zoom_in | zoom_out
+
+pub const commands: List<Command<Control>> = [
+  Command { id: :lower, label: "Lower a whale", keys: "w" },
+  Command { id: :turn_left, label: "Turn the current left", keys: "a" },
+  Command { id: :turn_right, label: "Turn the current right", keys: "d" },
+  Command { id: :pause, label: "Pause", keys: "p" },
+  Command { id: :hurry, label: "Fast forward", keys: "f" },
+  Command { id: :zoom_in, label: "Zoom in", keys: "i" },
+  Command { id: :zoom_out, label: "Zoom out", keys: "o" },
+]
+
+pub fn run(control: Control) {
+  match control {
+    :lower => session.order(:lower_anywhere)
+    :turn_left => session.order(:turn_by(pi / -4))
+    :turn_right => session.order(:turn_by(pi / 4))
+    :pause => session.toggle_pace(:paused)
+    :hurry => session.toggle_pace(:fast)
+    :zoom_in => session.zoom_by(1.6)
+    :zoom_out => session.zoom_by(1 / 1.6)
+  }
+}
+
+const compass_points: [Str; 8] = [
+  "east", "southeast", "south", "southwest", "west", "northwest", "north", "northeast",
+]
+
+fn compass_point(heading: F32) -> Str {
+  compass_points[(modulo(heading / tau + 1.0 / 16.0, 1) * 8).to_int_clamped(0, 7)]
+}
+
+pub view Dock() {
+  <div class="dock" role="group" aria-label="Controls">
+    <div class="glass">
+      <div class="segmented" role="group" aria-label="Species">
+        for species in Species.all {
+          <button aria-pressed={session.species == species} on.click={session.choose(species)}>
+            {species.label}
+          </button>
+        }
+      </div>
+      <button
+        class="primary"
+        data-tip="Or click where you want it"
+        data-tip-keys="W"
+        on.click={run(:lower)}
+      >
+        <Icon name={icons.arrow_down_to_line}/>"Lower a whale"
+      </button>
+    </div>
+    <div class="glass">
+      <Tool control={:turn_left}><Icon name={icons.rotate_ccw}/></Tool>
+      <span
+        class="compass"
+        role="img"
+        aria-label="The current flows {compass_point(session.heading)}"
+        data-tip="Drag the water to turn the current"
+      >
+        <span style.rotate="{session.heading}rad"><Icon name={icons.chevrons_right}/></span>
+      </span>
+      <Tool control={:turn_right}><Icon name={icons.rotate_cw}/></Tool>
+    </div>
+    <div class="glass">
+      <Tool control={:pause} aria-pressed={session.pace == :paused}>
+        <Icon name={icons.pause}/>
+      </Tool>
+      <Tool control={:hurry} aria-pressed={session.pace == :fast}>
+        <Icon name={icons.fast_forward}/>
+      </Tool>
+      <Tool control={:zoom_in}><Icon name={icons.zoom_in}/></Tool>
+      <Tool control={:zoom_out}><Icon name={icons.zoom_out}/></Tool>
+    </div>
+  </div>
+}
+
+// A button with an icon, which takes its name and its key from the list of commands.
+view Tool(control: Control, children: view(), ...button) {
+  command = commands.first_where(listed => listed.id == control) else return
+  <button
+    class="ghost icon"
+    aria-label={command.label}
+    data-tip={command.label}
+    data-tip-keys={command.keys.upper_ascii()}
+    on.click={run(control)}
+    ...
+  >
+    children()
+  </button>
+}

@@ -1,0 +1,41 @@
+import test_tabs { css, wait }
+import ./looking { open_sea }
+
+with test_tabs
+
+test "a heading is named by the nearest point of the compass" {
+  expect [F32(0.3), 0.5, -1.6, 3.1, -3.1, 6.2].map(heading => Text(compass_point(heading)))
+    == ["east", "southeast", "north", "west", "west", "east"]
+}
+
+test "the buttons and the keys turn the current, but not while it's paused" {
+  set_time_limit(10m)
+  tab = open_sea()
+  expect tab.name_of(css(".compass")) == "The current flows east"
+  tab.click("Turn the current right")
+  tab.press("d")
+  wait(2s)
+  expect tab.name_of(css(".compass")) == "The current flows south"
+
+  tab.press("p")
+  tab.click("Turn the current left")
+  wait(2s)
+  expect tab.name_of(css(".compass")) == "The current flows south"
+  tab.click("Pause")
+  wait(2s)
+  expect tab.name_of(css(".compass")) == "The current flows southeast"
+}
+
+test "the viewer is told when there's no room for another whale" {
+  set_time_limit(10m)
+  tab = open_sea()
+  tab.click("Lower a whale")
+  wait(200ms)
+  expect tab.count(css(".toast")) == 0
+  for _ in 0..6 { tab.click("Lower a whale") }
+  wait(200ms)
+  expect tab.has_text(
+    css(".toasts"),
+    "There's no room for a humpback whale until an old one has gone.",
+  )
+}
