@@ -13,6 +13,40 @@ canvas { position: fixed; inset: 0; width: 100%; height: 100%; touch-action: non
 .glass { background: rgb(4 14 24 / 72%); border: 1px solid rgb(160 210 230 / 13%); border-radius: 14px; pointer-events: auto; }
 .dock { position: fixed; inset: auto 8px 12px; display: flex; flex-wrap: wrap; justify-content: center; gap: 6px 8px; pointer-events: none; }
 .dock > .glass { display: flex; align-items: center; gap: 4px; padding: 4px; }
+.dock .segmented { background: rgb(160 210 230 / 8%); }
+.dock [aria-pressed=true] { background: rgb(111 232 207 / 22%); color: #e8fffa; }
 .compass { display: grid; place-items: center; width: 32px; height: 32px; border: 1px solid #4fd8bd80; border-radius: 50%; color: #6fe8cf; }
 .compass > span { display: grid; font-size: 20px; }
 .toasts { --toasts-inset: auto 1rem 7rem auto; }
+
+.heading { position: fixed; top: 16px; left: 20px; max-width: min(31rem, 100vw - 40px); pointer-events: none; text-shadow: 0 1px 8px #020a14, 0 0 2px #020a14; }
+.heading h1 { margin: 0; font: 400 1.75rem/1.2 Georgia, "Times New Roman", serif; letter-spacing: 0.01em; color: #f1ead8; }
+.heading p { margin: 2px 0 0; font: italic 1.05rem/1.35 Georgia, "Times New Roman", serif; color: #c4dde2; }
+.heading .hint { margin-top: 6px; font: 0.8rem/1.4 var(--font-sans); color: #8fadba; }
+
+.books { position: fixed; top: 12px; right: 12px; width: 216px; padding: 8px 12px; font-size: 12px; line-height: 1.45; font-variant-numeric: tabular-nums; }
+.books summary { display: flex; flex-wrap: wrap; justify-content: space-between; gap: 4px; padding: 0; font-size: inherit; }
+.books dl, .books ul { display: block; margin: 8px 0 0; padding: 0; list-style: none; }
+.books dl div, .books li { display: flex; flex-wrap: wrap; align-items: center; margin: 0; }
+.books dd, .books .feeding { margin: 0 0 0 auto; }
+.books dt { color: #a9c0ca; font-size: inherit; font-weight: normal; }
+.books .total, .books ul { margin-top: 5px; padding-top: 5px; border-top: 1px solid rgb(160 210 230 / 16%); }
+.books .name::first-letter { text-transform: uppercase; }
+.books small { width: 100%; padding-left: 14px; font-size: 10.5px; color: #8fa8b4; }
+.bar { display: flex; order: 1; gap: 1px; width: 100%; height: 6px; border-radius: 3px; overflow: hidden; }
+.bar > span { background: var(--swatch); }
+.swatched::before { content: ""; width: 8px; height: 8px; margin-right: 6px; border-radius: 50%; background: var(--swatch); }
+.of-hide { --swatch: #7f95bd; }
+.of-flesh { --swatch: #b85c62; }
+.of-bone { --swatch: #e6dcc0; }
+.of-animals { --swatch: #6fe8cf; }
+.of-spent { --swatch: #3b4d5c; }
+.of-hagfish { --swatch: #c9a3dc; }
+.of-amphipod { --swatch: #f3bb62; }
+.of-worm { --swatch: #f0404a; }
+
+@media (width < 760px) {
+  .heading { top: 10px; left: 12px; }
+  .heading h1 { font-size: 1.35rem; }
+  .books { top: auto; bottom: 112px; right: 8px; }
+}

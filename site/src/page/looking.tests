@@ -3,14 +3,14 @@ import shading { Vec2, vec2 }
 import test_tabs { BrowserTab, TestColor, css, open_blank_tab, wait }
 import ../sea/whale { Whale }
 
-// The window has the plain's shape, with this many pixels to the meter.
+// The usual window has the plain's shape, with this many pixels to the meter.
 pub const scale: F32 = 5.0
 
 // Opens the page, and lets it run for this long.
-pub fn open_sea(time: Duration = 300ms) -> BrowserTab {
+pub fn open_sea(time: Duration = 300ms, width: Int = 800, height: Int = 500) -> BrowserTab {
   tab = open_blank_tab()
   tab.add_gpu()
-  tab.resize(800, 500)
+  tab.resize(width, height)
   tab.set_frame_rate(10)
   tab.set_gpu_drawing(false)
   tab.visit("/")

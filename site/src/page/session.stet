@@ -9,6 +9,7 @@ import ../sea/nature { Nature }
 import ../sea/whale { Species }
 import ../sea/world { World }
 import ./camera { Camera }
+import ./report { Report }
 
 // What the viewer has asked for. The world is large and changes at every frame, so it's kept out of
 // the page's vars, and takes its orders from a queue.
@@ -29,6 +30,7 @@ pub var lens = Camera()
 pub var species = Species.humpback
 pub var pace = Pace.steady
 pub var heading: F32 = 0.0
+pub var figures: Report? = none
 
 pub fn draw_on(canvas: HTMLCanvasElement) { @screen = canvas }
 
@@ -61,7 +63,7 @@ task play {
   run while @screen is some(canvas)
 
   var world = World.opening(), nature = Nature()
-  var last_frame = await Window.next_frame()
+  var last_frame = await Window.next_frame(), last_report = F64.min_value()
   loop {
     now = await Window.next_frame()
 
@@ -76,13 +78,19 @@ task play {
     }
 
     show(world, canvas, seconds)
+
+    // The figures would be a blur if they changed at every frame.
+    if now - last_report >= 250.0 { (@figures, last_report) = (Report.of(world), now) }
   }
 }
 
 fn obey(wish: Order, edit world: World, edit nature: Nature) {
   match wish {
     :touch(place) => touch(place, edit world)
-    :lower_anywhere => lower(world.promising_place(), edit world)
+    :lower_anywhere => {
+      lower(world.promising_place(), edit world)
+      if @lens.is_close() { @lens.pull_back() }
+    }
     :turn_to(goal) => world.turn_current(goal)
     :turn_by(angle) => world.turn_current(world.current.goal + angle)
   }
@@ -115,6 +123,7 @@ fn touch(place: Vec2, edit world: World) {
 fn show(world: World, canvas: HTMLCanvasElement, seconds: F32) {
   graphics.resize_to_display(canvas, most_pixels: 3_000_000)
   @lens.resize(vec2(F32(canvas.client_width), F32(canvas.client_height)))
+  if world.falls.last() is some(newest) and not newest.has_landed() { @lens.notice(newest.whale.at) }
   @lens.glide(seconds)
   @heading = world.current.heading
   shown = @lens.shown()

@@ -10,7 +10,7 @@ const clearance: F32 = 12.0
 // Tries a few headings at `wanted`, and then works outward from it in a spiral.
 pub fn find(species: Species, wanted: Vec2, others: [Whale], seed: Int) -> Whale? {
   curl = (0.3 + random(seed) * 0.4) * (if random(seed + 1) < 0.5 { -1 } else { 1 })
-  for attempt in 0..1500 {
+  for attempt in 0..3000 {
     outward = direction(F32(attempt) * 2.4) * (sqrt(F32(attempt / 6)) * 5)
     tailward = direction((random(seed + 2) + F32(attempt) * 0.618) * tau)
     whale = Whale { species, at: wanted + outward, tailward, curl }

@@ -1,0 +1,49 @@
+// The title and the story so far, and the panel that says where the energy and the animals are.
+import ./report { Census, Report, plural }
+
+pub view Heading(story: Str) {
+  <header class="heading">
+    <h1>"A Whale Comes Down"</h1>
+    <p role="status">{story}</p>
+    <p class="hint">
+      "Click the mud to lower a whale, or a whale to look closer. Drag to turn the current."
+    </p>
+  </header>
+}
+
+pub view Books(figures: Report, has_room: Bool) {
+  var starts_open = has_room
+
+  <details class="books glass" open={@starts_open}>
+    <summary>"Where the energy is"<EnergyBar figures={figures}/></summary>
+    <dl>
+      for balance in figures.balances {
+        <div class="swatched of-{balance.account.name}">
+          <dt>{balance.account.label}</dt>
+          <dd>{balance.energy.with_commas()}</dd>
+        </div>
+      }
+      <div class="total"><dt>"From whales"</dt><dd>{figures.lowered.with_commas()}</dd></div>
+      <div><dt>"From stray animals"</dt><dd>{figures.brought.with_commas()}</dd></div>
+    </dl>
+    <ul>
+      for census in figures.census { <Diners census={census}/> }
+    </ul>
+  </details>
+}
+
+view EnergyBar(figures: Report) {
+  <span class="bar" aria-hidden="true">
+    for balance in figures.balances {
+      <span class="of-{balance.account.name}" style.flex-grow={balance.energy}></span>
+    }
+  </span>
+}
+
+view Diners(census: Census) {
+  <li class="swatched of-{census.kind.name}">
+    <span class="name">{plural(census.kind)}</span>
+    <span class="feeding">"{census.feeding} feeding"</span>
+    <small>"{census.resting} rest · {census.swimming} swim · {census.starved} starved"</small>
+  </li>
+}

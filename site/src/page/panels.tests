@@ -1,0 +1,68 @@
+import shading { vec2 }
+import test_tabs { BrowserTab, css, wait }
+import ../sea/world { World }
+import ./looking { is_skin, open_sea, pixel_color }
+
+with test_tabs
+
+fn numbers(tab: BrowserTab) -> List<Int> {
+  tab.texts(css(".books dd"))
+    .map(text => text.replace(",", "").to_int() else panic("{text} isn't a number"))
+}
+
+test "the books balance, and take in the chosen whale" {
+  set_time_limit(10m)
+  tab = open_sea()
+  expect tab.texts(css(".books dt")) == [
+    "In hide", "In flesh", "In bone", "In animals", "Spent", "From whales", "From stray animals",
+  ]
+
+  // One humpback is whole, and the other is down to its bones.
+  before = numbers(tab)
+  expect before[..2] == [16_800_000, 43_200_000] and before[5] == 2 * 81_600_000
+  expect before[..5].sum() == before[5] + before[6]
+  expect tab.texts(css(".heading [role=status]")) == ["A humpback whale is coming down."]
+
+  tab.click("Minke")
+  tab.click("Lower a whale")
+  wait(1s)
+  after = numbers(tab)
+  expect after[0] == before[0] + 8_400_000 and after[5] == before[5] + 40_800_000
+  expect after[..5].sum() == after[5] + after[6] and after[4] > before[4]
+  expect tab.texts(css(".heading [role=status]")) == ["A minke whale is coming down."]
+}
+
+test "the census counts the hagfish, who are soon feeding in fast forward" {
+  set_time_limit(10m)
+  tab = open_sea()
+  tab.click("Fast forward")
+  expect tab.texts(css(".books .name")) == ["Hagfish", "Amphipods", "Bone worms"]
+  expect tab.texts(css(".of-hagfish .feeding")) == ["0 feeding"]
+
+  // There are 64 at rest, and some of the 22 that left the old whale are still on their way.
+  var twin = World.opening()
+  twin.advance(0.1)
+  leaving =
+    twin.ledger.animals.count(animal => animal.kind == :hagfish and animal.activity == :leaving)
+  expect leaving > 0
+  expect tab.texts(css(".of-hagfish small")) == ["{86 - leaving} rest · {leaving} swim · 0 starved"]
+  wait(3s)
+  expect tab.texts(css(".of-hagfish .feeding")) != ["0 feeding"]
+  expect tab.texts(css(".heading [role=status]"))
+    == ["Hagfish are opening the humpback whale's hide."]
+}
+
+test "on a phone, the books start closed, the controls fit, and the view moves to the whale" {
+  set_time_limit(10m)
+  tab = open_sea(5s, width: 390, height: 800)
+  expect tab.is_visible("Where the energy is") and not tab.is_visible("In hide")
+  boxes = tab.bounding_boxes(css(".glass")) + [tab.bounding_box(css(".heading"))]
+  for k, box in boxes {
+    expect box.x >= 0.0 and box.x + box.width <= 390.0 and box.y + box.height <= 800.0
+    expect not boxes[..k].any(other => other.overlaps(box))
+  }
+
+  expect is_skin(pixel_color(tab, vec2(195, 44 * 8)))
+  tab.click("Where the energy is")
+  expect tab.is_visible("In hide")
+}

@@ -1,0 +1,96 @@
+// The figures and the words that the page shows about the world.
+import ../rules/kinds { Kind }
+import ../sea/fall { Fall }
+import ../sea/population
+import ../sea/world { World }
+
+// Where energy can be.
+pub table Account | label: Str {
+  hide            | "In hide"
+  flesh           | "In flesh"
+  bone            | "In bone"
+  animals         | "In animals"
+  spent           | "Spent"
+}
+
+pub data Balance { key account: Account, energy: Int }
+
+// `swimming` counts both those that are searching and those that are leaving.
+pub data Census { key kind: Kind, resting: Int, swimming: Int, feeding: Int, starved: Int }
+
+pub data Report {
+  story: Text,
+  balances: List<Balance>,
+  lowered: Int,
+  brought: Int,
+  census: List<Census>,
+}
+
+pub fn Report.of(world: World) -> Report {
+  Report {
+    story: story(world),
+    balances: Account.all.map(account => Balance { account, energy: energy_in(account, world) }),
+    lowered: world.ledger.lowered,
+    brought: world.ledger.brought,
+    census: Kind.all.map(kind => census_of(kind, world)),
+  }
+}
+
+fn energy_in(account: Account, world: World) -> Int {
+  match account {
+    :hide => world.ledger.whales.sum(whale => whale.left(:hide))
+    :flesh => world.ledger.whales.sum(whale => whale.left(:flesh))
+    :bone => world.ledger.whales.sum(whale => whale.left(:bone))
+    :animals => world.ledger.in_animals()
+    :spent => world.ledger.spent
+  }
+}
+
+fn census_of(kind: Kind, world: World) -> Census {
+  first = population.first_place(kind)
+  animals = world.ledger.animals[first..first + population.room_for(kind)]
+  Census {
+    kind,
+    resting: animals.count(animal => animal.activity == :resting),
+    swimming: animals.count(animal => animal.activity is :searching | :leaving),
+    feeding: animals.count(animal => animal.activity is :feeding(_)),
+    starved: world.population.starved[Int(kind)],
+  }
+}
+
+pub table plural(kind: Kind) -> Str {
+  :hagfish  => "hagfish"
+  :amphipod => "amphipods"
+  :worm     => "bone worms"
+}
+
+// What's happening at the newest whale.
+fn story(world: World) -> Text {
+  fall = world.falls.last() else return "Nothing has fallen for a long time. Everyone waits."
+  name = "{fall.whale.species.name} whale"
+  if not fall.has_landed() { return "A {name} is coming down." }
+
+  kind = next_diner(fall, world)
+  is_attended = world.ledger.crowd(kind, fall.id) > 0
+  if not is_attended and kind == :worm and fall.mean_depth() > 2.8 {
+    return "The last of the {name} is sinking into the mud."
+  }
+
+  if not is_attended {
+    return "The {name} is waiting for {plural(kind)}. Turn the current toward some."
+  }
+
+  match kind {
+    :hagfish => "Hagfish are opening the {name}'s hide."
+    :amphipod => "Amphipods are cleaning the flesh from the {name}."
+    :worm => "Bone worms are making a red garden of the {name}."
+  }
+}
+
+// The kind whose layer is the outermost that has more than scraps left.
+fn next_diner(fall: Fall, world: World) -> Kind {
+  carcass = world.ledger.whales[fall.id]
+  Kind.all.first_where(
+    kind => carcass.left(kind.layer) > fall.whale.species.bulk * kind.layer.richness * 2
+  ) else :worm
+}

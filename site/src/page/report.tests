@@ -1,0 +1,30 @@
+import shading { vec2 }
+
+test "the story follows a whale through each of its stages" {
+  set_time_limit(120s)
+  var world = World.new(1), told = List<Text>()
+  expect story(world) == "Nothing has fallen for a long time. Everyone waits."
+  expect world.lower(:humpback, vec2(55, 50))
+  for _ in 0..1500 {
+    if not told.has(story(world)) { told.push(story(world)) }
+    world.advance(0.1)
+  }
+
+  expect told == [
+    "A humpback whale is coming down.",
+    "The humpback whale is waiting for hagfish. Turn the current toward some.",
+    "Hagfish are opening the humpback whale's hide.",
+    "Amphipods are cleaning the flesh from the humpback whale.",
+    "Bone worms are making a red garden of the humpback whale.",
+  ]
+}
+
+test "the balances add up to all that has come in, and the census to all who are alive" {
+  var world = World.opening()
+  world.advance(40)
+  report = Report.of(world)
+  expect report.balances.all(balance => balance.energy > 0)
+  expect report.balances.sum(balance => balance.energy) == report.lowered + report.brought
+  expect report.census.sum(row => row.resting + row.swimming + row.feeding)
+    == world.ledger.animals.count(animal => animal.reserve > 0)
+}
