@@ -50,3 +50,13 @@ canvas { position: fixed; inset: 0; width: 100%; height: 100%; touch-action: non
   .heading h1 { font-size: 1.35rem; }
   .books { top: auto; bottom: 112px; right: 8px; }
 }
+
+.magnifier { position: fixed; width: 30px; height: 30px; translate: -50% -50%; border: 1.5px solid var(--swatch); border-radius: 50%; pointer-events: none; }
+.note { position: absolute; top: 24px; left: 24px; width: 168px; padding: 7px 10px; border-radius: 10px; background: rgb(4 14 24 / 88%); font-size: 12px; font-variant-numeric: tabular-nums; }
+.note.left { left: auto; right: 24px; }
+.note.above { top: auto; bottom: 24px; }
+.note strong { color: var(--swatch); }
+.note p { display: flex; justify-content: space-between; margin: 2px 0; color: #c4dde2; }
+.gauge { position: relative; height: 4px; margin: 3px 0; background: rgb(160 210 230 / 18%); }
+.gauge > div { height: 100%; background: var(--swatch); }
+.gauge > .notch { position: absolute; top: -3px; width: 2px; height: 10px; background: white; }

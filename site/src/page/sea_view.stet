@@ -3,13 +3,17 @@ import browser
 import shading { Vec2, vec2 }
 import extra/gestures { Motion }
 import ../sea/plain
+import ./magnifier { Magnifier }
 import ./session
 
 // A drag has to be this many pixels long before it shows a direction.
 const shortest_stroke: F32 = 12.0
 
-// A drag that's turning the current, in pixels.
-data Stroke { from: Vec2, to: Vec2 }
+// A press that lasts this many milliseconds is for the magnifier, since a finger can't hover.
+const long_press = 500.0
+
+// A press that may become a click, or a drag that turns the current. Its ends are in pixels.
+data Stroke { from: Vec2, to: Vec2, began: F64 }
 
 var pointers = gestures.Pointers.new()
 var stroke: Stroke? = none
@@ -21,11 +25,14 @@ fn press(event: PointerEvent) {
   @pointers.press(event)
   at = pixel(event.x, event.y)
   is_plain = @pointers.count() == 1 and event.button == 0 and not event.shift
-  @stroke = if is_plain { Stroke { from: at, to: at } } else { none }
+  @stroke = if is_plain { Stroke { from: at, to: at, began: event.time_stamp } } else { none }
+  magnifier.point_at(at)
 }
 
 fn move(event: PointerEvent) {
+  if @pointers.count() == 0 { magnifier.point_at(pixel(event.x, event.y)) }
   motion = @pointers.move(event) else return
+  magnifier.put_away()
   if edit @stroke is some(drawn) {
     drawn.to = pixel(event.x, event.y)
     if drawn.is_long_enough() { session.order(:turn_to(drawn.heading())) }
@@ -35,7 +42,8 @@ fn move(event: PointerEvent) {
 }
 
 fn lift(event: PointerEvent) {
-  if @pointers.lift(event) and @stroke is not none {
+  if @pointers.lift(event) and @stroke is some(held) and event.time_stamp - held.began < long_press {
+    magnifier.put_away()
     session.order(:touch(session.lens.place_under(pixel(event.x, event.y))))
   }
 
@@ -63,9 +71,11 @@ pub view SeaView() {
       @pointers.cancel(event)
       @stroke = none
     }
+    on.pointerleave={if not event.touch { magnifier.put_away() }}
     on.wheel.prevent={move_view(gestures.wheel(event, always_zooms: true))}
     on.contextmenu={event.prevent_default()}
   ></canvas>
+  <Magnifier/>
   if @stroke is some(drawn) and drawn.is_long_enough() { <Arrow drawn={drawn}/> }
 }
 

@@ -9,6 +9,7 @@ import ../sea/nature { Nature }
 import ../sea/whale { Species }
 import ../sea/world { World }
 import ./camera { Camera }
+import ./magnifier
 import ./report { Report }
 
 // What the viewer has asked for. The world is large and changes at every frame, so it's kept out of
@@ -125,6 +126,7 @@ fn show(world: World, canvas: HTMLCanvasElement, seconds: F32) {
   @lens.resize(vec2(F32(canvas.client_width), F32(canvas.client_height)))
   if world.falls.last() is some(newest) and not newest.has_landed() { @lens.notice(newest.whale.at) }
   @lens.glide(seconds)
+  magnifier.update(world, @lens, seconds)
   @heading = world.current.heading
   shown = @lens.shown()
   if edit @scene is some(stage) { stage.draw(canvas, world, shown) }

@@ -16,7 +16,7 @@ import ./plume { Plume }
 const reach: F32 = 5.0
 
 // A searcher can follow a smell that's fainter than any that would have woken it.
-const faintest_trail = 15
+pub const faintest_trail = 15
 
 pub data Surroundings { falls: [Fall], plume: read Plume, current: Current }
 

@@ -1,0 +1,66 @@
+// A note on one animal: what it's doing, and the sum that keeps it doing that.
+import shading { Vec2 }
+import ../rules/animal { Activity }
+import ../rules/kinds { Kind }
+import ../rules/ledger { AnimalId }
+import ../sea/foraging
+import ../sea/world { World }
+
+// An animal weighs something that it senses against a `limit`, and acts when that's crossed.
+pub data Weighing { label: Text, amount: Int, limit_label: Text, limit: Int }
+
+pub data Specimen { kind: Kind, at: Vec2, title: Text, percent_full: Int, weighing: Weighing? }
+
+// The living animal that's nearest to a place, if any is within reach. A hagfish is large, so it
+// counts as nearer than its head is.
+pub fn nearest(world: World, place: Vec2, reach: F32) -> AnimalId? {
+  var best: AnimalId? = none, shortest = reach
+  for id, animal in world.ledger.animals {
+    size: F32 = if animal.kind == :hagfish { 2 } else { 0 }
+    distance = (world.population.bodies[id].at - place).length() - size
+    if animal.activity != :gone and distance < shortest { (best, shortest) = (id, distance) }
+  }
+
+  best
+}
+
+pub fn Specimen.of(world: World, id: AnimalId) -> Specimen {
+  (animal, at) = (world.ledger.animals[id], world.population.bodies[id].at)
+  Specimen {
+    kind: animal.kind,
+    at,
+    title: "{name(animal.kind, animal.activity)}, {doing(animal.activity)}",
+    percent_full: (animal.reserve * 100).ceil_div(animal.kind.capacity),
+    weighing: weighing(world, id),
+  }
+}
+
+fn weighing(world: World, id: AnimalId) -> Weighing? {
+  animal = world.ledger.animals[id]
+  smell = world.plume.smell(animal.kind.layer, world.population.bodies[id].at)
+  match animal.activity {
+    :resting => Weighing { label: "Smell", amount: smell, limit_label: "Sets out above", limit: animal.threshold() }
+    :searching => Weighing { label: "Smell", amount: smell, limit_label: "Loses the trail below", limit: foraging.faintest_trail }
+    :feeding(whale) => {
+      open = world.ledger.whales[whale].open(animal.kind.layer)
+      share = kinds.share(animal.kind, open, world.ledger.crowd(animal.kind, whale))
+      Weighing { label: "Its share", amount: share, limit_label: "Cost of staying", limit: animal.cost() }
+    }
+    :leaving | :gone => none
+  }
+}
+
+table name(kind: Kind, activity: Activity) -> Str {
+  :hagfish  | _           => "Hagfish"
+  :amphipod | _           => "Amphipod"
+  :worm     | :feeding(_) => "Bone worm"
+  :worm     | _           => "Worm larva"
+}
+
+table doing(activity: Activity) -> Str {
+  :resting    => "resting"
+  :searching  => "searching"
+  :feeding(_) => "feeding"
+  :leaving    => "moving on"
+  :gone       => "starved"
+}
