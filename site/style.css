@@ -60,3 +60,10 @@ canvas { position: fixed; inset: 0; width: 100%; height: 100%; touch-action: non
 .gauge { position: relative; height: 4px; margin: 3px 0; background: rgb(160 210 230 / 18%); }
 .gauge > div { height: 100%; background: var(--swatch); }
 .gauge > .notch { position: absolute; top: -3px; width: 2px; height: 10px; background: white; }
+
+.guide { width: min(36rem, 100vw - 24px); background: #07141f; }
+.guide h2 { outline: none; font: 400 1.5rem Georgia, "Times New Roman", serif; }
+.guide ul { padding: 0; list-style: none; }
+.guide li::before { display: inline-block; }
+.guide footer { display: flex; align-items: center; justify-content: space-between; gap: 12px; }
+.guide p { color: inherit; }

@@ -4,9 +4,10 @@ import math { pi, tau }
 import shading { modulo }
 import widgets/shortcuts { Command }
 import ../sea/whale { Species }
+import ./guide { Guide }
 import ./session
 
-pub type Control = lower | turn_left | turn_right | pause | hurry | zoom_in | zoom_out
+pub type Control = lower | turn_left | turn_right | pause | hurry | zoom_in | zoom_out | help
 
 pub const commands: List<Command<Control>> = [
   Command { id: :lower, label: "Lower a whale", keys: "w" },
@@ -16,7 +17,10 @@ pub const commands: List<Command<Control>> = [
   Command { id: :hurry, label: "Fast forward", keys: "f" },
   Command { id: :zoom_in, label: "Zoom in", keys: "i" },
   Command { id: :zoom_out, label: "Zoom out", keys: "o" },
+  Command { id: :help, label: "Field guide", keys: "?" },
 ]
+
+var shows_guide = false
 
 pub fn run(control: Control) {
   match control {
@@ -27,6 +31,7 @@ pub fn run(control: Control) {
     :hurry => session.toggle_pace(:fast)
     :zoom_in => session.zoom_by(1.6)
     :zoom_out => session.zoom_by(1 / 1.6)
+    :help => @shows_guide = true
   }
 }
 
@@ -78,8 +83,10 @@ pub view Dock() {
       </Tool>
       <Tool control={:zoom_in}><Icon name={icons.zoom_in}/></Tool>
       <Tool control={:zoom_out}><Icon name={icons.zoom_out}/></Tool>
+      <Tool control={:help}><Icon name={icons.book_open}/></Tool>
     </div>
   </div>
+  if @shows_guide { <Guide on.close={@shows_guide = false}/> }
 }
 
 // A button with an icon, which takes its name and its key from the list of commands.

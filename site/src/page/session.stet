@@ -30,6 +30,7 @@ pub var lacks_gpu = false
 pub var lens = Camera()
 pub var species = Species.humpback
 pub var pace = Pace.steady
+pub var has_nature = true
 pub var heading: F32 = 0.0
 pub var figures: Report? = none
 
@@ -40,6 +41,8 @@ pub fn order(wish: Order) { @orders.push(wish) }
 pub fn choose(chosen: Species) { @species = chosen }
 
 pub fn toggle_pace(wanted: Pace) { @pace = if @pace == wanted { :steady } else { wanted } }
+
+pub fn set_nature(is_on: Bool) { @has_nature = is_on }
 
 pub fn zoom_by(scale: F32) { @lens.zoom_by(scale) }
 
@@ -74,7 +77,7 @@ task play {
     if @scene is none { continue }
     for wish in replace(edit @orders, []) { obey(wish, edit world, edit nature) }
     if @pace != :paused {
-      nature.act(edit world, seconds * @pace.rate)
+      if @has_nature { nature.act(edit world, seconds * @pace.rate) }
       world.advance(seconds * @pace.rate)
     }
 
