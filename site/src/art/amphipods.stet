@@ -40,22 +40,23 @@ fn quad(amphipod: Critter, light: Light) -> Quad {
 fn color_at(amphipod: Critter, pixel: Fragment, light: Light) -> Rgba? {
   // x runs from the tail to the head, and y from the back to the legs, along an arched spine.
   flat = (pixel.uv * 2 - vec2(1, 1)) * vec2(1, 0.7)
-  (x, y) = (flat.x, flat.y + 0.2 - flat.x * flat.x * (0.55 + amphipod.settled * 0.5))
+  tail_curl = smoothstep(-0.2, -0.9, flat.x) * (0.2 + amphipod.settled * 0.2)
+  (x, y) = (flat.x, flat.y + 0.2 - flat.x * flat.x * 0.35 - tail_curl)
   size = radius(amphipod)
-  plump = (0.17 + amphipod.fullness * 0.08) * (1 + x * 0.45)
-  width = plump * sqrt(saturate(1 - ((x + 0.08) / 0.66).powi(2)))
+  plump = (0.15 + amphipod.fullness * 0.08) * (0.45 + smoothstep(-0.75, 0.1, x) * 0.55)
+  width = plump * sqrt(saturate(1 - ((x + 0.08) / 0.66).powi(6)))
   outside = max(abs(y) - width, abs(x + 0.08) - 0.66)
   if outside > 0.45 { return none }
 
-  plates = 1 - smoothstep(0.6, 1, sin(x * 42 + y * 9)) * 0.35 * light.resolves(size * 0.1)
+  plates = 1 - smoothstep(0.6, 1, sin(x * 42 + y * 9)) * 0.5 * light.resolves(size * 0.1)
   eye = smoothstep(0.065, 0.04, vec2(x - 0.42, y + 0.02).length())
-  shell = rgb(0.95, 0.36, 0.06).mix(rgb(1.0, 0.72, 0.36), fract(amphipod.quirk * 13))
+  shell = rgb(0.95, 0.33, 0.08).mix(rgb(1.0, 0.66, 0.36), fract(amphipod.quirk * 13))
   color = shell * ((0.3 + facing(vec2(0, y / plump)).powi(2) * 0.85) * plates * (1 - eye * 0.9))
 
   solid = max(light.coverage(outside * size), limbs(amphipod, vec2(x, y), light))
   shadow = smoothstep(0.2, 0, outside) * 0.4
   (amphipod.lit(color, light) * solid).with_alpha(max(solid, shadow))
-    * (amphipod.opacity * mix(0.3, 1, unburied(amphipod)))
+    * (amphipod.opacity * mix(0.24, 1, unburied(amphipod)))
 }
 
 // The paddling legs and the antennae, which only show from close up.

@@ -26,9 +26,12 @@ pub fn develop(take blank: Frame, picture: Texture) {
 
     // A little dither keeps the dark gradients from breaking into bands.
     dither = 0.98 + fract(pixel.x * 0.7549 + pixel.y * 0.5698) * 0.04
-    (light * (vignette * dither)).map(amount => 1 - exp(amount * -1.35))
+    (light * (vignette * dither)).map(film_curve)
   }))
 }
+
+// Deepens the shadows, and lets bright colors fade gently to white.
+fn film_curve(amount: F32) -> F32 { max(1 - exp(amount * -1.9), 0.00001).pow(1.14) }
 
 fn blur(picture: Texture, uv: Vec2, radius: Vec2) -> Rgb {
   var sum = black

@@ -52,7 +52,7 @@ fn color_at(mark: Mark, pixel: Fragment, light: Light) -> Rgba {
   (along, across) = (pixel.uv.x * tau, (pixel.uv.y * 2 - 1) * half_width)
   turned_mud = rgb(0.1, 0.135, 0.14) * (light.at(mark.from) + rgb(0.25, 0.25, 0.25))
   if mark.kind != :hagfish {
-    stitch = smoothstep(-0.5, 0.6, cos(along * 4)) * line(across, 0.08, light)
+    stitch = smoothstep(-0.5, 0.6, cos(along * 6)) * line(across, 0.06, light)
     return (turned_mud * (stitch * 0.75)).with_alpha(0)
   }
 

@@ -52,7 +52,10 @@ pub fn wash(tab: BrowserTab, place: Vec2) -> TestColor {
 
 // The colors at 60 places along a whale's back.
 pub fn colors_on(tab: BrowserTab, whale: Whale) -> List<TestColor> {
-  List.filled_by(60, k => color(tab, whale.to_plain(vec2(0.1 + F32(k) * 0.011, F32(k % 3 - 1) * 0.02))))
+  List.filled_by(
+    60,
+    k => color(tab, whale.to_plain(vec2(0.1 + F32(k) * 0.011, F32(k % 3 - 1) * 0.02))),
+  )
 }
 
 pub fn is_mud(seen: TestColor) -> Bool { seen.r < seen.g < seen.b and 25 < seen.b < 110 }
@@ -60,13 +63,21 @@ pub fn is_mud(seen: TestColor) -> Bool { seen.r < seen.g < seen.b and 25 < seen.
 // Skin is a slate blue, where lit mud is nearer to green.
 pub fn is_skin(seen: TestColor) -> Bool { seen.b - seen.g > seen.g - seen.r > 0 and seen.r > 50 }
 
-pub fn is_flesh(seen: TestColor) -> Bool { 70 < seen.r < 180 and seen.r > seen.g + 30 and seen.g > seen.b - 15 }
+pub fn is_flesh(seen: TestColor) -> Bool {
+  70 < seen.r < 180 and seen.r > seen.g + 30 and seen.g > seen.b - 15
+}
 
-pub fn is_bone(seen: TestColor) -> Bool { seen.r > 130 and seen.r - 25 < seen.g <= seen.r + 5 and seen.b < seen.g }
+pub fn is_bone(seen: TestColor) -> Bool {
+  seen.r > 130 and seen.r - 25 < seen.g <= seen.r + 5 and seen.b < seen.g
+}
 
 // Only a hagfish is lilac, with less green than either red or blue.
-pub fn is_hagfish(seen: TestColor) -> Bool { seen.r > seen.g + 5 and seen.b > seen.g + 15 and seen.r > 70 }
+pub fn is_hagfish(seen: TestColor) -> Bool {
+  seen.r > seen.g + 5 and seen.b > seen.g + 15 and seen.r > 70
+}
 
-pub fn is_amphipod(seen: TestColor) -> Bool { seen.r > 180 and seen.g > 130 and seen.b < seen.r - 65 }
+pub fn is_amphipod(seen: TestColor) -> Bool {
+  seen.r > 180 and seen.g > 130 and seen.b < seen.r - 65
+}
 
 pub fn is_worm(seen: TestColor) -> Bool { seen.r > 130 and seen.r > seen.g * 2 }

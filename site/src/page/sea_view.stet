@@ -42,7 +42,9 @@ fn move(event: PointerEvent) {
 }
 
 fn lift(event: PointerEvent) {
-  if @pointers.lift(event) and @stroke is some(held) and event.time_stamp - held.began < long_press {
+  if @pointers.lift(event)
+      and @stroke is some(held)
+      and event.time_stamp - held.began < long_press {
     magnifier.put_away()
     session.order(:touch(session.lens.place_under(pixel(event.x, event.y))))
   }

@@ -18,9 +18,9 @@ pub type Order = touch(Vec2) | lower_anywhere | turn_to(F32) | turn_by(F32)
 
 // `rate` is how many of the world's seconds pass in one of the viewer's.
 pub table Pace | rate: F32 {
-  paused | 0.0
-  steady | 1.0
-  fast | 5.0
+  paused       | 0.0
+  steady       | 1.0
+  fast         | 5.0
 }
 
 var screen: HTMLCanvasElement? = none
@@ -40,7 +40,9 @@ pub fn order(wish: Order) { @orders.push(wish) }
 
 pub fn choose(chosen: Species) { @species = chosen }
 
-pub fn toggle_pace(wanted: Pace) { @pace = if @pace == wanted { :steady } else { wanted } }
+pub fn toggle_pace(wanted: Pace) {
+  @pace = if @pace == wanted { :steady } else { wanted }
+}
 
 pub fn set_nature(is_on: Bool) { @has_nature = is_on }
 
@@ -127,7 +129,10 @@ fn touch(place: Vec2, edit world: World) {
 fn show(world: World, canvas: HTMLCanvasElement, seconds: F32) {
   graphics.resize_to_display(canvas, most_pixels: 3_000_000)
   @lens.resize(vec2(F32(canvas.client_width), F32(canvas.client_height)))
-  if world.falls.last() is some(newest) and not newest.has_landed() { @lens.notice(newest.whale.at) }
+  if world.falls.last() is some(newest) and not newest.has_landed() {
+    @lens.notice(newest.whale.at)
+  }
+
   @lens.glide(seconds)
   magnifier.update(world, @lens, seconds)
   @heading = world.current.heading

@@ -39,12 +39,27 @@ fn weighing(world: World, id: AnimalId) -> Weighing? {
   animal = world.ledger.animals[id]
   smell = world.plume.smell(animal.kind.layer, world.population.bodies[id].at)
   match animal.activity {
-    :resting => Weighing { label: "Smell", amount: smell, limit_label: "Sets out above", limit: animal.threshold() }
-    :searching => Weighing { label: "Smell", amount: smell, limit_label: "Loses the trail below", limit: foraging.faintest_trail }
+    :resting => Weighing {
+      label: "Smell",
+      amount: smell,
+      limit_label: "Sets out above",
+      limit: animal.threshold(),
+    }
+    :searching => Weighing {
+      label: "Smell",
+      amount: smell,
+      limit_label: "Loses the trail below",
+      limit: foraging.faintest_trail,
+    }
     :feeding(whale) => {
       open = world.ledger.whales[whale].open(animal.kind.layer)
       share = kinds.share(animal.kind, open, world.ledger.crowd(animal.kind, whale))
-      Weighing { label: "Its share", amount: share, limit_label: "Cost of staying", limit: animal.cost() }
+      Weighing {
+        label: "Its share",
+        amount: share,
+        limit_label: "Cost of staying",
+        limit: animal.cost(),
+      }
     }
     :leaving | :gone => none
   }

@@ -99,7 +99,10 @@ pub fn Fall.mean_depth(self) -> F32 { @depths.sum() / patch_count }
 pub fn Fall.strip(edit self, edit ledger: Ledger) {
   @age = 120
   for id in 0..patch_count {
-    for layer in [Layer.hide, :flesh] { ledger.rot(@id, id, layer, ledger.whales[@id].patches[id].left(layer)) }
+    for layer in [Layer.hide, :flesh] {
+      ledger.rot(@id, id, layer, ledger.whales[@id].patches[id].left(layer))
+    }
+
     @depths[id] = depth_of(ledger.whales[@id].patches[id])
   }
 }

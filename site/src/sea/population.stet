@@ -107,7 +107,14 @@ fn Population.admit_stray(edit self, kind: Kind, edit ledger: Ledger, edit rng: 
 }
 
 // Brings strays straight to a whale, where they stay if it repays them, and otherwise swim off.
-pub fn Population.gather(edit self, kind: Kind, count: Size, fall: Fall, edit ledger: Ledger, edit rng: Rng) {
+pub fn Population.gather(
+  edit self,
+  kind: Kind,
+  count: Size,
+  fall: Fall,
+  edit ledger: Ledger,
+  edit rng: Rng,
+) {
   for _ in 0..count {
     at = fall.whale.patch_center(rng.below(patch_count))
     id = @admit(kind, at, edit ledger, edit rng) else return
@@ -116,7 +123,13 @@ pub fn Population.gather(edit self, kind: Kind, count: Size, fall: Fall, edit le
   }
 }
 
-fn Population.admit(edit self, kind: Kind, at: Vec2, edit ledger: Ledger, edit rng: Rng) -> AnimalId? {
+fn Population.admit(
+  edit self,
+  kind: Kind,
+  at: Vec2,
+  edit ledger: Ledger,
+  edit rng: Rng,
+) -> AnimalId? {
   id = try @vacancy(kind, ledger)
   ledger.admit(id, 50 + rng.below(101), kind.capacity * (20 + rng.below(60)) / 100)
   @bodies[id] = Body { ..new_body(at, edit rng), is_stray: true }

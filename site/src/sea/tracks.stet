@@ -35,7 +35,8 @@ pub fn Tracks.record(edit self, animals: [Animal], bodies: [Body], time: F32) {
 // after its first beats, and so isn't joined to that of the animal whose place it took.
 fn leaves_a_track(animal: Animal, body: Body) -> Bool {
   is_low = animal.kind == :hagfish or (animal.kind == :amphipod and body.quirk < 0.22)
-  is_low and body.age > 0.25 and animal.activity is :searching | :leaving
+  is_arriving = animal.activity is :feeding(_) and body.since < 1.2
+  is_low and body.age > 0.25 and (is_arriving or animal.activity is :searching | :leaving)
 }
 
 fn Tracks.add(edit self, mark: Mark) {
