@@ -20,6 +20,7 @@ canvas { position: fixed; inset: 0; width: 100%; height: 100%; touch-action: non
 .toasts { --toasts-inset: auto 1rem 7rem auto; }
 
 .heading { position: fixed; top: 16px; left: 20px; max-width: min(31rem, 100vw - 40px); pointer-events: none; text-shadow: 0 1px 8px #020a14, 0 0 2px #020a14; }
+.heading::before { content: ""; position: absolute; inset: -60px -120px -70px -120px; z-index: -1; background: radial-gradient(closest-side, rgb(3 10 18 / 65%) 35%, transparent); }
 .heading h1 { margin: 0; font: 400 1.75rem/1.2 Georgia, "Times New Roman", serif; letter-spacing: 0.01em; color: #f1ead8; }
 .heading p { margin: 2px 0 0; font: italic 1.05rem/1.35 Georgia, "Times New Roman", serif; color: #c4dde2; }
 .heading .hint { margin-top: 6px; font: 0.8rem/1.4 var(--font-sans); color: #8fadba; }

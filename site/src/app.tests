@@ -93,7 +93,7 @@ test "a click on a skeleton zooms in, where each hagfish track is a groove betwe
   whale = twin.falls[0].whale
   var lens = Camera()
   lens.resize(vec2(800, 500))
-  lens.look_at(whale.at, 42 * 0.95)
+  lens.look_at(whale.at, 42 * 1.15)
   lens.glide(9)
   click(tab, whale.at)
   skip(tab, 3s)

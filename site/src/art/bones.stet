@@ -8,8 +8,9 @@ import ./light { Light, facing, mottle, toward_lamp }
 
 const shadow_reach: F32 = 0.5
 
-// `depth` is how far the diners have got in the bone's patch, as in a Fall.
-data Sprite { bone: Bone, depth: F32 }
+// `depth` is how far the diners have got in the bone's patch, as in a Fall. `remaining` fades from
+// 1.0 once the worms have nearly finished the whole skeleton.
+data Sprite { bone: Bone, depth: F32, remaining: F32 }
 
 pub fn draw(edit pass: RenderPass, falls: [Fall], light: Light) {
   bones = gpu.Buffer.of(sprites(falls))
@@ -23,9 +24,10 @@ pub fn draw(edit pass: RenderPass, falls: [Fall], light: Light) {
 
 // A whale's bones aren't drawn until there's a hole to see them through.
 fn sprites(falls: [Fall]) -> List<Sprite> {
-  falls
-    .filter(fall => fall.depths.any(depth => depth > 1.5))
-    .flat_map(fall => fall.bones.map(bone => Sprite { bone, depth: fall.depths[bone.patch] }))
+  falls.filter(fall => fall.depths.any(depth => depth > 1.5)).flat_map(fall => {
+    remaining = fall.remaining()
+    fall.bones.map(bone => Sprite { bone, depth: fall.depths[bone.patch], remaining })
+  })
 }
 
 fn Sprite.quad(self) -> Quad {
@@ -58,9 +60,9 @@ fn Sprite.color_at(self, pixel: Fragment, light: Light) -> Rgba {
   lit = facing(offset / worn * 0.92)
   color = ivory(place, @depth, pits) * (0.1 + lit * lit * 1.05) * light.at(place)
 
-  // What the worms have finished with sinks into the mud.
-  remaining = smoothstep(3.0, 2.93, @depth + (pits - 1) * 0.03 * smoothstep(3.0, 2.97, @depth))
-  (color * solid).with_alpha(max(solid, shadow)) * remaining
+  // A bone that the worms have finished with settles halfway into the mud.
+  (color * solid).with_alpha(max(solid, shadow))
+    * (@remaining * mix(1, 0.6, smoothstep(2.9, 3, @depth)))
 }
 
 // A bone is pink when it's first bared, then bleaches, and is stained as the worms bore into it.

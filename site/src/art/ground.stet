@@ -10,10 +10,15 @@ import ./light { Light, mottle }
 const cloud_seconds: F32 = 8.0
 
 // `depth` is the mean of the Fall's, and `since` is the time since it touched the floor.
-data Imprint { whale: Whale, depth: F32, since: F32 }
+data Imprint { whale: Whale, depth: F32, since: F32, remaining: F32 }
 
 fn Imprint.of(fall: Fall) -> Imprint {
-  Imprint { whale: fall.whale, depth: fall.mean_depth(), since: fall.age - sinking_seconds + 0.6 }
+  Imprint {
+    whale: fall.whale,
+    depth: fall.mean_depth(),
+    since: fall.age - sinking_seconds + 0.6,
+    remaining: fall.remaining(),
+  }
 }
 
 pub fn draw_stains(edit pass: RenderPass, falls: [Fall], light: Light) {
@@ -57,7 +62,7 @@ fn Imprint.stain_at(self, pixel: Fragment, light: Light) -> Rgba {
     mottle(place * 1.3) * 0.62 + noise(place * 6) * 0.16 + fringe * 0.33,
   ) * saturate(fringe * 4)
   mat = rgb(0.3, 0.33, 0.3).mix(rgb(0.45, 0.26, 0.04), smoothstep(0.45, 0.7, noise(place * 0.3)))
-  (mat * light.at(place) * lace).with_alpha(max(black_mud, lace)) * smoothstep(3.0, 2.88, @depth)
+  (mat * light.at(place) * lace).with_alpha(max(black_mud, lace)) * @remaining
 }
 
 fn Imprint.drift(self, light: Light) -> Vec2 { light.current.mean() * (@since * @since * 0.035) }

@@ -87,7 +87,7 @@ fn Scene.draw_floor(self, edit pass: RenderPass, world: World, light: Light) {
   )
 }
 
-// A lamp comes on over each whale as it sinks, and dims as the last of its bones go.
+// A lamp comes on over each whale as it sinks, and dims as its bones are eaten.
 fn pools_of_light(world: World) -> [Pool; 8] {
   var pools = [Pool {}; 8]
   for fall in world.falls {
@@ -95,7 +95,8 @@ fn pools_of_light(world: World) -> [Pool; 8] {
     pools[fall.id] = Pool {
       at: fall.whale.at,
       radius,
-      strength: smoothstep(0, 2.5, fall.age) * smoothstep(3, 2.8, fall.mean_depth()) * 1.5,
+      strength: smoothstep(0, 2.5, fall.age) * fall.remaining()
+        * (1.4 - smoothstep(2, 3, fall.mean_depth()) * 0.9),
     }
   }
 

@@ -36,17 +36,18 @@ pub fn drift(edit all: gpu.Buffer<Knot>, world: World, seconds: F32) {
   all.each((k, edit knot) => {
     (wisp, turn) = (u32.wrap(k) / knots_per_wisp, u32.wrap(k) % knots_per_wisp)
     age = modulo(clock - F32(turn) * (lifetime / knots_per_wisp), lifetime)
+    var adrift = seconds
     if age < knot.age {
       source = sources.items().get(wisp) else Source {}
       waver = noise(vec2(F32(wisp), (current.time - age) * 0.4))
-      knot.at = source.at + direction(waver * 9) * 0.5 + current.at(source.at) * age
+      knot.at = source.at + direction(waver * 9) * 0.5
       knot.color = source.color * (0.25 + waver * waver * 2)
-    } else {
-      // The wisps fan out at about the rate that the plume spreads.
-      fanning = current.mean().perpendicular() * ((random(wisp) - 0.5) * 1.3 / sqrt(1 + age))
-      knot.at += (current.at(knot.at) + turbulence(knot.at, current) + fanning) * seconds
+      adrift = age
     }
 
+    // The wisps fan out at about the rate that the plume spreads.
+    fanning = current.mean().perpendicular() * ((random(wisp) - 0.5) * 1.3 / sqrt(1 + age))
+    knot.at += (current.at(knot.at) + turbulence(knot.at, current) + fanning) * adrift
     knot.age = age
   })
 }

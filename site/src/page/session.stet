@@ -119,7 +119,7 @@ fn touch(place: Vec2, edit world: World) {
     if @lens.is_close() {
       @lens.pull_back()
     } else {
-      @lens.look_at(fall.whale.at, fall.whale.species.length * 0.95)
+      @lens.look_at(fall.whale.at, fall.whale.species.length * 1.15)
     }
   } else {
     lower(place, edit world)

@@ -1,6 +1,6 @@
 // A whale that's been lowered. Its energy is in the ledger, and this is the rest of it.
 import random { Rng }
-import shading { Vec2, Vec3, mix, saturate, vec2, vec3 }
+import shading { Vec2, Vec3, mix, saturate, smoothstep, vec2, vec3 }
 import ../rules/animal { WhaleId }
 import ../rules/carcass { Carcass, Layer, Patch, patch_count }
 import ../rules/ledger { Ledger }
@@ -53,14 +53,15 @@ fn seats_on_trunk(whale: Whale) -> List<Seat> {
   })
 }
 
-// A swimmer glances at a few seats, and picks one that's near and has plenty left. A worm takes
-// whichever it drifts onto, so a garden spreads over all of the bare bone.
+// A swimmer glances at a few seats, and picks one that's near and has plenty left. A larva doesn't
+// mind how far it drifts, so a garden spreads over all of the bare bone.
 pub fn Fall.find_seat(self, layer: Layer, from: Vec2, carcass: Carcass, edit rng: Rng) -> Seat? {
-  glanced = if layer == :bone { rng.sample(@bone_seats, 1) } else { rng.sample(@trunk_seats, 5) }
+  glanced = if layer == :bone { rng.sample(@bone_seats, 2) } else { rng.sample(@trunk_seats, 5) }
   open = glanced.filter(seat => carcass.patches[seat.patch].open(layer) > 0)
   open.min_by(seat => {
     plenty = share_left(carcass.patches[seat.patch], layer) + 0.3
-    ((seat.at - from).length() + 4) / plenty
+    effort = if layer == :bone { 1 } else { (seat.at - from).length() + 4 }
+    effort / plenty
   })
 }
 
@@ -92,6 +93,9 @@ fn depth_of(patch: Patch) -> F32 {
 fn share_left(patch: Patch, layer: Layer) -> F32 {
   F32(patch.left(layer)) / F32(patch.bulk * layer.richness)
 }
+
+// This is 1.0 until even the richest patch is nearly finished, and then fades to 0.0.
+pub fn Fall.remaining(self) -> F32 { smoothstep(2.999, 2.95, @depths.min() else 3) }
 
 pub fn Fall.mean_depth(self) -> F32 { @depths.sum() / patch_count }
 

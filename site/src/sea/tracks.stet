@@ -10,7 +10,7 @@ pub const most_marks = 16_384
 const stride: F32 = 2.2
 
 // The current smooths a mark away in this many seconds.
-const fading_seconds: F32 = 240.0
+const fading_seconds: F32 = 180.0
 
 pub data Mark { from: Vec2, to: Vec2, time: F32, kind: Kind }
 

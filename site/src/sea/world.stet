@@ -126,5 +126,5 @@ fn World.beat(edit self) {
   around = Surroundings { falls: @falls, plume: @plume, current: @current }
   @population.beat(edit @ledger, around, edit @rng)
   @tracks.record(@ledger.animals, @population.bodies, F32(@time))
-  @falls.retain(fall => @ledger.whales[fall.id].energy() > 0 or fall.mean_depth() < 2.999)
+  @falls.retain(fall => @ledger.whales[fall.id].energy() > 0 or fall.remaining() > 0)
 }
