@@ -20,6 +20,11 @@ test "the first screen has mud, a whale, a red garden on bones, and resting hagf
   garden = colors_on(tab, twin.falls[0].whale)
   expect garden.count(is_bone) > 5 and garden.count(is_worm) > 5
 
+  // The mud is stained black beside the backbone.
+  skeleton = twin.falls[0].whale
+  expect wash(tab, skeleton.to_plain(vec2(0.6, 0.1))).g + 10
+    < wash(tab, skeleton.to_plain(vec2(0.6, 0.27))).g
+
   in_the_open = twin.population.spines[..30].filter(backbone => {
     head = backbone.joints[0]
     80 < head.x < 120 and 25 < head.y < 80
@@ -58,6 +63,14 @@ test "a whale's smell turns the water green downstream, and a drag sends it the 
   (clean_west, clean_east) = (wash(tab, west).g, wash(tab, east).g)
   skip(tab, 10s)
   expect wash(tab, east).g > clean_east + 12 and wash(tab, west).g < clean_west + 4
+
+  // A wisp is a thin line that's greener than the water on both sides of it.
+  across =
+    List.filled_by(70, k => color(tab, vec2(72, 30 + F32(k) * 0.4))).map(seen => seen.g - seen.r)
+  expect List
+      .filled_by(66, k => across[k + 2] - max(across[k], across[k + 4]))
+      .count(peak => peak > 8)
+    > 2
 
   point(tab, vec2(100, 30))
   tab.pointer_down()

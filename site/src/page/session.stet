@@ -25,6 +25,7 @@ pub table Pace | rate: F32 {
 
 var screen: HTMLCanvasElement? = none
 var scene: Scene? = none
+var whales_noticed = 0
 var orders: List<Order> = []
 pub var lacks_gpu = false
 pub var lens = Camera()
@@ -129,8 +130,9 @@ fn touch(place: Vec2, edit world: World) {
 fn show(world: World, canvas: HTMLCanvasElement, seconds: F32) {
   graphics.resize_to_display(canvas, most_pixels: 3_000_000)
   @lens.resize(vec2(F32(canvas.client_width), F32(canvas.client_height)))
-  if world.falls.last() is some(newest) and not newest.has_landed() {
+  if world.whale_count > @whales_noticed and world.falls.last() is some(newest) {
     @lens.notice(newest.whale.at)
+    @whales_noticed = world.whale_count
   }
 
   @lens.glide(seconds)

@@ -140,3 +140,19 @@ test "the picture's depths never show a layer that the ledger has covered" {
 
   expect world.falls[0].mean_depth() > 2
 }
+
+test "a resting animal wakes just when its own layer's smell, where it lies, passes its threshold" {
+  var world = World.opening(), woken = [0; 3]
+  for _ in 0..400 {
+    (before, beats) = (world.ledger.animals, world.beats)
+    world.advance(0.1)
+    for id, animal in world.ledger.animals {
+      if world.beats == beats or before[id].activity != :resting or animal.reserve == 0 { continue }
+      smell = world.plume.smell(animal.kind.layer, world.population.bodies[id].at)
+      expect (animal.activity == :searching) == (smell > before[id].threshold())
+      if animal.activity == :searching { woken[Int(animal.kind)] += 1 }
+    }
+  }
+
+  expect woken.all(count => count > 10)
+}
