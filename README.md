@@ -41,7 +41,7 @@ These are only tested:
   a lost gamble costs more than waiting, and that strays keep each kind from dying out.
 - That whales never land on each other, and that the figures on the page add up.
 - The picture. Tests open the page with a GPU and look for the mud, skin, flesh, bones, each kind of
-  animal, the smell, the tracks and the cloud of silt. That GPU is drawn in software, so the frame
+  animal, the smell, the tracks, the stain and the silt. That GPU is drawn in software, so the frame
   rate on a real one hasn't been measured.
 
 ## What the brief left open

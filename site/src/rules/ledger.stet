@@ -60,6 +60,7 @@ pub fn Ledger.crowd(self, kind: Kind, whale: WhaleId) -> Size { @crowds[whale][I
 pub fn Ledger.lower(edit self, whale: WhaleId, bulk: Bulk) {
   require @whales[whale].energy() == 0
   claim @whales[whale] == Carcass.new(bulk)
+  claim @lowered == old @lowered + @whales[whale].energy() and @animals == old @animals
 
   @whales[whale] = Carcass.new(bulk)
   @lowered += @whales[whale].energy()
@@ -68,6 +69,7 @@ pub fn Ledger.lower(edit self, whale: WhaleId, bulk: Bulk) {
 pub fn Ledger.admit(edit self, id: AnimalId, caution: Caution, reserve: Reserve) {
   require id < @animals.size and @animals[id].activity == :gone
   require 0 < reserve <= @animals[id].kind.capacity
+  claim @brought == old @brought + reserve and @animals[id].reserve == reserve
 
   @animals[id].begin(caution, reserve)
   @brought += reserve
