@@ -1,5 +1,6 @@
-import shading { Vec2, vec2 }
+import shading { Vec2, random, vec2 }
 import ./drawn
+import ./plain
 import ./whale { Species, Whale }
 import ./world { World }
 
@@ -40,4 +41,18 @@ test "blue whales from the button lie apart, and the one that's refused adds not
   while world.lower(:blue, world.promising_place()) { count += 1 }
   expect count > 0 and drawn.lie_apart(whales(world))
   expect world.ledger.lowered == 163_200_000 + count * 146_880_000
+}
+
+// A place on the plain or up to 20 meters beyond it, as a viewer who has zoomed out can click.
+fn somewhere(seed: Int) -> Vec2 {
+  vec2(random(seed), random(seed + 1)) * (plain.size + vec2(40, 40)) - vec2(20, 20)
+}
+
+test "no part of a whale ever lies on another or off the plain" (
+  species: [Species; 12],
+  seed: u16,
+) {
+  var world = World.new(1)
+  for k, chosen in species { _ = world.lower(chosen, somewhere(Int(seed) * 24 + k * 2)) }
+  expect world.falls.size > 2 and drawn.lie_apart(whales(world))
 }
