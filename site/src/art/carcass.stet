@@ -7,9 +7,9 @@ import shading {
 }
 import ../rules/carcass { pair_count, patch_count }
 import ../sea/fall { Fall }
+import ../sea/outline { Surface }
 import ../sea/whale { Species, Whale }
 import ./light { Light, facing, mottle, toward_lamp }
-import ./outline { Surface }
 import ./tissue
 
 table skin_color(species: Species) -> Rgb {

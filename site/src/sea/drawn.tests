@@ -1,7 +1,7 @@
 // Helpers that measure a whale as the shaders draw it. They share nothing with the code that finds
 // it a place.
 import shading { Vec2, vec2 }
-import ../art/outline
+import ./outline
 import ./plain
 import ./whale { Species, Whale }
 

@@ -134,7 +134,8 @@ fn in_flipper(whale: Whale, side: F32, from: Vec2, to: Vec2, radius: F32) -> Bon
   }
 }
 
-fn flipper_point(whale: Whale, side: F32, at: Vec2) -> Vec2 {
+// A point of the flipper on `side`, as it would lie on the body's right.
+pub fn flipper_point(whale: Whale, side: F32, at: Vec2) -> Vec2 {
   (length, sweep) = (whale.species.flipper, direction(whale.flipper_angle(side)))
   backward = at.x * at.x * length * 0.16 + at.y * (0.012 + length * 0.065)
   whale.shoulder() + sweep * (at.x * length) - sweep.perpendicular() * backward

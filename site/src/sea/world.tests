@@ -1,5 +1,6 @@
 import shading { vec2 }
 import ../rules/kinds { Kind }
+import ./drawn
 import ./plain
 
 test "a whale comes down where it's asked to, and its energy enters the ledger" {
@@ -12,13 +13,7 @@ test "a whale comes down where it's asked to, and its energy enters the ledger" 
 test "whales never lie on each other or over the edge" (wishes: List<(Species, u8, u8)>) {
   var world = World.new(1)
   for (species, x, y) in wishes { _ = world.lower(species, vec2(F32(x), F32(y))) }
-  for fall in world.falls {
-    for patch in 0..24 {
-      at = fall.whale.patch_center(patch)
-      expect plain.keep_inside(at, 0) == at
-      expect world.falls.all(other => other.id == fall.id or other.whale.distance_to(at) > 3)
-    }
-  }
+  expect drawn.lie_apart(world.falls.map(fall => fall.whale))
 }
 
 test "a full plain refuses another whale, and gains no energy from it" {

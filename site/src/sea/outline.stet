@@ -1,6 +1,7 @@
-// A whale's outline, as distances in whale lengths that are negative inside it.
+// A whale's outline, as distances in whale lengths that are negative inside it. The shaders draw
+// it, and its footprint is fitted to it.
 import shading { Vec2, abs, cos, direction, saturate, sign, sin, smoothstep, sqrt, vec2 }
-import ../sea/whale { Whale }
+import ./whale { Whale }
 
 // Where a point is on a whale's body. `tilt` runs from 0.0 on the crest of that part to 1.0 long at
 // its edge, in the body's own directions. `on_fin` is 1.0 on a flipper and 0.0 on the trunk.
