@@ -19,6 +19,11 @@ test "a humpback that's lowered beside a flipper doesn't lie on it" {
   expect miss(:humpback, vec2(240, 360), 244_800_000) <= 80
 }
 
+test "a blue whale that's lowered on a strip of mud that it fits stays on that strip" {
+  expect miss(:blue, vec2(80, 520), 310_080_000) <= 64
+  expect miss(:blue, vec2(80, 560), 310_080_000) <= 64
+}
+
 test "a humpback that's lowered by the edge keeps both flippers on the plain" {
   expect miss(:humpback, vec2(40, 240), 244_800_000) <= 120
 }
