@@ -1,4 +1,4 @@
-import shading { Vec2, random, vec2 }
+import shading { Vec2, fract, random, vec2 }
 import ./drawn
 import ./plain
 import ./whale { Species, Whale }
@@ -60,4 +60,114 @@ test "no part of a whale ever lies on another or off the plain" (
   var world = World.new(1)
   for k, chosen in species { _ = world.lower(chosen, somewhere(Int(seed) * 24 + k * 2)) }
   expect world.falls.size > 2 and drawn.lie_apart(whales(world))
+}
+
+// ## Room to land
+
+// The whale that `seed` brings, lying at `at` and facing a random way.
+fn whale_for(species: Species, seed: Int, at: Vec2) -> Whale {
+  alone = find(species, plain.center, [], seed) else panic("an empty plain has room")
+  Whale { ..alone, at, tailward: direction(random(seed + 500) * tau) }
+}
+
+// Slides a whale from one place toward another, and stops it just before `is_clear` turns false.
+fn slide(whale: Whale, from: Vec2, toward: Vec2, is_clear: fn(Whale) -> Bool) -> Whale {
+  var clear = from, blocked = toward
+  while (clear - blocked).length() > 0.02 {
+    at = clear.mix(blocked, 0.5)
+    if is_clear(Whale { ..whale, at }) { clear = at } else { blocked = at }
+  }
+
+  Whale { ..whale, at: clear }
+}
+
+test "a whale finds a pocket that has only 2 meters to spare" (species: Species, seed: u16) {
+  set_time_limit(5m)
+  first = Int(seed) * 40
+  loose = whale_for(species, first, plain.center)
+  snug = slide(loose, plain.center, somewhere(first), moved => drawn.has_to_spare(2, moved, []))
+  walls = List.filled_by(7, k => {
+    wall = whale_for(Species.all[(first + k) % 3], first + k * 3 + 3, plain.center)
+    afar = snug.at + direction((F32(k) + random(first)) * tau / 7) * 70
+    slide(wall, afar, snug.at, moved => drawn.has_to_spare(2, snug, [moved]))
+  })
+
+  expect find(species, snug.at, walls, first)?.at == snug.at
+  for k in 0..4 {
+    click = snug.at + direction(random(first + k) * tau) * (F32(k * k) * 3 + 1)
+    landed = find(species, click, walls, first) else panic("it was refused")
+    expect (landed.at - click).length() <= (snug.at - click).length() + 5
+    expect drawn.has_to_spare(0.25, landed, walls)
+  }
+}
+
+// A slow model. It tries a whale at the click, and every 1.5 meters east and south from there for
+// as far as `range`, facing each of 60 ways.
+fn has_roomy_place(whale: Whale, others: [Whale], click: Vec2, range: F32) -> Bool {
+  crowded = crowded_squares(others)
+  var places = List<Vec2>()
+  for x in -130..=130 {
+    for y in -90..=90 {
+      way = vec2(F32(x), F32(y)) * 1.5
+      if way.length() <= range and is_roomy(click + way, crowded) { places.push(click + way) }
+    }
+  }
+
+  for heading in 0..60 {
+    rim = drawn.rim(Whale { ..whale, at: vec2(0, 0), tailward: direction(F32(heading) * tau / 60) })
+    shuffled = rim.sorted_by(point => fract(point.x * 1000))
+    if places.any(at => shuffled.all(point => is_roomy(at + point, crowded))) { return true }
+  }
+
+  false
+}
+
+fn is_roomy(point: Vec2, crowded: [Bool]) -> Bool {
+  2 <= point.x <= 158 and 2 <= point.y <= 98 and not crowded[square_at(point)]
+}
+
+// The plain in squares of a quarter of a meter, each true if any of it may be within 2 meters of a
+// whale's rim.
+fn crowded_squares(others: [Whale]) -> List<Bool> {
+  nearby = List
+    .filled_by(21 * 21, k => vec2(F32(k % 21 - 10), F32(k / 21 - 10)) / 4)
+    .filter(way => way.length() < 2.36)
+  var crowded = List.filled(640 * 400, false)
+  for point in others.flat_map(drawn.rim) {
+    for way in nearby { crowded[square_at(point + way)] = true }
+  }
+
+  crowded
+}
+
+fn square_at(point: Vec2) -> Int {
+  (point.y * 4).to_int_clamped(0, 399) * 640 + (point.x * 4).to_int_clamped(0, 639)
+}
+
+test "the slow model finds the room that there is, and no other" {
+  (lying, blue) = (whales(World.opening()), whale_for(:blue, 6, plain.center))
+  expect has_roomy_place(blue, lying, vec2(10, 70), 8)
+  expect not has_roomy_place(blue, lying, vec2(50, 44), 8)
+  expect not has_roomy_place(blue, [], vec2(0, 0), 15)
+}
+
+test "a whale lands as near as a slow model finds room, and is refused only if that finds none" {
+  set_time_limit(5m)
+  var lying = List<Whale>(), refusals = 0
+  plain_number = each(0..6)
+  while refusals < 2 {
+    seed = plain_number * 100 + (lying.size + refusals) * 4
+    (species, click) = (Species.all[(random(seed + 3) * 3).to_int_clamped(0, 2)], somewhere(seed))
+    whale = whale_for(species, seed, click)
+    if find(species, click, lying, seed) is some(landed) {
+      missed_by = (landed.at - click).length()
+      expect missed_by == 0 or not has_roomy_place(whale, lying, click, max(missed_by - 5, 0))
+      lying.push(landed)
+    } else {
+      expect not has_roomy_place(whale, lying, click, 1000)
+      refusals += 1
+    }
+  }
+
+  expect drawn.lie_apart(lying)
 }
