@@ -44,6 +44,21 @@ These are only tested:
   animal, the smell, the tracks, the stain and the silt. That GPU is drawn in software, so the frame
   rate on a real one hasn't been measured.
 
+## Where a whale lands
+
+A whale is all that's drawn of it on the floor: trunk, flippers and flukes. It keeps that room from
+when it starts to sink until its skeleton has gone.
+
+- **No part of a whale lies on another, or beyond the plain's edge.**
+- **It lands as near to the click as there's room.** A place is roomy if the whale could lie with
+  its middle there, facing some way, with 2 meters to spare all round. If the click is on a roomy
+  place, the whale's middle lands on the click. Otherwise it lands no more than 5 meters farther
+  from the click than the nearest roomy place.
+- **It's refused only if there are eight already, or no place is roomy.** A refusal adds no energy.
+- The button, its key and natural falls pick a place, which then counts as the click.
+- A whale may take a place that's tighter than roomy, but always has a quarter of a meter to spare.
+  Each has its own slight curve, and is turned to fit but never bent.
+
 ## What the brief left open
 
 - A swim can be fatal, so something has to replace the dead. A full animal spawns, and strays come
@@ -52,8 +67,7 @@ These are only tested:
   diner will stay for would cover the next layer forever.
 - A layer is covered or open patch by patch, so amphipods can start at the tail while hagfish are
   still at the head. The picture roughens the patches' edges, and leaves a few rags of hide.
-- The plain holds eight whales at most, and fewer if they're large. A whale lands as near to the
-  click as there's room.
+- The plain holds eight whales at most.
 
 ## The code
 

@@ -1,5 +1,5 @@
-// The room that a whale takes up on the floor, as a few dozen discs. Together they cover its trunk,
-// its flippers, its flukes and its bones.
+// The room that a whale takes up on the floor, as about a hundred discs. Together they cover its
+// trunk, its flippers, its flukes and its bones.
 import shading { Vec2, vec2 }
 import ./outline
 import ./skeleton

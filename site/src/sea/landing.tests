@@ -15,6 +15,14 @@ fn miss(species: Species, pixel: Vec2, from_whales: Int) -> F32 {
   (world.falls[2].whale.at * 8 - pixel).length()
 }
 
+test "the first screen's whales lie as they always have" {
+  lying = whales(World.opening())
+  expect lying.map(whale => whale.at) == [vec2(108, 58), vec2(50, 44)]
+  expect (lying[0].tailward - vec2(0.9136, -0.4065)).length() < 0.001
+  expect (lying[1].tailward - vec2(0.4376, -0.8992)).length() < 0.001
+  expect (lying[0].curl + 0.3506).abs() < 0.001 and (lying[1].curl - 0.4256).abs() < 0.001
+}
+
 test "a humpback that's lowered beside a flipper doesn't lie on it" {
   expect miss(:humpback, vec2(240, 360), 244_800_000) <= 80
 }
@@ -32,17 +40,17 @@ test "a humpback that's lowered on open mud lands on the click" {
   expect miss(:humpback, vec2(840, 200), 244_800_000) == 0
 }
 
-test "the button finds room for six minkes, whenever it's pressed" (tenths: u8) {
+test "the button finds room for six minkes, whenever it's pressed" {
   var world = World.opening()
-  world.advance(F32(tenths % 20) / 10)
+  world.advance(F32(each(0..20)) / 10)
   expect List.filled_by(7, _ => world.lower(:minke, world.promising_place()))
     == [true, true, true, true, true, true, false]
   expect drawn.lie_apart(whales(world)) and world.ledger.lowered == 408_000_000
 }
 
-test "blue whales from the button lie apart, and the one that's refused adds nothing" (tenths: u8) {
+test "blue whales from the button lie apart, and the one that's refused adds nothing" {
   var world = World.opening(), count = 0
-  world.advance(F32(tenths % 20) / 10)
+  world.advance(F32(each(0..20)) / 10)
   while world.lower(:blue, world.promising_place()) { count += 1 }
   expect count > 0 and drawn.lie_apart(whales(world))
   expect world.ledger.lowered == 163_200_000 + count * 146_880_000

@@ -19,10 +19,11 @@ pub fn Room.among(taken: [Disc], horizon: F32) -> Room {
   for disc in taken {
     reach = disc.radius + horizon
     for row in row_at(disc.at.y - reach)..=row_at(disc.at.y + reach) {
+      south = (F32(row) + 0.5) * cell_size - disc.at.y
       for column in column_at(disc.at.x - reach)..=column_at(disc.at.x + reach) {
-        center = vec2(F32(column) + 0.5, F32(row) + 0.5) * cell_size
-        edit cell = cells[row * columns + column]
-        cell = min(cell, (center - disc.at).length() - disc.radius)
+        east = (F32(column) + 0.5) * cell_size - disc.at.x
+        distance = (east * east + south * south).sqrt() - disc.radius
+        if distance < cells[row * columns + column] { cells[row * columns + column] = distance }
       }
     }
   }
