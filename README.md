@@ -39,7 +39,9 @@ These are only tested:
   and that an animal only bites with its mouth on the whale.
 - That smell travels downstream, that the three kinds take their turns until a whale is gone, that
   a lost gamble costs more than waiting, and that strays keep each kind from dying out.
-- That whales never land on each other, and that the figures on the page add up.
+- Where a whale lands, as set out below. Tests measure the drawn outlines, and compare the search
+  with a slow one that tries a grid of places and headings.
+- That the figures on the page add up.
 - The picture. Tests open the page with a GPU and look for the mud, skin, flesh, bones, each kind of
   animal, the smell, the tracks, the stain and the silt. That GPU is drawn in software, so the frame
   rate on a real one hasn't been measured.
@@ -54,7 +56,8 @@ when it starts to sink until its skeleton has gone.
   its middle there, facing some way, with 2 meters to spare all round. If the click is on a roomy
   place, the whale's middle lands on the click. Otherwise it lands no more than 5 meters farther
   from the click than the nearest roomy place.
-- **It's refused only if there are eight already, or no place is roomy.** A refusal adds no energy.
+- **It's refused only if there are eight already, or no place is roomy.** A refusal adds no energy,
+  and that much is proved.
 - The button, its key and natural falls pick a place, which then counts as the click.
 - A whale may take a place that's tighter than roomy, but always has a quarter of a meter to spare.
   Each has its own slight curve, and is turned to fit but never bent.

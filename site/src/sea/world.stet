@@ -77,6 +77,8 @@ fn World.audience(self, place: Vec2) -> Int {
 
 // Lowers a whale as near to `at` as there's room, and returns false if there's none.
 pub fn World.lower(edit self, species: Species, at: Vec2) -> Bool {
+  claim result or identical(self, old self)  // A refusal adds no energy, and changes nothing else.
+
   id = @vacancy() else return false
   others = @falls.map(fall => fall.whale)
   whale = landing.find(species, at, others, @whale_count * 3) else return false
