@@ -3,9 +3,11 @@ import shading { vec2 }
 import test_tabs { css, open_tab, role, wait }
 import ./page/camera { Camera }
 import ./page/looking {
-  click, color, colors_on, is_amphipod, is_bone, is_flesh, is_hagfish, is_mud, is_skin, is_worm,
-  open_sea, pixel_color, point, skip, wash,
+  click, color, colors_on, is_amphipod, is_blue_skin, is_bone, is_flesh, is_hagfish, is_mud,
+  is_skin, is_worm, open_sea, pixel_color, point, skip, wash,
 }
+import ./sea/skeleton
+import ./sea/whale { Species }
 import ./sea/world { World }
 
 with test_tabs
@@ -97,6 +99,38 @@ test "a click lowers a whale at that spot, which raises a cloud as it lands" {
   skip(tab, 2500ms)
   expect wash(tab, beside).r > clear.r + 15
   expect colors_on(tab, whale).count(is_skin) > 30
+}
+
+test "whales that are lowered in tight places are drawn near the clicks, flippers and all" {
+  set_time_limit(10m)
+  tab = open_sea(width: 1280, height: 800)
+  var twin = World.opening()
+  for (species, x, y) in [(Species.humpback, 40, 240), (:blue, 80, 520)] {
+    tab.click(species.label)
+    tab.point_at(css("canvas"), F64(x), F64(y))
+    tab.pointer_down()
+    tab.pointer_up()
+    wait(200ms)
+    expect twin.lower(species, vec2(F32(x), F32(y)) / 8)
+  }
+
+  skip(tab, 5s)
+  expect tab.texts(css(".books .total dd"))[0] == "391,680,000"
+  for fall in twin.falls[2..] {
+    back = List.filled_by(20, k => fall.whale.to_plain(vec2(0.1 + F32(k) * 0.025, 0.01)))
+    seen = back.map(place => pixel_color(tab, place * 8))
+    expect (if fall.whale.species == :blue {
+      seen.count(is_blue_skin)
+    } else {
+      seen.count(is_skin)
+    }) > 14
+
+    // A flipper is paler than any mud.
+    for side in [F32(1), -1] {
+      near_tip = skeleton.flipper_point(fall.whale, side, vec2(0.85, 0)) * vec2(1, side)
+      expect pixel_color(tab, fall.whale.to_plain(near_tip) * 8).r > 110
+    }
+  }
 }
 
 test "a click on a skeleton zooms in, where each hagfish track is a groove between pale banks" {

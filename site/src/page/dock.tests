@@ -39,3 +39,18 @@ test "the viewer is told when there's no room for another whale" {
     "There's no room for a humpback whale until an old one has gone.",
   )
 }
+
+test "the key lowers six blue whales, and the books gain nothing from the seventh" {
+  set_time_limit(10m)
+  tab = open_sea()
+  tab.click("Blue")
+  for count in 1..=7 {
+    expect tab.count(css(".toast")) == 0
+    tab.press("w")
+    wait(400ms)
+    from_whales = 163_200_000 + min(count, 6) * 146_880_000
+    expect tab.texts(css(".books .total dd"))[0] == from_whales.with_commas()
+  }
+
+  expect tab.has_text(css(".toasts"), "There's no room for a blue whale until an old one has gone.")
+}

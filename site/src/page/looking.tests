@@ -63,6 +63,9 @@ pub fn is_mud(seen: TestColor) -> Bool { seen.r < seen.g < seen.b and 25 < seen.
 // Skin is a slate blue, where lit mud is nearer to green.
 pub fn is_skin(seen: TestColor) -> Bool { seen.b - seen.g > seen.g - seen.r > 0 and seen.r > 50 }
 
+// A blue whale's is paler, and brighter than any mud.
+pub fn is_blue_skin(seen: TestColor) -> Bool { seen.b > 115 and seen.b > seen.g + 12 > seen.r + 24 }
+
 pub fn is_flesh(seen: TestColor) -> Bool {
   70 < seen.r < 180 and seen.r > seen.g + 30 and seen.g > seen.b - 15
 }

@@ -40,6 +40,13 @@ test "a humpback that's lowered on open mud lands on the click" {
   expect miss(:humpback, vec2(840, 200), 244_800_000) == 0
 }
 
+test "a whale keeps its room while it sinks, and as a skeleton" {
+  var world = World.opening()
+  expect world.falls[0].mean_depth() > 2 and not world.falls[1].has_landed()
+  for whale in whales(world) { expect world.lower(:minke, whale.at) }
+  expect drawn.lie_apart(whales(world))
+}
+
 test "the button finds room for six minkes, whenever it's pressed" {
   var world = World.opening()
   world.advance(F32(each(0..20)) / 10)

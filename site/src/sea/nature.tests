@@ -1,3 +1,5 @@
+import ./drawn
+
 fn leave_alone(edit nature: Nature, edit world: World, seconds: Int) {
   for _ in 0..seconds {
     nature.act(edit world, 1)
@@ -28,7 +30,11 @@ test "the tide waits for a while after the viewer turns the current" {
 test "left alone for a quarter of an hour, the plain keeps its whales coming and its books right" {
   set_time_limit(5m)
   var world = World.opening(), nature = Nature()
-  leave_alone(edit nature, edit world, 900)
+  for _ in 0..30 {
+    leave_alone(edit nature, edit world, 30)
+    expect drawn.lie_apart(world.falls.map(fall => fall.whale))
+  }
+
   books = world.ledger
   expect world.whale_count >= 6
   expect books.in_tissues() + books.in_animals() + books.spent == books.lowered + books.brought
