@@ -61,6 +61,7 @@ when it starts to sink until its skeleton has gone.
 - The button, its key and natural falls pick a place, which then counts as the click.
 - A whale may take a place that's tighter than roomy, but always has a quarter of a meter to spare.
   Each has its own slight curve, and is turned to fit but never bent.
+- Finding a place doesn't stall the picture. Timed by hand, it takes 5 to 25 ms, even in a crowd.
 
 ## What the brief left open
 
@@ -78,6 +79,7 @@ It's all in site/src.
 
 - rules/ is the ledger. It has no places and no floats.
 - sea/ has the current, the smell, the whales' anatomy and the animals' bodies. Start at world.stet.
+  landing.stet finds a whale's place, by trying its footprint on a chart of the room that's left.
 - art/ has the shaders, which cut every shape from a formula. Start at scene.stet.
 - page/ has the controls and the panels, and session.stet runs the world.
 
