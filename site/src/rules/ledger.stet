@@ -32,12 +32,36 @@ pub type Ledger {
   claim every method except [admit] { @brought == old @brought }
   // Tissue only goes to a diner's mouth or to the microbes.
   claim every method except [lower, bite, rot] { @whales == old @whales }
+  // Each place keeps its kind, and each animal keeps its caution for life.
+  claim every method {
+    @animals.size == old @animals.size and every id, before in old @animals {
+      @animals[id].kind == before.kind
+        and (before.activity == :gone or @animals[id].caution == before.caution)
+    }
+  }
   // Nothing but a smell gets a resting animal up.
   claim every method except [sniff] {
     @animals.size == old @animals.size and every id, before in old @animals {
       before.activity != :resting or @animals[id].activity is :resting | :gone
     }
   }
+  // Nothing but reconsidering or starving unseats a diner.
+  claim every method except [reconsider, burn] {
+    every id, before in old @animals {
+      if before.activity is :feeding(_) { @animals[id].activity == before.activity }
+    }
+  }
+  // Nothing but arriving seats one.
+  claim every method except [arrive] {
+    every id, now in @animals {
+      if now.activity is :feeding(_) { (old @animals)[id].activity == now.activity }
+    }
+  }
+
+// Whether every animal but one is just as it was.
+spec fn changes_only(id: AnimalId, before: [Animal], now: [Animal]) -> Bool {
+  now.size == before.size and every other, animal in before { other == id or now[other] == animal }
+}
 
 // `places` has the kind of animal that each place is for.
 pub fn Ledger.new(places: [Kind]) -> Ledger {
@@ -102,6 +126,8 @@ pub fn Ledger.burn(edit self, id: AnimalId) {
   require id < @animals.size
   spec before = (old @animals)[id]
   claim @animals[id].reserve == max(before.reserve - before.cost(), 0)
+  claim @animals[id].activity == (if @animals[id].reserve > 0 { before.activity } else { :gone })
+  claim changes_only(id, old @animals, @animals)
 
   edit animal = @animals[id]
   if animal.activity is :feeding(whale) and animal.reserve <= animal.cost() {
@@ -133,7 +159,11 @@ pub fn Ledger.arrive(edit self, id: AnimalId, whale: WhaleId) {
     share = kinds.share(before.kind, open, old @crowd(before.kind, whale) + 1)
     @animals[id].activity
       == (if share > before.kind.feeding_cost { :feeding(whale) } else { :leaving })
+  } else {
+    @animals[id] == before
   }
+
+  claim @animals[id].reserve == before.reserve and changes_only(id, old @animals, @animals)
 
   if @animals[id].activity != :searching { return }
   kind = @animals[id].kind
@@ -154,7 +184,11 @@ pub fn Ledger.reconsider(edit self, id: AnimalId) {
     share = kinds.share(before.kind, (old @whales)[whale].open(before.kind.layer), diners)
     @animals[id].activity
       == (if share > before.kind.feeding_cost { :feeding(whale) } else { :leaving })
+  } else {
+    @animals[id] == before
   }
+
+  claim @animals[id].reserve == before.reserve and changes_only(id, old @animals, @animals)
 
   :feeding(whale) = @animals[id].activity else return
   kind = @animals[id].kind
