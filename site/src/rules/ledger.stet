@@ -30,6 +30,7 @@ pub type Ledger {
   claim every method { @spent >= old @spent }
   claim every method except [lower] { @lowered == old @lowered }
   claim every method except [admit] { @brought == old @brought }
+  claim every method except [burn, rot, spawn] { @spent == old @spent }
   // Tissue only goes to a diner's mouth or to the microbes.
   claim every method except [lower, bite, rot] { @whales == old @whales }
   // Each place keeps its kind, and each animal keeps its caution for life.
@@ -63,6 +64,25 @@ spec fn changes_only(id: AnimalId, before: [Animal], now: [Animal]) -> Bool {
   now.size == before.size and every other, animal in before { other == id or now[other] == animal }
 }
 
+// Whether the whales have lost `amount` from one layer of one patch, and nothing else.
+spec fn loses_only(
+  amount: Int,
+  whale: WhaleId,
+  patch: PatchId,
+  layer: Layer,
+  before: [Carcass],
+  now: [Carcass],
+) -> Bool {
+  now.size == before.size and every w, carcass in before {
+    every p, was in carcass.patches {
+      now[w].patches[p].bulk == was.bulk and every l: Layer {
+        lost = if w == whale and p == patch and l == layer { amount } else { 0 }
+        now[w].patches[p].left(l) == was.left(l) - lost
+      }
+    }
+  }
+}
+
 // `places` has the kind of animal that each place is for.
 pub fn Ledger.new(places: [Kind]) -> Ledger {
   Ledger {
@@ -84,6 +104,7 @@ pub fn Ledger.crowd(self, kind: Kind, whale: WhaleId) -> Size { @crowds[whale][I
 pub fn Ledger.lower(edit self, whale: WhaleId, bulk: Bulk) {
   require @whales[whale].energy() == 0
   claim @whales[whale] == Carcass.new(bulk)
+  claim every other, carcass in old @whales { other == whale or @whales[other] == carcass }
   claim @lowered == old @lowered + @whales[whale].energy() and @animals == old @animals
 
   @whales[whale] = Carcass.new(bulk)
@@ -94,6 +115,8 @@ pub fn Ledger.admit(edit self, id: AnimalId, caution: Caution, reserve: Reserve)
   require id < @animals.size and @animals[id].activity == :gone
   require 0 < reserve <= @animals[id].kind.capacity
   claim @brought == old @brought + reserve and @animals[id].reserve == reserve
+  claim @animals[id].caution == caution and @animals[id].activity == :searching
+  claim changes_only(id, old @animals, @animals)
 
   @animals[id].begin(caution, reserve)
   @brought += reserve
@@ -108,15 +131,22 @@ pub fn Ledger.sniff(edit self, id: AnimalId, smell: Smell) {
   claim if before.activity == :resting {
     is_tempted = smell > kinds.threshold(before.kind, before.caution, before.reserve)
     @animals[id].activity == (if is_tempted { :searching } else { :resting })
+  } else {
+    @animals[id] == before
   }
 
-  claim every other, animal in old @animals { other == id or @animals[other] == animal }
+  claim @animals[id].reserve == before.reserve and changes_only(id, old @animals, @animals)
 
   @animals[id].sniff(smell)
 }
 
+// A swimmer lies down, at no cost. A diner has to leave first.
 pub fn Ledger.rest(edit self, id: AnimalId) {
   require id < @animals.size
+  spec before = (old @animals)[id]
+  claim @animals[id].activity
+    == (if before.activity is :searching | :leaving { :resting } else { before.activity })
+  claim @animals[id].reserve == before.reserve and changes_only(id, old @animals, @animals)
 
   @animals[id].rest()
 }
@@ -140,6 +170,10 @@ pub fn Ledger.burn(edit self, id: AnimalId) {
 // Microbes burn a little of whatever lies open, so the scraps that diners leave don't cover the
 // next layer forever.
 pub fn Ledger.rot(edit self, whale: WhaleId, patch: PatchId, layer: Layer, amount: Energy) {
+  spec rotted = min(amount, (old @whales)[whale].patches[patch].open(layer))
+  claim loses_only(rotted, whale, patch, layer, old @whales, @whales)
+  claim @spent == old @spent + rotted and @animals == old @animals
+
   @spent += @whales[whale].remove(patch, layer, amount)
 }
 
@@ -202,17 +236,17 @@ pub fn Ledger.reconsider(edit self, id: AnimalId) {
 pub fn Ledger.bite(edit self, id: AnimalId, patch: PatchId) {
   require id < @animals.size
   spec before = (old @animals)[id]
-  claim @spent == old @spent
   claim if before.activity is :feeding(whale) {
     (kind, was) = (before.kind, (old @whales)[whale])
     share = kinds.share(kind, was.open(kind.layer), old @crowd(kind, whale))
     eaten = min(share, min(before.appetite(), was.patches[patch].open(kind.layer)))
     @animals[id].reserve == before.reserve + eaten
-      and @whales[whale].patches[patch].left(kind.layer)
-        == was.patches[patch].left(kind.layer) - eaten
+      and loses_only(eaten, whale, patch, kind.layer, old @whales, @whales)
   } else {
-    @animals[id] == before
+    @animals[id] == before and @whales == old @whales
   }
+
+  claim changes_only(id, old @animals, @animals)
 
   :feeding(whale) = @animals[id].activity else return
   kind = @animals[id].kind
@@ -227,6 +261,20 @@ pub fn Ledger.spawn(edit self, parent: AnimalId, young: AnimalId?, caution: Caut
   require parent < @animals.size and @animals[parent].can_spawn()
   require if young is some(id) {
     id < @animals.size and @animals[id].is_vacant(@animals[parent].kind)
+  }
+
+  spec before = (old @animals)[parent]
+  spec third = before.kind.capacity / 3
+  claim @animals[parent].reserve == before.reserve - third
+  claim @animals[parent].activity == before.activity
+  claim if young is some(id) {
+    hatched = @animals[id]
+    hatched.reserve == third and hatched.caution == caution and hatched.activity == :searching
+  }
+
+  claim @spent == old @spent + (if young is none { third } else { 0 })
+  claim every other, animal in old @animals {
+    other == parent or young == other or @animals[other] == animal
   }
 
   dowry = @animals[parent].spend(@animals[parent].kind.capacity / 3)
