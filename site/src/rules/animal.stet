@@ -37,6 +37,13 @@ pub fn Animal.appetite(self) -> Reserve { @kind.capacity - @reserve }
 
 // What a beat of its present activity costs.
 pub fn Animal.cost(self) -> Reserve {
+  // Nobody lives for free, and nothing is as cheap as waiting.
+  claim if @activity == :resting { result == @kind.resting_cost and result > 0 }
+  claim if @activity is not :resting | :gone { result > @kind.resting_cost }
+
+  // A diner is charged the very cost that it weighs its share against.
+  claim if @activity is :feeding(_) { result == @kind.feeding_cost }
+
   match @activity {
     :resting => @kind.resting_cost
     :feeding(_) => @kind.feeding_cost

@@ -46,8 +46,14 @@ pub fn Patch.left(self, layer: Layer) -> Energy {
   }
 }
 
+spec fn Patch.is_covered(self, layer: Layer) -> Bool {
+  any above: Layer { Int(above) < Int(layer) and @left(above) > 0 }
+}
+
 // The energy that a mouth can reach in this layer.
 pub fn Patch.open(self, layer: Layer) -> Energy {
+  claim result == (if @is_covered(layer) { 0 } else { @left(layer) })
+
   match layer {
     :hide => @hide
     :flesh => if @hide == 0 { @flesh } else { 0 }
@@ -69,21 +75,31 @@ fn Patch.remove(edit self, layer: Layer, wanted: Energy) -> Energy {
 pub type Carcass { pub readonly patches: List<Patch> } where patches.size == patch_count
 
 pub fn Carcass.new(bulk: Bulk) -> Carcass {
+  claim every patch in result.patches {
+    patch.bulk == bulk and every layer: Layer { patch.left(layer) == bulk * layer.richness }
+  }
+
   Carcass { patches: List.filled(patch_count, Patch.new(bulk)) }
 }
 
-pub fn Carcass.energy(self) -> Int { @patches.sum(patch => patch.energy()) }
+pub fn Carcass.energy(self) -> Int {
+  claim result == @left(:hide) + @left(:flesh) + @left(:bone)
+
+  @patches.sum(patch => patch.energy())
+}
 
 pub fn Carcass.left(self, layer: Layer) -> Int { @patches.sum(patch => patch.left(layer)) }
 
-pub fn Carcass.open(self, layer: Layer) -> Int { @patches.sum(patch => patch.open(layer)) }
+pub fn Carcass.open(self, layer: Layer) -> Int {
+  claim result == @patches.sum(patch => if patch.is_covered(layer) { 0 } else { patch.left(layer) })
+
+  @patches.sum(patch => patch.open(layer))
+}
 
 // Takes as much of `wanted` as lies open in one layer of one patch, and returns how much that was.
 pub fn Carcass.remove(edit self, at: PatchId, layer: Layer, wanted: Energy) -> Energy {
   spec before = (old @patches)[at]
-  spec is_covered = any above: Layer { Int(above) < Int(layer) and before.left(above) > 0 }
-
-  claim result == (if is_covered { 0 } else { min(wanted, before.left(layer)) })
+  claim result == (if before.is_covered(layer) { 0 } else { min(wanted, before.left(layer)) })
   claim @patches[at].left(layer) == before.left(layer) - result
   claim every other: Layer {
     other == layer or @patches[at].left(other) == before.left(other)

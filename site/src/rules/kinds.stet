@@ -23,7 +23,8 @@ pub type Caution = Int where 50 <= it <= 150
 // The smell that a resting animal will put up with. A starving one gambles on a trace, and a full
 // one waits until the food is close.
 pub fn threshold(kind: Kind, caution: Caution, reserve: Reserve) -> Int {
-  claim result > 0  // Clean water never tempts anyone.
+  claim result > 0                                     // Clean water never tempts anyone.
+  claim if reserve <= kind.capacity { result < 2000 }  // Nobody lies still just behind a whale.
 
   percent_full = reserve * 100 / kind.capacity
   caution * (400 + percent_full * percent_full) / 1000
@@ -42,10 +43,32 @@ pub proof fn hunger_lowers_the_threshold(
   claim threshold(kind, caution, 0) * 20 < threshold(kind, caution, kind.capacity)
 }
 
+pub proof fn caution_raises_the_threshold(
+  kind: Kind,
+  bold: Caution,
+  wary: Caution,
+  reserve: Reserve,
+) {
+  claim if bold <= wary {
+    threshold(kind, bold, reserve) <= threshold(kind, wary, reserve)
+  }
+}
+
 // What each of `crowd` diners can eat in a beat, when `open` energy lies uncovered in their layer.
 pub fn share(kind: Kind, open: Int, crowd: Size) -> Reserve {
   require open >= 0 and crowd > 0
   claim result <= kind.mouthful and result * crowd <= open
 
+  // It's a whole mouthful, or else as much as the crowd can all rummage out.
+  claim result * crowd * kind.rummaging <= open
+  claim result == kind.mouthful or (result + 1) * crowd * kind.rummaging > open
+
   min(kind.mouthful, open / crowd / kind.rummaging)
+}
+
+// No diner is ever worse off because there's more food, or because another has left.
+pub proof fn plenty_never_shrinks_a_share(kind: Kind, less: Int, more: Int, few: Size, many: Size) {
+  claim if 0 <= less <= more and 0 < few <= many {
+    share(kind, less, many) <= share(kind, more, few)
+  }
 }

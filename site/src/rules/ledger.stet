@@ -96,7 +96,12 @@ pub fn Ledger.in_tissues(self) -> Int { @whales.sum(whale => whale.energy()) }
 
 pub fn Ledger.in_animals(self) -> Int { @animals.sum(animal => animal.reserve) }
 
-pub fn Ledger.crowd(self, kind: Kind, whale: WhaleId) -> Size { @crowds[whale][Int(kind)] }
+pub fn Ledger.crowd(self, kind: Kind, whale: WhaleId) -> Size {
+  claim result
+    == @animals.count(animal => animal.kind == kind and animal.activity == :feeding(whale))
+
+  @crowds[whale][Int(kind)]
+}
 
 // ## Arrivals
 
@@ -239,7 +244,7 @@ pub fn Ledger.bite(edit self, id: AnimalId, patch: PatchId) {
   claim if before.activity is :feeding(whale) {
     (kind, was) = (before.kind, (old @whales)[whale])
     share = kinds.share(kind, was.open(kind.layer), old @crowd(kind, whale))
-    eaten = min(share, min(before.appetite(), was.patches[patch].open(kind.layer)))
+    eaten = min(share, min(kind.capacity - before.reserve, was.patches[patch].open(kind.layer)))
     @animals[id].reserve == before.reserve + eaten
       and loses_only(eaten, whale, patch, kind.layer, old @whales, @whales)
   } else {
