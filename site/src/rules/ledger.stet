@@ -60,12 +60,12 @@ pub type Ledger {
   }
 
 // Whether every animal but one is just as it was.
-spec fn changes_only(id: AnimalId, before: [Animal], now: [Animal]) -> Bool {
+pub spec fn changes_only(id: AnimalId, before: [Animal], now: [Animal]) -> Bool {
   now.size == before.size and every other, animal in before { other == id or now[other] == animal }
 }
 
 // Whether the whales have lost `amount` from one layer of one patch, and nothing else.
-spec fn loses_only(
+pub spec fn loses_only(
   amount: Int,
   whale: WhaleId,
   patch: PatchId,

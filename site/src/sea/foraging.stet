@@ -5,7 +5,7 @@ import random { Rng }
 import shading { Vec2, direction, sin }
 import ../rules/animal { WhaleId }
 import ../rules/kinds { Kind }
-import ../rules/ledger { AnimalId, Ledger }
+import ../rules/ledger { AnimalId, Ledger, changes_only, loses_only }
 import ./body { Body }
 import ./current { Current }
 import ./fall { Fall }
@@ -30,6 +30,41 @@ pub fn act(
   around: Surroundings,
   edit rng: Rng,
 ) {
+  spec was = (old ledger).animals[id]
+
+  // It wakes just when its own layer's smell, where it lies, exceeds its own threshold.
+  claim if was.activity == :resting {
+    smell = around.plume.smell(was.kind.layer, (old body).at)
+    is_tempted = smell > kinds.threshold(was.kind, was.caution, was.reserve)
+    ledger.animals[id].activity == (if is_tempted { :searching } else { :resting })
+  }
+
+  // A diner of any kind leaves just when its share no longer repays staying.
+  claim if was.activity is :feeding(whale) {
+    open = (old ledger).whales[whale].open(was.kind.layer)
+    share = kinds.share(was.kind, open, (old ledger).crowd(was.kind, whale))
+    ledger.animals[id].activity
+      == (if share > was.kind.feeding_cost { :feeding(whale) } else { :leaving })
+  }
+
+  // It only joins a whale that has landed, and that's within its reach.
+  claim if ledger.animals[id].activity is :feeding(whale) and was.activity != :feeding(whale) {
+    any fall in around.falls {
+      fall.id == whale and fall.has_landed() and fall.is_within(reach, (old body).at)
+    }
+  }
+
+  // It only eats once it's at its seat, and then from that seat's patch.
+  spec taken_seat = if (old body).is_seated() { (old body).seat } else { none }
+  claim if was.activity is :feeding(whale) and taken_seat is some(seat) {
+    eaten = ledger.animals[id].reserve - was.reserve
+    loses_only(eaten, whale, seat.patch, was.kind.layer, (old ledger).whales, ledger.whales)
+  } else {
+    ledger.animals[id].reserve == was.reserve and ledger.whales == (old ledger).whales
+  }
+
+  claim changes_only(id, (old ledger).animals, ledger.animals)
+
   (kind, before) = (ledger.animals[id].kind, ledger.animals[id].activity)
   match before {
     :resting => ledger.sniff(id, around.plume.smell(kind.layer, body.at))
