@@ -70,8 +70,27 @@ pub fn Population.move(edit self, ledger: Ledger, flow: Vec2, seconds: F32) {
 }
 
 pub fn Population.beat(edit self, edit ledger: Ledger, around: Surroundings, edit rng: Rng) {
+  proved require @bodies.size == ledger.animals.size
+
+  // Every living animal takes one turn, and pays for one beat.
+  claim every id, before in (old ledger).animals {
+    if before.activity != :gone {
+      foraging.act(id).calls.size == 1 and Ledger.burn(_, id).calls.size == 1
+    }
+  }
+
   var living = [0; 3]
   for id in 0..@bodies.size {
+    invariant @bodies.size == old @bodies.size and ledger.animals.size == @bodies.size
+    invariant every other, before in (old ledger).animals {
+      turns = if other < id { 1 } else { 0 }
+      if before.activity != :gone {
+        foraging.act(other).calls.size == turns
+          and Ledger.burn(_, other).calls.size == turns
+          and (other < id or ledger.animals[other] == before)
+      }
+    }
+
     if ledger.animals[id].activity == :gone { continue }
     living[Int(ledger.animals[id].kind)] += 1
     foraging.act(id, edit @bodies[id], edit ledger, around, edit rng)

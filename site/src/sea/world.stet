@@ -28,6 +28,10 @@ pub type World {
   beats: Int = 0,
   rng: Rng,
 }
+  claim @population.bodies.size == @ledger.animals.size
+  // The books are never started afresh, and only lowering a whale brings one's energy in.
+  claim every method { @ledger.spent >= old @ledger.spent }
+  claim every method except [lower] { @ledger.lowered == old @ledger.lowered }
 
 pub fn World.new(seed: Int) -> World {
   var ledger = Ledger.new(population.places()), rng = random.new(seed)
@@ -119,6 +123,8 @@ fn World.move(edit self, seconds: F32) {
 }
 
 fn World.beat(edit self) {
+  claim Population.beat.calls.size == 1
+
   @beats += 1
   for fall in @falls {
     if fall.has_landed() { fall.rot(edit @ledger, edit @plume) }
