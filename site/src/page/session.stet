@@ -75,7 +75,7 @@ task play {
     now = await Window.next_frame()
 
     // A hidden tab gets no frames, so the gap is limited.
-    seconds = F32(min(now - last_frame, 250.0) / 1000.0)
+    seconds = F32((now - last_frame).clamp(0.0, 250.0) / 1000.0)
     last_frame = now
     if @scene is none { continue }
     for wish in replace(edit @orders, []) { obey(wish, edit world, edit nature) }

@@ -92,6 +92,7 @@ pub fn Carcass.left(self, layer: Layer) -> Int { @patches.sum(patch => patch.lef
 
 pub fn Carcass.open(self, layer: Layer) -> Int {
   claim result == @patches.sum(patch => if patch.is_covered(layer) { 0 } else { patch.left(layer) })
+  claim 0 <= result <= @energy()
 
   @patches.sum(patch => patch.open(layer))
 }

@@ -73,10 +73,25 @@ pub fn Fall.is_within(self, meters: F32, place: Vec2) -> Bool {
 
 pub fn Fall.has_landed(self) -> Bool { @age >= sinking_seconds }
 
+// Whether one of these falls is that whale, and has landed.
+pub spec fn is_down(whale: WhaleId, falls: [Fall]) -> Bool {
+  any fall in falls { fall.id == whale and fall.has_landed() }
+}
+
+// Whether every diner is at a whale that has landed.
+pub spec fn has_diners_only_at(falls: [Fall], ledger: Ledger) -> Bool {
+  every animal in ledger.animals {
+    if animal.activity is :feeding(whale) { is_down(whale, falls) }
+  }
+}
+
 // From 1.0 when it comes into sight to 0.0 on the floor.
 pub fn Fall.height(self) -> F32 { saturate(1 - @age / sinking_seconds).pow(1.4) }
 
 pub fn Fall.step(edit self, carcass: Carcass, seconds: F32) {
+  claim @id == old @id and @whale.species == old @whale.species
+  claim if seconds >= 0 and old @has_landed() { @has_landed() }
+
   @age += seconds
   for id, patch in carcass.patches {
     @depths[id] = mix(@depths[id], depth_of(patch), seconds * 0.7)
@@ -99,8 +114,19 @@ pub fn Fall.remaining(self) -> F32 { smoothstep(2.999, 2.95, @depths.min() else 
 
 pub fn Fall.mean_depth(self) -> F32 { @depths.sum() / patch_count }
 
+// Whether the other whales and the animals are as they were, and no energy has come in.
+spec fn rots_only(whale: WhaleId, before: Ledger, now: Ledger) -> Bool {
+  now.animals == before.animals
+    and now.lowered == before.lowered
+    and now.spent >= before.spent
+    and every other, carcass in before.whales { other == whale or now.whales[other] == carcass }
+}
+
 // Skips ahead to when only the bones are left. All the rest is tallied as spent.
 pub fn Fall.strip(edit self, edit ledger: Ledger) {
+  claim @id == old @id and @has_landed()
+  claim rots_only(@id, old ledger, ledger)
+
   @age = 120
   for id in 0..patch_count {
     for layer in [Layer.hide, :flesh] {
@@ -113,6 +139,8 @@ pub fn Fall.strip(edit self, edit ledger: Ledger) {
 
 // For one beat, whatever lies open rots a little, and gives off its smell.
 pub fn Fall.rot(self, edit ledger: Ledger, edit plume: Plume) {
+  claim rots_only(@id, old ledger, ledger)
+
   for id in 0..patch_count {
     for layer in Layer.all {
       ledger.rot(@id, id, layer, @whale.species.bulk * layer.richness / beats_to_rot)

@@ -63,6 +63,12 @@ pub fn act(
     ledger.animals[id].reserve == was.reserve and ledger.whales == (old ledger).whales
   }
 
+  // It never takes the last of a whale, or sits at one that has nothing left.
+  claim every whale, carcass in (old ledger).whales {
+    carcass.energy() == 0 or ledger.whales[whale].energy() > 0
+  }
+
+  claim if ledger.animals[id].activity is :feeding(whale) { ledger.whales[whale].energy() > 0 }
   claim changes_only(id, (old ledger).animals, ledger.animals)
 
   (kind, before) = (ledger.animals[id].kind, ledger.animals[id].activity)

@@ -7,7 +7,7 @@ import ../rules/carcass { patch_count }
 import ../rules/kinds { Caution, Kind }
 import ../rules/ledger { AnimalId, Ledger }
 import ./body { Body }
-import ./fall { Fall }
+import ./fall { Fall, has_diners_only_at, is_down }
 import ./foraging { Surroundings, between }
 import ./plain
 import ./spine { Spine, joint_count }
@@ -71,6 +71,17 @@ pub fn Population.move(edit self, ledger: Ledger, flow: Vec2, seconds: F32) {
 
 pub fn Population.beat(edit self, edit ledger: Ledger, around: Surroundings, edit rng: Rng) {
   proved require @bodies.size == ledger.animals.size
+  proved require has_diners_only_at(around.falls, ledger)
+
+  // Only whales that have landed are eaten, and nobody is left sitting at one that's finished.
+  claim has_diners_only_at(around.falls, ledger)
+  claim every whale, carcass in (old ledger).whales {
+    is_down(whale, around.falls) or ledger.whales[whale] == carcass
+  }
+
+  claim every animal in ledger.animals {
+    if animal.activity is :feeding(whale) { ledger.whales[whale].energy() > 0 }
+  }
 
   // Every living animal takes one turn, and pays for one beat.
   claim every id, before in (old ledger).animals {
@@ -91,6 +102,10 @@ pub fn Population.beat(edit self, edit ledger: Ledger, around: Surroundings, edi
       }
     }
 
+    invariant every other, animal in ledger.animals {
+      if other < id and animal.activity is :feeding(whale) { ledger.whales[whale].energy() > 0 }
+    }
+
     if ledger.animals[id].activity == :gone { continue }
     living[Int(ledger.animals[id].kind)] += 1
     foraging.act(id, edit @bodies[id], edit ledger, around, edit rng)
@@ -99,6 +114,10 @@ pub fn Population.beat(edit self, edit ledger: Ledger, around: Surroundings, edi
   }
 
   for kind in Kind.all {
+    invariant every animal in ledger.animals {
+      if animal.activity is :feeding(whale) { ledger.whales[whale].energy() > 0 }
+    }
+
     missing = usual_number(kind) - living[Int(kind)]
     if rng.below(400) < missing { @admit_stray(kind, edit ledger, edit rng) }
   }
@@ -134,6 +153,14 @@ pub fn Population.gather(
   edit ledger: Ledger,
   edit rng: Rng,
 ) {
+  claim ledger.whales == (old ledger).whales
+  claim ledger.animals.size == (old ledger).animals.size and @bodies.size == old @bodies.size
+  claim every id, animal in ledger.animals {
+    if animal.activity is :feeding(whale) {
+      whale == fall.id or (old ledger).animals[id].activity == animal.activity
+    }
+  }
+
   for _ in 0..count {
     at = fall.whale.patch_center(rng.below(patch_count))
     id = @admit(kind, at, edit ledger, edit rng) else return

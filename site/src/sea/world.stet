@@ -2,10 +2,11 @@
 import random { Rng }
 import shading { Vec2, direction, vec2 }
 import ../rules/animal { WhaleId, max_whales }
+import ../rules/carcass { Carcass }
 import ../rules/kinds { Kind }
 import ../rules/ledger { Ledger }
 import ./current { Current }
-import ./fall { Fall }
+import ./fall { Fall, has_diners_only_at, is_down }
 import ./foraging { Surroundings, between }
 import ./landing
 import ./plume { Plume }
@@ -29,6 +30,18 @@ pub type World {
   rng: Rng,
 }
   claim @population.bodies.size == @ledger.animals.size
+  // Each whale has its own place in the ledger, and there's no tissue in any other place.
+  claim every later in 0..@falls.size {
+    every earlier in 0..later { @falls[earlier].id != @falls[later].id }
+  }
+  claim every id, carcass in @ledger.whales {
+    carcass.energy() == 0 or any fall in @falls { fall.id == id }
+  }
+  // A whale is whole until it has landed, and has no diners before then or after it has gone.
+  claim every fall in @falls {
+    fall.has_landed() or @ledger.whales[fall.id] == Carcass.new(fall.whale.species.bulk)
+  }
+  claim has_diners_only_at(@falls, @ledger)
   // The books are never started afresh, and only lowering a whale brings one's energy in.
   claim every method { @ledger.spent >= old @ledger.spent }
   claim every method except [lower] { @ledger.lowered == old @ledger.lowered }
@@ -82,6 +95,11 @@ fn World.audience(self, place: Vec2) -> Int {
 // Lowers a whale as near to `at` as there's room, and returns false if there's none.
 pub fn World.lower(edit self, species: Species, at: Vec2) -> Bool {
   claim result or identical(self, old self)  // A refusal adds no energy, and changes nothing else.
+  claim if result {
+    @falls.size == old @falls.size + 1
+      and @falls[@falls.size - 1].whale.species == species
+      and @ledger.lowered == old @ledger.lowered + Carcass.new(species.bulk).energy()
+  }
 
   id = @vacancy() else return false
   others = @falls.map(fall => fall.whale)
@@ -108,6 +126,8 @@ pub fn World.turn_current(edit self, heading: F32) { @current.goal = heading }
 
 // Things move at every step, however short, and the rules take their turn once a beat.
 pub fn World.advance(edit self, seconds: F32) {
+  require seconds >= 0
+
   steps = (seconds / beat_seconds - 0.01).ceil().to_int_clamped(1, 10_000)
   for _ in 0..steps {
     @move(seconds / F32(steps))
@@ -116,6 +136,8 @@ pub fn World.advance(edit self, seconds: F32) {
 }
 
 fn World.move(edit self, seconds: F32) {
+  require seconds >= 0
+
   @time += seconds
   @current.step(seconds)
   for edit fall in @falls { fall.step(@ledger.whales[fall.id], seconds) }
@@ -127,6 +149,10 @@ fn World.beat(edit self) {
 
   @beats += 1
   for fall in @falls {
+    invariant every id, carcass in old @ledger.whales {
+      is_down(id, @falls) or @ledger.whales[id] == carcass
+    }
+
     if fall.has_landed() { fall.rot(edit @ledger, edit @plume) }
   }
 
