@@ -1,6 +1,7 @@
 // Helpers that measure a whale as the shaders draw it. They share nothing with the code that finds
-// it a place.
-import shading { Vec2, vec2 }
+// it a place, or that seats its diners.
+import math { tau }
+import shading { Vec2, direction, vec2 }
 import ./outline
 import ./plain
 import ./whale { Species, Whale }
@@ -52,6 +53,24 @@ pub fn rim(whale: Whale) -> List<Vec2> {
 
 pub fn covers(whale: Whale, place: Vec2) -> Bool {
   outline.surface(whale, whale.to_body(place)).distance < 0
+}
+
+// A place, and points all round it at this distance.
+fn around(meters: F32, place: Vec2) -> List<Vec2> {
+  List.filled_by(24, k => place + direction(F32(k) * tau / 24) * meters) + [place]
+}
+
+pub fn touches(meters: F32, whale: Whale, place: Vec2) -> Bool {
+  covers(whale, place) or around(meters, place).any(point => covers(whale, point))
+}
+
+// The patches that come this near to a place, some of them more than once. There are twelve pairs
+// from the snout back, and the odd ones are on the side where y is positive.
+pub fn patches_within(meters: F32, whale: Whale, place: Vec2) -> List<Int> {
+  around(meters, place).map(point => {
+    on_body = whale.to_body(point)
+    (on_body.x * 12).to_int_clamped(0, 11) * 2 + (if on_body.y > 0 { 1 } else { 0 })
+  })
 }
 
 // Whether a whale has this many meters of bare plain all round it. Two rims that cross may seem to

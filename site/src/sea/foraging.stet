@@ -63,6 +63,10 @@ pub fn act(
     ledger.animals[id].reserve == was.reserve and ledger.whales == (old ledger).whales
   }
 
+  // A seat is on the whale that it's eating, and is given up when it does anything else.
+  claim before Fall.find_seat(fall) { was.activity == :feeding(fall.id) }
+  claim ledger.animals[id].activity == was.activity or body.seat is none
+
   // It never takes the last of a whale, or sits at one that has nothing left.
   claim every whale, carcass in (old ledger).whales {
     carcass.energy() == 0 or ledger.whales[whale].energy() > 0

@@ -1,0 +1,47 @@
+import random
+import shading { direction }
+import ./drawn
+import ./whale { Species }
+
+fn fall_of(species: Species, curl: F32) -> Fall {
+  Fall.new(0, Whale { species, at: vec2(70, 40), tailward: direction(curl * 9), curl })
+}
+
+test "each seat is on the whale, and in the patch that its diner will eat" {
+  fall = fall_of(each(Species.all), each(F32(-0.7), -0.3, 0.3, 0.7))
+  expect fall.trunk_seats.all(seat => drawn.covers(fall.whale, seat.at))
+
+  // A rib's end may stand a little beyond the flank.
+  expect fall.bone_seats.all(seat => drawn.touches(0.25, fall.whale, seat.at))
+  for seat in fall.trunk_seats + fall.bone_seats {
+    expect drawn.patches_within(0.001, fall.whale, seat.at).has(seat.patch)
+  }
+
+  for patch in 0..patch_count { expect fall.trunk_seats.any(seat => seat.patch == patch) }
+}
+
+test "a diner is only offered seats where its own layer lies open" (seed: u16) {
+  fall = fall_of(:minke, 0.5)
+  var carcass = Carcass.new(50), rng = random.new(seed)
+  for patch in [4, 7, 10] { _ = carcass.remove(patch, :hide, 1_000_000) }
+  _ = carcass.remove(7, :flesh, 1_000_000)
+
+  offered = Layer.all.map(layer => {
+    seats = List.filled_by(500, _ => fall.find_seat(layer, fall.whale.at, carcass, edit rng))
+    Set.of(seats.filter_map(seat => seat?.patch))
+  })
+
+  expect offered[0].size > 10 and not [4, 7, 10].any(patch => offered[0].has(patch))
+  expect offered[1] == Set.of([4, 10]) and offered[2] == Set.of([7])
+}
+
+test "a patch smells of the layer that lies open, and of no other" {
+  var carcass = Carcass.new(100)
+  expect reek(carcass.patches[0]) == vec3(350, 0, 0)
+  _ = carcass.remove(0, :hide, 700_000)
+  expect reek(carcass.patches[0]) == vec3(0, 350, 0)
+  _ = carcass.remove(0, :flesh, 1_800_000)
+  expect reek(carcass.patches[0]) == vec3(0, 0, 350)
+  _ = carcass.remove(0, :bone, 900_000)
+  expect reek(carcass.patches[0]) == vec3(0, 0, 0)
+}
