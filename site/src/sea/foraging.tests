@@ -1,0 +1,149 @@
+// These watch a busy plain, and judge each beat by what an onlooker could see.
+import shading { vec2 }
+import ../rules/carcass { Carcass, Layer, Patch }
+import ./drawn
+import ./whale { Species }
+import ./world { World }
+import ./population
+
+// Shows `judge` the world before and after each beat. A minke comes down beside the first two
+// whales, and then a blue one upstream of them, so that all three kinds dine at once.
+fn watch(beats: Int, judge: fn(World, World)) {
+  var world = World.opening()
+  for beat in 0..beats {
+    if beat == 150 { expect world.lower(:minke, vec2(75, 75)) }
+    if beat == 300 { expect world.lower(:blue, vec2(15, 50)) }
+    before = copy world
+    while world.ledger.spent == before.ledger.spent { world.advance(0.1) }
+    judge(before, world)
+  }
+}
+
+// The outermost layer that's left.
+fn bared(patch: Patch) -> Layer {
+  if patch.hide > 0 { :hide } else if patch.flesh > 0 { :flesh } else { :bone }
+}
+
+test "an animal only eats within half a meter of a patch where its own layer is bare" {
+  set_time_limit(5m)
+  var meals = [0; 3]
+  watch(1500, (before, now) => {
+    for id, animal in now.ledger.animals {
+      was = before.ledger.animals[id]
+      if was.activity == :gone or animal.reserve <= was.reserve { continue }
+      :feeding(whale) = animal.activity else panic("only diners gain")
+      fall =
+        now.falls.first_where(fall => fall.id == whale) else panic("it ate a whale that's gone")
+      mouth = now.population.bodies[id].at
+      expect fall.age >= 5 and drawn.touches(0.6, fall.whale, mouth)
+
+      // A patch may be opened or finished partway through the beat.
+      expect drawn.patches_within(0.55, fall.whale, mouth).any(patch => {
+        (first, last) =
+          (before.ledger.whales[whale].patches[patch], now.ledger.whales[whale].patches[patch])
+        last.left(animal.kind.layer) < first.left(animal.kind.layer)
+          and Int(bared(last)) >= Int(animal.kind.layer)
+      })
+
+      meals[Int(animal.kind)] += 1
+    }
+  })
+
+  expect meals.all(count => count > 1000)
+}
+
+test "those that leave a whale swim off, and lie down within a quarter of a minute" {
+  set_time_limit(5m)
+  var departures = Map<Int, (Vec2, F64)>(), far = [0; 3], near = [0; 3]
+  watch(1500, (before, now) => {
+    for id, animal in now.ledger.animals {
+      (was, at) = (before.ledger.animals[id].activity, now.population.bodies[id].at)
+      if was != :leaving and animal.activity == :leaving { departures[id] = (at, now.time) }
+      (from, since) = departures.get(id) else continue
+      if animal.activity == :leaving { expect now.time - since < 15.0 }
+      if was != :leaving or animal.activity != :resting { continue }
+      if (at - from).length() > 5 {
+        far[Int(animal.kind)] += 1
+      } else {
+        near[Int(animal.kind)] += 1
+      }
+    }
+  })
+
+  // A few are turned back by the plain's edge.
+  for kind in 0..3 { expect far[kind] > 10 and far[kind] > near[kind] * 10 }
+}
+
+test "a resting animal glides to a stop in two seconds, and then doesn't stir" {
+  set_time_limit(5m)
+  var beats_at_rest = List.filled(population.places().size, 0)
+  watch(400, (before, now) => {
+    for id, animal in now.ledger.animals {
+      beats_at_rest[id] = if animal.activity == :resting { beats_at_rest[id] + 1 } else { 0 }
+      if beats_at_rest[id] > 20 {
+        expect now.population.bodies[id].at == before.population.bodies[id].at
+      }
+    }
+  })
+
+  expect beats_at_rest.count(beats => beats > 20) > 100
+}
+
+// ## One animal's turn
+
+// A minke in the middle of the plain, which was lowered this many seconds ago.
+fn minke_after(seconds: F32) -> Fall {
+  var world = World.new(1)
+  expect world.lower(:minke, plain.center)
+  var fall = world.falls[0]
+  fall.step(Carcass.new(Species.minke.bulk), seconds)
+  fall
+}
+
+// One searcher, and a minke that's bare down to the layer that it eats.
+fn laid_for(kind: Kind) -> Ledger {
+  var ledger = Ledger.new([kind])
+  ledger.lower(0, Species.minke.bulk)
+  for patch in 0..24 {
+    for layer in Layer.all[..Int(kind.layer)] { ledger.rot(0, patch, layer, 1_000_000) }
+  }
+
+  ledger.admit(0, 100, kind.capacity / 2)
+  ledger
+}
+
+// Gives that animal a turn at the whale's middle, in clean water.
+fn take_turn(edit ledger: Ledger, fall: Fall) {
+  var body = Body { at: fall.whale.at, patience: 5 }, rng = random.new(1)
+  (falls, plume) = ([fall], Plume())
+  act(
+    0,
+    edit body,
+    edit ledger,
+    Surroundings { falls, plume, current: Current.toward(0) },
+    edit rng,
+  )
+}
+
+test "a searcher that's right under a sinking whale can't join it until it has landed" {
+  var ledger = laid_for(:hagfish)
+  take_turn(edit ledger, minke_after(4.9))
+  expect ledger.animals[0].activity == :searching
+  take_turn(edit ledger, minke_after(5))
+  expect ledger.animals[0].activity == :feeding(0)
+}
+
+test "a diner of each kind stays while its share repays it, and not a turn longer" {
+  (kind, least) = each((Kind.hagfish, 501 * 40), (Kind.amphipod, 111 * 60), (Kind.worm, 11 * 3000))
+  var ledger = laid_for(kind)
+  fall = minke_after(5)
+  take_turn(edit ledger, fall)
+  for patch in 1..24 { ledger.rot(0, patch, kind.layer, 1_000_000) }
+  ledger.rot(0, 0, kind.layer, ledger.whales[0].patches[0].left(kind.layer) - least)
+  take_turn(edit ledger, fall)
+  expect ledger.animals[0].activity == :feeding(0)
+
+  ledger.rot(0, 0, kind.layer, 1)
+  take_turn(edit ledger, fall)
+  expect ledger.animals[0].activity == :leaving
+}
