@@ -1,4 +1,5 @@
 // The figures and the words that the page shows about the world.
+import ../rules/carcass { Layer }
 import ../rules/kinds { Kind }
 import ../sea/fall { Fall }
 import ../sea/population
@@ -27,6 +28,15 @@ pub data Report {
 }
 
 pub fn Report.of(world: World) -> Report {
+  // The books on the page are the ledger's, and they add up.
+  claim result.lowered == world.ledger.lowered and result.brought == world.ledger.brought
+  claim result.balances.sum(balance => balance.energy) == result.lowered + result.brought
+  claim every layer: Layer {
+    row = result.balances[Int(layer)]
+    row.account.name == layer.name
+      and row.energy == world.ledger.whales.sum(whale => whale.left(layer))
+  }
+
   Report {
     story: story(world),
     balances: Account.all.map(account => Balance { account, energy: energy_in(account, world) }),

@@ -28,3 +28,36 @@ test "the balances add up to all that has come in, and the census to all who are
   expect report.census.sum(row => row.resting + row.swimming + row.feeding)
     == world.ledger.animals.count(animal => animal.reserve > 0)
 }
+
+test "each kind's row of the census agrees with a count by hand" {
+  set_time_limit(120s)
+  var world = World.opening(), starved = [0; 3]
+  for _ in 0..2000 {
+    before = copy world.ledger.animals
+    world.advance(0.1)
+    for id, animal in world.ledger.animals {
+      if before[id].reserve > 0 and animal.reserve == 0 { starved[Int(animal.kind)] += 1 }
+    }
+  }
+
+  var rows = Kind.all.map(kind => Census {
+    kind,
+    resting: 0,
+    swimming: 0,
+    feeding: 0,
+    starved: starved[Int(kind)],
+  })
+
+  for animal in world.ledger.animals {
+    edit row = rows[Int(animal.kind)]
+    match animal.activity {
+      :resting => row.resting += 1
+      :searching | :leaving => row.swimming += 1
+      :feeding(_) => row.feeding += 1
+      :gone => {}
+    }
+  }
+
+  expect Report.of(world).census == rows
+  expect starved.all(count => count > 0)
+}

@@ -1,0 +1,22 @@
+test "the card shows the very sums that each kind of animal acts on" {
+  var world = World.opening(), resting = [0; 3], feeding = [0; 3]
+  for _ in 0..6 {
+    world.advance(10)
+    for id, animal in world.ledger.animals {
+      (kind, at) = (animal.kind, world.population.bodies[id].at)
+      shown = Specimen.of(world, id).weighing else continue
+      if animal.activity == :resting {
+        expect shown.amount == world.plume.smell(kind.layer, at)
+        expect shown.limit == kinds.threshold(kind, animal.caution, animal.reserve)
+        if shown.amount > 0 { resting[Int(kind)] += 1 }
+      } else if animal.activity is :feeding(whale) {
+        crowd = world.ledger.animals.count(other => other.is_diner(kind, whale))
+        expect shown.amount == kinds.share(kind, world.ledger.whales[whale].open(kind.layer), crowd)
+        expect shown.limit == kind.feeding_cost
+        feeding[Int(kind)] += 1
+      }
+    }
+  }
+
+  expect resting.all(count => count > 0) and feeding.all(count => count > 0)
+}
