@@ -33,6 +33,8 @@ type Verdict = clear | cramped | unsure
 // The whale lands on `wanted` if that's roomy, and the result is none only if no place is. `seed`
 // picks its curl, and the way that it faces if it can.
 pub fn find(species: Species, wanted: Vec2, others: [Whale], seed: Int) -> Whale? {
+  require wanted.is_finite()  // A search around a NaN would never end.
+
   curl = (0.3 + random(seed) * 0.4) * (if random(seed + 1) < 0.5 { -1 } else { 1 })
   heading = random(seed + 2) * tau
   whale = Whale { species, at: Vec2.zero(), tailward: vec2(1, 0), curl }

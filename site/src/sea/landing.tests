@@ -1,4 +1,5 @@
 import shading { Vec2, fract, random, vec2 }
+import tasks
 import ./drawn
 import ./plain
 import ./whale { Species, Whale }
@@ -185,4 +186,70 @@ test "a whale lands as near as a slow model finds room, and is refused only if t
   }
 
   expect drawn.lie_apart(lying)
+}
+
+// ## Time to land
+
+// Lowers a whale, and fails the test if that takes longer than `limit`. A test's CPU time is a
+// count of the work done, so it's the same on any machine. For this search it's near to the time in
+// node.
+fn lower_within(limit: Duration, edit world: World, species: Species, at: Vec2) -> Bool {
+  (after, has_room) = tasks.isolated(limits: tasks.Limits { cpu: :total(limit) }, () => {
+    var tried = copy world
+    has_landed = tried.lower(species, at)
+    (tried, has_landed)
+  }) catch _ {
+    panic("a {species.name} whale took more than {limit} to place")
+  }
+
+  world = after
+  has_room
+}
+
+test "each whale of an ordinary crowd is placed within 25 ms" {
+  first = each(0..40) * 24
+  var world = World.new(1)
+  for k in 0..8 {
+    species = if first % 48 == 0 { Species.blue } else { Species.all[(first / 24 + k * k) % 3] }
+    expect lower_within(25ms, edit world, species, somewhere(first + k * 2))
+  }
+}
+
+test "no whale takes 80 ms to place or to refuse" (species: [Species; 9], seed: u16) {
+  var world = World.new(1)
+  for k, chosen in species {
+    _ = lower_within(80ms, edit world, chosen, somewhere(Int(seed) * 24 + k * 2))
+  }
+
+  expect world.falls.size > 2
+}
+
+// The plain after these clicks, which are in meters.
+fn plain_after(clicks: [(Species, F32, F32)]) -> World {
+  var world = World.new(1)
+  for (species, x, y) in clicks { expect world.lower(species, vec2(x, y)) }
+  world
+}
+
+// This plain and the next were bred to be slow, by moving one click at a time for thousands of
+// rounds. They have many gaps that a blue whale very nearly fits.
+test "a blue whale is placed within 80 ms on the most awkward plain" {
+  var world = plain_after([
+    (:humpback, 38, 53), (:blue, 82, 46), (:humpback, 122, 65), (:humpback, 113, 43),
+    (:humpback, 74, 24), (:humpback, 1, 18), (:blue, 50, 82),
+  ])
+  expect lower_within(80ms, edit world, :blue, vec2(11, 56))
+  expect drawn.lie_apart(whales(world))
+}
+
+test "seven whales can leave no room for a blue one, which is refused within 80 ms" {
+  set_time_limit(5m)
+  var world = plain_after([
+    (:blue, 47, 75), (:humpback, 65, 6), (:blue, 21, 47), (:blue, 71, 37), (:humpback, 89, 89),
+    (:blue, 132, 31), (:blue, 115, 61),
+  ])
+  expect not lower_within(80ms, edit world, :blue, vec2(0, 0))
+  expect world.ledger.lowered == 5 * 146_880_000 + 2 * 81_600_000
+  expect not has_roomy_place(whale_for(:blue, 21, plain.center), whales(world), vec2(0, 0), 1000)
+  expect world.lower(:minke, vec2(0, 0))
 }
