@@ -54,3 +54,18 @@ test "the key lowers six blue whales, and the books gain nothing from the sevent
 
   expect tab.has_text(css(".toasts"), "There's no room for a blue whale until an old one has gone.")
 }
+
+test "a key that's held down on a plain with no room has it searched just once in a frame" {
+  set_time_limit(10m)
+  tab = open_sea()
+
+  // A test's tab has a frame after each step. But while it has no GPU, orders wait for one frame.
+  tab.lose_gpu(missing_for: 1s)
+  wait(100ms)
+  tab.key_down("w")
+  for _ in 0..8 { tab.key_repeat("w") }
+  tab.key_up("w")
+  wait(3s)
+  expect tab.texts(css(".books .total dd"))[0] == "652,800,000"
+  expect tab.count(css(".toast")) == 1
+}

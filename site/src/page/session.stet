@@ -6,7 +6,7 @@ import shading { Vec2, vec2 }
 import widgets/toasts
 import ../art/scene { Scene }
 import ../sea/nature { Nature }
-import ../sea/whale { Species }
+import ../sea/whale { Species, Whale }
 import ../sea/world { World }
 import ./camera { Camera }
 import ./magnifier
@@ -78,7 +78,7 @@ task play {
     seconds = F32((now - last_frame).clamp(0.0, 250.0) / 1000.0)
     last_frame = now
     if @scene is none { continue }
-    for wish in replace(edit @orders, []) { obey(wish, edit world, edit nature) }
+    obey(replace(edit @orders, []), edit world, edit nature)
     if @pace != :paused {
       if @has_nature { nature.act(edit world, seconds * @pace.rate) }
       world.advance(seconds * @pace.rate)
@@ -91,39 +91,51 @@ task play {
   }
 }
 
-fn obey(wish: Order, edit world: World, edit nature: Nature) {
-  match wish {
-    :touch(place) => touch(place, edit world)
-    :lower_anywhere => {
-      lower(world.promising_place(), edit world)
-      if @lens.is_close() { @lens.pull_back() }
-    }
-    :turn_to(goal) => world.turn_current(goal)
-    :turn_by(angle) => world.turn_current(world.current.goal + angle)
-  }
+// A key that's held down can ask for whales faster than a crowded plain can be searched, which
+// would make each frame longer than the last. So a frame asks for no more once it's been refused.
+fn obey(wishes: [Order], edit world: World, edit nature: Nature) {
+  claim before World.lower { World.lower never returned false }
 
-  if wish is :turn_to(_) | :turn_by(_) { nature.hold_the_current() }
+  var has_room = true
+  for wish in wishes {
+    invariant not has_room or World.lower never returned false
+
+    match wish {
+      :touch(place) => if world.fall_at(place) is some(fall) {
+        look_at(fall.whale)
+      } else if has_room {
+        has_room = lower(place, edit world)
+      }
+      :lower_anywhere => {
+        if has_room { has_room = lower(world.promising_place(), edit world) }
+        if @lens.is_close() { @lens.pull_back() }
+      }
+      :turn_to(goal) => world.turn_current(goal)
+      :turn_by(angle) => world.turn_current(world.current.goal + angle)
+    }
+
+    if wish is :turn_to(_) | :turn_by(_) { nature.hold_the_current() }
+  }
 }
 
-// A whale that came down while time stood still couldn't be seen, so lowering one ends a pause.
-fn lower(place: Vec2, edit world: World) {
+// Returns false if there's no room. A whale that came down while time stood still couldn't be seen,
+// so lowering one ends a pause.
+fn lower(place: Vec2, edit world: World) -> Bool {
   if not world.lower(@species, place) {
     toasts.show("There's no room for a {@species.name} whale until an old one has gone.")
-  } else if @pace == :paused {
-    @pace = :steady
+    return false
   }
+
+  if @pace == :paused { @pace = :steady }
+  true
 }
 
-// Touching a whale takes a closer look at it, or backs away again. Touching the mud lowers one.
-fn touch(place: Vec2, edit world: World) {
-  if world.fall_at(place) is some(fall) {
-    if @lens.is_close() {
-      @lens.pull_back()
-    } else {
-      @lens.look_at(fall.whale.at, fall.whale.species.length * 1.15)
-    }
+// Takes a closer look at a whale, or backs away again.
+fn look_at(whale: Whale) {
+  if @lens.is_close() {
+    @lens.pull_back()
   } else {
-    lower(place, edit world)
+    @lens.look_at(whale.at, whale.species.length * 1.15)
   }
 }
 
