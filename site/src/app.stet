@@ -6,6 +6,17 @@ import ./page/dock { Dock }
 import ./page/panels { Books, Heading }
 import ./page/sea_view { SeaView }
 import ./page/session
+import ./rules/ledger { Ledger }
+import ./sea/foraging
+import ./sea/population { Population }
+import ./sea/world { World }
+
+// Nothing on the page goes around the functions that the sea's rules are proved of.
+claim never uses Ledger.sniff except [foraging.act]
+claim never uses Ledger.bite except [foraging.act]
+claim never uses foraging.act except [Population.beat]
+claim never uses Ledger.burn except [Population.beat]
+claim never uses Ledger.lower except [World.lower]
 
 var keys = shortcuts.Listener()
 

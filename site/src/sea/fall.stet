@@ -27,6 +27,8 @@ pub type Fall {
   trunk_seats: List<Seat>,
   bone_seats: List<Seat>,
 }
+  // A whale stays where it was put.
+  claim every method { @id == old @id and identical(@whale, old @whale) }
 
 pub fn Fall.new(id: WhaleId, whale: Whale) -> Fall {
   bones = skeleton.of(whale)
@@ -89,7 +91,6 @@ pub spec fn has_diners_only_at(falls: [Fall], ledger: Ledger) -> Bool {
 pub fn Fall.height(self) -> F32 { saturate(1 - @age / sinking_seconds).pow(1.4) }
 
 pub fn Fall.step(edit self, carcass: Carcass, seconds: F32) {
-  claim @id == old @id and @whale.species == old @whale.species
   claim if seconds >= 0 and old @has_landed() { @has_landed() }
 
   @age += seconds
@@ -124,7 +125,7 @@ spec fn rots_only(whale: WhaleId, before: Ledger, now: Ledger) -> Bool {
 
 // Skips ahead to when only the bones are left. All the rest is tallied as spent.
 pub fn Fall.strip(edit self, edit ledger: Ledger) {
-  claim @id == old @id and @has_landed()
+  claim @has_landed()
   claim rots_only(@id, old ledger, ledger)
 
   @age = 120

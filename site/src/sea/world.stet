@@ -101,6 +101,23 @@ pub fn World.lower(edit self, species: Species, at: Vec2) -> Bool {
       and @ledger.lowered == old @ledger.lowered + Carcass.new(species.bulk).energy()
   }
 
+  // The search is given the click and every whale, sinking or bare, and its answer is what lands.
+  claim before landing.find(sought, wanted, others) {
+    sought == species
+      and identical(wanted, at)
+      and identical(others, (old @falls).map(fall => fall.whale)[..])
+  }
+
+  claim if result {
+    any landing.find returned some(whale) { identical(@falls[@falls.size - 1].whale, whale) }
+  } else {
+    is_full = every id in 0..max_whales {
+      any fall in @falls { fall.id == id }
+    }
+
+    is_full or landing.find returned none
+  }
+
   id = @vacancy() else return false
   others = @falls.map(fall => fall.whale)
   whale = landing.find(species, at, others, @whale_count * 3) else return false

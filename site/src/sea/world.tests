@@ -151,3 +151,24 @@ test "a resting animal wakes just when its own layer's smell, where it lies, pas
 
   expect woken.all(count => count > 10)
 }
+
+test "a finished whale keeps its room until it has faded from sight, and then frees its place" {
+  var world = World.new(1)
+  while world.lower(:minke, plain.center) {}
+  world.advance(6)
+  finished = copy world.falls[3]
+  for patch in 0..24 {
+    for kind in Kind.all { world.ledger.rot(finished.id, patch, kind.layer, 1_000_000) }
+  }
+
+  var last_seen: F32 = 1
+  while world.falls.size == 8 and world.time < 30.0 {
+    last_seen = world.falls[3].remaining()
+    expect not world.lower(:minke, finished.whale.at)
+    world.advance(0.1)
+  }
+
+  expect world.falls.size == 7 and last_seen < 0.01
+  expect world.lower(:minke, finished.whale.at) and world.falls[7].id == finished.id
+  expect drawn.lie_apart(world.falls.map(fall => fall.whale))
+}
