@@ -13,10 +13,14 @@ fn watch(beats: Int, judge: fn(World, World)) {
   for beat in 0..beats {
     if beat == 150 { expect world.lower(:minke, vec2(75, 75)) }
     if beat == 300 { expect world.lower(:blue, vec2(15, 50)) }
-    before = copy world
-    while world.ledger.spent == before.ledger.spent { world.advance(0.1) }
-    judge(before, world)
+    watch_beat(edit world, judge)
   }
+}
+
+fn watch_beat(edit world: World, judge: fn(World, World)) {
+  before = copy world
+  while world.ledger.spent == before.ledger.spent { world.advance(0.1) }
+  judge(before, world)
 }
 
 // The outermost layer that's left.
@@ -87,6 +91,35 @@ test "a resting animal glides to a stop in two seconds, and then doesn't stir" {
   })
 
   expect beats_at_rest.count(beats => beats > 20) > 100
+}
+
+test "strays only come in while their kind is scarce, and bring just what the books say" {
+  set_time_limit(5m)
+  var world = World.new(1), strays = 0, gluts = 0
+
+  // There's a famine, and then a feast.
+  for beat in 0..4000 {
+    if beat == 2500 { expect world.lower(:blue, vec2(40, 50)) }
+    watch_beat(edit world, (before, now) => {
+      var living = [0; 3], brought = 0
+      for animal in before.ledger.animals {
+        if animal.reserve > 0 { living[Int(animal.kind)] += 1 }
+      }
+
+      for id, animal in now.ledger.animals {
+        is_new = before.ledger.animals[id].reserve == 0 and animal.reserve > 0
+        if not is_new or not now.population.bodies[id].is_stray { continue }
+        expect living[Int(animal.kind)] < population.usual_number(animal.kind)
+        brought += animal.reserve
+        strays += 1
+      }
+
+      expect now.ledger.brought == before.ledger.brought + brought
+      gluts += Kind.all.count(kind => living[Int(kind)] > population.usual_number(kind))
+    })
+  }
+
+  expect strays > 100 and gluts > 100
 }
 
 // ## One animal's turn
