@@ -102,6 +102,7 @@ pub fn Population.beat(edit self, edit ledger: Ledger, around: Surroundings, edi
       }
     }
 
+    // A diner that has had its turn found food there, and no later bite takes the last of it.
     invariant every other, animal in ledger.animals {
       if other < id and animal.activity is :feeding(whale) { ledger.whales[whale].energy() > 0 }
     }
@@ -114,10 +115,6 @@ pub fn Population.beat(edit self, edit ledger: Ledger, around: Surroundings, edi
   }
 
   for kind in Kind.all {
-    invariant every animal in ledger.animals {
-      if animal.activity is :feeding(whale) { ledger.whales[whale].energy() > 0 }
-    }
-
     missing = usual_number(kind) - living[Int(kind)]
     if rng.below(400) < missing { @admit_stray(kind, edit ledger, edit rng) }
   }
