@@ -17,34 +17,54 @@ of those that have moved on. A whale takes about two minutes to reach its bones.
 
 ## The rules
 
-All energy is kept in whole numbers, in a `Ledger` (site/src/rules). The rest of the program can
-only change it through its methods. `stet prove` proves these of it:
+All energy is kept in whole numbers, in a `Ledger` (site/src/rules), which the rest of the program
+can only change through its methods. Time passes in beats of a tenth of a second. `stet prove`
+proves the rules in bold, of the ledger and of the code that drives it (site/src/sea). The proofs
+stop at geometry, so each rule says what it leaves to tests.
 
 - **No energy is made or lost.** What's in tissues, in animals and in the tally of energy spent
   always equals what came in whales plus what stray animals brought. Those are the only two ways
-  in, and the tally never goes down.
+  in, and the tally never goes down. Rotting and spawning move exactly what they should and touch
+  nothing else, and resting moves nothing. All tissue belongs to a whale that's on the plain, and
+  the figures that are handed to the page's books add up. That the page prints them is only tested.
 - **Nothing eats a covered layer.** In each of a whale's 24 patches, the flesh is whole while any
   hide is left, and the bone is whole while any hide or flesh is. A bite takes exactly the diner's
-  share of its own kind's layer, or less if its appetite or that patch runs out.
-- **A resting animal sets out if, and only if, the smell that it's given exceeds its own
-  threshold.** Nothing else gets it up. Hunger never raises a threshold, an empty animal's is less
-  than a twentieth of a full one's, and clean water tempts nobody.
-- **A diner that reconsiders leaves if, and only if, its share is no more than the cost of
-  staying,** and a newcomer joins by the same sum. The share is worked out from the true number of
-  diners, and all the shares together never come to more than lies open.
+  share of its own kind's layer, or less if its appetite or that patch runs out, and changes no
+  other layer, patch or animal. A diner only bites once it has reached its seat, and then from that
+  seat's patch. It's only tested that a seat lies in its patch, that reaching it means being within
+  half a meter, and that a seated diner does bite. So a mouth may be just over a patch's border.
+- **A whale is whole, and has no diners, until it has landed.** Nor is a diner ever left at one that
+  has gone. That landing takes five seconds is only tested.
+- **Every living animal takes one turn in each beat, and is charged for one.** Nothing costs as
+  little as resting. That there are ten beats a second, at any frame rate, is only tested.
+- **On its turn, a resting animal sets out if, and only if, its own layer's smell, where it lies,
+  exceeds its own threshold.** Nothing else gets it up. Hunger never raises a threshold, and an
+  empty animal's is less than a twentieth of a full one's. Clean water tempts nobody, and a smell of
+  2000 tempts anyone. It's only tested that smell comes from open layers and travels downstream,
+  and that a resting animal's body keeps still.
+- **On its turn, a diner of any kind leaves if, and only if, its share is no more than the cost of
+  staying.** Only that or starving unseats it, and a newcomer joins by the same sum. The share is
+  worked out from the true number of diners, never shrinks because there's more food or fewer
+  mouths, and all the shares together never come to more than lies open. That a leaver swims off
+  and lies down is only tested.
 
-These are only tested:
+These are only tested, too:
 
-- That each animal is given the smell at its own place, that diners reconsider as the food runs out,
-  and that an animal only bites with its mouth on the whale.
-- That smell travels downstream, that the three kinds take their turns until a whale is gone, that
-  a lost gamble costs more than waiting, and that strays keep each kind from dying out.
+- That the three kinds take their turns until a whale is gone, that a lost gamble costs more than
+  waiting, and that strays keep each kind from dying out, but only come while it's scarce.
 - Where a whale lands, as set out below. Tests measure the drawn outlines, and compare the search
-  with a slow one that tries a grid of places and headings.
-- That the figures on the page add up.
+  with a slow one that tries a grid of places and headings. It's proved that the search is given
+  the click and every whale, that its answer is what lands, and that a whale is only refused if
+  there are eight or the search finds nothing.
+- The census, and the sums on an animal's card.
 - The picture. Tests open the page with a GPU and look for the mud, skin, flesh, bones, each kind of
-  animal, the smell, the tracks, the stain and the silt. That GPU is drawn in software, so the frame
-  rate on a real one hasn't been measured.
+  animal, the smell, the tracks, the stain and the silt, and another finds each wound on the patch
+  that was eaten. That GPU is drawn in software, so the frame rate on a real one hasn't been
+  measured.
+
+The proofs don't rule out a panic. What a function requires of its caller is checked at run time
+wherever it isn't proved: that only a full animal spawns, that a newcomer's place is vacant, that
+time runs forward and that a click is at a finite place. A slip there would stop the world.
 
 ## Where a whale lands
 
@@ -61,7 +81,11 @@ when it starts to sink until its skeleton has gone.
 - The button, its key and natural falls pick a place, which then counts as the click.
 - A whale may take a place that's tighter than roomy, but always has a quarter of a meter to spare.
   Each has its own slight curve, and is turned to fit but never bent.
-- Finding a place doesn't stall the picture. Timed by hand, it takes 5 to 25 ms, even in a crowd.
+- Finding a place doesn't stall the picture. Timed by hand, it takes 5 to 25 ms in a crowd, and
+  about 50 ms on plains that were bred to be slow. Tests hold those to 25 and 80 ms, by a count of
+  the work that's the same on any machine. No limit is proved, and a phone hasn't been timed.
+- Once a whale has been refused, the viewer's other requests for whales in that frame are dropped,
+  so a key that's held down can't pile up searches. That's proved.
 
 ## What the brief left open
 
