@@ -1,6 +1,7 @@
 // These watch a busy plain, and judge each beat by what an onlooker could see.
 import shading { vec2 }
-import ../rules/carcass { Carcass, Layer, Patch }
+import ../rules/carcass { Carcass, Layer, Patch, PatchId }
+import ./body { Seat }
 import ./drawn
 import ./whale { Species }
 import ./world { World }
@@ -145,9 +146,15 @@ fn laid_for(kind: Kind) -> Ledger {
   ledger
 }
 
-// Gives that animal a turn at the whale's middle, in clean water.
+// Gives that animal a turn at the whale's middle.
 fn take_turn(edit ledger: Ledger, fall: Fall) {
-  var body = Body { at: fall.whale.at, patience: 5 }, rng = random.new(1)
+  var body = Body { at: fall.whale.at, patience: 5 }
+  take_turn_in(edit body, edit ledger, fall)
+}
+
+// The water is clean.
+fn take_turn_in(edit body: Body, edit ledger: Ledger, fall: Fall) {
+  var rng = random.new(1)
   (falls, plume) = ([fall], Plume())
   act(
     0,
@@ -179,4 +186,29 @@ test "a diner of each kind stays while its share repays it, and not a turn longe
   ledger.rot(0, 0, kind.layer, 1)
   take_turn(edit ledger, fall)
   expect ledger.animals[0].activity == :leaving
+}
+
+// A diner at a whale that's bare down to its layer in just one patch.
+fn dining_at_one(patch: PatchId, kind: Kind, species: Species) -> Ledger {
+  var ledger = Ledger.new([kind])
+  ledger.lower(0, species.bulk)
+  for layer in Layer.all[..Int(kind.layer)] { ledger.rot(0, patch, layer, 10_000_000) }
+  ledger.admit(0, 100, kind.capacity / 2)
+  ledger.arrive(0, 0)
+  ledger
+}
+
+test "an amphipod whose mouth is on whole hide gets nothing from the open patch beside it" {
+  var ledger = dining_at_one(8, :amphipod, :minke)
+  fall = minke_after(5)
+
+  // The spine is the border between patches 8 and 9.
+  seat = Seat { at: fall.whale.to_plain(vec2(0.37, -0.005)), patch: 8 }
+  var body = Body { at: fall.whale.to_plain(vec2(0.37, 0.005)), seat, patience: 5 }
+  take_turn_in(edit body, edit ledger, fall)
+  expect body.is_seated() and ledger.animals[0].reserve == 30_000
+
+  body.at = seat.at
+  take_turn_in(edit body, edit ledger, fall)
+  expect ledger.animals[0].reserve == 30_380
 }
