@@ -54,14 +54,15 @@ pub fn act(
     }
   }
 
-  // It only eats once it's at its seat, and then from that seat's patch.
-  spec taken_seat = if (old body).is_seated() { (old body).seat } else { none }
-  claim if was.activity is :feeding(whale) and taken_seat is some(seat) {
-    eaten = ledger.animals[id].reserve - was.reserve
-    loses_only(eaten, whale, seat.patch, was.kind.layer, (old ledger).whales, ledger.whales)
-  } else {
-    ledger.animals[id].reserve == was.reserve and ledger.whales == (old ledger).whales
-  }
+  // It only eats once it's at its seat, and then from the patch that's under its mouth.
+  claim (ledger.animals[id].reserve == was.reserve and ledger.whales == (old ledger).whales)
+    or any fall in around.falls {
+      eaten = ledger.animals[id].reserve - was.reserve
+      patch = fall.whale.patch_under((old body).at)
+      was.activity == :feeding(fall.id)
+        and (old body).is_seated()
+        and loses_only(eaten, fall.id, patch, was.kind.layer, (old ledger).whales, ledger.whales)
+    }
 
   // A seat is on the whale that it's eating, and is given up when it does anything else.
   claim before Fall.find_seat(fall) { was.activity == :feeding(fall.id) }

@@ -29,7 +29,7 @@ fn bared(patch: Patch) -> Layer {
   if patch.hide > 0 { :hide } else if patch.flesh > 0 { :flesh } else { :bone }
 }
 
-test "an animal only eats within half a meter of a patch where its own layer is bare" {
+test "an animal only eats with its mouth over a patch where its own layer is bare" {
   set_time_limit(5m)
   var meals = [0; 3]
   watch(1500, (before, now) => {
@@ -43,7 +43,7 @@ test "an animal only eats within half a meter of a patch where its own layer is 
       expect fall.age >= 5 and drawn.touches(0.6, fall.whale, mouth)
 
       // A patch may be opened or finished partway through the beat.
-      expect drawn.patches_within(0.55, fall.whale, mouth).any(patch => {
+      expect drawn.patches_within(0, fall.whale, mouth).any(patch => {
         (first, last) =
           (before.ledger.whales[whale].patches[patch], now.ledger.whales[whale].patches[patch])
         last.left(animal.kind.layer) < first.left(animal.kind.layer)

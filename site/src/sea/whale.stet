@@ -49,6 +49,8 @@ pub fn patch_at(on_body: Vec2) -> PatchId {
   pair * 2 + (if on_body.y > 0 { 1 } else { 0 })
 }
 
+pub fn Whale.patch_under(self, place: Vec2) -> PatchId { patch_at(@to_body(place)) }
+
 pub fn Whale.patch_center(self, patch: PatchId) -> Vec2 {
   x = (F32(patch / 2) + 0.5) / pair_count
   @to_plain(vec2(x, (F32(patch % 2) - 0.5) * @half_width(x)))
