@@ -84,7 +84,7 @@ fn Body.coast(edit self, seconds: F32) {
 }
 
 // The last stretch is a straight glide, or an animal that turns slowly would circle its seat
-// forever.
+// forever. It ends on the very spot, since a seat may be a hair from its patch's border.
 fn Body.approach(edit self, seat: Seat, kind: Kind, seconds: F32) {
   way = seat.at - @at
   if way.length() > swimming_speed(kind) / agility(kind) * 1.5 {
@@ -92,7 +92,7 @@ fn Body.approach(edit self, seat: Seat, kind: Kind, seconds: F32) {
     @swim(kind, seconds)
   } else {
     @speed = way.length() * 2.5
-    @at += way * (seconds * 2.5)
+    @at = if way.length() < 0.01 { seat.at } else { @at + way * (seconds * 2.5) }
     @heading += plain.turn_between(@heading, seat.heading) * seconds * @settled * 3
   }
 }

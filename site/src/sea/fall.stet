@@ -8,7 +8,7 @@ import ./plain
 import ./plume { Plume }
 import ./body { Seat }
 import ./skeleton { Bone }
-import ./whale { Whale, patch_at }
+import ./whale { Whale }
 
 pub const sinking_seconds: F32 = 5.0
 
@@ -51,7 +51,7 @@ fn seats_on_trunk(whale: Whale) -> List<Seat> {
 
     // Diners face the spine, so their tails fan out around the whale.
     heading = plain.angle_of(whale.nearest_on_spine(at) - at) + shading.random(k + 9000) - 0.5
-    Seat { at, patch: patch_at(on_body), heading }
+    Seat { at, patch: whale.patch_under(at), heading }
   })
 }
 

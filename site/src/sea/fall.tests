@@ -1,5 +1,7 @@
 import random
 import shading { direction }
+import ../rules/kinds { Kind }
+import ./body { Body }
 import ./drawn
 import ./whale { Species }
 
@@ -18,6 +20,18 @@ test "each seat is on the whale, and in the patch that its diner will eat" {
   }
 
   for patch in 0..patch_count { expect fall.trunk_seats.any(seat => seat.patch == patch) }
+}
+
+test "a diner's glide ends with its mouth over its seat's patch, however near the border" {
+  (fall, rate) = (fall_of(:minke, 0.5), each(10, 144))
+  for k, seat in fall.trunk_seats + fall.bone_seats {
+    var body = Body { at: seat.at + direction(F32(k)), seat }
+    for _ in 0..rate * 2 {
+      body.move(Kind.all[k % 3], :feeding(0), Vec2.zero(), 1 / F32(rate))
+    }
+
+    expect fall.whale.patch_under(body.at) == seat.patch
+  }
 }
 
 test "a diner is only offered seats where its own layer lies open" (seed: u16) {

@@ -133,16 +133,16 @@ fn feed(
 ) {
   ledger.reconsider(id)
   kind = ledger.animals[id].kind
+  fall = around.falls.first_where(fall => fall.id == whale) else panic("a diner's whale is there")
   has_food =
     body.seat is some(seat) and ledger.whales[whale].patches[seat.patch].open(kind.layer) > 0
 
   // Amphipods never keep to one spot for long.
   if not has_food or (kind == :amphipod and body.patience <= 0) {
-    fall = around.falls.first_where(fall => fall.id == whale) else return
     body.seat = fall.find_seat(kind.layer, body.at, ledger.whales[whale], edit rng) else return
     body.patience = between(edit rng, 1.5, 6)
-  } else if body.is_seated() and body.seat is some(seat) {
-    ledger.bite(id, seat.patch)
+  } else if body.is_seated() {
+    ledger.bite(id, fall.whale.patch_under(body.at))
   }
 }
 

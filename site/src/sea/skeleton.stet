@@ -148,7 +148,7 @@ pub fn seats(whale: Whale, bones: [Bone]) -> List<Seat> {
     size = (bone.to - bone.from).length() + bone.root
     for _ in 0..(size * 4).to_int_clamped(3, 200) {
       at = bone.point(random(found.size), random(found.size + 9000) * 1.8 - 0.9)
-      found.push(Seat { at, patch: patch_at(whale.to_body(at)) })
+      found.push(Seat { at, patch: whale.patch_under(at) })
     }
   }
 
