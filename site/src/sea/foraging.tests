@@ -3,7 +3,7 @@ import shading { vec2 }
 import ../rules/carcass { Carcass, Layer, Patch, PatchId }
 import ./body { Seat }
 import ./drawn
-import ./whale { Species }
+import ./whale { Species, Whale }
 import ./world { World }
 import ./population
 
@@ -211,4 +211,13 @@ test "an amphipod whose mouth is on whole hide gets nothing from the open patch 
   body.at = seat.at
   take_turn_in(edit body, edit ledger, fall)
   expect ledger.animals[0].reserve == 30_380
+}
+
+test "a worm that's let in for the one bare patch at the tail is given a seat there" {
+  curl = each(F32(0.5), -0.4593)
+  var fall = Fall.new(0, Whale { species: :blue, at: plain.center, tailward: vec2(1, 0), curl })
+  var ledger = dining_at_one(23, :worm, :blue), body = Body { at: fall.whale.at }
+  fall.step(ledger.whales[0], 5)
+  take_turn_in(edit body, edit ledger, fall)
+  expect ledger.animals[0].activity == :feeding(0) and body.seat?.patch == 23
 }
