@@ -55,9 +55,19 @@ fn seats_on_trunk(whale: Whale) -> List<Seat> {
   })
 }
 
+fn Fall.seats(self, layer: Layer) -> [Seat] {
+  if layer == :bone { @bone_seats } else { @trunk_seats }
+}
+
 // A swimmer glances at a few seats, and picks one that's near and has plenty left. A larva doesn't
 // mind how far it drifts, so a garden spreads over all of the bare bone.
 pub fn Fall.find_seat(self, layer: Layer, from: Vec2, carcass: Carcass, edit rng: Rng) -> Seat? {
+  // It's given a seat that has food, whenever there is one.
+  claim match result {
+    some(seat) => carcass.patches[seat.patch].open(layer) > 0
+    none => every seat in @seats(layer) { carcass.patches[seat.patch].open(layer) == 0 }
+  }
+
   glanced = if layer == :bone { rng.sample(@bone_seats, 2) } else { rng.sample(@trunk_seats, 5) }
   open = glanced.filter(seat => carcass.patches[seat.patch].open(layer) > 0)
   open.min_by(seat => {

@@ -18,8 +18,17 @@ test "each seat is on the whale, and in the patch that its diner will eat" {
   for seat in fall.trunk_seats + fall.bone_seats {
     expect drawn.patches_within(0.001, fall.whale, seat.at).has(seat.patch)
   }
+}
 
-  for patch in 0..patch_count { expect fall.trunk_seats.any(seat => seat.patch == patch) }
+test "every patch has a seat for each layer, however the whale curls" {
+  set_time_limit(120s)
+  (species, side) = (each(Species.all), each(F32(-1), 1))
+  for thousandths in 300..=700 {
+    fall = fall_of(species, F32(thousandths) / 1000 * side)
+    for layer in Layer.all {
+      expect Set.of(fall.seats(layer).map(seat => seat.patch)).size == patch_count
+    }
+  }
 }
 
 test "a diner's glide ends with its mouth over its seat's patch, however near the border" {

@@ -57,6 +57,21 @@ test "an animal only eats with its mouth over a patch where its own layer is bar
   expect meals.all(count => count > 1000)
 }
 
+test "a diner that stays has a seat where there's food" {
+  set_time_limit(5m)
+  watch(1500, (before, now) => {
+    for id, animal in now.ledger.animals {
+      :feeding(whale) = animal.activity else continue
+      if before.ledger.animals[id].activity != animal.activity { continue }
+      seat = now.population.bodies[id].seat else panic("a diner has no seat")
+
+      // A patch may be opened or finished partway through the beat.
+      expect before.ledger.whales[whale].patches[seat.patch].left(animal.kind.layer) > 0
+      expect Int(bared(now.ledger.whales[whale].patches[seat.patch])) >= Int(animal.kind.layer)
+    }
+  })
+}
+
 test "those that leave a whale swim off, and lie down within a quarter of a minute" {
   set_time_limit(5m)
   var departures = Map<Int, (Vec2, F64)>(), far = [0; 3], near = [0; 3]
