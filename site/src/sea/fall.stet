@@ -59,8 +59,9 @@ fn Fall.seats(self, layer: Layer) -> [Seat] {
   if layer == :bone { @bone_seats } else { @trunk_seats }
 }
 
-// A swimmer glances at a few seats, and picks one that's near and has plenty left. A larva doesn't
-// mind how far it drifts, so a garden spreads over all of the bare bone.
+// A swimmer glances at a few seats, and picks one that's near and has plenty left. If none of those
+// has food, it looks among those that do. A larva doesn't mind how far it drifts, so a garden
+// spreads over all of the bare bone.
 pub fn Fall.find_seat(self, layer: Layer, from: Vec2, carcass: Carcass, edit rng: Rng) -> Seat? {
   // It's given a seat that has food, whenever there is one.
   claim match result {
@@ -68,13 +69,21 @@ pub fn Fall.find_seat(self, layer: Layer, from: Vec2, carcass: Carcass, edit rng
     none => every seat in @seats(layer) { carcass.patches[seat.patch].open(layer) == 0 }
   }
 
-  glanced = if layer == :bone { rng.sample(@bone_seats, 2) } else { rng.sample(@trunk_seats, 5) }
-  open = glanced.filter(seat => carcass.patches[seat.patch].open(layer) > 0)
+  glances = if layer == :bone { 2 } else { 5 }
+  var open = with_food(rng.sample(@seats(layer), glances), layer, carcass)
+  if open.is_empty() {
+    open = rng.sample(with_food(@seats(layer), layer, carcass), glances)
+  }
+
   open.min_by(seat => {
     plenty = share_left(carcass.patches[seat.patch], layer) + 0.3
     effort = if layer == :bone { 1 } else { (seat.at - from).length() + 4 }
     effort / plenty
   })
+}
+
+fn with_food(seats: [Seat], layer: Layer, carcass: Carcass) -> List<Seat> {
+  seats.filter(seat => carcass.patches[seat.patch].open(layer) > 0)
 }
 
 // The first test is only a quick way to rule out most places.

@@ -139,7 +139,7 @@ fn feed(
 
   // Amphipods never keep to one spot for long.
   if not has_food or (kind == :amphipod and body.patience <= 0) {
-    body.seat = fall.find_seat(kind.layer, body.at, ledger.whales[whale], edit rng) else return
+    body.seat = fall.find_seat(kind.layer, body.at, ledger.whales[whale], edit rng)
     body.patience = between(edit rng, 1.5, 6)
   } else if body.is_seated() {
     ledger.bite(id, fall.whale.patch_under(body.at))

@@ -152,5 +152,13 @@ pub fn seats(whale: Whale, bones: [Bone]) -> List<Seat> {
     }
   }
 
+  // The tail's bones are so few that chance alone could leave a patch there with none.
+  for k in 0..vertebra_count {
+    for side in [F32(1), -1] {
+      at = whale.to_plain(vec2(vertebra_x(k), side * 0.002))
+      found.push(Seat { at, patch: whale.patch_under(at) })
+    }
+  }
+
   found
 }
