@@ -101,6 +101,19 @@ test "a click lowers a whale at that spot, which raises a cloud as it lands" {
   expect colors_on(tab, whale).count(is_skin) > 30
 }
 
+test "a click on a flipper looks closer, and lowers no whale" {
+  set_time_limit(10m)
+  tab = open_sea(5s)
+  whale = World.opening().falls[1].whale
+  click(tab, whale.to_plain(skeleton.flipper_point(whale, 1, vec2(0.7, 0))))
+  wait(2s)
+  expect tab.texts(css(".books .total dd")) == ["163,200,000"]
+
+  // The whale has come to the middle of the window.
+  skip(tab, 1s)
+  expect is_skin(pixel_color(tab, vec2(400, 250)))
+}
+
 test "whales that are lowered in tight places are drawn near the clicks, flippers and all" {
   set_time_limit(10m)
   tab = open_sea(width: 1280, height: 800)
