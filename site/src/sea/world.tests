@@ -16,6 +16,27 @@ test "whales never lie on each other or over the edge" (wishes: List<(Species, u
   expect drawn.lie_apart(world.falls.map(fall => fall.whale))
 }
 
+test "a click on any part of a whale finds that one, and a click on open mud finds none" {
+  set_time_limit(120s)
+  var world = World.new(1)
+  first = each(0..3)
+  for k in first..first + 8 { _ = world.lower(Species.all[k % 3], plain.center) }
+  world.advance(5.1)
+  for fall in world.falls {
+    expect drawn.rim(fall.whale).all(point => world.fall_at(point)?.id == fall.id)
+  }
+
+  rims = world.falls.flat_map(fall => drawn.rim(fall.whale))
+  for k in 0..1000 {
+    place = vec2(F32(k % 40), F32(k / 40)) * 4
+    if world.falls.any(fall => drawn.covers(fall.whale, place)) {
+      expect world.fall_at(place) is some(found) and drawn.covers(found.whale, place)
+    } else if rims.all(point => (point - place).length() > 4) {
+      expect world.fall_at(place) is none
+    }
+  }
+}
+
 test "a full plain refuses another whale, and gains no energy from it" {
   var world = World.new(1)
   while world.lower(:minke, plain.center) {}
