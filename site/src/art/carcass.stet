@@ -6,7 +6,7 @@ import shading {
   vec2,
 }
 import ../rules/carcass { pair_count, patch_count }
-import ../sea/fall { Fall }
+import ../sea/fall { Fall, opacity_at, scale_at }
 import ../sea/outline { Surface }
 import ../sea/whale { Species, Whale }
 import ./light { Light, facing, mottle, toward_lamp }
@@ -41,16 +41,11 @@ pub fn draw_shadows(edit pass: RenderPass, falls: [Fall]) {
   )
 }
 
-// A sinking whale swings slowly round, and its body flexes.
 fn Sprite.of(fall: Fall) -> Sprite {
-  height = fall.height()
-  tailward = fall.whale.tailward.rotate(shading.direction(height * fall.whale.curl))
-  curl = fall.whale.curl * (1 + sin(height * 7) * 0.6)
-  Sprite { whale: Whale { ..fall.whale, tailward, curl }, height, depths: fall.depths }
+  Sprite { whale: fall.posed(), height: fall.height(), depths: fall.depths }
 }
 
-// It's nearer to the viewer while it sinks, and so looks larger.
-fn Sprite.scale(self) -> F32 { 1 / (1 - @height * 0.6) }
+fn Sprite.scale(self) -> F32 { scale_at(@height) }
 
 fn Sprite.quad(self) -> Quad {
   half = @whale.tailward * (@whale.species.length * @scale() * 0.62)
@@ -83,7 +78,7 @@ fn Sprite.color_at(self, pixel: Fragment, light: Light) -> Rgba? {
   wound = tissue.color_at(on_body * @whale.species.length, @depth_at(on_body), thinness, skin)
   lit = facing(surface.tilt.rotate(@whale.tailward))
   color = wound.rgb() * (0.1 + lit * lit * 1.2) + rgb(0.07, 0.1, 0.12) * lit.powi(26)
-  (color * light.at(place)).with_alpha(solid * wound.a * smoothstep(1, 0.7, @height))
+  (color * light.at(place)).with_alpha(solid * wound.a * opacity_at(@height))
 }
 
 // The skin is dark above, and paler on the flippers and low on the flanks.

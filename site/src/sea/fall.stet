@@ -1,9 +1,10 @@
 // A whale that's been lowered. Its energy is in the ledger, and this is the rest of it.
 import random { Rng }
-import shading { Vec2, Vec3, mix, saturate, smoothstep, vec2, vec3 }
+import shading { Vec2, Vec3, direction, mix, saturate, sin, smoothstep, vec2, vec3 }
 import ../rules/animal { WhaleId }
 import ../rules/carcass { Carcass, Layer, Patch, patch_count }
 import ../rules/ledger { Ledger }
+import ./outline
 import ./plain
 import ./plume { Plume }
 import ./body { Seat }
@@ -108,6 +109,27 @@ pub spec fn has_diners_only_at(falls: [Fall], ledger: Ledger) -> Bool {
 
 // From 1.0 when it comes into sight to 0.0 on the floor.
 pub fn Fall.height(self) -> F32 { saturate(1 - @age / sinking_seconds).pow(1.4) }
+
+// A sinking whale swings slowly round, and its body flexes.
+pub fn Fall.posed(self) -> Whale {
+  height = @height()
+  tailward = @whale.tailward.rotate(direction(height * @whale.curl))
+  Whale { ..@whale, tailward, curl: @whale.curl * (1 + sin(height * 7) * 0.6) }
+}
+
+// It's nearer to the viewer while it sinks, and so looks larger.
+pub fn scale_at(height: F32) -> F32 { 1 / (1 - height * 0.6) }
+
+pub fn opacity_at(height: F32) -> F32 { smoothstep(1, 0.7, height) }
+
+// Roughly how many meters a place is from the whale in the picture, or from the room that it keeps
+// on the floor. It's negative on either.
+pub fn Fall.distance_in_picture(self, place: Vec2) -> F32 {
+  on_floor = outline.distance(@whale, place)
+  if opacity_at(@height()) < 0.5 { return on_floor }
+  scale = scale_at(@height())
+  min(on_floor, outline.distance(@posed(), @whale.at + (place - @whale.at) / scale) * scale)
+}
 
 pub fn Fall.step(edit self, carcass: Carcass, seconds: F32) {
   claim if seconds >= 0 and old @has_landed() { @has_landed() }

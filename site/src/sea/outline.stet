@@ -11,6 +11,11 @@ pub fn surface(whale: Whale, on_body: Vec2) -> Surface {
   trunk(whale, on_body).join(flipper(whale, on_body)).join(flukes(on_body))
 }
 
+// The same distance for a place on the plain, in meters.
+pub fn distance(whale: Whale, place: Vec2) -> F32 {
+  surface(whale, whale.to_body(place)).distance * whale.species.length
+}
+
 // Two parts melt into each other where they meet.
 fn Surface.join(self, other: Surface) -> Surface {
   share = saturate(0.5 + (@distance - other.distance) / 0.024)

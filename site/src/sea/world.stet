@@ -135,8 +135,10 @@ fn World.vacancy(self) -> WhaleId? {
   none
 }
 
+// The whale that a click at this place is on, or only just misses.
 pub fn World.fall_at(self, place: Vec2) -> read Fall? {
-  @falls.first_where(fall => fall.is_within(1.5, place))
+  nearest = try @falls.min_by(fall => fall.distance_in_picture(place))
+  if nearest.distance_in_picture(place) < 1.5 { nearest } else { none }
 }
 
 pub fn World.turn_current(edit self, heading: F32) { @current.goal = heading }
