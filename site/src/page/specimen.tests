@@ -20,3 +20,11 @@ test "the card shows the very sums that each kind of animal acts on" {
 
   expect resting.all(count => count > 0) and feeding.all(count => count > 0)
 }
+
+test "a pointer on the tail of a swimming hagfish finds that hagfish" {
+  world = World.opening()
+  id = world.ledger.animals.find_where(animal => animal.activity == :leaving)
+    else panic("none left")
+  expect world.ledger.animals[id].kind == :hagfish
+  expect nearest(world, world.population.spines[id].joints[14], 0.5) == id
+}
