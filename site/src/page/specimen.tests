@@ -28,3 +28,22 @@ test "a pointer on the tail of a swimming hagfish finds that hagfish" {
   expect world.ledger.animals[id].kind == :hagfish
   expect nearest(world, world.population.spines[id].joints[14], 0.5) == id
 }
+
+// A hagfish is drawn along its spine, and the others are specks.
+fn points_of(world: World, id: AnimalId) -> List<Vec2> {
+  if world.ledger.animals[id].kind != :hagfish { return [world.population.bodies[id].at] }
+  copy world.population.spines[id].joints[..]
+}
+
+test "a pointer on any part of any animal finds one that's drawn there" {
+  set_time_limit(120s)
+  var world = World.opening()
+  world.advance(each(F32(20), 50))
+  for id, animal in world.ledger.animals {
+    if animal.activity == :gone { continue }
+    for point in points_of(world, id) {
+      found = nearest(world, point, 0.1) else panic("nothing was found")
+      expect points_of(world, found).any(part => (part - point).length() < 0.4)
+    }
+  }
+}
