@@ -11,13 +11,16 @@ pub data Weighing { label: Text, amount: Int, limit_label: Text, limit: Int }
 
 pub data Specimen { kind: Kind, at: Vec2, title: Text, percent_full: Int, weighing: Weighing? }
 
-// The living animal that's nearest to a place, if any is within reach. A hagfish is large, so it
-// counts as nearer than its head is.
+// The living animal that's nearest to a place, if any is within reach.
 pub fn nearest(world: World, place: Vec2, reach: F32) -> AnimalId? {
   var best: AnimalId? = none, shortest = reach
   for id, animal in world.ledger.animals {
-    size: F32 = if animal.kind == :hagfish { 2 } else { 0 }
-    distance = (world.population.bodies[id].at - place).length() - size
+    distance = if animal.kind == :hagfish {
+      world.population.spines[id].distance_to(place)
+    } else {
+      (world.population.bodies[id].at - place).length()
+    }
+
     if animal.activity != :gone and distance < shortest { (best, shortest) = (id, distance) }
   }
 

@@ -10,6 +10,12 @@ pub data Spine { joints: [Vec2; joint_count], wave: F32 = 0.0 }
 
 pub fn length_of(body: Body) -> F32 { (4.4 + body.quirk * 1.8) * body.growth() }
 
+// In meters from its skin, which is about 0.3 from the spine.
+pub fn Spine.distance_to(self, place: Vec2) -> F32 {
+  nearest = @joints.min_by(joint => (joint - place).length()) else panic("a spine has joints")
+  (nearest - place).length() - 0.3
+}
+
 pub fn Spine.follow(edit self, body: Body, activity: Activity, seconds: F32) {
   @wave += (body.speed * 1.5 + (if activity is :feeding(_) { 3.5 } else { 0 })) * seconds
   link = length_of(body) / (joint_count - 1)
