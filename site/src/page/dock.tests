@@ -26,6 +26,19 @@ test "the buttons and the keys turn the current, but not while it's paused" {
   expect tab.name_of(css(".compass")) == "The current flows southeast"
 }
 
+test "a key that's held down keeps the current turning its way" {
+  set_time_limit(10m)
+  tab = open_sea()
+  tab.key_down("d")
+  for _ in 0..26 {
+    tab.key_repeat("d")
+    wait(50ms)
+  }
+
+  tab.key_up("d")
+  expect tab.name_of(css(".compass")) == "The current flows south"
+}
+
 test "the viewer is told when there's no room for another whale" {
   set_time_limit(10m)
   tab = open_sea()
