@@ -111,7 +111,7 @@ fn obey(wishes: [Order], edit world: World, edit nature: Nature) {
         if @lens.is_close() { @lens.pull_back() }
       }
       :turn_to(goal) => world.turn_current(goal)
-      :turn_by(angle) => world.turn_current(world.current.goal + angle)
+      :turn_by(angle) => world.turn_current_by(angle)
     }
 
     if wish is :turn_to(_) | :turn_by(_) { nature.hold_the_current() }

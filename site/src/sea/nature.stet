@@ -25,7 +25,7 @@ pub fn Nature.act(edit self, edit world: World, seconds: F32) {
   @hold = max(@hold - seconds, 0)
   if @hold == 0 {
     surge = 1 + sin(world.current.time * 0.05) * 0.8
-    world.turn_current(world.current.goal + tide_speed * surge * seconds)
+    world.turn_current_by(tide_speed * surge * seconds)
   }
 
   @famine = if has_meat(world) { 0 } else { @famine + seconds }

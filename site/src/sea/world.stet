@@ -143,6 +143,8 @@ pub fn World.fall_at(self, place: Vec2) -> read Fall? {
 
 pub fn World.turn_current(edit self, heading: F32) { @current.goal = heading }
 
+pub fn World.turn_current_by(edit self, angle: F32) { @current.goal += angle }
+
 // Things move at every step, however short, and the rules take their turn once a beat.
 pub fn World.advance(edit self, seconds: F32) {
   require seconds >= 0

@@ -1,4 +1,5 @@
-import shading { vec2 }
+import math { pi }
+import shading { direction, vec2 }
 import ../rules/kinds { Kind }
 import ./drawn
 import ./plain
@@ -62,6 +63,23 @@ test "the rules run at the same rate at any frame rate" {
     for _ in 0..rate * 3 { world.advance(1 / F32(rate)) }
     expect 29 <= world.beats <= 30
   }
+}
+
+test "turns to one side never send the current the other way, and all of them count" (
+  is_right: Bool,
+  pauses: [u8; 12],
+) {
+  var world = World.new(1)
+  (start, angle) = (world.current.heading, F32(pi) / (if is_right { 4 } else { -4 }))
+  for pause in pauses {
+    world.turn_current_by(angle)
+    before = world.current.heading
+    world.current.step(F32(pause % 4) / 20)
+    expect plain.turn_between(before, world.current.heading) * angle > -0.0001
+  }
+
+  world.current.step(6)
+  expect (direction(world.current.heading) - direction(start + angle * 12)).length() < 0.001
 }
 
 fn diners(world: World, kind: Kind) -> Int { world.ledger.crowd(kind, 0) }
