@@ -1,22 +1,33 @@
 // The current. Both the smell and the shaders use this one formula, so what drifts in the picture
 // goes the same way as what the animals smell.
+import math { tau }
 import shading { Vec2, clamp, cos, direction, vec2 }
-import ./plain
 
 pub const speed: F32 = 4.5
 
 // In radians a second.
 const turning_speed: F32 = 1.2
 
-// The water flows toward `heading`, which swings round to `goal`.
+// The water flows toward `heading`, which swings round to `goal`, clockwise if that's the larger.
 pub data Current { heading: F32, goal: F32, time: F32 = 0.0 }
 
 pub fn Current.toward(heading: F32) -> Current { Current { heading, goal: heading } }
 
+// It takes the shorter way round.
+pub fn Current.turn_to(edit self, heading: F32) {
+  @goal = heading + ((@heading - heading) / tau).round() * tau
+}
+
+// Whole turns are dropped, so a key that's held down can't wind the current up.
+pub fn Current.turn_by(edit self, angle: F32) {
+  @goal += angle
+  @goal -= ((@goal - @heading) / tau).trunc() * tau
+}
+
 pub fn Current.step(edit self, seconds: F32) {
   @time += seconds
   most = turning_speed * seconds
-  @heading += clamp(plain.turn_between(@heading, @goal), -most, most)
+  @heading += clamp(@goal - @heading, -most, most)
 }
 
 pub fn Current.mean(self) -> Vec2 { direction(@heading) * speed }

@@ -1,5 +1,6 @@
 test "the current swings round the shorter way, and takes a moment to" {
-  var current = Current { heading: 3.0, goal: -2.5 }
+  var current = Current.toward(3.0)
+  current.turn_to(-2.5)
   current.step(0.1)
   expect current.heading.is_near(3.12, 0.001)
   for _ in 0..10 { current.step(0.1) }

@@ -141,9 +141,9 @@ pub fn World.fall_at(self, place: Vec2) -> read Fall? {
   if nearest.distance_in_picture(place) < 1.5 { nearest } else { none }
 }
 
-pub fn World.turn_current(edit self, heading: F32) { @current.goal = heading }
+pub fn World.turn_current(edit self, heading: F32) { @current.turn_to(heading) }
 
-pub fn World.turn_current_by(edit self, angle: F32) { @current.goal += angle }
+pub fn World.turn_current_by(edit self, angle: F32) { @current.turn_by(angle) }
 
 // Things move at every step, however short, and the rules take their turn once a beat.
 pub fn World.advance(edit self, seconds: F32) {
