@@ -65,6 +65,12 @@ test "the rules run at the same rate at any frame rate" {
   }
 }
 
+test "the rules keep up in fast forward on a screen that's just short of 50 Hz" {
+  var world = World.new(1)
+  for _ in 0..500 { world.advance(5 / 49.6) }
+  expect world.beats == 504
+}
+
 test "turns to one side never send the current the other way, and all of them count" (
   is_right: Bool,
   pauses: [u8; 12],
