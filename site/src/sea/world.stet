@@ -148,13 +148,16 @@ pub fn World.turn_current_by(edit self, angle: F32) { @current.turn_by(angle) }
 // Things move at every step, however short, and the rules take their turn once a beat.
 pub fn World.advance(edit self, seconds: F32) {
   require seconds >= 0
+  claim not @is_beat_due()
 
   steps = (seconds / beat_seconds - 0.01).ceil().to_int_clamped(1, 10_000)
   for _ in 0..steps {
     @move(seconds / F32(steps))
-    if @time >= F64(@beats + 1) * F64(beat_seconds) { @beat() }
+    if @is_beat_due() { @beat() }
   }
 }
+
+fn World.is_beat_due(self) -> Bool { @time >= F64(@beats + 1) * F64(beat_seconds) }
 
 fn World.move(edit self, seconds: F32) {
   require seconds >= 0
