@@ -151,9 +151,11 @@ pub fn World.advance(edit self, seconds: F32) {
   claim not @is_beat_due()
 
   steps = (seconds / beat_seconds - 0.01).ceil().to_int_clamped(1, 10_000)
-  for _ in 0..steps {
+  for step in 0..steps {
+    invariant step == 0 or not @is_beat_due()
+
     @move(seconds / F32(steps))
-    if @is_beat_due() { @beat() }
+    while @is_beat_due() { @beat() }
   }
 }
 
