@@ -66,3 +66,12 @@ test "on a phone, the books start closed, the controls fit, and the view moves t
   tab.click("Where the energy is")
   expect tab.is_visible("In hide")
 }
+
+test "on a phone that's on its side, the books can be closed again" {
+  set_time_limit(10m)
+  tab = open_sea(width: 667, height: 375)
+  tab.click("Where the energy is")
+  expect tab.is_visible("In hide") and tab.bounding_box(css(".books summary")).y >= 0.0
+  tab.click("Where the energy is")
+  expect not tab.is_visible("In hide")
+}
