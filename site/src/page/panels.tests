@@ -75,3 +75,23 @@ test "on a phone that's on its side, the books can be closed again" {
   tab.click("Where the energy is")
   expect not tab.is_visible("In hide")
 }
+
+test "in a window of any shape, the books and the controls are in view and clear of each other" {
+  set_time_limit(10m)
+  tab = open_sea()
+  for _ in ["open", "closed"] {
+    for width in [320, 360, 568, 759, 760, 844, 1280] {
+      for height in [300, 375, 440, 568, 800] {
+        tab.resize(width, height)
+        boxes = tab.bounding_boxes(css(".glass"))
+        for k, box in boxes {
+          expect box.x >= 0.0 and box.x + box.width <= F64(width)
+          expect box.y >= 0.0 and box.y + box.height <= F64(height)
+          expect not boxes[..k].any(other => other.overlaps(box))
+        }
+      }
+    }
+
+    tab.click("Where the energy is")
+  }
+}
