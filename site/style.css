@@ -10,9 +10,10 @@ canvas { position: fixed; inset: 0; width: 100%; height: 100%; touch-action: non
 
 /* The instruments float over the water, and the gaps between them let the pointer through. */
 :root { --font-size: 14px; --radius: 10px; }
+main { position: fixed; inset: 0; display: flex; flex-direction: column; gap: 8px; width: auto; max-width: none; margin: 0; padding: 12px 8px; }
 .glass { background: rgb(4 14 24 / 72%); border: 1px solid rgb(160 210 230 / 13%); border-radius: 14px; pointer-events: auto; }
-.dock { position: fixed; inset: auto 8px 12px; display: flex; flex-wrap: wrap; justify-content: center; gap: 6px 8px; pointer-events: none; }
-.dock > .glass { display: flex; align-items: center; gap: 4px; padding: 4px; }
+.dock { position: relative; margin-top: auto; display: flex; flex-wrap: wrap; justify-content: center; gap: 6px 8px; pointer-events: none; }
+.dock > .glass { display: flex; flex-wrap: wrap; justify-content: center; align-items: center; gap: 4px; padding: 4px; }
 .dock .segmented { background: rgb(160 210 230 / 8%); }
 .dock [aria-pressed=true] { background: rgb(111 232 207 / 22%); color: #e8fffa; }
 .compass { display: grid; place-items: center; width: 32px; height: 32px; border: 1px solid #4fd8bd80; border-radius: 50%; color: #6fe8cf; }
@@ -25,7 +26,8 @@ canvas { position: fixed; inset: 0; width: 100%; height: 100%; touch-action: non
 .heading p { margin: 2px 0 0; font: italic 1.05rem/1.35 Georgia, "Times New Roman", serif; color: #c4dde2; }
 .heading .hint { margin-top: 6px; font: 0.8rem/1.4 var(--font-sans); color: #8fadba; }
 
-.books { position: fixed; top: 12px; right: 12px; width: 216px; padding: 8px 12px; font-size: 12px; line-height: 1.45; font-variant-numeric: tabular-nums; }
+/* The books take the height that the controls leave, and scroll if that's too little. */
+.books { position: relative; align-self: end; min-height: 0; overflow-y: auto; margin: 0 4px 0 0; width: 216px; padding: 8px 12px; font-size: 12px; line-height: 1.45; font-variant-numeric: tabular-nums; }
 .books summary { display: flex; flex-wrap: wrap; justify-content: space-between; gap: 4px; padding: 0; font-size: inherit; }
 .books dl, .books ul { display: block; margin: 8px 0 0; padding: 0; list-style: none; }
 .books dl div, .books li { display: flex; flex-wrap: wrap; align-items: center; margin: 0; }
@@ -49,7 +51,8 @@ canvas { position: fixed; inset: 0; width: 100%; height: 100%; touch-action: non
 @media (width < 760px) {
   .heading { top: 10px; left: 12px; }
   .heading h1 { font-size: 1.35rem; }
-  .books { top: auto; bottom: 112px; right: 8px; }
+  .books { margin: auto 0 0; }
+  .dock { margin-top: 0; }
 }
 
 .magnifier { position: fixed; width: 30px; height: 30px; translate: -50% -50%; border: 1.5px solid var(--swatch); border-radius: 50%; pointer-events: none; }
