@@ -55,6 +55,7 @@ main { position: fixed; inset: 0; display: flex; flex-direction: column; gap: 8p
   .dock { margin-top: 0; }
 }
 
+.crosshair { --hair: linear-gradient(#e8fffa, #e8fffa) center no-repeat; position: fixed; z-index: 1; width: 22px; height: 22px; translate: -50% -50%; background: var(--hair), var(--hair); background-size: 100% 2px, 2px 100%; filter: drop-shadow(0 0 2px #020a14); pointer-events: none; }
 .magnifier { position: fixed; width: 30px; height: 30px; translate: -50% -50%; border: 1.5px solid var(--swatch); border-radius: 50%; pointer-events: none; }
 .note { position: absolute; top: 24px; left: 24px; width: 168px; padding: 7px 10px; border-radius: 10px; background: rgb(4 14 24 / 88%); font-size: 12px; font-variant-numeric: tabular-nums; }
 .note.left { left: auto; right: 24px; }
@@ -69,5 +70,7 @@ main { position: fixed; inset: 0; display: flex; flex-direction: column; gap: 8p
 .guide h2 { outline: none; font: 400 1.5rem Georgia, "Times New Roman", serif; }
 .guide ul { padding: 0; list-style: none; }
 .guide li::before { display: inline-block; }
+.guide .shortcuts { display: block; columns: 15rem; column-gap: 2rem; }
+.guide .shortcuts > * { break-inside: avoid; }
 .guide footer { display: flex; align-items: center; justify-content: space-between; gap: 12px; }
 .guide p { color: inherit; }

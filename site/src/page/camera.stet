@@ -34,6 +34,10 @@ pub fn Camera.pixel_over(self, place: Vec2) -> Vec2 {
   (place - @shown().top_left) * @pixels_per_meter(@now.zoom)
 }
 
+pub fn Camera.middle(self) -> Vec2 { @window / 2 }
+
+pub fn Camera.keep_in_window(self, pixel: Vec2) -> Vec2 { pixel.max(Vec2.zero()).min(@window) }
+
 // What was under the pixel `from` goes to `to`, and everything grows by `scale` about it.
 pub fn Camera.drag(edit self, from: Vec2, to: Vec2, scale: F32) {
   held = @place_under(from)

@@ -1,22 +1,32 @@
 // The controls along the bottom of the window, and their keys.
 import icons { Icon }
 import math { pi, tau }
-import shading { modulo }
+import shading { modulo, vec2 }
 import widgets/shortcuts { Command }
 import ../sea/whale { Species }
+import ./crosshair
 import ./guide { Guide }
 import ./session
 
-pub type Control = lower | turn_left | turn_right | pause | hurry | zoom_in | zoom_out | help
+pub type Control = lower | turn_left | turn_right | nudge_left | nudge_right | pause | hurry
+  | zoom_in | zoom_out | aim_left | aim_right | aim_up | aim_down | click | put_away | help
 
 pub const commands: List<Command<Control>> = [
   Command { id: :lower, label: "Lower a whale", keys: "w" },
   Command { id: :turn_left, label: "Turn the current left", keys: "a" },
   Command { id: :turn_right, label: "Turn the current right", keys: "d" },
+  Command { id: :nudge_left, label: "Turn it a little left", keys: "shift+a" },
+  Command { id: :nudge_right, label: "Turn it a little right", keys: "shift+d" },
   Command { id: :pause, label: "Pause", keys: "p" },
   Command { id: :hurry, label: "Fast forward", keys: "f" },
   Command { id: :zoom_in, label: "Zoom in", keys: "i" },
   Command { id: :zoom_out, label: "Zoom out", keys: "o" },
+  Command { id: :aim_left, label: "Move the crosshair left", keys: "left" },
+  Command { id: :aim_right, label: "Move it right", keys: "right" },
+  Command { id: :aim_up, label: "Move it up", keys: "up" },
+  Command { id: :aim_down, label: "Move it down", keys: "down" },
+  Command { id: :click, label: "Click under it", keys: "c" },
+  Command { id: :put_away, label: "Put it away", keys: "escape" },
   Command { id: :help, label: "Field guide", keys: "?" },
 ]
 
@@ -27,10 +37,18 @@ pub fn run(control: Control) {
     :lower => session.order(:lower_anywhere)
     :turn_left => session.order(:turn_by(pi / -4))
     :turn_right => session.order(:turn_by(pi / 4))
+    :nudge_left => session.order(:turn_by(pi / -36))
+    :nudge_right => session.order(:turn_by(pi / 36))
     :pause => session.toggle_pace(:paused)
     :hurry => session.toggle_pace(:fast)
     :zoom_in => session.zoom_by(1.6)
     :zoom_out => session.zoom_by(1 / 1.6)
+    :aim_left => crosshair.step(vec2(-1, 0))
+    :aim_right => crosshair.step(vec2(1, 0))
+    :aim_up => crosshair.step(vec2(0, -1))
+    :aim_down => crosshair.step(vec2(0, 1))
+    :click => crosshair.click()
+    :put_away => crosshair.put_away()
     :help => @shows_guide = true
   }
 }

@@ -25,7 +25,7 @@ pub view Guide(on.close) {
       "Each leaves when its share no longer repays staying. Only those downstream can smell a whale, so sweep the current around to call in more, or turn it away and strand them."
     </p>
     <p>
-      "Scroll or pinch to zoom. Drag with two fingers, the right button or Shift to move the view."
+      "Scroll or pinch to zoom. Drag with two fingers, the right button or Shift to move the view. The arrow keys bring up a crosshair, which works as the pointer does, and moves the view when it reaches an edge."
     </p>
     <shortcuts.Sheet commands={dock.commands}/>
     <footer>

@@ -3,6 +3,7 @@ import browser
 import shading { Vec2, vec2 }
 import extra/gestures { Motion }
 import ../sea/plain
+import ./crosshair { Crosshair }
 import ./magnifier { Magnifier }
 import ./session
 
@@ -26,6 +27,7 @@ fn press(event: PointerEvent) {
   at = pixel(event.x, event.y)
   is_plain = @pointers.count() == 1 and event.button == 0 and not event.shift
   @stroke = if is_plain { Stroke { from: at, to: at, began: event.time_stamp } } else { none }
+  crosshair.put_away()
   magnifier.point_at(at)
 }
 
@@ -78,6 +80,7 @@ pub view SeaView() {
     on.contextmenu={event.prevent_default()}
   ></canvas>
   <Magnifier/>
+  <Crosshair/>
   if @stroke is some(drawn) and drawn.is_long_enough() { <Arrow drawn={drawn}/> }
 }
 
