@@ -8,8 +8,23 @@ import ./crosshair
 import ./guide { Guide }
 import ./session
 
-pub type Control = lower | turn_left | turn_right | nudge_left | nudge_right | pause | hurry
-  | zoom_in | zoom_out | aim_left | aim_right | aim_up | aim_down | click | put_away | help
+pub type Control =
+  | lower
+  | turn_left
+  | turn_right
+  | nudge_left
+  | nudge_right
+  | pause
+  | hurry
+  | zoom_in
+  | zoom_out
+  | aim_left
+  | aim_right
+  | aim_up
+  | aim_down
+  | click
+  | put_away
+  | help
 
 pub const commands: List<Command<Control>> = [
   Command { id: :lower, label: "Lower a whale", keys: "w" },
