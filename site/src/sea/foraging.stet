@@ -64,6 +64,21 @@ pub fn act(
         and loses_only(eaten, fall.id, patch, was.kind.layer, (old ledger).whales, ledger.whales)
     }
 
+  // One that stays at a seat with food eats all that it may, unless it's an amphipod moving on.
+  claim if was.activity is :feeding(whale) and (old body).seat is some(seat) {
+    (kind, carcass) = (was.kind, (old ledger).whales[whale])
+    is_dining = ledger.animals[id].activity == was.activity
+      and (old body).is_seated()
+      and carcass.patches[seat.patch].open(kind.layer) > 0
+      and (kind != :amphipod or (old body).patience > 0)
+    share = kinds.share(kind, carcass.open(kind.layer), (old ledger).crowd(kind, whale))
+    not is_dining or any fall in around.falls {
+      open = carcass.patches[fall.whale.patch_under((old body).at)].open(kind.layer)
+      fall.id == whale
+        and ledger.animals[id].reserve == min(was.reserve + min(share, open), kind.capacity)
+    }
+  }
+
   // A seat is on the whale that it's eating, and is given up when it does anything else.
   claim before Fall.find_seat(fall) { was.activity == :feeding(fall.id) }
   claim ledger.animals[id].activity == was.activity or body.seat is none
