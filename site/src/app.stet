@@ -7,6 +7,7 @@ import ./page/panels { Books, Heading }
 import ./page/sea_view { SeaView }
 import ./page/session
 import ./rules/ledger { Ledger }
+import ./sea/fall { Fall }
 import ./sea/foraging
 import ./sea/population { Population }
 import ./sea/world { World }
@@ -14,9 +15,17 @@ import ./sea/world { World }
 // Nothing on the page goes around the functions that the sea's rules are proved of.
 claim never uses Ledger.sniff except [foraging.act]
 claim never uses Ledger.bite except [foraging.act]
+claim never uses Ledger.reconsider except [foraging.act]
+claim never uses Ledger.arrive except [foraging.act, Population.gather]
+claim never uses Ledger.rest except [foraging.act, Population.new]
+claim never uses Ledger.rot except [Fall.rot, Fall.strip]
 claim never uses foraging.act except [Population.beat]
 claim never uses Ledger.burn except [Population.beat]
 claim never uses Ledger.lower except [World.lower]
+
+// Only the first screen is staged.
+claim never uses Population.gather except [World.opening]
+claim never uses Fall.strip except [World.opening]
 
 var keys = shortcuts.Listener()
 

@@ -90,6 +90,12 @@ pub fn Population.beat(edit self, edit ledger: Ledger, around: Surroundings, edi
     }
   }
 
+  // It takes that turn in its own body, and in the sea that was given.
+  claim before foraging.act(id, body, _, seen) {
+    identical(seen, around)
+      and ((old ledger).animals[id].activity == :gone or identical(body, (old @bodies)[id]))
+  }
+
   var living = [0; 3]
   for id in 0..@bodies.size {
     invariant @bodies.size == old @bodies.size and ledger.animals.size == @bodies.size
@@ -99,6 +105,7 @@ pub fn Population.beat(edit self, edit ledger: Ledger, around: Surroundings, edi
         foraging.act(other).calls.size == turns
           and Ledger.burn(_, other).calls.size == turns
           and (other < id or ledger.animals[other] == before)
+          and (other < id or identical(@bodies[other], (old @bodies)[other]))
       }
     }
 

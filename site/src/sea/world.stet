@@ -173,6 +173,10 @@ fn World.move(edit self, seconds: F32) {
 fn World.beat(edit self) {
   claim Population.beat.calls.size == 1
 
+  // The animals are among the world's own whales, and smell the water that's drawn.
+  claim any Population.beat(_, _, around) returned _ { identical(around.plume, @plume) }
+  claim before Population.beat(_, _, around) { identical(around.falls, (old @falls)[..]) }
+
   @beats += 1
   for fall in @falls {
     invariant every id, carcass in old @ledger.whales {
