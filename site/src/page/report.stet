@@ -37,6 +37,12 @@ pub fn Report.of(world: World) -> Report {
       and row.energy == world.ledger.whales.sum(whale => whale.left(layer))
   }
 
+  claim every row in result.balances {
+    if row.account == :spent { row.energy == world.ledger.spent }
+  }
+
+  claim result.balances.map(row => row.account) == Account.all
+
   Report {
     story: story(world),
     balances: Account.all.map(account => Balance { account, energy: energy_in(account, world) }),
