@@ -68,3 +68,14 @@ test "a patch smells of the layer that lies open, and of no other" {
   _ = carcass.remove(0, :bone, 900_000)
   expect reek(carcass.patches[0]) == vec3(0, 0, 0)
 }
+
+test "in a beat, microbes take a five-thousandth of each patch's open layer, and no other" {
+  var ledger = Ledger.new([]), plume = Plume()
+  ledger.lower(0, 50)
+  ledger.rot(0, 3, :hide, 350_000)
+  fall_of(:minke, 0.5).rot(edit ledger, edit plume)
+  for id, patch in ledger.whales[0].patches {
+    expect (patch.hide, patch.flesh, patch.bone)
+      == (if id == 3 { (0, 899_820, 450_000) } else { (349_930, 900_000, 450_000) })
+  }
+}

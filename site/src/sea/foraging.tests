@@ -1,5 +1,6 @@
 // These watch a busy plain, and judge each beat by what an onlooker could see.
 import shading { vec2 }
+import ../rules/animal { Activity }
 import ../rules/carcass { Carcass, Layer, Patch, PatchId }
 import ./body { Seat }
 import ./drawn
@@ -138,6 +139,27 @@ test "strays only come in while their kind is scarce, and bring just what the bo
   expect strays > 100 and gluts > 100
 }
 
+test "the young hatch where a parent is, and are within 10 of its caution" {
+  set_time_limit(5m)
+  var births = 0
+  watch(800, (before, now) => {
+    for id, young in now.ledger.animals {
+      body = now.population.bodies[id]
+      if before.ledger.animals[id].reserve > 0 or young.reserve == 0 or body.is_stray { continue }
+      expect List.filled_by(now.ledger.animals.size, k => k).any(parent => {
+        parent != id
+          and now.population.bodies[parent].at == body.at
+          and now.ledger.animals[parent].kind == young.kind
+          and (now.ledger.animals[parent].caution - young.caution).abs() <= 10
+      })
+
+      births += 1
+    }
+  })
+
+  expect births > 100
+}
+
 // ## One animal's turn
 
 // A minke in the middle of the plain, which was lowered this many seconds ago.
@@ -186,6 +208,17 @@ test "a searcher that's right under a sinking whale can't join it until it has l
   expect ledger.animals[0].activity == :searching
   take_turn(edit ledger, minke_after(5))
   expect ledger.animals[0].activity == :feeding(0)
+}
+
+test "a searcher joins a whale from 5 meters off its flank, and no farther" {
+  var ledger = laid_for(:hagfish)
+  fall = minke_after(5)
+  for (meters, activity) in [(F32(5.1), Activity.searching), (4.9, :feeding(0))] {
+    aside = fall.whale.half_width(0.5) + meters / Species.minke.length
+    var body = Body { at: fall.whale.to_plain(vec2(0.5, aside)), patience: 5 }
+    take_turn_in(edit body, edit ledger, fall)
+    expect ledger.animals[0].activity == activity
+  }
 }
 
 test "a diner of each kind stays while its share repays it, and not a turn longer" {
