@@ -9,11 +9,25 @@ of those that have moved on. A whale takes about two minutes to reach its bones.
 
 - **Click the mud** to lower a minke, a humpback or a blue whale.
 - **Drag** to turn the current. Only the animals downstream can smell a whale.
-- **Click a whale** to look closer. Scroll or pinch to zoom, and drag with two fingers, the right
-  button or Shift to move the view.
+- **Click any part of a whale** to look closer, or to back away if the view is close already. Scroll
+  or pinch to zoom, and drag with two fingers, the right button or Shift to move the view.
 - **Rest the pointer on an animal,** or hold a finger there, to see its reserves and its threshold.
+- **The keys do all of that too.** The arrows move a crosshair, which reads animals and moves the
+  view at an edge, and C clicks under it. A and D turn the current, by a little with Shift.
 - **Or just watch.** The tide turns the current, and after a famine a whale comes down by itself.
   The field guide (`?`) has a switch for that, and lists the keys.
+
+## Questions for the owner
+
+- **Should a share allow for the swim to a seat?** Today it doesn't. A diner pays for staying while
+  it crosses the whale, which can take over 20 seconds, so a thin one can starve with a share that
+  repays it. Some 250 to 450 amphipods, 200 worms and a few hagfish do in twenty minutes. That's
+  taken as part of the gamble. Otherwise a diner could leave when its seat is too far to reach.
+- **Does it have to run for days on end?** The eddies and the shaders keep time in 32-bit floats.
+  After a day they're 6% off, and after six days at 60 frames a second the eddies stand still, or
+  sooner on a faster screen. The books aren't affected. Otherwise the clocks could be made to wrap.
+- **Is a short stall acceptable when a whale is placed?** The search always runs to its end, and no
+  limit on it is proved. Otherwise it could be spread over frames, and the whale would come later.
 
 ## The rules
 
@@ -26,17 +40,21 @@ stop at geometry, so each rule says what it leaves to tests.
   always equals what came in whales plus what stray animals brought. Those are the only two ways
   in, and the tally never goes down. Rotting and spawning move exactly what they should and touch
   nothing else, and resting moves nothing. All tissue belongs to a whale that's on the plain, and
-  the figures that are handed to the page's books add up. That the page prints them is only tested.
+  the figures that are handed to the page's books are the ledger's, each in its own row. That the
+  page prints them is only tested, as is how much the microbes take in a beat.
 - **Nothing eats a covered layer.** In each of a whale's 24 patches, the flesh is whole while any
   hide is left, and the bone is whole while any hide or flesh is. A bite takes exactly the diner's
   share of its own kind's layer, or less if its appetite or that patch runs out, and changes no
-  other layer, patch or animal. A diner only bites once it has reached its seat, and then from that
-  seat's patch. It's only tested that a seat lies in its patch, that reaching it means being within
-  half a meter, and that a seated diner does bite. So a mouth may be just over a patch's border.
+  other layer, patch or animal. A diner only bites once it has reached its seat, and then from the
+  patch that's under its mouth. One that stays at a seat with food does bite, unless it's an
+  amphipod that's moving on, and the search for a seat finds one with food if any has it. It's only
+  tested that the patch under a place is the one that's drawn there, that reaching a seat means
+  being within half a meter, that every patch has seats, and that every diner is given one.
 - **A whale is whole, and has no diners, until it has landed.** Nor is a diner ever left at one that
   has gone. That landing takes five seconds is only tested.
 - **Every living animal takes one turn in each beat, and is charged for one.** Nothing costs as
-  little as resting. That there are ten beats a second, at any frame rate, is only tested.
+  little as resting, and no beat is left overdue. That there are ten in a second is only tested.
+  Below four frames a second, the whole world slows down.
 - **On its turn, a resting animal sets out if, and only if, its own layer's smell, where it lies,
   exceeds its own threshold.** Nothing else gets it up. Hunger never raises a threshold, and an
   empty animal's is less than a twentieth of a full one's. Clean water tempts nobody, and a smell of
@@ -56,7 +74,9 @@ These are only tested, too:
   with a slow one that tries a grid of places and headings. It's proved that the search is given
   the click and every whale, that its answer is what lands, and that a whale is only refused if
   there are eight or the search finds nothing.
-- The census, and the sums on an animal's card.
+- The census, the sums on an animal's card, and which whale or animal is under the pointer.
+- That the current turns the way that it's asked to, and that the books and the controls fit in
+  windows from 320 by 300 pixels up.
 - The picture. Tests open the page with a GPU and look for the mud, skin, flesh, bones, each kind of
   animal, the smell, the tracks, the stain and the silt, and another finds each wound on the patch
   that was eaten. That GPU is drawn in software, so the frame rate on a real one hasn't been
@@ -89,8 +109,10 @@ when it starts to sink until its skeleton has gone.
 
 ## What the brief left open
 
-- A swim can be fatal, so something has to replace the dead. A full animal spawns, and strays come
-  in while a kind is scarce. What they bring has its own line in the books.
+- A swim can be fatal, so something has to replace the dead. A full animal spawns young of about its
+  own caution, and strays come in while a kind is scarce. What they bring has its own line in the
+  books. Both start out swimming, with no smell to wake them.
+- A searcher notices a whale from 5 meters off its flank.
 - Microbes slowly burn whatever lies open, and that counts as spent. Otherwise the scraps that no
   diner will stay for would cover the next layer forever.
 - A layer is covered or open patch by patch, so amphipods can start at the tail while hagfish are
