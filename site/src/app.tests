@@ -1,6 +1,6 @@
 // These look at the picture. To know where things should be, each runs a twin of the page's world.
 import shading { vec2 }
-import test_tabs { css, open_tab, role, wait }
+import test_tabs { BrowserTab, css, open_tab, role, wait }
 import ./page/camera { Camera }
 import ./page/looking {
   click, color, colors_on, is_amphipod, is_blue_skin, is_bone, is_flesh, is_hagfish, is_mud,
@@ -58,6 +58,16 @@ test "a whale's skin gives way to hagfish, to amphipods on its flesh, and to wor
   expect garden.count(is_bone) > 5 and garden.count(is_worm) > 10
 }
 
+// A wisp is a thin line that's greener than the water on both sides of it. So is the gap between
+// two red animals, which doesn't count.
+fn wisps_across(tab: BrowserTab, east: F32) -> Int {
+  across =
+    List.filled_by(70, k => color(tab, vec2(east, 30 + F32(k) * 0.4))).map(seen => seen.g - seen.r)
+  List.filled_by(66, k => k).count(k => {
+    min(across[k], across[k + 4]) > 15 and across[k + 2] - max(across[k], across[k + 4]) > 8
+  })
+}
+
 test "a whale's smell turns the water green downstream, and a drag sends it the other way" {
   set_time_limit(10m)
   tab = open_sea(4s)
@@ -66,13 +76,7 @@ test "a whale's smell turns the water green downstream, and a drag sends it the 
   skip(tab, 10s)
   expect wash(tab, east).g > clean_east + 12 and wash(tab, west).g < clean_west + 4
 
-  // A wisp is a thin line that's greener than the water on both sides of it.
-  across =
-    List.filled_by(70, k => color(tab, vec2(72, 30 + F32(k) * 0.4))).map(seen => seen.g - seen.r)
-  expect List
-      .filled_by(66, k => across[k + 2] - max(across[k], across[k + 4]))
-      .count(peak => peak > 8)
-    > 2
+  expect [F32(64), 68, 72].sum(x => wisps_across(tab, x)) > 8
 
   point(tab, vec2(100, 30))
   tab.pointer_down()
