@@ -9,25 +9,26 @@ of those that have moved on. A whale takes about two minutes to reach its bones.
 
 - **Click the mud** to lower a minke, a humpback or a blue whale.
 - **Drag** to turn the current. Only the animals downstream can smell a whale.
-- **Click any part of a whale** to look closer, or to back away if the view is close already. Scroll
-  or pinch to zoom, and drag with two fingers, the right button or Shift to move the view.
+- **Click any part of a whale** to look at it, and again to back away. Scroll or pinch to zoom, and
+  drag with two fingers, the right button or Shift to move the view.
 - **Rest the pointer on an animal,** or hold a finger there, to see its reserves and its threshold.
+- **Hold a press on an animal for a second,** or press Follow or G, to follow it and see whether its
+  gamble pays. "Gambles", in the books, counts how everyone's have gone.
 - **The keys do all of that too.** The arrows move a crosshair, which reads animals and moves the
   view at an edge, and C clicks under it. A and D turn the current, by a little with Shift.
 - **Or just watch.** The tide turns the current, and after a famine a whale comes down by itself.
   The field guide (`?`) has a switch for that, and lists the keys.
 
-## Questions for the owner
+## Limits
 
-- **Should a share allow for the swim to a seat?** Today it doesn't. A diner pays for staying while
-  it crosses the whale, which can take over 20 seconds, so a thin one can starve with a share that
-  repays it. Some 250 to 450 amphipods, 200 worms and a few hagfish do in twenty minutes. That's
-  taken as part of the gamble. Otherwise a diner could leave when its seat is too far to reach.
-- **Does it have to run for days on end?** The eddies and the shaders keep time in 32-bit floats.
-  After a day they're 6% off, and after six days at 60 frames a second the eddies stand still, or
-  sooner on a faster screen. The books aren't affected. Otherwise the clocks could be made to wrap.
-- **Is a short stall acceptable when a whale is placed?** The search always runs to its end, and no
-  limit on it is proved. Otherwise it could be spread over frames, and the whale would come later.
+- **A share doesn't allow for the swim to a seat.** A diner pays for staying while it crosses the
+  whale, which can take over 20 seconds, so a thin one can starve with a share that repays it. Some
+  250 to 450 amphipods, 200 worms and a few hagfish do in twenty minutes. That's part of the gamble.
+- **It's made to run for a day.** The eddies and the shaders keep time in 32-bit floats. After a day
+  they're 6% off, and after six days at 60 frames a second the eddies stand still, or sooner on a
+  faster screen. The books aren't affected.
+- **Placing a whale may cause a short stall.** The search always runs to its end, and no limit on it
+  is proved.
 
 ## The rules
 
@@ -85,6 +86,40 @@ These are only tested, too:
 The proofs don't rule out a panic. What a function requires of its caller is checked at run time
 wherever it isn't proved: that only a full animal spawns, that a newcomer's place is vacant, that
 time runs forward and that a click is at a finite place. A slip there would stop the world.
+
+## Trips
+
+- A trip begins when a smell gets a resting animal up, and ends when it next lies down or starves.
+  Its beats are those charged as swimming or feeding. A newborn's or a stray's first outing isn't
+  one.
+- Every trip has an account, which balances exactly: reserves at setting out, plus eaten, minus
+  burned and given to young (lost eggs included), are the reserves now, or when the trip ended.
+- Its gain is eaten, minus burned, plus what resting for as many beats would have cost. A trip that
+  ends in death is *starved*. Any other has *paid* if its gain is above zero, and is *lost* if not.
+- Every trip is counted once, with its kind's bold (caution under 100) or wary animals: those that
+  set out equal those under way, paid, lost and starved. How often a group's trips paid is out of
+  all that have finished, the starved included.
+- The young are within 10 of their parent's caution.
+
+## Following and looking
+
+- Watching changes nothing. Followed or not, the animals and the energy go the same way.
+- A still press follows the animal that it came down on, even if that swims off during the second.
+  Follow and G take the animal whose card is showing, or else the searcher on a trip that's nearest
+  the view's middle, or else the nearest living animal.
+- The view glides close, and keeps the animal in the middle as far as the plain's edges allow. A
+  mark shows where its trip began, and a line its path on that trip while followed. Both stay while
+  it rests, until it next sets out.
+- Its card stays in the window, clear of the controls. If it starves, the view and that card stay
+  until following ends, and never pass to another animal.
+- Escape, Follow or G again, moving the view by hand, or clicking a whale ends following. Only the
+  last two move the view. Zooming, turning the current, lowering a whale, pausing and fast forward
+  don't end it, or take the view off the animal. Two fingers zoom until they clearly slide together.
+- A click on a whale looks at it, and backs away only if it's the one being looked at. It stops
+  being that when it has gone, when the view is pulled back or moved right off it, or when an animal
+  is followed.
+- The line of story tells of the followed animal, else of the whale being looked at, else of the
+  newest.
 
 ## Where a whale lands
 
