@@ -4,6 +4,7 @@
 import ./animal { Animal, WhaleId, max_whales }
 import ./carcass { Bulk, Carcass, Energy, Layer, PatchId }
 import ./kinds { Caution, Kind, Reserve, Smell }
+import ./trip { Trip }
 
 // An animal's place in the ledger. When it dies, the place is kept for another of its kind.
 pub type AnimalId = Size
@@ -58,6 +59,25 @@ pub type Ledger {
       if now.activity is :feeding(_) { (old @animals)[id].activity == now.activity }
     }
   }
+  // The methods that are left out here each say what they do to an account.
+  claim every method except [admit, sniff, rest, burn, bite, spawn] {
+    every id, before in old @animals { @animals[id].trip == before.trip }
+  }
+
+spec data Entry { eaten: Int = 0, burned: Int = 0, given: Int = 0, beats: Int = 0 }
+
+// Whether just this has been added to the account of a trip that was under way. A finished trip's
+// account never changes, and an animal that had none still has none.
+spec fn enters(entry: Entry, before: Trip?, now: Trip?) -> Bool {
+  if before is some(was) and was.is_under_way() {
+    now is some(trip)
+      and (trip.number, trip.set_out_with) == (was.number, was.set_out_with)
+      and (trip.eaten, trip.burned) == (was.eaten + entry.eaten, was.burned + entry.burned)
+      and (trip.given, trip.beats) == (was.given + entry.given, was.beats + entry.beats)
+  } else {
+    now == before
+  }
+}
 
 // Whether every animal but one is just as it was.
 pub spec fn changes_only(id: AnimalId, before: [Animal], now: [Animal]) -> Bool {
@@ -121,7 +141,7 @@ pub fn Ledger.admit(edit self, id: AnimalId, caution: Caution, reserve: Reserve)
   require 0 < reserve <= @animals[id].kind.capacity
   claim @brought == old @brought + reserve and @animals[id].reserve == reserve
   claim @animals[id].caution == caution and @animals[id].activity == :searching
-  claim changes_only(id, old @animals, @animals)
+  claim @animals[id].trip is none and changes_only(id, old @animals, @animals)
 
   @animals[id].begin(caution, reserve)
   @brought += reserve
@@ -142,6 +162,16 @@ pub fn Ledger.sniff(edit self, id: AnimalId, smell: Smell) {
 
   claim @animals[id].reserve == before.reserve and changes_only(id, old @animals, @animals)
 
+  // Getting up begins a trip, with a clean account.
+  claim if @animals[id].activity == before.activity {
+    @animals[id].trip == before.trip
+  } else {
+    @animals[id].trip is some(trip)
+      and trip.set_out_with == before.reserve
+      and (trip.eaten, trip.burned, trip.given, trip.beats) == (0, 0, 0, 0)
+      and trip.number != before.trip?.number
+  }
+
   @animals[id].sniff(smell)
 }
 
@@ -152,6 +182,7 @@ pub fn Ledger.rest(edit self, id: AnimalId) {
   claim @animals[id].activity
     == (if before.activity is :searching | :leaving { :resting } else { before.activity })
   claim @animals[id].reserve == before.reserve and changes_only(id, old @animals, @animals)
+  claim enters(Entry {}, before.trip, @animals[id].trip)
 
   @animals[id].rest()
 }
@@ -163,6 +194,7 @@ pub fn Ledger.burn(edit self, id: AnimalId) {
   claim @animals[id].reserve == max(before.reserve - before.cost(), 0)
   claim @animals[id].activity == (if @animals[id].reserve > 0 { before.activity } else { :gone })
   claim changes_only(id, old @animals, @animals)
+  claim enters(Entry { burned: @spent - old @spent, beats: 1 }, before.trip, @animals[id].trip)
 
   edit animal = @animals[id]
   if animal.activity is :feeding(whale) and animal.reserve <= animal.cost() {
@@ -252,6 +284,11 @@ pub fn Ledger.bite(edit self, id: AnimalId, patch: PatchId) {
   }
 
   claim changes_only(id, old @animals, @animals)
+  claim enters(
+    Entry { eaten: @animals[id].reserve - before.reserve },
+    before.trip,
+    @animals[id].trip,
+  )
 
   :feeding(whale) = @animals[id].activity else return
   kind = @animals[id].kind
@@ -272,6 +309,8 @@ pub fn Ledger.spawn(edit self, parent: AnimalId, young: AnimalId?, caution: Caut
   spec third = before.kind.capacity / 3
   claim @animals[parent].reserve == before.reserve - third
   claim @animals[parent].activity == before.activity
+  claim enters(Entry { given: third }, before.trip, @animals[parent].trip)
+  claim if young is some(id) { @animals[id].trip is none }
   claim if young is some(id) {
     hatched = @animals[id]
     hatched.reserve == third and hatched.caution == caution and hatched.activity == :searching
@@ -282,6 +321,7 @@ pub fn Ledger.spawn(edit self, parent: AnimalId, young: AnimalId?, caution: Caut
     other == parent or young == other or @animals[other] == animal
   }
 
-  dowry = @animals[parent].spend(@animals[parent].kind.capacity / 3)
+  dowry = @animals[parent].kind.capacity / 3
+  @animals[parent].give(dowry)
   if young is some(id) { @animals[id].begin(caution, dowry) } else { @spent += dowry }
 }

@@ -217,3 +217,30 @@ test "a finished whale keeps its room until it has faded from sight, and then fr
   expect world.lower(:minke, finished.whale.at) and world.falls[7].id == finished.id
   expect drawn.lie_apart(world.falls.map(fall => fall.whale))
 }
+
+// Changes if any animal's reserves do, or its place by a hundredth of a meter.
+fn fingerprint(world: World) -> Int {
+  var sum = 0
+  for id, animal in world.ledger.animals {
+    at = world.population.bodies[id].at * 100
+    (x, y) = (at.x.to_int() else panic("it's nowhere"), at.y.to_int() else panic("it's nowhere"))
+    for part in [animal.reserve, x, y] { sum = (sum * 31 + part).floor_mod(1_000_000_007) }
+  }
+
+  sum
+}
+
+// The figures are from the program as it was before it had trips. Only a change to how the animals
+// live should change them.
+test "keeping accounts changes nothing on the plain" {
+  set_time_limit(5m)
+  var world = World.opening()
+  for minute in 0..10 {
+    world.advance(60)
+    world.turn_current_by(0.7)
+    if minute % 3 == 1 { expect world.lower(:minke, world.promising_place()) }
+  }
+
+  expect (fingerprint(world), world.ledger.spent, world.ledger.brought)
+    == (525_789_432, 320_246_434, 74_699_340)
+}
