@@ -1,5 +1,5 @@
 // One scavenger: what it has in reserve, and what it's doing. Where it is isn't the rules' concern.
-import ./kinds { Caution, Kind, Reserve, Smell }
+import ./kinds { Caution, Kind, Reserve, Smell, Temper }
 import ./trip { Trip }
 
 pub const max_whales = 8
@@ -40,6 +40,14 @@ pub fn Animal.is_diner(self, kind: Kind, whale: WhaleId) -> Bool {
 pub fn Animal.is_vacant(self, kind: Kind) -> Bool { @kind == kind and @activity == :gone }
 
 pub fn Animal.is_on_trip(self) -> Bool { @trip is some(trip) and trip.is_under_way() }
+
+pub fn Animal.temper(self) -> Temper {
+  if @caution < 100 { :bold } else { :wary }
+}
+
+pub fn Animal.is_gambler(self, kind: Kind, temper: Temper) -> Bool {
+  @kind == kind and @temper() == temper and @is_on_trip()
+}
 
 pub fn Animal.can_spawn(self) -> Bool { @reserve == @kind.capacity }
 

@@ -20,6 +20,9 @@ pub type Smell = Int where 0 <= it <= 1_000_000
 // Some animals need more convincing than others. The average is 100.
 pub type Caution = Int where 50 <= it <= 150
 
+// The bold have less caution than the average.
+pub type Temper = bold | wary
+
 // The smell that a resting animal will put up with. A starving one gambles on a trace, and a full
 // one waits until the food is close.
 pub fn threshold(kind: Kind, caution: Caution, reserve: Reserve) -> Int {

@@ -3,7 +3,8 @@
 // whatever they do.
 import ./animal { Animal, WhaleId, max_whales }
 import ./carcass { Bulk, Carcass, Energy, Layer, PatchId }
-import ./kinds { Caution, Kind, Reserve, Smell }
+import ./kinds { Caution, Kind, Reserve, Smell, Temper }
+import ./tally { Tallies, counts_only }
 import ./trip { Trip }
 
 // An animal's place in the ledger. When it dies, the place is kept for another of its kind.
@@ -17,6 +18,7 @@ pub type Ledger {
   pub readonly lowered: Int = 0,
   pub readonly brought: Int = 0,
   pub readonly spent: Int = 0,
+  pub readonly tallies: Tallies = Tallies(),
   crowds: List<[Size; 3]>,
 } where whales.size == max_whales and crowds.size == max_whales
   // All of it is still in tissues, in animals, or in the tally of what's been spent.
@@ -59,6 +61,15 @@ pub type Ledger {
       if now.activity is :feeding(_) { (old @animals)[id].activity == now.activity }
     }
   }
+  // Every trip is counted once.
+  claim every kind: Kind {
+    every temper: Temper {
+      tally = @tallies.of(kind, temper)
+      under_way = @animals.count(animal => animal.is_gambler(kind, temper))
+      tally.set_out == under_way + tally.paid + tally.lost + tally.starved
+    }
+  }
+  claim every method except [sniff, rest, burn] { @tallies == old @tallies }
   // The methods that are left out here each say what they do to an account.
   claim every method except [admit, sniff, rest, burn, bite, spawn] {
     every id, before in old @animals { @animals[id].trip == before.trip }
@@ -123,6 +134,10 @@ pub fn Ledger.crowd(self, kind: Kind, whale: WhaleId) -> Size {
   @crowds[whale][Int(kind)]
 }
 
+pub fn Ledger.under_way(self, kind: Kind, temper: Temper) -> Size {
+  @animals.count(animal => animal.is_gambler(kind, temper))
+}
+
 // ## Arrivals
 
 // A whale can only take the place of one that's been finished.
@@ -172,7 +187,11 @@ pub fn Ledger.sniff(edit self, id: AnimalId, smell: Smell) {
       and trip.number != before.trip?.number
   }
 
+  claim counts_only(before, @animals[id], old @tallies, @tallies)
+
+  was_on_trip = @animals[id].is_on_trip()
   @animals[id].sniff(smell)
+  if @animals[id].is_on_trip() != was_on_trip { @tallies.count(@animals[id]) }
 }
 
 // A swimmer lies down, at no cost. A diner has to leave first.
@@ -183,8 +202,11 @@ pub fn Ledger.rest(edit self, id: AnimalId) {
     == (if before.activity is :searching | :leaving { :resting } else { before.activity })
   claim @animals[id].reserve == before.reserve and changes_only(id, old @animals, @animals)
   claim enters(Entry {}, before.trip, @animals[id].trip)
+  claim counts_only(before, @animals[id], old @tallies, @tallies)
 
+  was_on_trip = @animals[id].is_on_trip()
   @animals[id].rest()
+  if @animals[id].is_on_trip() != was_on_trip { @tallies.count(@animals[id]) }
 }
 
 // Charges an animal for a beat of whatever it's doing. It starves if that takes all that it has.
@@ -195,13 +217,16 @@ pub fn Ledger.burn(edit self, id: AnimalId) {
   claim @animals[id].activity == (if @animals[id].reserve > 0 { before.activity } else { :gone })
   claim changes_only(id, old @animals, @animals)
   claim enters(Entry { burned: @spent - old @spent, beats: 1 }, before.trip, @animals[id].trip)
+  claim counts_only(before, @animals[id], old @tallies, @tallies)
 
   edit animal = @animals[id]
   if animal.activity is :feeding(whale) and animal.reserve <= animal.cost() {
     @crowds[whale][Int(animal.kind)] -= 1
   }
 
+  was_on_trip = animal.is_on_trip()
   @spent += animal.spend(animal.cost())
+  if animal.is_on_trip() != was_on_trip { @tallies.count(animal) }
 }
 
 // Microbes burn a little of whatever lies open, so the scraps that diners leave don't cover the

@@ -1,7 +1,8 @@
 // These take one animal through the ledger, as a beat does: it acts, and then it's charged.
 import ./carcass { patch_count }
-import ./kinds { Caution }
+import ./kinds { Caution, Temper }
 import ./ledger { Ledger }
+import ./tally { Tally }
 
 // An animal in place 0 that a smell has just got up, a vacant place for its young, and a whale
 // that's bare down to their layer.
@@ -55,10 +56,19 @@ fn account(ledger: Ledger) -> List<Int> {
   [trip.set_out_with, trip.eaten, trip.burned, trip.given, trip.reserve]
 }
 
+// The groups that have anything in their tally.
+fn counted(ledger: Ledger) -> List<(Kind, Temper, Tally)> {
+  Kind.all
+    .flat_map(kind => Temper.all.map(temper => (kind, temper, ledger.tallies.of(kind, temper))))
+    .filter(group => group.2 != Tally {})
+}
+
 test "a hagfish's trip pays, and its account stays as it was once it has lain down" {
   var ledger = setting_out(:hagfish, 99, 300_000)
   pass(100, edit ledger)
   expect account(ledger) == [300_000, 0, 90_000, 0, 210_000] and trip_of(ledger).is_under_way()
+  expect counted(ledger) == [(:hagfish, :bold, Tally { set_out: 1 })]
+  expect ledger.under_way(:hagfish, :bold) == 1 and ledger.under_way(:hagfish, :wary) == 0
 
   feed(200, 400_000, edit ledger)
   pass(50, edit ledger)
@@ -69,6 +79,8 @@ test "a hagfish's trip pays, and its account stays as it was once it has lain do
 
   pass(10, edit ledger)
   expect ledger.animals[0].reserve == 464_300 and trip_of(ledger) == trip
+  expect counted(ledger) == [(:hagfish, :bold, Tally { set_out: 1, paid: 1 })]
+  expect ledger.under_way(:hagfish, :bold) == 0
 }
 
 test "an amphipod that finds nothing has lost, and its next trip has an account of its own" {
@@ -77,6 +89,7 @@ test "an amphipod that finds nothing has lost, and its next trip has an account 
   ledger.rest(0)
   expect account(ledger) == [30_000, 0, 9_600, 0, 20_400]
   expect trip_of(ledger).gain() == -8_640 and trip_of(ledger).verdict == :lost
+  expect counted(ledger) == [(:amphipod, :wary, Tally { set_out: 1, lost: 1 })]
 
   pass(1, edit ledger)
   ledger.sniff(0, 2000)
@@ -117,9 +130,11 @@ test "a newborn's first outing isn't a trip" {
   ledger.rest(1)
   young = ledger.animals[1]
   expect young.reserve == 201_400 and young.activity == :resting and young.trip is none
+  expect counted(ledger) == [(:hagfish, :wary, Tally { set_out: 1 })]
 
   ledger.sniff(1, 2000)
   expect ledger.animals[1].trip?.set_out_with == 201_400
+  expect counted(ledger) == [(:hagfish, :wary, Tally { set_out: 2 })]
 }
 
 test "a hagfish that starves has burned all that it had, and leaves no trip to the next" {
@@ -127,6 +142,7 @@ test "a hagfish that starves has burned all that it had, and leaves no trip to t
   pass(3, edit ledger)
   expect account(ledger) == [2_000, 0, 2_000, 0, 0]
   expect trip_of(ledger).beats == 3 and trip_of(ledger).verdict == :starved
+  expect counted(ledger) == [(:hagfish, :wary, Tally { set_out: 1, starved: 1 })]
 
   ledger.admit(0, 60, 5_000)
   expect ledger.animals[0].trip is none
@@ -139,11 +155,12 @@ test "a trip that ends in death is starved, whatever its gain" {
   expect trip_of(ledger).gain() > 0 and trip_of(ledger).verdict == :starved
 }
 
-test "starving at rest doesn't change the last trip's verdict" {
+test "starving at rest changes neither the last trip's verdict nor the tally" {
   var ledger = setting_out(:hagfish, 100, 1_000)
   pass(1, edit ledger)
   ledger.rest(0)
   pass(2, edit ledger)
   expect ledger.animals[0].activity == :gone
   expect account(ledger) == [1_000, 0, 900, 0, 100] and trip_of(ledger).verdict == :lost
+  expect counted(ledger) == [(:hagfish, :wary, Tally { set_out: 1, lost: 1 })]
 }

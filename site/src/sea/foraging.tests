@@ -2,6 +2,8 @@
 import shading { vec2 }
 import ../rules/animal { Activity }
 import ../rules/carcass { Carcass, Layer, Patch, PatchId }
+import ../rules/kinds { Reserve, Temper }
+import ../rules/tally { Tally }
 import ./body { Seat }
 import ./drawn
 import ./whale { Species, Whale }
@@ -158,6 +160,89 @@ test "the young hatch where a parent is, and are within 10 of its caution" {
   })
 
   expect births > 100
+}
+
+// A trip as an onlooker would note it down. `saved` is what resting would have cost.
+data Notes { set_out_with: Int, eaten: Int = 0, burned: Int = 0, given: Int = 0, saved: Int = 0 }
+
+// Works out a beat of a trip from the animal's reserves before and after it.
+fn Notes.add_beat(edit self, kind: Kind, was: Reserve, now: Reserve, activity: Activity) {
+  cost = match activity {
+    :gone => was
+    :feeding(_) => kind.feeding_cost
+    else => kind.swimming_cost
+  }
+
+  dowry = if now + cost < was { kind.capacity / 3 } else { 0 }
+  @eaten += now + cost + dowry - was
+  @burned += cost
+  @given += dowry
+  @saved += kind.resting_cost
+}
+
+test "every account and tally agrees with an onlooker's notes" {
+  set_time_limit(5m)
+  var world = World.new(4), notes = Map<Int, Notes>(), tallies = [[Tally {}; 2]; 3], dowries = 0
+  for beat in 0..3000 {
+    if beat % 1400 == 0 { expect world.lower(:minke, vec2(40, 50)) }
+    watch_beat(edit world, (before, now) => {
+      for id, animal in now.ledger.animals {
+        was = before.ledger.animals[id]
+        edit tally = tallies[Int(was.kind)][if was.caution < 100 { 0 } else { 1 }]
+
+        // One that dies as it gets up or lies down looks like any other death, so the ledger is
+        // asked.
+        gets_up = was.activity == :resting and animal.trip?.number != was.trip?.number
+        lies_down = animal.activity == :resting or animal.trip?.verdict is some(:paid | :lost)
+        if was.activity == :resting and animal.reserve > 0 {
+          expect gets_up == (animal.activity == :searching)
+        }
+
+        if gets_up {
+          notes[id] = Notes { set_out_with: was.reserve }
+          tally.set_out += 1
+        }
+
+        var noted = notes.get(id) else continue
+        trip = animal.trip else panic("a trip has no account")
+        if not lies_down {
+          noted.add_beat(was.kind, was.reserve, animal.reserve, animal.activity)
+        }
+
+        // A diner may starve with its mouth full, which no onlooker could tell.
+        unseen = if trip.verdict == :starved { trip.eaten - noted.eaten } else { 0 }
+        expect 0 <= unseen <= was.kind.feeding_cost
+        expect [trip.set_out_with, trip.eaten - unseen, trip.burned - unseen, trip.given]
+          == [noted.set_out_with, noted.eaten, noted.burned, noted.given]
+
+        gain = noted.eaten - noted.burned + noted.saved
+        expect trip.gain() == gain
+        notes[id] = noted
+        if not lies_down and animal.reserve > 0 { continue }
+        if not lies_down {
+          tally.starved += 1
+        } else if gain > 0 {
+          tally.paid += 1
+        } else {
+          tally.lost += 1
+        }
+
+        dowries += noted.given
+        _ = notes.swap_remove(id)
+      }
+    })
+  }
+
+  for kind in Kind.all {
+    for temper in Temper.all {
+      tally = tallies[Int(kind)][Int(temper)]
+      expect world.ledger.tallies.of(kind, temper) == tally
+      expect world.ledger.under_way(kind, temper) == tally.set_out - tally.finished()
+      expect tally.paid > 0 and tally.lost > 0
+    }
+  }
+
+  expect dowries > 0 and tallies.all(pair => pair[0].starved + pair[1].starved > 0)
 }
 
 // ## One animal's turn
