@@ -330,11 +330,18 @@ pub fn Ledger.spawn(edit self, parent: AnimalId, young: AnimalId?, caution: Caut
     id < @animals.size and @animals[id].is_vacant(@animals[parent].kind)
   }
 
+  proved require (caution - @animals[parent].caution).abs() <= 10
   spec before = (old @animals)[parent]
   spec third = before.kind.capacity / 3
   claim @animals[parent].reserve == before.reserve - third
   claim @animals[parent].activity == before.activity
   claim enters(Entry { given: third }, before.trip, @animals[parent].trip)
+
+  // The young take after their parent.
+  claim if young is some(id) {
+    before.caution - 10 <= @animals[id].caution <= before.caution + 10
+  }
+
   claim if young is some(id) { @animals[id].trip is none }
   claim if young is some(id) {
     hatched = @animals[id]

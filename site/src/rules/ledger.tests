@@ -70,8 +70,8 @@ test "a crowded table turns latecomers away, and thins as the food runs out" {
 test "a full parent's dowry goes to its young, or is spent if there's no place for one" {
   var ledger = Ledger.new([:worm, :worm, :worm])
   for id in 0..2 { ledger.admit(id, 100, 6_000) }
-  ledger.spawn(0, 2, 70)
-  ledger.spawn(1, none, 70)
+  ledger.spawn(0, 2, 90)
+  ledger.spawn(1, none, 90)
   expect ledger.animals.map(animal => animal.reserve) == [4_000, 4_000, 2_000]
   expect ledger.spent == 2_000
 }
