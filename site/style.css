@@ -33,7 +33,7 @@ main { position: fixed; inset: 0; display: flex; flex-direction: column; gap: 8p
 .books dl div, .books li { display: flex; flex-wrap: wrap; align-items: center; margin: 0; }
 .books dd, .books .feeding { margin: 0 0 0 auto; }
 .books dt { color: #a9c0ca; font-size: inherit; font-weight: normal; }
-.books .total, .books ul { margin-top: 5px; padding-top: 5px; border-top: 1px solid rgb(160 210 230 / 16%); }
+.books .total, .books ul, .gambles { margin-top: 5px; padding-top: 5px; border-top: 1px solid rgb(160 210 230 / 16%); }
 .books .name::first-letter { text-transform: uppercase; }
 .books small { width: 100%; padding-left: 14px; font-size: 10.5px; color: #8fa8b4; }
 .bar { display: flex; order: 1; gap: 1px; width: 100%; height: 6px; border-radius: 3px; overflow: hidden; }
@@ -47,6 +47,19 @@ main { position: fixed; inset: 0; display: flex; flex-direction: column; gap: 8p
 .of-hagfish { --swatch: #c9a3dc; }
 .of-amphipod { --swatch: #f3bb62; }
 .of-worm { --swatch: #f0404a; }
+
+/* The books widen for the table of gambles. */
+.books[open]:has(.gambles[open]) { width: min(304px, 100%); }
+.gambles { padding-bottom: 0; border-bottom: 0; }
+.gambles table { font-size: 11px; }
+.gambles :is(th, td) { height: auto; padding: 3px 0 3px 6px; background: none; font-size: inherit; line-height: 1.25; }
+.gambles :is(th, td):first-child { padding-left: 0; }
+.gambles th, .gambles th *, .gambles .group { white-space: normal; vertical-align: bottom; }
+.gambles .group::first-letter { text-transform: uppercase; }
+.odds { display: grid; grid-template-columns: 1fr 2.8em; align-items: center; text-align: right; }
+.gambles p { margin: 5px 0 0; font-size: 11px; color: #a9c0ca; }
+.gambles .cautions { display: flex; flex-wrap: wrap; justify-content: space-between; margin: 0; color: inherit; }
+.cautions span::before { display: inline-block; margin-right: 3px; }
 
 @media (width < 760px) {
   .heading { top: 10px; left: 12px; }

@@ -2,6 +2,7 @@
 import shading { Vec2, vec2 }
 import test_tabs { BrowserTab, TestColor, css, open_blank_tab, wait }
 import ../sea/whale { Whale }
+import ../sea/world { World }
 
 // The usual window has the plain's shape, with this many pixels to the meter.
 pub const scale: F32 = 5.0
@@ -26,6 +27,18 @@ pub fn skip(tab: BrowserTab, time: Duration) {
   wait(200ms)
   tab.set_gpu_drawing(false)
 }
+
+// The world of a page that's been left alone at the usual pace, and paused before the tide turns.
+// The books tell how far it has got.
+pub fn twin_of(tab: BrowserTab) -> World {
+  spent = number(tab.texts(css(".books .of-spent dd"))[0])
+  var twin = World.opening()
+  while twin.ledger.spent < spent { twin.advance(0.1) }
+  expect twin.ledger.spent == spent
+  twin
+}
+
+pub fn number(text: Str) -> Int { text.replace(",", "").to_int() else panic("{text} isn't a number") }
 
 pub fn point(tab: BrowserTab, place: Vec2) {
   tab.point_at(css("canvas"), F64(place.x * scale), F64(place.y * scale))

@@ -1,4 +1,5 @@
 // The title and the story so far, and the panel that says where the energy and the animals are.
+import ./gambles { Gambles }
 import ./report { Census, Report, plural }
 
 pub view Heading(story: Str) {
@@ -29,6 +30,7 @@ pub view Books(figures: Report, has_room: Bool) {
     <ul>
       for census in figures.census { <Diners census={census}/> }
     </ul>
+    <Gambles figures={figures}/>
   </details>
 }
 

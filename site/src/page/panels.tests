@@ -1,14 +1,11 @@
 import shading { vec2 }
 import test_tabs { BrowserTab, css, wait }
 import ../sea/world { World }
-import ./looking { is_skin, open_sea, pixel_color }
+import ./looking { is_skin, number, open_sea, pixel_color }
 
 with test_tabs
 
-fn numbers(tab: BrowserTab) -> List<Int> {
-  tab.texts(css(".books dd"))
-    .map(text => text.replace(",", "").to_int() else panic("{text} isn't a number"))
-}
+fn numbers(tab: BrowserTab) -> List<Int> { tab.texts(css(".books dd")).map(number) }
 
 test "the books balance, and take in the chosen whale" {
   set_time_limit(10m)
@@ -71,7 +68,7 @@ test "on a phone that's on its side, the books can be closed again" {
   set_time_limit(10m)
   tab = open_sea(width: 667, height: 375)
   tab.click("Where the energy is")
-  expect tab.is_visible("In hide") and tab.bounding_box(css(".books summary")).y >= 0.0
+  expect tab.is_visible("In hide") and tab.bounding_box(css(".books > summary")).y >= 0.0
   tab.click("Where the energy is")
   expect not tab.is_visible("In hide")
 }

@@ -1,6 +1,7 @@
 // The figures and the words that the page shows about the world.
+import fields
 import ../rules/carcass { Layer }
-import ../rules/kinds { Kind }
+import ../rules/kinds { Kind, Temper }
 import ../sea/fall { Fall }
 import ../sea/population
 import ../sea/world { World }
@@ -19,12 +20,34 @@ pub data Balance { key account: Account, energy: Int }
 // `swimming` counts both those that are searching and those that are leaving.
 pub data Census { key kind: Kind, resting: Int, swimming: Int, feeding: Int, starved: Int }
 
+// The trips of one kind's bold or wary animals.
+pub data Gamblers {
+  kind: Kind,
+  temper: Temper,
+  set_out: Int,
+  under_way: Int,
+  paid: Int,
+  lost: Int,
+  starved: Int,
+}
+
+pub Gamblers is fields.Fields
+
+// How many in a hundred of their finished trips paid, to the nearest.
+pub fn Gamblers.percent_paid(self) -> Int? {
+  finished = @paid + @lost + @starved
+  if finished == 0 { none } else { (@paid * 100 + finished / 2) / finished }
+}
+
+// `mean_cautions` has one for each kind, which is none if it has no living animals.
 pub data Report {
   story: Text,
   balances: List<Balance>,
   lowered: Int,
   brought: Int,
   census: List<Census>,
+  gamblers: List<Gamblers>,
+  mean_cautions: List<F64?>,
 }
 
 pub fn Report.of(world: World) -> Report {
@@ -43,12 +66,22 @@ pub fn Report.of(world: World) -> Report {
 
   claim result.balances.map(row => row.account) == Account.all
 
+  // So does each group's tally.
+  claim every row in result.gamblers {
+    tally = world.ledger.tallies.of(row.kind, row.temper)
+    (row.set_out, row.paid, row.lost, row.starved)
+        == (tally.set_out, tally.paid, tally.lost, tally.starved)
+      and row.set_out == row.under_way + row.paid + row.lost + row.starved
+  }
+
   Report {
     story: story(world),
     balances: Account.all.map(account => Balance { account, energy: energy_in(account, world) }),
     lowered: world.ledger.lowered,
     brought: world.ledger.brought,
     census: Kind.all.map(kind => census_of(kind, world)),
+    gamblers: Kind.all.flat_map(kind => Temper.all.map(temper => gamblers_of(kind, temper, world))),
+    mean_cautions: Kind.all.map(kind => mean_caution(kind, world)),
   }
 }
 
@@ -72,6 +105,31 @@ fn census_of(kind: Kind, world: World) -> Census {
     feeding: animals.count(animal => animal.activity is :feeding(_)),
     starved: world.population.starved[Int(kind)],
   }
+}
+
+fn gamblers_of(kind: Kind, temper: Temper, world: World) -> Gamblers {
+  tally = world.ledger.tallies.of(kind, temper)
+  Gamblers {
+    kind,
+    temper,
+    set_out: tally.set_out,
+    under_way: world.ledger.under_way(kind, temper),
+    paid: tally.paid,
+    lost: tally.lost,
+    starved: tally.starved,
+  }
+}
+
+fn mean_caution(kind: Kind, world: World) -> F64? {
+  var total = 0, living = 0
+  for animal in world.ledger.animals {
+    if animal.kind == kind and animal.activity != :gone {
+      total += animal.caution
+      living += 1
+    }
+  }
+
+  if living == 0 { none } else { F64(total) / F64(living) }
 }
 
 pub table plural(kind: Kind) -> Str {
