@@ -43,7 +43,7 @@ main { position: fixed; inset: 0; display: flex; flex-direction: column; gap: 8p
 .of-flesh { --swatch: #b85c62; }
 .of-bone { --swatch: #e6dcc0; }
 .of-animals { --swatch: #6fe8cf; }
-.of-spent { --swatch: #3b4d5c; }
+.of-spent { --swatch: transparent; }
 .of-hagfish { --swatch: #c9a3dc; }
 .of-amphipod { --swatch: #f3bb62; }
 .of-worm { --swatch: #f0404a; }

@@ -34,9 +34,11 @@ pub view Books(figures: Report, has_room: Bool) {
   </details>
 }
 
+// What's spent only ever grows, and would soon crowd out the rest.
 view EnergyBar(figures: Report) {
   <span class="bar" aria-hidden="true">
     for balance in figures.balances {
+      if balance.account == :spent { continue }
       <span class="of-{balance.account.name}" style.flex-grow={balance.energy}></span>
     }
   </span>

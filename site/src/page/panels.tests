@@ -29,6 +29,19 @@ test "the books balance, and take in the chosen whale" {
   expect tab.texts(css(".heading [role=status]")) == ["A minke whale is coming down."]
 }
 
+test "the bar is shared by the energy that's left, and what's spent only has its figure" {
+  set_time_limit(10m)
+  tab = open_sea()
+  tab.click("Pause")
+  wait(500ms)
+  (figures, parts) = (numbers(tab), tab.bounding_boxes(css(".bar > span")))
+  expect parts.size == 4 and figures[4] > 50_000_000
+  room = tab.bounding_box(css(".bar")).width - 3.0
+  for k, part in parts {
+    expect (part.width - room * F64(figures[k]) / F64(figures[..4].sum())).abs() < 0.5
+  }
+}
+
 test "the census counts the hagfish, who are soon feeding in fast forward" {
   set_time_limit(10m)
   tab = open_sea()
