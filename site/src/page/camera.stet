@@ -52,8 +52,26 @@ pub fn Camera.zoom_by(edit self, scale: F32) {
 
 // Glides until something that's `span` meters across fits the window, whichever way it lies.
 pub fn Camera.look_at(edit self, center: Vec2, span: F32) {
-  zoom = min(@window.x, @window.y) / span / @pixels_per_meter(1)
-  @goal = @limited(Framing { center, zoom })
+  @goal = @limited(Framing { center, zoom: @zoom_to_fit(span) })
+}
+
+fn Camera.zoom_to_fit(self, span: F32) -> F32 {
+  min(@window.x, @window.y) / span / @pixels_per_meter(1)
+}
+
+// Whether it has pulled back from something of that span. In a narrow window, even the view that
+// fits a whale isn't close.
+pub fn Camera.is_back_from(self, span: F32) -> Bool {
+  not @is_close() and @goal.zoom < @zoom_to_fit(span) * 0.9
+}
+
+// The place that it's gliding to.
+pub fn Camera.target(self) -> Vec2 { @goal.center }
+
+// The nearest place to this one that will be in view once it has got there.
+pub fn Camera.keep_in_view(self, place: Vec2) -> Vec2 {
+  half = @middle() / @pixels_per_meter(@goal.zoom)
+  place.max(@goal.center - half).min(@goal.center + half)
 }
 
 pub fn Camera.pull_back(edit self) { @goal = @limited(Framing { ..@goal, zoom: 1 }) }

@@ -5,6 +5,7 @@ import ../rules/kinds { Kind, Temper }
 import ../sea/fall { Fall }
 import ../sea/population
 import ../sea/world { World }
+import ./focus { Focus }
 
 // Where energy can be.
 pub table Account | label: Str {
@@ -50,7 +51,7 @@ pub data Report {
   mean_cautions: List<F64?>,
 }
 
-pub fn Report.of(world: World) -> Report {
+pub fn Report.of(world: World, subject: Focus = :nothing) -> Report {
   // The books on the page are the ledger's, and they add up.
   claim result.lowered == world.ledger.lowered and result.brought == world.ledger.brought
   claim result.balances.sum(balance => balance.energy) == result.lowered + result.brought
@@ -75,7 +76,7 @@ pub fn Report.of(world: World) -> Report {
   }
 
   Report {
-    story: story(world),
+    story: story(world, subject),
     balances: Account.all.map(account => Balance { account, energy: energy_in(account, world) }),
     lowered: world.ledger.lowered,
     brought: world.ledger.brought,
@@ -138,9 +139,12 @@ pub table plural(kind: Kind) -> Str {
   :worm     => "bone worms"
 }
 
-// What's happening at the newest whale.
-fn story(world: World) -> Text {
-  fall = world.falls.last() else return "Nothing has fallen for a long time. Everyone waits."
+// What's happening at the whale that's being looked at, or else at the newest.
+fn story(world: World, subject: Focus = :nothing) -> Text {
+  looked_at: read Fall? = world.falls.first_where(fall => subject is :whale(id) and id == fall.id)
+  fall = looked_at
+    else world.falls.last()
+    else return "Nothing has fallen for a long time. Everyone waits."
   name = "{fall.whale.species.name} whale"
   if not fall.has_landed() { return "A {name} is coming down." }
 

@@ -6,9 +6,10 @@ import shading { Vec2, vec2 }
 import widgets/toasts
 import ../art/scene { Scene }
 import ../sea/nature { Nature }
-import ../sea/whale { Species, Whale }
+import ../sea/whale { Species }
 import ../sea/world { World }
 import ./camera { Camera }
+import ./focus { Focus }
 import ./magnifier
 import ./report { Report }
 
@@ -29,6 +30,7 @@ var whales_noticed = 0
 var orders: List<Order> = []
 pub var lacks_gpu = false
 pub var lens = Camera()
+var subject = Focus.nothing
 pub var species = Species.humpback
 pub var pace = Pace.steady
 pub var has_nature = true
@@ -87,7 +89,7 @@ task play {
     show(world, canvas, seconds)
 
     // The figures would be a blur if they changed at every frame.
-    if now - last_report >= 250.0 { (@figures, last_report) = (Report.of(world), now) }
+    if now - last_report >= 250.0 { (@figures, last_report) = (Report.of(world, @subject), now) }
   }
 }
 
@@ -102,13 +104,13 @@ fn obey(wishes: [Order], edit world: World, edit nature: Nature) {
 
     match wish {
       :touch(place) => if world.fall_at(place) is some(fall) {
-        look_at(fall.whale)
+        @subject.click(fall, edit @lens)
       } else if has_room {
         has_room = lower(place, edit world)
       }
       :lower_anywhere => {
         if has_room { has_room = lower(world.promising_place(), edit world) }
-        if @lens.is_close() { @lens.pull_back() }
+        @subject.widen(edit @lens)
       }
       :turn_to(goal) => world.turn_current(goal)
       :turn_by(angle) => world.turn_current_by(angle)
@@ -130,15 +132,6 @@ fn lower(place: Vec2, edit world: World) -> Bool {
   true
 }
 
-// Takes a closer look at a whale, or backs away again.
-fn look_at(whale: Whale) {
-  if @lens.is_close() {
-    @lens.pull_back()
-  } else {
-    @lens.look_at(whale.at, whale.species.length * 1.15)
-  }
-}
-
 fn show(world: World, canvas: HTMLCanvasElement, seconds: F32) {
   graphics.resize_to_display(canvas, most_pixels: 3_000_000)
   @lens.resize(vec2(F32(canvas.client_width), F32(canvas.client_height)))
@@ -147,6 +140,7 @@ fn show(world: World, canvas: HTMLCanvasElement, seconds: F32) {
     @whales_noticed = world.whale_count
   }
 
+  @subject.keep_up(world, @lens)
   @lens.glide(seconds)
   magnifier.update(world, @lens, seconds)
   @heading = world.current.heading
