@@ -63,7 +63,7 @@ pub view Magnifier() {
   found = shown.specimen
 
   <div
-    class="magnifier of-{found.kind.name}"
+    class="magnifier of-{found.animal.kind.name}"
     style.left="{shown.pixel.x}px"
     style.top="{shown.pixel.y}px"
   >

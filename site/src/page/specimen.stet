@@ -1,6 +1,6 @@
 // A note on one animal: what it's doing, and the sum that keeps it doing that.
 import shading { Vec2 }
-import ../rules/animal { Activity }
+import ../rules/animal { Activity, Animal }
 import ../rules/kinds { Kind }
 import ../rules/ledger { AnimalId }
 import ../sea/foraging
@@ -9,7 +9,7 @@ import ../sea/world { World }
 // An animal weighs something that it senses against a `limit`, and acts when that's crossed.
 pub data Weighing { label: Text, amount: Int, limit_label: Text, limit: Int }
 
-pub data Specimen { kind: Kind, at: Vec2, title: Text, percent_full: Int, weighing: Weighing? }
+pub data Specimen { animal: Animal, at: Vec2, title: Text, percent_full: Int, weighing: Weighing? }
 
 // The living animal that's nearest to a place, if any is within reach.
 pub fn nearest(world: World, place: Vec2, reach: F32) -> AnimalId? {
@@ -30,7 +30,7 @@ pub fn nearest(world: World, place: Vec2, reach: F32) -> AnimalId? {
 pub fn Specimen.of(world: World, id: AnimalId) -> Specimen {
   (animal, at) = (world.ledger.animals[id], world.population.bodies[id].at)
   Specimen {
-    kind: animal.kind,
+    animal,
     at,
     title: "{name(animal.kind, animal.activity)}, {doing(animal.activity)}",
     percent_full: (animal.reserve * 100).ceil_div(animal.kind.capacity),

@@ -28,7 +28,7 @@ pub data Seat { at: Vec2, patch: PatchId, heading: F32 = 0.0 }
 // It turns from `heading` toward `aim`. `quirk` is a random number from 0.0 to 1.0 that it keeps
 // for life. `since` counts the seconds since its activity changed, and `patience` those until it
 // gives up on what it's doing. `settled` rises to 1.0 while it stays put, and `rooted` does so
-// more slowly while it stays at one seat.
+// more slowly while it stays at one seat. `set_out_from` is where a smell last got it up.
 pub data Body {
   at: Vec2,
   heading: F32 = 0.0,
@@ -42,6 +42,7 @@ pub data Body {
   settled: F32 = 0.0,
   rooted: F32 = 0.0,
   seat: Seat? = none,
+  set_out_from: Vec2 = Vec2.zero(),
 }
 
 // The young start out at half of their full size. Strays are already grown.

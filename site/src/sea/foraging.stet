@@ -39,6 +39,13 @@ pub fn act(
     ledger.animals[id].activity == (if is_tempted { :searching } else { :resting })
   }
 
+  // A trip is marked where the animal had been lying, and the mark stays there.
+  claim if was.activity == :resting and ledger.animals[id].activity == :searching {
+    identical(body.set_out_from, (old body).at)
+  } else {
+    identical(body.set_out_from, (old body).set_out_from)
+  }
+
   // A diner of any kind leaves just when its share no longer repays staying.
   claim if was.activity is :feeding(whale) {
     open = (old ledger).whales[whale].open(was.kind.layer)
@@ -102,6 +109,7 @@ pub fn act(
 
   if ledger.animals[id].activity != before {
     (body.since, body.seat, body.patience) = (0, none, between(edit rng, 4, 12))
+    if before == :resting { body.set_out_from = body.at }
     if ledger.animals[id].activity == :leaving { turn_away(edit body, around, edit rng) }
   }
 }
