@@ -7,6 +7,7 @@ canvas { position: fixed; inset: 0; width: 100%; height: 100%; touch-action: non
 .overlay { position: fixed; inset: 0; width: 100%; height: 100%; pointer-events: none; }
 .arrow { fill: none; stroke: #9fe8dc; stroke-width: 2; stroke-linecap: round; stroke-linejoin: round; }
 .arrow line { stroke-dasharray: 1 7; }
+.trail { fill: none; stroke: var(--swatch); stroke-width: 2; }
 
 /* The instruments float over the water, and the gaps between them let the pointer through. */
 :root { --font-size: 14px; --radius: 10px; }
@@ -16,6 +17,7 @@ main { position: fixed; inset: 0; display: flex; flex-direction: column; gap: 8p
 .dock > .glass { display: flex; flex-wrap: wrap; justify-content: center; align-items: center; gap: 4px; padding: 4px; }
 .dock .segmented { background: rgb(160 210 230 / 8%); }
 .dock [aria-pressed=true] { background: rgb(111 232 207 / 22%); color: #e8fffa; }
+.dock .icon:has(.wide-only) { width: auto; min-width: 32px; aspect-ratio: auto; padding-inline: 8px; gap: 6px; }
 .compass { display: grid; place-items: center; width: 32px; height: 32px; border: 1px solid #4fd8bd80; border-radius: 50%; color: #6fe8cf; }
 .compass > span { display: grid; font-size: 20px; }
 .toasts { --toasts-inset: auto 1rem 7rem auto; }
@@ -23,7 +25,7 @@ main { position: fixed; inset: 0; display: flex; flex-direction: column; gap: 8p
 .heading { position: fixed; top: 16px; left: 20px; max-width: min(31rem, 100vw - 40px); pointer-events: none; text-shadow: 0 1px 8px #020a14, 0 0 2px #020a14; }
 .heading::before { content: ""; position: absolute; inset: -60px -120px -70px -120px; z-index: -1; background: radial-gradient(closest-side, rgb(3 10 18 / 65%) 35%, transparent); }
 .heading h1 { margin: 0; font: 400 1.75rem/1.2 Georgia, "Times New Roman", serif; letter-spacing: 0.01em; color: #f1ead8; }
-.heading p { margin: 2px 0 0; font: italic 1.05rem/1.35 Georgia, "Times New Roman", serif; color: #c4dde2; }
+.heading > p { margin: 2px 0 0; font: italic 1.05rem/1.35 Georgia, "Times New Roman", serif; color: #c4dde2; }
 .heading .hint { margin-top: 6px; font: 0.8rem/1.4 var(--font-sans); color: #8fadba; }
 
 /* The books take the height that the controls leave, and scroll if that's too little. */
@@ -68,16 +70,51 @@ main { position: fixed; inset: 0; display: flex; flex-direction: column; gap: 8p
   .dock { margin-top: 0; }
 }
 
+/* In a small window the controls are smaller, so that they take two rows at most. */
+@media (width < 380px) or ((width < 760px) and (height < 640px)) {
+  .dock { gap: 4px; }
+  .dock > .glass { gap: 0; padding: 2px; }
+  .dock button, .dock .segmented button { height: 30px; min-height: 0; padding-inline: 6px; font-size: 12px; }
+  .dock .icon, .dock .icon:has(.wide-only), .compass { width: 32px; min-width: 0; height: 30px; padding: 0; }
+  .compass { width: 30px; }
+  .dock .segmented { margin-right: 3px; }
+}
+
 .crosshair { --hair: linear-gradient(#e8fffa, #e8fffa) center no-repeat; position: fixed; z-index: 1; width: 22px; height: 22px; translate: -50% -50%; background: var(--hair), var(--hair); background-size: 100% 2px, 2px 100%; filter: drop-shadow(0 0 2px #020a14); pointer-events: none; }
 .magnifier { position: fixed; width: 30px; height: 30px; translate: -50% -50%; border: 1.5px solid var(--swatch); border-radius: 50%; pointer-events: none; }
 .note { position: absolute; top: 24px; left: 24px; width: 168px; padding: 7px 10px; border-radius: 10px; background: rgb(4 14 24 / 88%); font-size: 12px; font-variant-numeric: tabular-nums; }
 .note.left { left: auto; right: 24px; }
 .note.above { top: auto; bottom: 24px; }
-.note strong { color: var(--swatch); }
-.note p { display: flex; justify-content: space-between; margin: 2px 0; color: #c4dde2; }
+:is(.note, .followed) strong { color: var(--swatch); }
+:is(.note, .followed) p { display: flex; justify-content: space-between; margin: 2px 0; color: #c4dde2; }
 .gauge { position: relative; height: 4px; margin: 3px 0; background: rgb(160 210 230 / 18%); }
 .gauge > div { height: 100%; background: var(--swatch); }
 .gauge > .notch { position: absolute; top: -3px; width: 2px; height: 10px; background: white; }
+
+/* The followed animal's card takes the hint's place, and leaves the middle of the view clear. */
+.heading:has(.followed) .hint { display: none; }
+.followed { display: grid; grid-template-columns: 1fr 1fr; gap: 12px; box-sizing: border-box; width: min(344px, 100vw - 16px); margin: 8px 0 0; padding: 7px 10px; background: rgb(4 14 24 / 84%); font-size: 12px; line-height: 1.3; font-variant-numeric: tabular-nums; text-shadow: none; }
+.followed p { white-space: nowrap; }
+.followed .account { color: #c4dde2; }
+.followed .account strong { color: #f1ead8; }
+.followed .account .verdict-paid { color: #6fe8cf; }
+.followed .account .verdict-lost { color: #f3bb62; }
+.followed .account .verdict-starved { color: #ff8f8f; }
+.followed p.aside { border-top: 1px solid rgb(160 210 230 / 16%); }
+.followed p.gain { color: white; font-weight: bold; }
+
+@media (width < 760px) {
+  .heading:has(.followed) { position: relative; inset: auto; max-width: none; }
+}
+
+@media (height < 520px) {
+  main:has(.followed) { gap: 4px; padding-block: 4px; }
+  .heading:has(.followed) { top: 0; }
+  .heading:has(.followed) h1 { display: none; }
+  .heading:has(.followed) > p { font-size: 0.9rem; }
+  .followed { margin-top: 3px; padding-block: 3px; font-size: 11px; line-height: 1.15; }
+  .followed p { margin: 0; }
+}
 
 .guide { width: min(36rem, 100vw - 24px); background: #07141f; }
 .guide h2 { outline: none; font: 400 1.5rem Georgia, "Times New Roman", serif; }

@@ -3,6 +3,7 @@ import widgets/shortcuts
 import widgets/toasts
 import widgets/tooltips
 import ./page/dock { Dock }
+import ./page/followed { FollowedCard }
 import ./page/panels { Books, Heading }
 import ./page/sea_view { SeaView }
 import ./page/session
@@ -38,7 +39,9 @@ view Page() {
     if session.lacks_gpu {
       <p class="notice" role="alert">"This page needs a browser that has WebGPU."</p>
     } else if session.figures is some(figures) {
-      <Heading story={figures.story}/>
+      <Heading story={figures.story}>
+        if session.subject is :animal(quarry) { <FollowedCard seen={quarry.seen}/> }
+      </Heading>
       <Books figures={figures} has_room={session.lens.is_roomy()}/>
       <Dock/>
     }

@@ -74,6 +74,18 @@ pub fn Camera.keep_in_view(self, place: Vec2) -> Vec2 {
   place.max(@goal.center - half).min(@goal.center + half)
 }
 
+// Glides in on something small, and stays as close as it was if that's closer.
+pub fn Camera.close_in(edit self, center: Vec2, span: F32) {
+  @goal = @limited(Framing { center, zoom: max(@goal.zoom, @zoom_to_fit(span)) })
+}
+
+// Moves along with something, so that a glide toward it doesn't lag behind.
+pub fn Camera.keep_on(edit self, place: Vec2) {
+  goal = @limited(Framing { ..@goal, center: place })
+  @now = @limited(Framing { ..@now, center: @now.center + (goal.center - @goal.center) })
+  @goal = goal
+}
+
 pub fn Camera.pull_back(edit self) { @goal = @limited(Framing { ..@goal, zoom: 1 }) }
 
 // Glides over to a place that's out of view or nearly so, unless the viewer is looking at

@@ -6,6 +6,7 @@ import widgets/shortcuts { Command }
 import ../sea/whale { Species }
 import ./crosshair
 import ./guide { Guide }
+import ./magnifier
 import ./session
 
 pub type Control =
@@ -18,6 +19,7 @@ pub type Control =
   | hurry
   | zoom_in
   | zoom_out
+  | follow
   | aim_left
   | aim_right
   | aim_up
@@ -36,12 +38,13 @@ pub const commands: List<Command<Control>> = [
   Command { id: :hurry, label: "Fast forward", keys: "f" },
   Command { id: :zoom_in, label: "Zoom in", keys: "i" },
   Command { id: :zoom_out, label: "Zoom out", keys: "o" },
+  Command { id: :follow, label: "Follow", keys: "g" },
   Command { id: :aim_left, label: "Move the crosshair left", keys: "left" },
   Command { id: :aim_right, label: "Move it right", keys: "right" },
   Command { id: :aim_up, label: "Move it up", keys: "up" },
   Command { id: :aim_down, label: "Move it down", keys: "down" },
   Command { id: :click, label: "Click under it", keys: "c" },
-  Command { id: :put_away, label: "Put it away", keys: "escape" },
+  Command { id: :put_away, label: "Put it away, and stop following", keys: "escape" },
   Command { id: :help, label: "Field guide", keys: "?" },
 ]
 
@@ -58,12 +61,16 @@ pub fn run(control: Control) {
     :hurry => session.toggle_pace(:fast)
     :zoom_in => session.zoom_by(1.6)
     :zoom_out => session.zoom_by(1 / 1.6)
+    :follow => session.order(:toggle_following(magnifier.carded()))
     :aim_left => crosshair.step(vec2(-1, 0))
     :aim_right => crosshair.step(vec2(1, 0))
     :aim_up => crosshair.step(vec2(0, -1))
     :aim_down => crosshair.step(vec2(0, 1))
     :click => crosshair.click()
-    :put_away => crosshair.put_away()
+    :put_away => {
+      crosshair.put_away()
+      session.order(:stop_following)
+    }
     :help => @shows_guide = true
   }
 }
@@ -116,6 +123,9 @@ pub view Dock() {
       </Tool>
       <Tool control={:zoom_in}><Icon name={icons.zoom_in}/></Tool>
       <Tool control={:zoom_out}><Icon name={icons.zoom_out}/></Tool>
+      <Tool control={:follow} aria-pressed={session.subject.is_following()}>
+        <Icon name={icons.locate_fixed}/><span class="wide-only">"Follow"</span>
+      </Tool>
       <Tool control={:help}><Icon name={icons.book_open}/></Tool>
     </div>
   </div>

@@ -1,10 +1,35 @@
 // What the viewer is looking at, and how the camera keeps to it. It only ever reads the world.
 import ../rules/animal { WhaleId }
+import ../rules/ledger { AnimalId }
 import ../sea/fall { Fall }
 import ../sea/world { World }
 import ./camera { Camera }
+import ./quarry { Quarry }
 
-pub type Focus = nothing | whale(WhaleId)
+// The view of a followed animal is this many meters across.
+const following_span: F32 = 30.0
+
+pub type Focus = nothing | whale(WhaleId) | animal(Quarry)
+
+pub fn Focus.is_following(self) -> Bool { self is :animal(_) }
+
+pub fn Focus.follow(edit self, id: AnimalId, world: World, edit lens: Camera) {
+  self = :animal(Quarry.of(world, id))
+  lens.close_in(world.population.bodies[id].at, following_span)
+}
+
+pub fn Focus.stop_following(edit self) {
+  if @is_following() { self = :nothing }
+}
+
+// What the Follow button does. `carded` is the animal whose card is showing.
+pub fn Focus.toggle(edit self, carded: AnimalId?, world: World, edit lens: Camera) {
+  if @is_following() {
+    self = :nothing
+  } else if (carded else quarry.pick(world, lens.place_under(lens.middle()))) is some(id) {
+    @follow(id, world, edit lens)
+  }
+}
 
 // Takes a closer look at a whale, or backs away from the one that's being looked at.
 pub fn Focus.click(edit self, fall: Fall, edit lens: Camera) {
@@ -21,14 +46,19 @@ fn span_of(fall: Fall) -> F32 { fall.whale.species.length * 1.15 }
 
 // Makes way for a whale that was lowered with no place chosen.
 pub fn Focus.widen(edit self, edit lens: Camera) {
-  if lens.is_close() {
+  if lens.is_close() and not @is_following() {
     self = :nothing
     lens.pull_back()
   }
 }
 
-// This runs at every frame, so a whale that has gone is let go before another can take its id.
-pub fn Focus.keep_up(edit self, world: World, lens: Camera) {
+// This runs at every frame, so it sees an animal or a whale go before another can take its id.
+pub fn Focus.keep_up(edit self, world: World, edit lens: Camera) {
+  if edit self is :animal(followed) {
+    followed.keep_up(world)
+    lens.keep_on(followed.seen.at)
+  }
+
   if self is :whale(id) and not world.falls.any(fall => fall.id == id and is_watched(fall, lens)) {
     self = :nothing
   }

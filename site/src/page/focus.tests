@@ -1,6 +1,8 @@
 import shading { Vec2, vec2 }
 import test_tabs { BrowserTab, css, wait }
-import ./looking { click, is_skin, open_sea, pixel_color, skip }
+import ../rules/animal { Animal }
+import ../sea/plain
+import ./looking { click, is_skin, open_sea, pixel_color, skip, story }
 
 fn window(width: F32, height: F32) -> Camera {
   var lens = Camera()
@@ -13,7 +15,7 @@ test "in a window of any shape, a click looks at a whale and a second backs away
   var lens = window(each(F32(320), 390, 800, 2000), each(F32(300), 800)), focus = Focus.nothing
   for fall in world.falls {
     focus.click(fall, edit lens)
-    focus.keep_up(world, lens)
+    focus.keep_up(world, edit lens)
     expect focus == :whale(fall.id)
   }
 
@@ -35,20 +37,77 @@ test "a whale is looked at until the view is moved right off it, or pulled back"
   focus.click(world.falls[0], edit lens)
   lens.glide(9)
   lens.drag(lens.middle(), lens.middle() + vec2(shift, 0), scale)
-  focus.keep_up(world, lens)
+  focus.keep_up(world, edit lens)
   expect (focus == :whale(world.falls[0].id)) == is_kept
 }
 
 test "a whale that has gone isn't looked at" {
   var lens = window(800, 500), focus = Focus.nothing
   focus.click(World.opening().falls[0], edit lens)
-  focus.keep_up(World.new(1), lens)
+  focus.keep_up(World.new(1), edit lens)
   expect focus == :nothing
 }
 
-fn click_pixel(tab: BrowserTab, pixel: Vec2) { click(tab, pixel / looking.scale) }
+// A frame of the page, in which this many of the world's seconds pass.
+fn frame(seconds: F32, edit world: World, edit focus: Focus, edit lens: Camera) {
+  world.advance(seconds)
+  focus.keep_up(world, edit lens)
+  lens.glide(0.1)
+}
 
-fn story(tab: BrowserTab) -> Text { tab.texts(css(".heading [role=status]"))[0] }
+test "the view keeps a swimmer in the middle, as far as the plain's edges allow" {
+  set_time_limit(5m)
+  var world = World.opening()
+  var lens = window(800, 500)
+  var focus = Focus.nothing
+  var at_edges = 0
+  var in_the_open = 0
+  id = quarry.pick(world, vec2(160, 65)) else panic("there's nobody")
+  pace = each(F32(0.1), 0.5)
+  focus.follow(id, world, edit lens)
+  lens.glide(9)
+  for _ in 0..300 {
+    frame(pace, edit world, edit focus, edit lens)
+    :animal(followed) = focus else panic("it was let go")
+
+    // The view is 48 meters by 30.
+    wanted = followed.seen.at.max(vec2(24, 15)).min(plain.size - vec2(24, 15))
+    expect (lens.place_under(lens.middle()) - wanted).length() < 0.1
+    expect (lens.shown().size - vec2(48, 30)).length() < 0.1
+    if wanted != followed.seen.at { at_edges += 1 } else { in_the_open += 1 }
+  }
+
+  expect at_edges > 0 and in_the_open > 0
+}
+
+fn has_starved(animal: Animal) -> Bool { animal.trip?.verdict == :starved }
+
+test "the view and the card stay with one that has starved, when another has taken its place" {
+  set_time_limit(5m)
+  var world = World.opening(), ahead = World.opening()
+  while not ahead.ledger.animals[..120].any(has_starved) { ahead.advance(1.25) }
+  id = ahead.ledger.animals.find_where(has_starved) else panic("one has starved")
+
+  // These are the longest frames that there are, in fast forward.
+  var lens = window(800, 500), focus = Focus.nothing
+  focus.follow(id, world, edit lens)
+  while world.time < ahead.time { frame(1.25, edit world, edit focus, edit lens) }
+  lens.glide(9)
+  (last, framing) = (copy focus, lens.shown())
+  for count in 0..600 {
+    if count == 100 { expect world.lower(:blue, vec2(25, 75)) }
+    frame(1.25, edit world, edit focus, edit lens)
+    expect focus == last and (lens.shown().top_left - framing.top_left).length() < 0.001
+    if world.ledger.animals[id].reserve > 0 {
+      expect focus is :animal(followed) and followed.seen.animal == ahead.ledger.animals[id]
+      return
+    }
+  }
+
+  panic("nobody took its place")
+}
+
+fn click_pixel(tab: BrowserTab, pixel: Vec2) { click(tab, pixel / looking.scale) }
 
 test "the view and the story go to the whale that's clicked, even from close by" with test_tabs {
   set_time_limit(10m)

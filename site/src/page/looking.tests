@@ -1,6 +1,7 @@
 // Helpers for the tests that look at the picture.
 import shading { Vec2, vec2 }
 import test_tabs { BrowserTab, TestColor, css, open_blank_tab, wait }
+import ../sea/nature { Nature }
 import ../sea/whale { Whale }
 import ../sea/world { World }
 
@@ -8,9 +9,10 @@ import ../sea/world { World }
 pub const scale: F32 = 5.0
 
 // Opens the page, and lets it run for this long.
-pub fn open_sea(time: Duration = 300ms, width: Int = 800, height: Int = 500) -> BrowserTab {
+pub fn open_sea(time: Duration = 300ms, width: Int = 800, height: Int = 500, has_touch: Bool = false) -> BrowserTab {
   tab = open_blank_tab()
   tab.add_gpu()
+  if has_touch { tab.add_touch_screen() }
   tab.resize(width, height)
   tab.set_frame_rate(10)
   tab.set_gpu_drawing(false)
@@ -28,17 +30,23 @@ pub fn skip(tab: BrowserTab, time: Duration) {
   tab.set_gpu_drawing(false)
 }
 
-// The world of a page that's been left alone at the usual pace, and paused before the tide turns.
-// The books tell how far it has got.
+// The world of a page that's been left alone at the usual pace, and then paused. The books tell
+// how far it has got.
 pub fn twin_of(tab: BrowserTab) -> World {
   spent = number(tab.texts(css(".books .of-spent dd"))[0])
-  var twin = World.opening()
-  while twin.ledger.spent < spent { twin.advance(0.1) }
+  var twin = World.opening(), nature = Nature()
+  while twin.ledger.spent < spent {
+    nature.act(edit twin, 0.1)
+    twin.advance(0.1)
+  }
+
   expect twin.ledger.spent == spent
   twin
 }
 
-pub fn number(text: Str) -> Int { text.replace(",", "").to_int() else panic("{text} isn't a number") }
+pub fn number(text: Str) -> Int {
+  text.replace(",", "").to_int() else panic("{text} isn't a number")
+}
 
 pub fn point(tab: BrowserTab, place: Vec2) {
   tab.point_at(css("canvas"), F64(place.x * scale), F64(place.y * scale))
@@ -97,3 +105,5 @@ pub fn is_amphipod(seen: TestColor) -> Bool {
 }
 
 pub fn is_worm(seen: TestColor) -> Bool { seen.r > 130 and seen.r > seen.g * 2 }
+
+pub fn story(tab: BrowserTab) -> Text { tab.texts(css(".heading [role=status]"))[0] }

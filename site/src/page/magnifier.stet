@@ -16,7 +16,7 @@ const lifetime_seconds: F32 = 45.0
 data Gaze { pixel: Vec2, seconds: F32 = 0.0, subject: AnimalId? = none }
 
 // `is_left` and `is_above` keep the card inside the window.
-data Card { specimen: Specimen, pixel: Vec2, is_left: Bool, is_above: Bool }
+data Card { id: AnimalId, specimen: Specimen, pixel: Vec2, is_left: Bool, is_above: Bool }
 
 var gaze: Gaze? = none
 var card: Card? = none
@@ -29,9 +29,12 @@ pub fn point_at(pixel: Vec2) {
 
 pub fn put_away() { @gaze = none }
 
+// The animal whose card is showing.
+pub fn carded() -> AnimalId? { @card?.id }
+
 pub fn update(world: World, lens: Camera, seconds: F32) {
   if edit @gaze is some(held) { held.linger(world, lens, seconds) }
-  @card = @gaze?.subject.map(id => card_for(Specimen.of(world, id), lens))
+  @card = @gaze?.subject.map(id => card_for(id, world, lens))
 }
 
 fn Gaze.linger(edit self, world: World, lens: Camera, seconds: F32) {
@@ -48,9 +51,11 @@ fn Gaze.linger(edit self, world: World, lens: Camera, seconds: F32) {
   if is_mourned or @seconds > lifetime_seconds { @subject = none }
 }
 
-fn card_for(found: Specimen, lens: Camera) -> Card {
+fn card_for(id: AnimalId, world: World, lens: Camera) -> Card {
+  found = Specimen.of(world, id)
   middle = lens.shown().top_left + lens.shown().size / 2
   Card {
+    id,
     specimen: found,
     pixel: lens.pixel_over(found.at),
     is_left: found.at.x > middle.x,
@@ -68,12 +73,16 @@ pub view Magnifier() {
     style.top="{shown.pixel.y}px"
   >
     <div class="note" class.left={shown.is_left} class.above={shown.is_above}>
-      <strong>{found.title}</strong>
-      <p>"Reserves"<span>"{found.percent_full}%"</span></p>
-      <div class="gauge"><div style.width="{found.percent_full}%"></div></div>
-      if found.weighing is some(weighing) { <Scales weighing={weighing}/> }
+      <Vitals found={found}/>
     </div>
   </div>
+}
+
+pub view Vitals(found: Specimen) {
+  <strong>{found.title}</strong>
+  <p>"Reserves"<span>"{found.percent_full}%"</span></p>
+  <div class="gauge"><div style.width="{found.percent_full}%"></div></div>
+  if found.weighing is some(weighing) { <Scales weighing={weighing}/> }
 }
 
 // A gauge with a notch at the limit.

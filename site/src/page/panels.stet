@@ -2,13 +2,14 @@
 import ./gambles { Gambles }
 import ./report { Census, Report, plural }
 
-pub view Heading(story: Str) {
+pub view Heading(story: Str, children: view()) {
   <header class="heading">
     <h1>"A Whale Comes Down"</h1>
     <p role="status">{story}</p>
     <p class="hint">
       "Click the mud to lower a whale, or a whale to look closer. Drag to turn the current."
     </p>
+    children()
   </header>
 }
 

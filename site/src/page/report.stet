@@ -1,11 +1,14 @@
 // The figures and the words that the page shows about the world.
 import fields
+import ../rules/animal { Activity, Animal }
 import ../rules/carcass { Layer }
 import ../rules/kinds { Kind, Temper }
+import ../rules/trip { Verdict }
 import ../sea/fall { Fall }
 import ../sea/population
 import ../sea/world { World }
 import ./focus { Focus }
+import ./specimen
 
 // Where energy can be.
 pub table Account | label: Str {
@@ -139,8 +142,10 @@ pub table plural(kind: Kind) -> Str {
   :worm     => "bone worms"
 }
 
-// What's happening at the whale that's being looked at, or else at the newest.
+// It tells of the followed animal, or else of the whale that's being looked at, or else of the
+// newest.
 fn story(world: World, subject: Focus = :nothing) -> Text {
+  if subject is :animal(followed) { return story_of(followed.seen.animal) }
   looked_at: read Fall? = world.falls.first_where(fall => subject is :whale(id) and id == fall.id)
   fall = looked_at
     else world.falls.last()
@@ -163,6 +168,23 @@ fn story(world: World, subject: Focus = :nothing) -> Text {
     :amphipod => "Amphipods are cleaning the flesh from the {name}."
     :worm => "Bone worms are making a red garden of the {name}."
   }
+}
+
+fn story_of(animal: Animal) -> Text {
+  name = specimen.name(animal.kind, animal.activity).lower_ascii()
+  "The {animal.temper().name} {name} {plight(animal.activity, animal.trip?.verdict)}."
+}
+
+// The verdict is that of its last trip, if that's over.
+table plight(activity: Activity, verdict: Verdict?) -> Str {
+  :searching  | _              => "is searching for food"
+  :feeding(_) | _              => "is feeding at a whale"
+  :leaving    | _              => "is moving on"
+  :resting    | some(:paid)    => "rests. Its gamble paid"
+  :resting    | some(_)        => "rests. Its gamble was lost"
+  :resting    | none           => "is waiting for a smell"
+  :gone       | some(:starved) => "has starved on its trip"
+  :gone       | _              => "has starved"
 }
 
 // The kind whose layer is the outermost that has more than scraps left.

@@ -4,6 +4,7 @@ import shading { Vec2, vec2 }
 import extra/gestures { Motion }
 import ../sea/plain
 import ./crosshair { Crosshair }
+import ./followed { Trail }
 import ./magnifier { Magnifier }
 import ./session
 
@@ -79,6 +80,7 @@ pub view SeaView() {
     on.wheel.prevent={move_view(gestures.wheel(event, always_zooms: true))}
     on.contextmenu={event.prevent_default()}
   ></canvas>
+  if session.subject is :animal(quarry) { <Trail quarry={quarry} lens={session.lens}/> }
   <Magnifier/>
   <Crosshair/>
   if @stroke is some(drawn) and drawn.is_long_enough() { <Arrow drawn={drawn}/> }

@@ -5,6 +5,7 @@ import graphics
 import shading { Vec2, vec2 }
 import widgets/toasts
 import ../art/scene { Scene }
+import ../rules/ledger { AnimalId }
 import ../sea/nature { Nature }
 import ../sea/whale { Species }
 import ../sea/world { World }
@@ -15,7 +16,13 @@ import ./report { Report }
 
 // What the viewer has asked for. The world is large and changes at every frame, so it's kept out of
 // the page's vars, and takes its orders from a queue.
-pub type Order = touch(Vec2) | lower_anywhere | turn_to(F32) | turn_by(F32)
+pub type Order =
+  | touch(Vec2)
+  | lower_anywhere
+  | turn_to(F32)
+  | turn_by(F32)
+  | toggle_following(AnimalId?)
+  | stop_following
 
 // `rate` is how many of the world's seconds pass in one of the viewer's.
 pub table Pace | rate: F32 {
@@ -30,7 +37,7 @@ var whales_noticed = 0
 var orders: List<Order> = []
 pub var lacks_gpu = false
 pub var lens = Camera()
-var subject = Focus.nothing
+pub var subject = Focus.nothing
 pub var species = Species.humpback
 pub var pace = Pace.steady
 pub var has_nature = true
@@ -98,6 +105,11 @@ task play {
 fn obey(wishes: [Order], edit world: World, edit nature: Nature) {
   claim before World.lower { World.lower never returned false }
 
+  // Watching changes nothing.
+  claim if wishes.all(wish => wish is :toggle_following(_) | :stop_following) {
+    identical(world, old world) and identical(nature, old nature)
+  }
+
   var has_room = true
   for wish in wishes {
     invariant not has_room or World.lower never returned false
@@ -114,6 +126,11 @@ fn obey(wishes: [Order], edit world: World, edit nature: Nature) {
       }
       :turn_to(goal) => world.turn_current(goal)
       :turn_by(angle) => world.turn_current_by(angle)
+      :toggle_following(carded) => {
+        @subject.toggle(carded, world, edit @lens)
+        magnifier.put_away()
+      }
+      :stop_following => @subject.stop_following()
     }
 
     if wish is :turn_to(_) | :turn_by(_) { nature.hold_the_current() }
@@ -136,11 +153,11 @@ fn show(world: World, canvas: HTMLCanvasElement, seconds: F32) {
   graphics.resize_to_display(canvas, most_pixels: 3_000_000)
   @lens.resize(vec2(F32(canvas.client_width), F32(canvas.client_height)))
   if world.whale_count > @whales_noticed and world.falls.last() is some(newest) {
-    @lens.notice(newest.whale.at)
+    if not @subject.is_following() { @lens.notice(newest.whale.at) }
     @whales_noticed = world.whale_count
   }
 
-  @subject.keep_up(world, @lens)
+  @subject.keep_up(world, edit @lens)
   @lens.glide(seconds)
   magnifier.update(world, @lens, seconds)
   @heading = world.current.heading

@@ -68,7 +68,7 @@ fn weighing(world: World, id: AnimalId) -> Weighing? {
   }
 }
 
-table name(kind: Kind, activity: Activity) -> Str {
+pub table name(kind: Kind, activity: Activity) -> Str {
   :hagfish  | _           => "Hagfish"
   :amphipod | _           => "Amphipod"
   :worm     | :feeding(_) => "Bone worm"
