@@ -7,7 +7,10 @@ canvas { position: fixed; inset: 0; width: 100%; height: 100%; touch-action: non
 .overlay { position: fixed; inset: 0; width: 100%; height: 100%; pointer-events: none; }
 .arrow { fill: none; stroke: #9fe8dc; stroke-width: 2; stroke-linecap: round; stroke-linejoin: round; }
 .arrow line { stroke-dasharray: 1 7; }
-.trail { fill: none; stroke: var(--swatch); stroke-width: 2; }
+.trail { fill: none; stroke: #f1ead8; stroke-width: 2; }
+.trail .ring { stroke: white; filter: drop-shadow(0 0 1px #020a14) drop-shadow(0 0 2px #020a14); }
+.trail .path { vector-effect: non-scaling-stroke; stroke-opacity: 0.75; stroke-linejoin: round; }
+.trail .origin { fill: var(--swatch); }
 
 /* The instruments float over the water, and the gaps between them let the pointer through. */
 :root { --font-size: 14px; --radius: 10px; }

@@ -1,17 +1,32 @@
-// What's shown of the animal that's being followed: its card, and a ring around it.
+// What's shown of the animal that's being followed: its card, a ring around it, and its trip.
+import shading { Vec2 }
 import ../rules/animal { Animal }
 import ../rules/trip { Trip }
+import ../sea/plain
 import ./camera { Camera }
 import ./magnifier { Vitals }
 import ./quarry { Quarry }
 import ./specimen { Specimen }
 
 pub view Trail(quarry: Quarry, lens: Camera) {
-  here = lens.pixel_over(quarry.seen.at)
+  (here, corner) = (lens.pixel_over(quarry.seen.at), lens.pixel_over(Vec2.zero()))
+  scale = (lens.pixel_over(plain.size) - corner).x / plain.size.x
 
   <svg class="overlay trail of-{quarry.seen.animal.kind.name}" aria-hidden="true">
+    <g transform="translate({corner.x} {corner.y}) scale({scale})"><Line path={quarry.path}/></g>
+    if quarry.origin is some(origin) {
+      mark = lens.pixel_over(origin)
+      <path class="origin" d="M0,-8 8,0 0,8 -8,0Z" transform="translate({mark.x} {mark.y})"/>
+    }
     <circle class="ring" cx={here.x} cy={here.y} r="14"/>
   </svg>
+}
+
+// It's in meters, so it needn't be written out again when only the view moves.
+view Line(path: List<Vec2>) {
+  live points = path.map(point => "{point.x.to_fixed(2)},{point.y.to_fixed(2)}").join(" ")
+
+  <polyline class="path" points={@points}/>
 }
 
 pub view FollowedCard(seen: Specimen) {

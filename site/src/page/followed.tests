@@ -20,6 +20,10 @@ fn is_centered(tab: BrowserTab) -> Bool {
   (middle_of(tab.bounding_box(css(".ring"))) - vec2(400, 250)).length() < 2
 }
 
+fn way_to_mark(tab: BrowserTab) -> Vec2 {
+  middle_of(tab.bounding_box(css(".origin"))) - middle_of(tab.bounding_box(css(".ring")))
+}
+
 fn figures_of(animal: Animal) -> List<Text> {
   trip = animal.trip else panic("it has made no trip")
   resting = trip.beats * animal.kind.resting_cost
@@ -75,6 +79,24 @@ test "G follows the nearest searcher, and the card has its account through to th
   expect story(tab) == "Amphipods are cleaning the flesh from the humpback whale."
 }
 
+test "the mark is where the animal had been lying, and the line is its path while followed" {
+  set_time_limit(10m)
+  tab = open_sea(12s)
+  first = paused_twin(tab)
+  id = quarry.pick(first, plain.center) else panic("there's nobody")
+  tab.press("g")
+  tab.press("p")
+  wait(3s)
+  at = paused_twin(tab).population.bodies[id].at
+
+  // There are 500 pixels to 30 meters, and it has been swimming west.
+  (lair, start) = (World.opening().population.bodies[id].at, first.population.bodies[id].at)
+  expect (way_to_mark(tab) - (lair - at) * 500 / 30).length() < 2 and lair.x > start.x + 3
+  line = tab.bounding_box(css(".path"))
+  expect is_centered(tab) and (F32(line.x) - 400).abs() < 6
+  expect (F32(line.width) - (start.x - at.x) * 500 / 30).abs() < 12
+}
+
 test "G follows the animal whose card is showing, which says if it has made no trip" {
   set_time_limit(10m)
   tab = open_sea()
@@ -124,6 +146,79 @@ test "zooming, turning, lowering and changing pace keep the view on it, and Esca
   expect tab.texts(css(".account span"))[0] == began_with
   tab.press("escape")
   wait(200ms)
+  expect not is_following(tab)
+}
+
+// Puts two fingers down, 80 pixels apart, and slides each this far to the right.
+fn slide(tab: BrowserTab, first: F64, second: F64) {
+  tab.finger_down(css("canvas"), 200.0, 350.0, finger: 1)
+  tab.finger_down(css("canvas"), 280.0, 350.0, finger: 2)
+  for step in 1..=5 {
+    tab.finger_move(css("canvas"), 200.0 + first * F64(step) / 5.0, 350.0 + F64(step), finger: 1)
+    tab.finger_move(css("canvas"), 280.0 + second * F64(step) / 5.0, 350.0, finger: 2)
+  }
+
+  // One finger lingers, and slips.
+  tab.finger_up(finger: 1)
+  tab.finger_move(css("canvas"), 284.0 + second, 352.0, finger: 2)
+  tab.finger_up(finger: 2)
+  wait(2s)
+}
+
+test "the wheel, a pinch and a drag of the current keep the view on it, and sliding it doesn't" {
+  set_time_limit(10m)
+  tab = open_sea(12s)
+  tab.press("g")
+  tab.press("p")
+  wait(3s)
+
+  // The mark's distance from the animal shows the zoom.
+  first = way_to_mark(tab).length()
+  slide(tab, 0.0, 80.0)
+  expect is_following(tab) and is_centered(tab)
+  expect (way_to_mark(tab).length() / first - 2).abs() < 0.05
+
+  slide(tab, 20.0, -20.0)
+  expect is_following(tab) and (way_to_mark(tab).length() / first - 1).abs() < 0.05
+
+  tab.point_at(css("canvas"), 100.0, 400.0)
+  tab.scroll_by(css("canvas"), 0.0, -200.0)
+  wait(2s)
+  expect is_following(tab) and is_centered(tab) and way_to_mark(tab).length() > first * 1.1
+
+  tab.pointer_down()
+  tab.point_at(css("canvas"), 200.0, 400.0)
+  tab.pointer_up()
+  wait(500ms)
+  expect is_following(tab) and is_centered(tab)
+
+  slide(tab, 60.0, 60.0)
+  expect not is_following(tab)
+}
+
+test "a click on the mud keeps following, and the crosshair at an edge or a click on a whale ends it" {
+  set_time_limit(10m)
+  tab = open_sea(12s, width: 400, height: 400)
+  tab.press("g")
+  wait(2s)
+
+  tab.press("c")
+  wait(2s)
+  expect is_following(tab) and story(tab).starts_with("The wary hagfish")
+  tab.click("Where the energy is")
+  expect tab.texts(css(".books .total dd")) == ["244,800,000"]
+  expect (middle_of(tab.bounding_box(css(".ring"))) - vec2(200, 200)).length() < 2
+
+  expect becomes_true(10s, () => tab.is_visible("Hagfish, feeding"))
+  wait(4s)
+  tab.press("c")
+  wait(500ms)
+  expect not is_following(tab) and story(tab) == "Hagfish are opening the humpback whale's hide."
+
+  tab.press("g")
+  for _ in 0..12 { tab.press("right") }
+  expect is_following(tab)
+  tab.press("right")
   expect not is_following(tab)
 }
 

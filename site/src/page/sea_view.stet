@@ -17,8 +17,15 @@ const long_press = 500.0
 // A press that may become a click, or a drag that turns the current. Its ends are in pixels.
 data Stroke { from: Vec2, to: Vec2, began: F64 }
 
+// Fingers that pinch also slide a little, and this many pixels of that don't count as a drag.
+const pinch_slack: F32 = 24.0
+
+// How far the point between two fingers has slid, and how much farther apart they are, in pixels.
+data Pinch { slide: Vec2 = Vec2.zero(), spread: F32 = 0.0 }
+
 var pointers = gestures.Pointers.new()
 var stroke: Stroke? = none
+var pinch: Pinch? = none
 
 fn pixel(x: F64, y: F64) -> Vec2 { vec2(F32(x), F32(y)) }
 
@@ -28,6 +35,7 @@ fn press(event: PointerEvent) {
   at = pixel(event.x, event.y)
   is_plain = @pointers.count() == 1 and event.button == 0 and not event.shift
   @stroke = if is_plain { Stroke { from: at, to: at, began: event.time_stamp } } else { none }
+  @pinch = if @pointers.count() > 1 { Pinch {} } else { none }
   crosshair.put_away()
   magnifier.point_at(at)
 }
@@ -39,6 +47,9 @@ fn move(event: PointerEvent) {
   if edit @stroke is some(drawn) {
     drawn.to = pixel(event.x, event.y)
     if drawn.is_long_enough() { session.order(:turn_to(drawn.heading())) }
+  } else if edit @pinch is some(fingers) {
+    fingers.add(motion, pixel(event.x, event.y))
+    if fingers.is_a_drag() { move_view(motion) } else { zoom(motion) }
   } else {
     move_view(motion)
   }
@@ -60,6 +71,24 @@ fn move_view(motion: Motion) {
   session.drag_view(to - pixel(motion.dx, motion.dy), to, F32(motion.scale))
 }
 
+// A followed animal stays in the middle, wherever the pointer is.
+fn zoom(motion: Motion) {
+  if session.subject.is_following() {
+    session.zoom_by(F32(motion.scale))
+  } else {
+    move_view(motion)
+  }
+}
+
+fn Pinch.add(edit self, motion: Motion, finger: Vec2) {
+  @slide += pixel(motion.dx, motion.dy)
+  apart = (finger - pixel(motion.x, motion.y)).length() * 2
+  if motion.scale > 0.0 { @spread += apart - apart / F32(motion.scale) }
+}
+
+// If one finger keeps still, the point between them slides half as far as they spread.
+fn Pinch.is_a_drag(self) -> Bool { @slide.length() > @spread.abs() / 2 + pinch_slack }
+
 fn Stroke.is_long_enough(self) -> Bool { (@to - @from).length() > shortest_stroke }
 
 fn Stroke.heading(self) -> F32 { plain.angle_of(@to - @from) }
@@ -77,7 +106,7 @@ pub view SeaView() {
       @stroke = none
     }
     on.pointerleave={if not event.touch { magnifier.put_away() }}
-    on.wheel.prevent={move_view(gestures.wheel(event, always_zooms: true))}
+    on.wheel.prevent={zoom(gestures.wheel(event, always_zooms: true))}
     on.contextmenu={event.prevent_default()}
   ></canvas>
   if session.subject is :animal(quarry) { <Trail quarry={quarry} lens={session.lens}/> }

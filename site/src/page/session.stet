@@ -58,7 +58,10 @@ pub fn set_nature(is_on: Bool) { @has_nature = is_on }
 
 pub fn zoom_by(scale: F32) { @lens.zoom_by(scale) }
 
-pub fn drag_view(from: Vec2, to: Vec2, scale: F32) { @lens.drag(from, to, scale) }
+pub fn drag_view(from: Vec2, to: Vec2, scale: F32) {
+  @subject.stop_following()
+  @lens.drag(from, to, scale)
+}
 
 // A browser may take its GPU away, as after a long sleep. Only the Scene goes with it, so the world
 // carries on from where it was once there's a GPU again.
