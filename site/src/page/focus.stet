@@ -13,6 +13,11 @@ pub type Focus = nothing | whale(WhaleId) | animal(Quarry)
 
 pub fn Focus.is_following(self) -> Bool { self is :animal(_) }
 
+// The animal that's followed, unless it has starved and given up its place.
+pub fn Focus.living_quarry(self) -> AnimalId? {
+  if self is :animal(followed) and not followed.has_starved() { followed.id } else { none }
+}
+
 pub fn Focus.follow(edit self, id: AnimalId, world: World, edit lens: Camera) {
   self = :animal(Quarry.of(world, id))
   lens.close_in(world.population.bodies[id].at, following_span)

@@ -149,6 +149,54 @@ test "zooming, turning, lowering and changing pace keep the view on it, and Esca
   expect not is_following(tab)
 }
 
+test "a press that's held for a second follows the swimmer that it came down on" {
+  set_time_limit(10m)
+  is_finger = each(false, true)
+  tab = open_sea(12s, has_touch: is_finger)
+  twin = paused_twin(tab)
+  id = quarry.pick(twin, vec2(100, 60)) else panic("there's nobody")
+  (animal, at) = (twin.ledger.animals[id], twin.population.bodies[id].at)
+  pixel = at * looking.scale
+  if is_finger {
+    tab.finger_down(css("canvas"), F64(pixel.x), F64(pixel.y))
+  } else {
+    point(tab, at)
+    tab.pointer_down()
+  }
+
+  // It's far from the pointer by the time that its card shows.
+  tab.press("f")
+  wait(900ms)
+  expect not is_following(tab)
+  wait(300ms)
+  expect is_following(tab) and tab.texts(css(".account span"))[0] == figures_of(animal)[0]
+
+  if is_finger { tab.finger_up() } else { tab.pointer_up() }
+  wait(2s)
+  expect is_following(tab) and is_centered(tab)
+  expect tab.texts(css(".books .total dd")) == ["163,200,000"]
+}
+
+test "a press that moves, or that a second finger joins, follows nobody" {
+  set_time_limit(10m)
+  tab = open_sea()
+  worm = World.opening().falls[0].whale.to_plain(vec2(0.55, 0))
+  point(tab, worm)
+  tab.pointer_down()
+  wait(600ms)
+  expect tab.count(css(".note")) == 1
+  point(tab, worm + vec2(4, 0))
+  wait(1500ms)
+  tab.pointer_up()
+  expect not is_following(tab)
+
+  pixel = worm * looking.scale
+  tab.finger_down(css("canvas"), 300.0, 400.0, finger: 1)
+  tab.finger_down(css("canvas"), F64(pixel.x), F64(pixel.y), finger: 2)
+  wait(1500ms)
+  expect not is_following(tab)
+}
+
 // Puts two fingers down, 80 pixels apart, and slides each this far to the right.
 fn slide(tab: BrowserTab, first: F64, second: F64) {
   tab.finger_down(css("canvas"), 200.0, 350.0, finger: 1)

@@ -13,7 +13,7 @@ const reach: F32 = 12.0
 const delay_seconds: F32 = 0.35
 const lifetime_seconds: F32 = 45.0
 
-data Gaze { pixel: Vec2, seconds: F32 = 0.0, subject: AnimalId? = none }
+data Gaze { pixel: Vec2, is_pressed: Bool = false, seconds: F32 = 0.0, subject: AnimalId? = none }
 
 // `is_left` and `is_above` keep the card inside the window.
 data Card { id: AnimalId, specimen: Specimen, pixel: Vec2, is_left: Bool, is_above: Bool }
@@ -27,18 +27,28 @@ pub fn point_at(pixel: Vec2) {
   @gaze = Gaze { pixel }
 }
 
+// A press takes hold of the animal that it comes down on, which may swim off before the card shows.
+pub fn press_at(pixel: Vec2) { @gaze = Gaze { pixel, is_pressed: true } }
+
 pub fn put_away() { @gaze = none }
 
 // The animal whose card is showing.
 pub fn carded() -> AnimalId? { @card?.id }
 
-pub fn update(world: World, lens: Camera, seconds: F32) {
-  if edit @gaze is some(held) { held.linger(world, lens, seconds) }
-  @card = @gaze?.subject.map(id => card_for(id, world, lens))
+// The `followed` animal has a card of its own.
+pub fn update(world: World, lens: Camera, seconds: F32, followed: AnimalId?) {
+  @card = none
+  if edit @gaze is some(held) {
+    held.linger(world, lens, seconds)
+    if held.seconds >= delay_seconds and held.subject != followed {
+      @card = held.subject.map(id => card_for(id, world, lens))
+    }
+  }
 }
 
 fn Gaze.linger(edit self, world: World, lens: Camera, seconds: F32) {
-  if @seconds < delay_seconds <= @seconds + seconds {
+  is_due = (@is_pressed and @seconds == 0) or @seconds < delay_seconds <= @seconds + seconds
+  if is_due and @subject is none {
     place = lens.place_under(@pixel)
     @subject = specimen.nearest(world, place, lens.place_under(@pixel + vec2(reach, 0)).x - place.x)
   }

@@ -28,14 +28,14 @@ test "the card gives a resting hagfish's own threshold, and goes when the pointe
   expect tab.count(css(".note")) == 0
 }
 
-test "a long press reads a rooted worm's share, and neither zooms nor lowers a whale" {
+test "a press of under a second reads a rooted worm's share, and neither zooms nor lowers a whale" {
   set_time_limit(10m)
   tab = open_sea()
   twin = World.opening()
   spot = twin.falls[0].whale.to_plain(vec2(0.55, 0))
   point(tab, spot)
   tab.pointer_down()
-  wait(1s)
+  wait(900ms)
   tab.pointer_up()
   expect tab.texts(css(".note strong")) == ["Bone worm, feeding"]
   figures = tab.texts(css(".note span"))

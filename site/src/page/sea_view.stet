@@ -37,12 +37,22 @@ fn press(event: PointerEvent) {
   @stroke = if is_plain { Stroke { from: at, to: at, began: event.time_stamp } } else { none }
   @pinch = if @pointers.count() > 1 { Pinch {} } else { none }
   crosshair.put_away()
-  magnifier.point_at(at)
+  magnifier.press_at(at)
+  if is_plain { hold() } else { hold.stop() }
+}
+
+// A press that keeps still follows the animal that it's on.
+action hold() {
+  restart if running
+
+  await sleep(1s)
+  if magnifier.carded() is some(id) { session.order(:follow(id)) }
 }
 
 fn move(event: PointerEvent) {
   if @pointers.count() == 0 { magnifier.point_at(pixel(event.x, event.y)) }
   motion = @pointers.move(event) else return
+  hold.stop()
   magnifier.put_away()
   if edit @stroke is some(drawn) {
     drawn.to = pixel(event.x, event.y)
@@ -63,7 +73,12 @@ fn lift(event: PointerEvent) {
     session.order(:touch(session.lens.place_under(pixel(event.x, event.y))))
   }
 
+  let_go()
+}
+
+fn let_go() {
   @stroke = none
+  hold.stop()
 }
 
 fn move_view(motion: Motion) {
@@ -103,7 +118,7 @@ pub view SeaView() {
     on.pointerup={lift(event)}
     on.pointercancel={
       @pointers.cancel(event)
-      @stroke = none
+      let_go()
     }
     on.pointerleave={if not event.touch { magnifier.put_away() }}
     on.wheel.prevent={zoom(gestures.wheel(event, always_zooms: true))}

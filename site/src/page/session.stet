@@ -21,6 +21,7 @@ pub type Order =
   | lower_anywhere
   | turn_to(F32)
   | turn_by(F32)
+  | follow(AnimalId)
   | toggle_following(AnimalId?)
   | stop_following
 
@@ -109,7 +110,7 @@ fn obey(wishes: [Order], edit world: World, edit nature: Nature) {
   claim before World.lower { World.lower never returned false }
 
   // Watching changes nothing.
-  claim if wishes.all(wish => wish is :toggle_following(_) | :stop_following) {
+  claim if wishes.all(wish => wish is :follow(_) | :toggle_following(_) | :stop_following) {
     identical(world, old world) and identical(nature, old nature)
   }
 
@@ -129,14 +130,13 @@ fn obey(wishes: [Order], edit world: World, edit nature: Nature) {
       }
       :turn_to(goal) => world.turn_current(goal)
       :turn_by(angle) => world.turn_current_by(angle)
-      :toggle_following(carded) => {
-        @subject.toggle(carded, world, edit @lens)
-        magnifier.put_away()
-      }
+      :follow(id) => @subject.follow(id, world, edit @lens)
+      :toggle_following(carded) => @subject.toggle(carded, world, edit @lens)
       :stop_following => @subject.stop_following()
     }
 
     if wish is :turn_to(_) | :turn_by(_) { nature.hold_the_current() }
+    if wish is :follow(_) | :toggle_following(_) { magnifier.put_away() }
   }
 }
 
@@ -162,7 +162,7 @@ fn show(world: World, canvas: HTMLCanvasElement, seconds: F32) {
 
   @subject.keep_up(world, edit @lens)
   @lens.glide(seconds)
-  magnifier.update(world, @lens, seconds)
+  magnifier.update(world, @lens, seconds, @subject.living_quarry())
   @heading = world.current.heading
   shown = @lens.shown()
   if edit @scene is some(stage) { stage.draw(canvas, world, shown) }
