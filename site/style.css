@@ -49,9 +49,9 @@ main { position: fixed; inset: 0; display: flex; flex-direction: column; gap: 8p
 .of-bone { --swatch: #e6dcc0; }
 .of-animals { --swatch: #6fe8cf; }
 .of-spent { --swatch: transparent; }
-.of-hagfish { --swatch: #c9a3dc; }
-.of-amphipod { --swatch: #f3bb62; }
-.of-worm { --swatch: #f0404a; }
+.of-hagfish { --swatch: #c9a3dc; --smell: #59edce; }
+.of-amphipod { --swatch: #f3bb62; --smell: #ffbc61; }
+.of-worm { --swatch: #f0404a; --smell: #c46fe1; }
 
 /* The books widen for the table of gambles. */
 .books[open]:has(.gambles[open]) { width: min(304px, 100%); }
@@ -99,10 +99,10 @@ main { position: fixed; inset: 0; display: flex; flex-direction: column; gap: 8p
 .followed { display: grid; grid-template-columns: 1fr 1fr; gap: 12px; box-sizing: border-box; width: min(344px, 100vw - 16px); margin: 8px 0 0; padding: 7px 10px; background: rgb(4 14 24 / 84%); font-size: 12px; line-height: 1.3; font-variant-numeric: tabular-nums; text-shadow: none; }
 .followed p { white-space: nowrap; }
 .followed .account { color: #c4dde2; }
-.followed .account strong { color: #f1ead8; }
-.followed .account .verdict-paid { color: #6fe8cf; }
-.followed .account .verdict-lost { color: #f3bb62; }
-.followed .account .verdict-starved { color: #ff8f8f; }
+.followed .account strong, .verdicts b { color: var(--verdict, #f1ead8); }
+.verdict-paid { --verdict: #6fe8cf; }
+.verdict-lost { --verdict: #f3bb62; }
+.verdict-starved { --verdict: #ff8f8f; }
 .followed p.aside { border-top: 1px solid rgb(160 210 230 / 16%); }
 .followed p.gain { color: white; font-weight: bold; }
 
@@ -119,11 +119,18 @@ main { position: fixed; inset: 0; display: flex; flex-direction: column; gap: 8p
   .followed p { margin: 0; }
 }
 
-.guide { width: min(36rem, 100vw - 24px); background: #07141f; }
+/* Only the guide's pages scroll, so its footer stays in view. */
+.guide { display: flex; flex-direction: column; width: min(36rem, 100vw - 24px); padding: 0; overflow: hidden; background: #07141f; }
+.guide .pages { min-height: 0; padding: 20px 24px 12px; overflow-y: auto; }
+.guide .pages > * + * { margin-top: 12px; }
+.guide h3 { font: 400 1.15rem Georgia, "Times New Roman", serif; }
+.guide .smell { color: var(--smell); text-decoration: underline wavy; text-underline-offset: 3px; white-space: nowrap; }
+.guide .swatched b { color: var(--swatch); }
 .guide h2 { outline: none; font: 400 1.5rem Georgia, "Times New Roman", serif; }
 .guide ul { padding: 0; list-style: none; }
 .guide li::before { display: inline-block; }
 .guide .shortcuts { display: block; columns: 15rem; column-gap: 2rem; }
 .guide .shortcuts > * { break-inside: avoid; }
-.guide footer { display: flex; align-items: center; justify-content: space-between; gap: 12px; }
+.guide footer { display: flex; flex-wrap: nowrap; align-items: center; justify-content: space-between; gap: 12px; margin: 0; padding: 10px 14px; border-top: 1px solid rgb(160 210 230 / 16%); }
+.guide footer button { flex: none; }
 .guide p { color: inherit; }

@@ -7,7 +7,7 @@ test "the guide lists the keys, and its switch stops the tide" {
   set_time_limit(10m)
   tab = open_sea()
   tab.press("?")
-  expect tab.texts(css(".guide li b")) == ["Hagfish", "Amphipods", "Bone worms"]
+  expect tab.texts(css(".guide .swatched b")) == ["Hagfish", "Amphipods", "Bone worms"]
   expect tab.has_text(css(".guide .shortcuts"), "Turn the current left")
   tab.click("Tides and natural falls")
   tab.click("Close")
@@ -23,4 +23,41 @@ test "the guide lists the keys, and its switch stops the tide" {
   tab.press("escape")
   wait(20s)
   expect tab.name_of(css(".compass")) != "The current flows east"
+}
+
+test "the guide gives each animal's color and its smell's, and explains the verdicts" {
+  set_time_limit(10m)
+  tab = open_sea()
+  tab.press("?")
+  expect tab.texts(css(".guide .swatched")) == [
+    "Hagfish are lilac. They follow the green smell, and open the hide.",
+    "Amphipods are gold. They follow the amber smell, and clean the flesh.",
+    "Bone worms are red. They follow the violet smell, and root in the bones.",
+  ]
+
+  expect tab.texts(css(".guide .smell")) == ["green smell", "amber smell", "violet smell"]
+  expect tab.texts(css(".verdicts b")) == ["Paid:", "Lost:", "Starved:"]
+  expect tab.has_text(css(".guide .shortcuts"), "Follow")
+}
+
+test "in a window of any shape, Close and the tide's switch are in view, and the rest scrolls" {
+  set_time_limit(10m)
+  tab = open_sea(has_touch: true)
+  tab.press("?")
+  for (width, height) in [(320, 300), (320, 568), (390, 800), (667, 375), (1280, 800)] {
+    tab.resize(width, height)
+    guide = tab.bounding_box(css(".guide"))
+    expect guide.x >= 0.0 and guide.x + guide.width <= F64(width)
+    expect guide.y >= 0.0 and guide.y + guide.height <= F64(height)
+    for scroll in [-5000.0, 5000.0] {
+      tab.scroll_by(css(".pages"), 0.0, scroll)
+      for box in tab.bounding_boxes(css(".guide footer > *")) {
+        expect box.x >= guide.x and box.x + box.width <= guide.x + guide.width
+        expect box.y >= guide.y and box.y + box.height <= guide.y + guide.height
+      }
+    }
+
+    keys = tab.bounding_box(css(".guide .shortcuts"))
+    expect keys.y + keys.height <= tab.bounding_box(css(".guide footer")).y
+  }
 }
