@@ -20,7 +20,7 @@ main { position: fixed; inset: 0; display: flex; flex-direction: column; gap: 8p
 .dock > .glass { display: flex; flex-wrap: wrap; justify-content: center; align-items: center; gap: 4px; padding: 4px; }
 .dock .segmented { background: rgb(160 210 230 / 8%); }
 .dock [aria-pressed=true] { background: rgb(111 232 207 / 22%); color: #e8fffa; }
-.dock .icon:has(.wide-only) { width: auto; min-width: 32px; aspect-ratio: auto; padding-inline: 8px; gap: 6px; }
+.dock .caption { display: none; }
 .compass { display: grid; place-items: center; width: 32px; height: 32px; border: 1px solid #4fd8bd80; border-radius: 50%; color: #6fe8cf; }
 .compass > span { display: grid; font-size: 20px; }
 .toasts { --toasts-inset: auto 1rem 7rem auto; }
@@ -73,13 +73,18 @@ main { position: fixed; inset: 0; display: flex; flex-direction: column; gap: 8p
   .dock { margin-top: 0; }
 }
 
+@media (width >= 760px) {
+  .dock .icon:has(.caption) { width: auto; aspect-ratio: auto; padding-inline: 8px; gap: 6px; }
+  .dock .caption { display: inline; }
+}
+
 /* In a small window the controls are smaller, so that they take two rows at most. */
 @media (width < 380px) or ((width < 760px) and (height < 640px)) {
   .dock { gap: 4px; }
   .dock > .glass { gap: 0; padding: 2px; }
   .dock button, .dock .segmented button { height: 30px; min-height: 0; padding-inline: 6px; font-size: 12px; }
-  .dock .icon, .dock .icon:has(.wide-only), .compass { width: 32px; min-width: 0; height: 30px; padding: 0; }
-  .compass { width: 30px; }
+  .dock .icon { width: 32px; min-width: 0; height: 30px; padding: 0; }
+  .compass { width: 30px; height: 30px; }
   .dock .segmented { margin-right: 3px; }
 }
 
@@ -117,6 +122,7 @@ main { position: fixed; inset: 0; display: flex; flex-direction: column; gap: 8p
   .heading:has(.followed) > p { font-size: 0.9rem; }
   .followed { margin-top: 3px; padding-block: 3px; font-size: 11px; line-height: 1.15; }
   .followed p { margin: 0; }
+  main:has(.followed) .books:not([open]) { padding-block: 2px; }
 }
 
 /* Only the guide's pages scroll, so its footer stays in view. */

@@ -124,7 +124,7 @@ pub view Dock() {
       <Tool control={:zoom_in}><Icon name={icons.zoom_in}/></Tool>
       <Tool control={:zoom_out}><Icon name={icons.zoom_out}/></Tool>
       <Tool control={:follow} aria-pressed={session.subject.is_following()}>
-        <Icon name={icons.locate_fixed}/><span class="wide-only">"Follow"</span>
+        <Icon name={icons.locate_fixed}/><span class="caption">"Follow"</span>
       </Tool>
       <Tool control={:help}><Icon name={icons.book_open}/></Tool>
     </div>

@@ -276,7 +276,7 @@ test "in a window of any shape, the card is in view, and clear of the controls a
   tab.press("g")
   tab.press("p")
   tab.click("Gambles")
-  for _ in ["open", "closed"] {
+  for books in ["open", "closed"] {
     for width in [320, 380, 568, 759, 760, 1280] {
       for height in [300, 375, 519, 520, 640, 800] {
         tab.resize(width, height)
@@ -296,6 +296,7 @@ test "in a window of any shape, the card is in view, and clear of the controls a
         }
 
         expect not tab.bounding_box(css(".followed")).overlaps(middle)
+        expect books == "open" or not boxes.any(box => box.overlaps(middle))
         expect not tab.overflows_horizontally(css(".followed"))
       }
     }
