@@ -107,6 +107,26 @@ test "the view and the card stay with one that has starved, when another has tak
   panic("nobody took its place")
 }
 
+test "after ten minutes, a watched world is just like one that nobody watched" {
+  set_time_limit(10m)
+  var watched = World.opening(), alone = World.opening()
+  var lens = window(800, 500), focus = Focus.nothing
+  for count in 0..2400 {
+    if count % 13 == 0 { focus.toggle(none, watched, edit lens) }
+    if count % 700 == 600 {
+      expect watched.lower(:minke, watched.promising_place())
+      expect alone.lower(:minke, alone.promising_place())
+      watched.turn_current_by(1)
+      alone.turn_current_by(1)
+    }
+
+    frame(0.25, edit watched, edit focus, edit lens)
+    alone.advance(0.25)
+  }
+
+  expect watched.ledger == alone.ledger and watched.population.bodies == alone.population.bodies
+}
+
 fn click_pixel(tab: BrowserTab, pixel: Vec2) { click(tab, pixel / looking.scale) }
 
 test "the view and the story go to the whale that's clicked, even from close by" with test_tabs {

@@ -197,6 +197,68 @@ test "a press that moves, or that a second finger joins, follows nobody" {
   expect not is_following(tab)
 }
 
+test "a minute of fast forward after it has starved, the card and the view are as they were" {
+  set_time_limit(10m)
+  tab = open_sea(12s)
+  twin = paused_twin(tab)
+  var ahead = copy twin
+  while not ahead.ledger.animals[..120].any(animal => animal.trip?.verdict == :starved) {
+    ahead.advance(0.1)
+  }
+
+  id = ahead.ledger.animals.find_where(animal => animal.trip?.verdict == :starved)
+    else panic("one has")
+  tab.click("Where the energy is")
+  point(tab, twin.population.spines[id].joints[0])
+  wait(500ms)
+  tab.press("g")
+  tab.click("Where the energy is")
+  tab.press("p")
+  expect becomes_true(30s, () => tab.is_visible("Hagfish, starved"))
+  wait(3s)
+  (ring, mark) = (tab.bounding_box(css(".ring")), way_to_mark(tab))
+
+  tab.set_frame_rate(4)
+  tab.press("f")
+  wait(1m)
+  expect tab.texts(css(".followed strong")) == ["Hagfish, starved", "Last trip: starved"]
+  expect tab.texts(css(".account span")) == figures_of(ahead.ledger.animals[id])
+  expect story(tab).ends_with("hagfish has starved on its trip.")
+  expect (middle_of(tab.bounding_box(css(".ring"))) - middle_of(ring)).length() < 0.5
+  expect (way_to_mark(tab) - mark).length() < 0.5
+
+  // The tide has brought other whales down meanwhile.
+  expect tab.texts(css(".books .total dd")) != ["163,200,000"]
+}
+
+// The books after ten of the world's minutes, in which this key is pressed every few seconds. It
+// takes a whole number of seconds, so that the next tab is given the same frames.
+fn books_after_pressing(key: Str) -> List<Text> {
+  tab = open_sea(1s)
+  tab.set_frame_rate(4)
+  tab.press("f")
+  for round in 0..40 {
+    tab.press(key)
+    if round % 10 == 5 { tab.press("w") }
+    if round % 8 == 7 { tab.press("d") }
+    wait(3s)
+    expect is_following(tab) == (key == "g" and round % 2 == 0)
+  }
+
+  tab.press("p")
+  tab.click("Gambles")
+  wait(1s)
+  books = tab.texts(css(".books :is(dd, li, td, .cautions)"))
+  tab.close()
+  books
+}
+
+test "pressing G changes nothing in the books or the tally" {
+  set_time_limit(20m)
+  unwatched = books_after_pressing("x")
+  expect unwatched.size == 47 and books_after_pressing("g") == unwatched
+}
+
 // Puts two fingers down, 80 pixels apart, and slides each this far to the right.
 fn slide(tab: BrowserTab, first: F64, second: F64) {
   tab.finger_down(css("canvas"), 200.0, 350.0, finger: 1)
