@@ -9,7 +9,12 @@ import ../sea/world { World }
 pub const scale: F32 = 5.0
 
 // Opens the page, and lets it run for this long.
-pub fn open_sea(time: Duration = 300ms, width: Int = 800, height: Int = 500, has_touch: Bool = false) -> BrowserTab {
+pub fn open_sea(
+  time: Duration = 300ms,
+  width: Int = 800,
+  height: Int = 500,
+  has_touch: Bool = false,
+) -> BrowserTab {
   tab = open_blank_tab()
   tab.add_gpu()
   if has_touch { tab.add_touch_screen() }

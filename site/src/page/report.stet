@@ -70,7 +70,10 @@ pub fn Report.of(world: World, subject: Focus = :nothing) -> Report {
 
   claim result.balances.map(row => row.account) == Account.all
 
-  // So does each group's tally.
+  // Every group has its own tally there, and that adds up too.
+  claim result.gamblers.size == 6
+    and every k, row in result.gamblers { Int(row.kind) == k / 2 and Int(row.temper) == k % 2 }
+
   claim every row in result.gamblers {
     tally = world.ledger.tallies.of(row.kind, row.temper)
     (row.set_out, row.paid, row.lost, row.starved)
