@@ -66,6 +66,21 @@ stop at geometry, so each rule says what it leaves to tests.
   worked out from the true number of diners, never shrinks because there's more food or fewer
   mouths, and all the shares together never come to more than lies open. That a leaver swims off
   and lies down is only tested.
+- **Every trip's account balances exactly,** against the animal's own reserves while it's under way.
+  Getting up opens a clean one. Each bite, charge and dowry goes in its own line, each charge counts
+  one beat, and nothing changes an account once the trip is over. A newcomer has none. A trip is
+  starved just when it ends with nothing, has paid only if its gain is above zero, is lost only if
+  not, and never pays without food. That the card prints those figures is only tested.
+- **Every trip is counted once,** in its own group and under its own verdict, and nothing else
+  changes the tally. The six rows that are handed to the books are the ledger's, and each adds up.
+  That the page prints them is only tested, as are the percentages and the mean cautions.
+- **The young are within 10 of their parent's caution.**
+- **Starting or ending following leaves the world as it was.** The code that follows is only lent
+  the world to read. Tests compare a watched world with an unwatched one, and hold ten minutes of
+  the plain to the figures that it gave before there were trips.
+- **Once a followed animal is seen to have starved, what's kept of it never changes.** That its
+  death is seen before its place is taken, and that the card and the view keep to it, are only
+  tested.
 
 These are only tested, too:
 
@@ -76,8 +91,10 @@ These are only tested, too:
   the click and every whale, that its answer is what lands, and that a whale is only refused if
   there are eight or the search finds nothing.
 - The census, the sums on an animal's card, and which whale or animal is under the pointer.
-- That the current turns the way that it's asked to, and that the books and the controls fit in
-  windows from 320 by 300 pixels up.
+- The rest of following and looking, as set out below: who's picked, what ends it, the view, the
+  mark, the line and the story.
+- That the current turns the way that it's asked to, and that the books, the controls, the followed
+  animal's card and the guide fit in windows from 320 by 300 pixels up.
 - The picture. Tests open the page with a GPU and look for the mud, skin, flesh, bones, each kind of
   animal, the smell, the tracks, the stain and the silt, and another finds each wound on the patch
   that was eaten. That GPU is drawn in software, so the frame rate on a real one hasn't been
@@ -85,7 +102,8 @@ These are only tested, too:
 
 The proofs don't rule out a panic. What a function requires of its caller is checked at run time
 wherever it isn't proved: that only a full animal spawns, that a newcomer's place is vacant, that
-time runs forward and that a click is at a finite place. A slip there would stop the world.
+only a trip that's under way is added to, that time runs forward and that a click is at a finite
+place. A slip there would stop the world.
 
 ## Trips
 
@@ -106,15 +124,17 @@ time runs forward and that a click is at a finite place. A slip there would stop
 - Watching changes nothing. Followed or not, the animals and the energy go the same way.
 - A still press follows the animal that it came down on, even if that swims off during the second.
   Follow and G take the animal whose card is showing, or else the searcher on a trip that's nearest
-  the view's middle, or else the nearest living animal.
+  the view's middle, or else the nearest living animal. A mouse puts the card away on its way to the
+  button, so use G for an animal that the mouse is resting on.
 - The view glides close, and keeps the animal in the middle as far as the plain's edges allow. A
   mark shows where its trip began, and a line its path on that trip while followed. Both stay while
   it rests, until it next sets out.
 - Its card stays in the window, clear of the controls. If it starves, the view and that card stay
   until following ends, and never pass to another animal.
-- Escape, Follow or G again, moving the view by hand, or clicking a whale ends following. Only the
-  last two move the view. Zooming, turning the current, lowering a whale, pausing and fast forward
-  don't end it, or take the view off the animal. Two fingers zoom until they clearly slide together.
+- Escape, Follow or G again, moving the view by hand, or clicking a whale ends following. The first
+  three leave the view where it is. Zooming, turning the current, lowering a whale, pausing and fast
+  forward don't end it, or take the view off the animal. Two fingers zoom until they clearly slide
+  together.
 - A click on a whale looks at it, and backs away only if it's the one being looked at. It stops
   being that when it has gone, when the view is pulled back or moved right off it, or when an animal
   is followed.
@@ -158,13 +178,15 @@ when it starts to sink until its skeleton has gone.
 
 It's all in site/src.
 
-- rules/ is the ledger. It has no places and no floats.
+- rules/ is the ledger, with the trips and their tally. It has no places and no floats.
 - sea/ has the current, the smell, the whales' anatomy and the animals' bodies. Start at world.stet.
   landing.stet finds a whale's place, by trying its footprint on a chart of the room that's left.
 - art/ has the shaders, which cut every shape from a formula. Start at scene.stet.
-- page/ has the controls and the panels, and session.stet runs the world.
+- page/ has the controls and the panels, and session.stet runs the world. focus.stet has what the
+  viewer is looking at or following.
 
-The page uses Stet's look, icons, dialog, toasts, tooltips, shortcuts and extra/gestures. It leaves
-extra/zoomable, which scales finished markup, because the canvas has to be drawn afresh at each
-zoom and a plain drag turns the current. It leaves extra/data_table, because the books are a short
-fixed legend with nothing to sort or filter.
+The page uses Stet's look, icons, dialog, toasts, tooltips, shortcuts, extra/gestures, and
+extra/data_table for the gambles. The rest of the books are a short legend and not a table. It
+leaves extra/zoomable, which scales finished markup, because the canvas has to be drawn afresh at
+each zoom and a plain drag turns the current. It leaves widgets/floating for the followed animal's
+card, which has to keep clear of the controls as well as the window's edges.
