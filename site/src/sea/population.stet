@@ -45,6 +45,14 @@ pub type Population {
 
 // Scatters the usual number of each kind over the plain, at rest.
 pub fn Population.new(edit ledger: Ledger, edit rng: Rng) -> Population {
+  claim result.bodies.size == ledger.animals.size
+  claim ledger.whales == (old ledger).whales
+
+  // Nobody is seated.
+  claim every id, animal in ledger.animals {
+    if animal.activity is :feeding(_) { (old ledger).animals[id].activity == animal.activity }
+  }
+
   vacant = Body { at: Vec2.zero(), since: husk_seconds }
   var population = Population {
     bodies: List.filled(ledger.animals.size, vacant),
