@@ -8,6 +8,7 @@ of those that have moved on. A whale takes about two minutes to reach its bones.
     stet run     # serves it at http://127.0.0.1:8080
 
 - **Click the mud** to lower a minke, a humpback or a blue whale.
+- **Press Take back, or U,** to send your newest whale back up.
 - **Drag** to turn the current. Only the animals downstream can smell a whale.
 - **Click any part of a whale** to look at it, and again to back away. Scroll or pinch to zoom, and
   drag with two fingers, the right button or Shift to move the view.
@@ -136,15 +137,15 @@ place. A slip there would stop the world.
   forward don't end it, or take the view off the animal. Two fingers zoom until they clearly slide
   together.
 - A click on a whale looks at it, and backs away only if it's the one being looked at. It stops
-  being that when it has gone, when the view is pulled back or moved right off it, or when an animal
-  is followed.
+  being that when it has gone or is taken back, when the view is pulled back or moved right off it,
+  or when an animal is followed.
 - The line of story tells of the followed animal, else of the whale being looked at, else of the
-  newest.
+  last one taken back that's still rising, else of the newest.
 
 ## Where a whale lands
 
 A whale is all that's drawn of it on the floor: trunk, flippers and flukes. It keeps that room from
-when it starts to sink until its skeleton has gone.
+when it starts to sink until its skeleton has gone, or it has risen out of sight.
 
 - **No part of a whale lies on another, or beyond the plain's edge.**
 - **It lands as near to the click as there's room.** A place is roomy if the whale could lie with
@@ -161,6 +162,23 @@ when it starts to sink until its skeleton has gone.
   the work that's the same on any machine. No limit is proved, and a phone hasn't been timed.
 - Once a whale has been refused, the viewer's other requests for whales in that frame are dropped,
   so a key that's held down can't pile up searches. That's proved.
+
+## Taking a whale back
+
+- Each press of Take back or U takes the newest whale that the viewer lowered and that's still
+  there, whether it's sinking, half eaten or bare. A key that's held down is one press. The first
+  screen's whales and natural falls are never taken. With none to take, the button is disabled and
+  U does nothing.
+- The books drop what's left of it at once, from the tissues and from "From whales". What has been
+  eaten or has rotted stays in "From whales", since it's still in animals or spent, and no energy
+  is made or lost.
+- Its diners leave on their next turn, as from any whale with no share for them, and keep what they
+  ate. The smell that it has already given off drifts on.
+- It rises and fades for a second and a half of the world's time, from any height, and its room and
+  its place among the eight are free at the next beat. A click on it meanwhile is a click on
+  whatever lies below, which may be the mud.
+- No other whale is moved or changed. If nobody takes one back, the plain goes as it always did.
+- Taking one back ends a pause. It doesn't move the view or end following.
 
 ## What the brief left open
 
