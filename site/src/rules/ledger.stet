@@ -11,7 +11,8 @@ import ./trip { Trip }
 pub type AnimalId = Size
 
 // Energy comes in as whales that are `lowered`, or is `brought` in the reserves of animals that
-// swim in from outside. `crowds` counts the diners of each kind at each whale.
+// swim in from outside. `lowered` leaves out what has been taken back. `crowds` counts the diners
+// of each kind at each whale.
 pub type Ledger {
   pub readonly whales: List<Carcass>,
   pub readonly animals: List<Animal>,
@@ -31,11 +32,13 @@ pub type Ledger {
   }
   // What's spent never comes back, and energy has just the two ways in.
   claim every method { @spent >= old @spent }
-  claim every method except [lower] { @lowered == old @lowered }
+  claim every method except [lower, take_back] { @lowered == old @lowered }
   claim every method except [admit] { @brought == old @brought }
   claim every method except [burn, rot, spawn] { @spent == old @spent }
-  // Tissue only goes to a diner's mouth or to the microbes.
-  claim every method except [lower, bite, rot] { @whales == old @whales }
+  // Tissue only goes to a diner's mouth, to the microbes, or back up with its whale.
+  claim every method except [lower, take_back, bite, rot] { @whales == old @whales }
+  // No more is ever taken back than was lowered.
+  claim @lowered >= @whales.sum(whale => whale.energy())
   // Each place keeps its kind, and each animal keeps its caution for life.
   claim every method {
     @animals.size == old @animals.size and every id, before in old @animals {
@@ -149,6 +152,17 @@ pub fn Ledger.lower(edit self, whale: WhaleId, bulk: Bulk) {
 
   @whales[whale] = Carcass.new(bulk)
   @lowered += @whales[whale].energy()
+}
+
+// Only what's left of a whale goes back up. What has been eaten or has rotted stays on the books.
+// Its diners find no share on their next turn, and leave as they would any finished whale.
+pub fn Ledger.take_back(edit self, whale: WhaleId) {
+  claim @whales[whale].energy() == 0
+  claim every other, carcass in old @whales { other == whale or @whales[other] == carcass }
+  claim @lowered == old @lowered - (old @whales)[whale].energy() and @animals == old @animals
+
+  @lowered -= @whales[whale].energy()
+  @whales[whale] = Carcass.new(0)
 }
 
 pub fn Ledger.admit(edit self, id: AnimalId, caution: Caution, reserve: Reserve) {

@@ -75,3 +75,22 @@ test "a full parent's dowry goes to its young, or is spent if there's no place f
   expect ledger.animals.map(animal => animal.reserve) == [4_000, 4_000, 2_000]
   expect ledger.spent == 2_000
 }
+
+test "a whole whale that's taken back leaves the books as they were before it" {
+  var ledger = table_for([:hagfish])
+  before = copy ledger
+  ledger.lower(3, 180)
+  ledger.take_back(3)
+  expect ledger == before
+}
+
+test "only what's left of a whale is taken back, and its diner leaves with what it ate" {
+  var ledger = table_for([:hagfish])
+  ledger.bite(0, 5)
+  ledger.rot(0, 0, :hide, 400)
+  ledger.take_back(0)
+  expect (ledger.lowered, ledger.in_tissues(), ledger.spent) == (3_200, 0, 400)
+
+  ledger.reconsider(0)
+  expect ledger.animals[0].activity == :leaving and ledger.animals[0].reserve == 302_800
+}
