@@ -23,6 +23,8 @@ claim never uses Ledger.rot except [Fall.rot, Fall.strip]
 claim never uses foraging.act except [Population.beat]
 claim never uses Ledger.burn except [Population.beat]
 claim never uses Ledger.lower except [World.lower]
+claim never uses Ledger.take_back except [World.take_back]
+claim never uses Fall.take_back except [World.take_back]
 
 // Only the first screen is staged.
 claim never uses Population.gather except [World.opening]

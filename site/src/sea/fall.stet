@@ -12,16 +12,24 @@ import ./skeleton { Bone }
 import ./whale { Whale }
 
 pub const sinking_seconds: F32 = 5.0
+const rising_seconds: F32 = 1.5
 
 // With no diners, the microbes would take this many beats to get through a layer.
 const beats_to_rot = 5000
 
+// A whale's way back up. `turn` counts the whales that were taken back before it.
+pub data Rise { turn: Int, seconds: F32 = 0.0 }
+
+// `number` counts the whales that came before it, and `is_viewers` says if the viewer lowered it.
 // `depths` is how far each patch has been eaten: from 0.0 to 1.0 through its hide, on to 2.0
 // through its flesh, and to 3.0 through its bone. It follows the ledger smoothly, for the picture's
 // sake.
 pub type Fall {
   pub readonly id: WhaleId,
   pub readonly whale: Whale,
+  pub readonly number: Int,
+  pub readonly is_viewers: Bool,
+  pub readonly rise: Rise? = none,
   pub readonly age: F32 = 0.0,
   pub readonly depths: [F32; patch_count] = [0; patch_count],
   pub readonly bones: List<Bone>,
@@ -30,12 +38,18 @@ pub type Fall {
 }
   // A whale stays where it was put.
   claim every method { @id == old @id and identical(@whale, old @whale) }
+  // Only the viewer's own whales go back up, and only when they're taken back.
+  claim every method { @number == old @number and @is_viewers == old @is_viewers }
+  claim @is_viewers or @rise is none
+  claim every method except [take_back] { @is_rising() == old @is_rising() }
 
-pub fn Fall.new(id: WhaleId, whale: Whale) -> Fall {
+pub fn Fall.new(id: WhaleId, whale: Whale, number: Int = 0, is_viewers: Bool = false) -> Fall {
   bones = skeleton.of(whale)
   Fall {
     id,
     whale,
+    number,
+    is_viewers,
     bones,
     trunk_seats: seats_on_trunk(whale),
     bone_seats: skeleton.seats(whale, bones),
@@ -93,7 +107,18 @@ pub fn Fall.is_within(self, meters: F32, place: Vec2) -> Bool {
     and @whale.distance_to(place) < meters
 }
 
+// This stays as it was once the whale is taken back.
 pub fn Fall.has_landed(self) -> Bool { @age >= sinking_seconds }
+
+pub fn Fall.is_rising(self) -> Bool { @rise is not none }
+
+pub fn Fall.can_be_taken_back(self) -> Bool { @is_viewers and @rise is none }
+
+pub fn Fall.take_back(edit self, turn: Int) {
+  proved require @can_be_taken_back()
+
+  @rise = Rise { turn }
+}
 
 // Whether one of these falls is that whale, and has landed.
 pub spec fn is_down(whale: WhaleId, falls: [Fall]) -> Bool {
@@ -108,11 +133,16 @@ pub spec fn has_diners_only_at(falls: [Fall], ledger: Ledger) -> Bool {
 }
 
 // From 1.0 when it comes into sight to 0.0 on the floor.
-pub fn Fall.height(self) -> F32 { saturate(1 - @age / sinking_seconds).pow(1.4) }
+pub fn Fall.height(self) -> F32 { mix(@lowest_height(), 1, @risen()) }
 
-// A sinking whale swings slowly round, and its body flexes.
+fn Fall.lowest_height(self) -> F32 { saturate(1 - @age / sinking_seconds).pow(1.4) }
+
+// From 0.0 until it's taken back to 1.0 when it's out of sight.
+fn Fall.risen(self) -> F32 { saturate((@rise?.seconds else 0) / rising_seconds) }
+
+// A sinking whale swings slowly round, and its body flexes. A rising one keeps its last pose.
 pub fn Fall.posed(self) -> Whale {
-  height = @height()
+  height = @lowest_height()
   tailward = @whale.tailward.rotate(direction(height * @whale.curl))
   Whale { ..@whale, tailward, curl: @whale.curl * (1 + sin(height * 7) * 0.6) }
 }
@@ -134,7 +164,17 @@ pub fn Fall.distance_in_picture(self, place: Vec2) -> F32 {
 pub fn Fall.step(edit self, carcass: Carcass, seconds: F32) {
   claim if seconds >= 0 and old @has_landed() { @has_landed() }
 
-  @age += seconds
+  // A whale that's taken back on its way down never lands.
+  claim if old @is_rising() and not old @has_landed() { not @has_landed() }
+
+  if @has_landed() or not @is_rising() { @age += seconds }
+
+  // It has left the ledger, and goes up looking as it did then.
+  if edit @rise is some(rise) {
+    rise.seconds += seconds
+    return
+  }
+
   for id, patch in carcass.patches {
     @depths[id] = mix(@depths[id], depth_of(patch), seconds * 0.7)
   }
@@ -151,8 +191,11 @@ fn share_left(patch: Patch, layer: Layer) -> F32 {
   F32(patch.left(layer)) / F32(patch.bulk * layer.richness)
 }
 
-// This is 1.0 until even the richest patch is nearly finished, and then fades to 0.0.
-pub fn Fall.remaining(self) -> F32 { smoothstep(2.999, 2.95, @depths.min() else 3) }
+// This is 1.0 until even the richest patch is nearly finished, or the whale is well on its way back
+// up, and then fades to 0.0.
+pub fn Fall.remaining(self) -> F32 {
+  smoothstep(2.999, 2.95, @depths.min() else 3) * opacity_at(@risen())
+}
 
 pub fn Fall.mean_depth(self) -> F32 { @depths.sum() / patch_count }
 

@@ -1,3 +1,4 @@
+import shading { vec2 }
 import ./drawn
 
 fn leave_alone(edit nature: Nature, edit world: World, seconds: Int) {
@@ -39,4 +40,13 @@ test "left alone for a quarter of an hour, the plain keeps its whales coming and
   expect world.whale_count >= 6
   expect books.in_tissues() + books.in_animals() + books.spent == books.lowered + books.brought
   expect world.population.bodies.all(body => body.at.is_finite() and body.heading.is_finite())
+}
+
+test "a natural fall isn't taken back, though an older whale of the viewer's is" {
+  set_time_limit(5m)
+  var world = World.new(1), nature = Nature()
+  expect world.lower(:minke, vec2(55, 50), is_viewers: true)
+  while world.whale_count == 1 { leave_alone(edit nature, edit world, 1) }
+  expect world.take_back() and not world.take_back()
+  expect world.falls.map(fall => fall.is_rising()) == [true, false]
 }

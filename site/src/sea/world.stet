@@ -17,6 +17,7 @@ import ./whale { Species }
 const beat_seconds: F32 = 0.1
 
 // `falls` runs from the oldest to the newest, and `whale_count` includes those that have gone.
+// `taken_count` is how many of them were taken back.
 pub type World {
   pub readonly ledger: Ledger,
   pub readonly population: Population,
@@ -26,6 +27,7 @@ pub type World {
   pub readonly plume: Plume = Plume(),
   pub readonly time: F64 = 0.0,
   pub readonly whale_count: Int = 0,
+  taken_count: Int = 0,
   beats: Int = 0,
   rng: Rng,
 }
@@ -37,14 +39,24 @@ pub type World {
   claim every id, carcass in @ledger.whales {
     carcass.energy() == 0 or any fall in @falls { fall.id == id }
   }
-  // A whale is whole until it has landed, and has no diners before then or after it has gone.
-  claim every fall in @falls {
-    fall.has_landed() or @ledger.whales[fall.id] == Carcass.new(fall.whale.species.bulk)
+  // The whales are kept in the order that they came in.
+  claim every later in 0..@falls.size {
+    @falls[later].number < @whale_count
+      and every earlier in 0..later { @falls[earlier].number < @falls[later].number }
   }
+  // The books have nothing of a whale that's going back up. Any other is whole until it has landed.
+  claim every fall in @falls {
+    if fall.is_rising() {
+      @ledger.whales[fall.id].energy() == 0
+    } else {
+      fall.has_landed() or @ledger.whales[fall.id] == Carcass.new(fall.whale.species.bulk)
+    }
+  }
+  // A whale has no diners before it has landed, or after it has gone.
   claim has_diners_only_at(@falls, @ledger)
-  // The books are never started afresh, and only lowering a whale brings one's energy in.
+  // The books are never started afresh, and a whale's energy only comes and goes with the whale.
   claim every method { @ledger.spent >= old @ledger.spent }
-  claim every method except [lower] { @ledger.lowered == old @ledger.lowered }
+  claim every method except [lower, take_back] { @ledger.lowered == old @ledger.lowered }
 
 pub fn World.new(seed: Int) -> World {
   var ledger = Ledger.new(population.places()), rng = random.new(seed)
@@ -93,11 +105,12 @@ fn World.audience(self, place: Vec2) -> Int {
 }
 
 // Lowers a whale as near to `at` as there's room, and returns false if there's none.
-pub fn World.lower(edit self, species: Species, at: Vec2) -> Bool {
+pub fn World.lower(edit self, species: Species, at: Vec2, is_viewers: Bool = false) -> Bool {
   claim result or identical(self, old self)  // A refusal adds no energy, and changes nothing else.
   claim if result {
     @falls.size == old @falls.size + 1
       and @falls[@falls.size - 1].whale.species == species
+      and @falls[@falls.size - 1].can_be_taken_back() == is_viewers
       and @ledger.lowered == old @ledger.lowered + Carcass.new(species.bulk).energy()
   }
 
@@ -121,10 +134,55 @@ pub fn World.lower(edit self, species: Species, at: Vec2) -> Bool {
   id = @vacancy() else return false
   others = @falls.map(fall => fall.whale)
   whale = landing.find(species, at, others, @whale_count * 3) else return false
-  @whale_count += 1
   @ledger.lower(id, species.bulk)
-  @falls.push(Fall.new(id, whale))
+  @falls.push(Fall.new(id, whale, @whale_count, is_viewers))
+  @whale_count += 1
   true
+}
+
+pub fn World.can_take_back(self) -> Bool { @falls.any(fall => fall.can_be_taken_back()) }
+
+// Sends the newest of the viewer's whales back up, and returns false if there's none. It keeps its
+// room and its place in the ledger until it's out of sight.
+pub fn World.take_back(edit self) -> Bool {
+  claim result == old @can_take_back()
+  claim result or identical(self, old self)
+
+  // Just that one rises, and the books lose just what's left of it.
+  claim @falls.size == old @falls.size
+  claim if result {
+    any k, taken in old @falls {
+      taken.is_viewers
+        and not taken.is_rising()
+        and @falls[k].is_rising()
+        and @ledger.lowered == old @ledger.lowered - (old @ledger).whales[taken.id].energy()
+        and every j, other in old @falls {
+          j == k
+            or (identical(@falls[j], other)
+              and (other.number < taken.number or not other.is_viewers or other.is_rising()))
+        }
+    }
+  }
+
+  // No whale is moved, none that stays loses anything, and no animal is any the poorer.
+  claim every k, was in old @falls {
+    identical(@falls[k].whale, was.whale)
+      and (@falls[k].is_rising() or @ledger.whales[was.id] == (old @ledger).whales[was.id])
+  }
+
+  claim @ledger.animals == old @ledger.animals and @ledger.spent == old @ledger.spent
+
+  newest = @falls.find_last_where(fall => fall.can_be_taken_back()) else return false
+  @ledger.take_back(@falls[newest].id)
+  @falls[newest].take_back(@taken_count)
+  @taken_count += 1
+  true
+}
+
+// Of the whales that are going back up, the last that was taken.
+pub fn World.last_taken(self) -> read Fall? {
+  last = try @falls.max_by(fall => fall.rise?.turn else -1)
+  if last.is_rising() { last } else { none }
 }
 
 fn World.vacancy(self) -> WhaleId? {
@@ -135,10 +193,12 @@ fn World.vacancy(self) -> WhaleId? {
   none
 }
 
-// The whale that a click at this place is on, or only just misses.
+// The whale that a click at this place is on, or only just misses. It goes through a rising one.
 pub fn World.fall_at(self, place: Vec2) -> read Fall? {
-  nearest = try @falls.min_by(fall => fall.distance_in_picture(place))
-  if nearest.distance_in_picture(place) < 1.5 { nearest } else { none }
+  claim if result is some(found) { not found.is_rising() }
+
+  nearest = try @falls.min_by(fall => (fall.is_rising(), fall.distance_in_picture(place)))
+  if not nearest.is_rising() and nearest.distance_in_picture(place) < 1.5 { nearest } else { none }
 }
 
 pub fn World.turn_current(edit self, heading: F32) { @current.turn_to(heading) }

@@ -3,6 +3,7 @@ import shading { direction, vec2 }
 import ../rules/kinds { Kind }
 import ./drawn
 import ./plain
+import ./whale { Whale }
 
 test "a whale comes down where it's asked to, and its energy enters the ledger" {
   var world = World.new(1)
@@ -243,4 +244,147 @@ test "keeping accounts changes nothing on the plain" {
 
   expect (fingerprint(world), world.ledger.spent, world.ledger.brought)
     == (525_789_432, 320_246_434, 74_699_340)
+}
+
+// ## Taking a whale back
+
+fn rising(world: World) -> List<Species> {
+  world.falls.filter(fall => fall.is_rising()).map(fall => fall.whale.species)
+}
+
+test "the first screen's whales aren't taken back, and the new one lands as usual" {
+  var world = World.opening(), alone = World.opening()
+  expect not world.can_take_back() and not world.take_back()
+  world.advance(4)
+  alone.advance(4)
+  expect world.falls == alone.falls and world.ledger == alone.ledger
+  expect world.falls[1].has_landed() and world.ledger.lowered == 163_200_000
+}
+
+test "a sinking whale goes up from where it was, never lands, and has gone in two seconds" {
+  set_time_limit(120s)
+  (sunk_for, frame) = (each(F32(0), 2, 4.95), each(F32(0.016), 0.25))
+  var world = World.opening()
+  expect world.lower(:blue, vec2(100, 22), is_viewers: true) and world.ledger.lowered == 310_080_000
+  world.advance(sunk_for)
+  (pose, deadline) = (world.falls[2].posed(), world.time + 2.0)
+  var height = world.falls[2].height()
+  expect world.take_back() and world.ledger.lowered == 163_200_000 and not world.can_take_back()
+  expect world.falls[2].height() == height
+
+  while world.falls.get(2) is some(fall) {
+    expect not fall.has_landed() and fall.height() >= height and fall.posed() == pose
+    height = fall.height()
+    world.advance(frame)
+    expect world.time < deadline
+  }
+
+  // When it was last seen, it was within a frame of the top.
+  expect height > 0.999 - frame / 1.5
+}
+
+test "whales are taken back newest first, one at a time, and the others land where they were to" {
+  var world = World.opening()
+  expect world.lower(:minke, vec2(100, 20), is_viewers: true)
+  world.advance(1)
+  expect world.lower(:humpback, vec2(40, 80), is_viewers: true)
+  world.advance(1)
+
+  var thrice = copy world
+  expect [thrice.take_back(), thrice.take_back(), thrice.take_back()] == [true, true, false]
+  expect rising(thrice) == [:minke, :humpback] and thrice.ledger.lowered == 163_200_000
+
+  expect world.take_back() and rising(world) == [:humpback]
+  world.advance(3.1)
+  expect world.falls.size == 3 and world.ledger.lowered == 204_000_000
+  expect world.falls[2].has_landed() and world.falls[2].whale.at == vec2(100, 20)
+}
+
+test "a rising whale keeps its room and its place among the eight until it's out of sight" {
+  var world = World.opening()
+  while world.lower(:minke, plain.center, is_viewers: true) { world.advance(0.3) }
+  sixth = copy world.falls[7]
+  expect world.take_back() and world.falls[7].is_rising()
+  while world.falls.size == 8 {
+    expect not world.lower(:minke, plain.center, is_viewers: true)
+    world.advance(0.1)
+  }
+
+  expect world.lower(:minke, plain.center, is_viewers: true) and world.ledger.lowered == 408_000_000
+  expect world.falls[7].id == sixth.id and not world.falls[7].is_rising()
+
+  var roomy = World.new(1)
+  expect roomy.lower(:blue, plain.center, is_viewers: true) and roomy.take_back()
+  expect roomy.lower(:minke, plain.center) and drawn.lie_apart(roomy.falls.map(fall => fall.whale))
+  roomy.advance(2)
+  expect roomy.falls.size == 1 and roomy.fall_at(plain.center) is none
+}
+
+test "a whale that's being eaten goes up as it looks, and its diners leave with what they ate" {
+  set_time_limit(120s)
+  (seconds, kind) = each((F32(25), Kind.hagfish), (F32(80), Kind.amphipod), (F32(160), Kind.worm))
+  var world = World.new(1)
+  expect world.lower(:humpback, vec2(55, 50), is_viewers: true)
+  world.advance(seconds)
+  (before, depths) = (copy world.ledger, world.falls[0].depths)
+  expect diners(world, kind) > 10 and world.take_back()
+  expect world.ledger.lowered == 81_600_000 - before.in_tissues() and world.ledger.in_tissues() == 0
+  expect world.ledger.animals == before.animals and world.ledger.spent == before.spent
+
+  world.advance(0.15)
+  expect Kind.all.all(other => diners(world, other) == 0)
+  expect before.animals.count(animal => animal.activity == :feeding(0))
+    <= world.ledger.animals.count(animal => animal.activity is :leaving | :gone)
+  world.advance(1)
+  expect world.falls[0].depths == depths and world.falls[0].height() > 0.5
+  world.advance(0.85)
+  expect world.falls.is_empty()
+
+  books = world.ledger
+  expect books.in_animals() + books.spent == books.lowered + books.brought
+  expect world.plume.cells.all(cell => cell.is_finite())
+}
+
+test "a click goes through a rising whale, to the mud or to a whale that lies below" {
+  var world = World.new(1)
+  expect world.lower(:minke, plain.center) and world.lower(:blue, plain.center, is_viewers: true)
+  world.advance(each(F32(2), 6))
+  expect world.take_back()
+  for _ in 0..3 {
+    expect world.fall_at(world.falls[1].whale.at) is none
+    expect drawn.rim(world.falls[0].whale).all(point => world.fall_at(point)?.id == 0)
+    world.advance(0.5)
+  }
+}
+
+type Step = viewers(Species) | natural(Species) | press | pass(u8)
+
+// The model is a stack of the viewer's whales, and a list of all those that should stay.
+test "however lowering and taking back are mixed, it's like a stack" (steps: [Step; 14]) {
+  set_time_limit(5m)
+  var world = World.new(1), stack = List<Whale>(), staying = List<Whale>(), taken: Whale? = none
+  for step in steps {
+    match step {
+      :viewers(species) | :natural(species) => {
+        if world.lower(species, world.promising_place(), is_viewers: step is :viewers(_)) {
+          whale = world.falls[world.falls.size - 1].whale
+          staying.push(whale)
+          if step is :viewers(_) { stack.push(whale) }
+        }
+      }
+      :press => {
+        expect world.take_back() == not stack.is_empty()
+        if stack.pop() is some(top) {
+          staying.retain(whale => whale != top)
+          taken = top
+          expect world.last_taken() is not none
+        }
+      }
+      :pass(time) => world.advance(F32(time % 3))
+    }
+
+    expect world.falls.filter(fall => not fall.is_rising()).map(fall => fall.whale) == staying
+    expect world.can_take_back() == not stack.is_empty()
+    if world.last_taken() is some(last) { expect last.whale == taken }
+  }
 }
