@@ -11,6 +11,7 @@ import ./session
 
 pub type Control =
   | lower
+  | take_back
   | turn_left
   | turn_right
   | nudge_left
@@ -30,6 +31,7 @@ pub type Control =
 
 pub const commands: List<Command<Control>> = [
   Command { id: :lower, label: "Lower a whale", keys: "w" },
+  Command { id: :take_back, label: "Take back", keys: "u" },
   Command { id: :turn_left, label: "Turn the current left", keys: "a" },
   Command { id: :turn_right, label: "Turn the current right", keys: "d" },
   Command { id: :nudge_left, label: "Turn it a little left", keys: "shift+a" },
@@ -50,9 +52,15 @@ pub const commands: List<Command<Control>> = [
 
 var shows_guide = false
 
-pub fn run(control: Control) {
+// A key that's held down repeats, but it takes back just one whale.
+pub fn press(control: Control, is_repeat: Bool) {
+  if not (is_repeat and control == :take_back) { run(control) }
+}
+
+fn run(control: Control) {
   match control {
     :lower => session.order(:lower_anywhere)
+    :take_back => session.order(:take_back)
     :turn_left => session.order(:turn_by(pi / -4))
     :turn_right => session.order(:turn_by(pi / 4))
     :nudge_left => session.order(:turn_by(pi / -36))

@@ -48,6 +48,17 @@ test "a whale that has gone isn't looked at" {
   expect focus == :nothing
 }
 
+test "a whale that's taken back isn't looked at any more, and the view stays where it is" {
+  var world = World.opening(), lens = window(800, 500), focus = Focus.nothing
+  expect world.lower(:minke, vec2(100, 20), is_viewers: true)
+  looked_at = each(0, 2)
+  focus.click(world.falls[looked_at], edit lens)
+  before = copy lens
+  expect world.take_back()
+  focus.keep_up(world, edit lens)
+  expect focus == (if looked_at == 0 { :whale(0) } else { :nothing }) and lens == before
+}
+
 // A frame of the page, in which this many of the world's seconds pass.
 fn frame(seconds: F32, edit world: World, edit focus: Focus, edit lens: Camera) {
   world.advance(seconds)

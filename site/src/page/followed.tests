@@ -149,6 +149,23 @@ test "zooming, turning, lowering and changing pace keep the view on it, and Esca
   expect not is_following(tab)
 }
 
+test "lowering a whale and taking it back keep the view, the card and the story on the animal" {
+  set_time_limit(10m)
+  tab = open_sea(12s)
+  tab.press("g")
+  wait(2s)
+  began_with = tab.texts(css(".account span"))[0]
+  for (key, from_whales) in [("w", "244,800,000"), ("u", "163,200,000"), ("u", "163,200,000")] {
+    tab.press(key)
+    for _ in 0..2 {
+      wait(500ms)
+      expect is_following(tab) and is_centered(tab) and story(tab).starts_with("The wary hagfish")
+      expect tab.texts(css(".account span"))[0] == began_with
+      expect tab.texts(css(".books .total dd"))[0] == from_whales
+    }
+  }
+}
+
 test "a press that's held for a second follows the swimmer that it came down on" {
   set_time_limit(10m)
   is_finger = each(false, true)

@@ -146,14 +146,16 @@ pub table plural(kind: Kind) -> Str {
 }
 
 // It tells of the followed animal, or else of the whale that's being looked at, or else of the
-// newest.
+// last that's going back up, or else of the newest.
 fn story(world: World, subject: Focus = :nothing) -> Text {
   if subject is :animal(followed) { return story_of(followed.seen.animal) }
   looked_at: read Fall? = world.falls.first_where(fall => subject is :whale(id) and id == fall.id)
   fall = looked_at
+    else world.last_taken()
     else world.falls.last()
     else return "Nothing has fallen for a long time. Everyone waits."
   name = "{fall.whale.species.name} whale"
+  if fall.is_rising() { return "The {name} is going back up." }
   if not fall.has_landed() { return "A {name} is coming down." }
 
   kind = next_diner(fall, world)

@@ -61,3 +61,18 @@ test "each kind's row of the census agrees with a count by hand" {
   expect Report.of(world).census == rows
   expect starved.all(count => count > 0)
 }
+
+test "the story tells of the last whale taken back, unless another is being looked at" {
+  var world = World.opening()
+  expect world.lower(:minke, vec2(100, 20), is_viewers: true)
+  expect world.lower(:blue, vec2(40, 80), is_viewers: true)
+  expect world.take_back() and story(world) == "The blue whale is going back up."
+  expect story(world, :whale(world.falls[2].id)) == "A minke whale is coming down."
+  expect world.take_back() and story(world) == "The minke whale is going back up."
+
+  expect world.lower(:humpback, vec2(130, 80), is_viewers: true)
+  expect story(world) == "The minke whale is going back up."
+  expect world.take_back() and story(world) == "The humpback whale is going back up."
+  world.advance(2)
+  expect story(world) == "A humpback whale is coming down."
+}

@@ -19,6 +19,7 @@ import ./report { Report }
 pub type Order =
   | touch(Vec2)
   | lower_anywhere
+  | take_back
   | turn_to(F32)
   | turn_by(F32)
   | follow(AnimalId)
@@ -91,7 +92,8 @@ task play {
     seconds = F32((now - last_frame).clamp(0.0, 250.0) / 1000.0)
     last_frame = now
     if @scene is none { continue }
-    obey(replace(edit @orders, []), edit world, edit nature)
+    wishes = replace(edit @orders, [])
+    obey(wishes, edit world, edit nature)
     if @pace != :paused {
       if @has_nature { nature.act(edit world, seconds * @pace.rate) }
       world.advance(seconds * @pace.rate)
@@ -99,8 +101,10 @@ task play {
 
     show(world, canvas, seconds)
 
-    // The figures would be a blur if they changed at every frame.
-    if now - last_report >= 250.0 { (@figures, last_report) = (Report.of(world, @subject), now) }
+    // The figures would be a blur if they changed at every frame, but they drop a whale at once.
+    if now - last_report >= 250.0 or wishes.any(wish => wish is :take_back) {
+      (@figures, last_report) = (Report.of(world, @subject), now)
+    }
   }
 }
 
@@ -108,6 +112,9 @@ task play {
 // would make each frame longer than the last. So a frame asks for no more once it's been refused.
 fn obey(wishes: [Order], edit world: World, edit nature: Nature) {
   claim before World.lower { World.lower never returned false }
+
+  // Each press asks for one whale back, and nothing else does.
+  claim World.take_back.calls.size == wishes.count(wish => wish is :take_back)
 
   // Watching changes nothing.
   claim if wishes.all(wish => wish is :follow(_) | :toggle_following(_) | :stop_following) {
@@ -128,6 +135,7 @@ fn obey(wishes: [Order], edit world: World, edit nature: Nature) {
         if has_room { has_room = lower(world.promising_place(), edit world) }
         @subject.widen(edit @lens)
       }
+      :take_back => if world.take_back() { end_pause() }
       :turn_to(goal) => world.turn_current(goal)
       :turn_by(angle) => world.turn_current_by(angle)
       :follow(id) => @subject.follow(id, world, edit @lens)
@@ -140,16 +148,22 @@ fn obey(wishes: [Order], edit world: World, edit nature: Nature) {
   }
 }
 
-// Returns false if there's no room. A whale that came down while time stood still couldn't be seen,
-// so lowering one ends a pause.
+// Returns false if there's no room.
 fn lower(place: Vec2, edit world: World) -> Bool {
-  if not world.lower(@species, place) {
+  claim before World.lower(_, _, _, is_viewers) { is_viewers }
+
+  if not world.lower(@species, place, is_viewers: true) {
     toasts.show("There's no room for a {@species.name} whale until an old one has gone.")
     return false
   }
 
-  if @pace == :paused { @pace = :steady }
+  end_pause()
   true
+}
+
+// A whale that came down or went up while time stood still couldn't be seen.
+fn end_pause() {
+  if @pace == :paused { @pace = :steady }
 }
 
 fn show(world: World, canvas: HTMLCanvasElement, seconds: F32) {

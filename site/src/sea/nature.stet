@@ -22,6 +22,9 @@ pub fn Nature.new() -> Nature { Nature {} }
 pub fn Nature.hold_the_current(edit self) { @hold = holding_seconds }
 
 pub fn Nature.act(edit self, edit world: World, seconds: F32) {
+  // A natural fall isn't the viewer's to take back.
+  claim before World.lower(_, _, _, is_viewers) { not is_viewers }
+
   @hold = max(@hold - seconds, 0)
   if @hold == 0 {
     surge = 1 + sin(world.current.time * 0.05) * 0.8

@@ -73,6 +73,9 @@ pub fn World.new(seed: Int) -> World {
 // What the viewer sees first: an old whale's skeleton, which its last swimmers are leaving, and a
 // new whale on its way down.
 pub fn World.opening() -> World {
+  // Neither is the viewer's to take back.
+  claim before World.lower(_, _, _, is_viewers) { not is_viewers }
+
   var world = World.new(1)
   _ = world.lower(:humpback, vec2(108, 58))
   world.falls[0].strip(edit world.ledger)

@@ -1,0 +1,97 @@
+// Taking a whale back, as the viewer does it.
+import test_tabs { BrowserTab, becomes_true, css, wait }
+import ./looking { click, open_sea, story }
+
+with test_tabs
+
+fn from_whales(tab: BrowserTab) -> Text { tab.texts(css(".books .total dd"))[0] }
+
+fn is_paused(tab: BrowserTab) -> Bool { tab.attribute("Pause", "aria-pressed") == "true" }
+
+test "on the first screen, U does nothing" {
+  set_time_limit(10m)
+  tab = open_sea()
+  tab.press("u")
+  wait(500ms)
+  expect from_whales(tab) == "163,200,000" and story(tab) == "A humpback whale is coming down."
+  wait(4s)
+  expect story(tab) == "Hagfish are opening the humpback whale's hide."
+  expect from_whales(tab) == "163,200,000"
+}
+
+test "U takes back a whale that a click or a key lowered, and the books drop it in one frame" {
+  set_time_limit(10m)
+  tab = open_sea()
+  tab.click("Blue")
+  for way in ["click", "w", "c"] {
+    if way == "click" { click(tab, vec2(100, 22)) } else { tab.press(way) }
+    wait(2s)
+    expect from_whales(tab) == "310,080,000"
+    tab.press("u")
+    wait(100ms)
+    expect from_whales(tab) == "163,200,000" and story(tab) == "The blue whale is going back up."
+    wait(1900ms)
+    expect story(tab).contains("humpback")
+  }
+}
+
+test "the sixth minke that's taken back makes room for another in two seconds" {
+  set_time_limit(10m)
+  tab = open_sea()
+  tab.click("Minke")
+  for _ in 0..7 {
+    tab.press("w")
+    wait(200ms)
+  }
+
+  expect from_whales(tab) == "408,000,000" and tab.count(css(".toast")) == 1
+  tab.press("u")
+  wait(2s)
+  expect from_whales(tab) == "367,200,000"
+  tab.click("Lower a whale")
+  wait(400ms)
+  expect from_whales(tab) == "408,000,000" and story(tab) == "A minke whale is coming down."
+}
+
+test "taking a whale back ends a pause, but U with none to take doesn't" {
+  set_time_limit(10m)
+  tab = open_sea()
+  tab.press("w")
+  wait(1s)
+  tab.press("p")
+  wait(500ms)
+  expect is_paused(tab)
+  tab.press("u")
+  wait(100ms)
+  expect not is_paused(tab) and story(tab) == "The humpback whale is going back up."
+  wait(1900ms)
+  expect story(tab) != "The humpback whale is going back up."
+
+  tab.press("p")
+  tab.press("u")
+  wait(500ms)
+  expect is_paused(tab)
+}
+
+test "a U that's held down takes back one whale" {
+  set_time_limit(10m)
+  tab = open_sea()
+  for _ in 0..3 { tab.press("w") }
+  tab.key_down("u")
+  for _ in 0..5 { tab.key_repeat("u") }
+  tab.key_up("u")
+  wait(500ms)
+  expect from_whales(tab) == "326,400,000"
+}
+
+test "U doesn't take back a whale that came down by itself" {
+  set_time_limit(10m)
+  tab = open_sea()
+  tab.set_frame_rate(4)
+  tab.press("f")
+  expect becomes_true(60s, () => from_whales(tab) != "163,200,000")
+  tab.press("f")
+  tab.press("u")
+  wait(500ms)
+  expect from_whales(tab) == "310,080,000" and story(tab) == "A blue whale is coming down."
+}
