@@ -35,7 +35,9 @@ var keys = shortcuts.Listener()
 view Page() {
   <main
     class="dark"
-    on.keydown={if @keys.press(event, dock.commands) is some(control) { dock.press(control, event.repeat) }}
+    on.keydown={
+      if @keys.press(event, dock.commands) is some(control) { dock.press(control, event.repeat) }
+    }
   >
     <SeaView/>
     if session.lacks_gpu {

@@ -105,6 +105,59 @@ test "a click lowers a whale at that spot, which raises a cloud as it lands" {
   expect colors_on(tab, whale).count(is_skin) > 30
 }
 
+test "a blue whale that's taken back is seen to rise, and soon nothing of it is to be seen" {
+  set_time_limit(10m)
+  tab = open_sea()
+  var twin = World.opening()
+  expect twin.lower(:blue, vec2(100, 22))
+  whale = twin.falls[2].whale
+  tab.click("Blue")
+  click(tab, vec2(100, 22))
+  skip(tab, 2s)
+  tab.press("u")
+  skip(tab, 200ms)
+  expect is_blue_skin(color(tab, whale.at))
+
+  // It would have landed by the second look, in its pool of light.
+  for time in [1800ms, 2s] {
+    skip(tab, time)
+    for tenths in 1..8 {
+      expect is_mud(wash(tab, whale.to_plain(vec2(F32(tenths) / 10, 0))))
+    }
+  }
+}
+
+test "a skeleton that's taken back rises too, and the books keep what was eaten of it" {
+  set_time_limit(10m)
+  tab = open_sea()
+  var twin = World.opening()
+  expect twin.lower(:humpback, vec2(50, 76))
+  whale = twin.falls[2].whale
+  click(tab, vec2(50, 76))
+  tab.set_frame_rate(4)
+  tab.press("f")
+  wait(20s)
+  tab.press("f")
+  tab.set_frame_rate(10)
+  skip(tab, 500ms)
+  expect colors_on(tab, whale).count(is_bone) > 5
+
+  // Halfway up, its skull lies well beyond where its snout did.
+  beyond = List.filled_by(40, k => {
+    whale.at.mix(whale.to_plain(vec2(0.08 + F32(k) * 0.001, 0)), 1 / 0.68)
+  })
+
+  expect beyond.count(place => is_bone(color(tab, place))) < 5
+  tab.press("u")
+  skip(tab, 800ms)
+  expect beyond.count(place => is_bone(color(tab, place))) > 20
+  skip(tab, 1200ms)
+  expect colors_on(tab, whale).count(is_bone) == 0
+
+  books = tab.texts(css(".books dd")).map(looking.number)
+  expect books[..5].sum() == books[5] + books[6]
+}
+
 test "a click on a flipper looks closer, and lowers no whale" {
   set_time_limit(10m)
   tab = open_sea(5s)

@@ -2,15 +2,16 @@
 import gpu
 import graphics { Fragment, RenderPass }
 import shading { Quad, Rgb, Rgba, Vec2, abs, mix, noise, rgb, saturate, smoothstep, sqrt, vec2 }
-import ../sea/fall { Fall }
+import ../sea/fall { Fall, scale_at }
 import ../sea/skeleton { Bone }
 import ./light { Light, facing, mottle, toward_lamp }
 
 const shadow_reach: F32 = 0.5
 
 // `depth` is how far the diners have got in the bone's patch, as in a Fall. `remaining` fades from
-// 1.0 once the worms have nearly finished the whole skeleton.
-data Sprite { bone: Bone, depth: F32, remaining: F32 }
+// 1.0 once the worms have nearly finished the whole skeleton. A rising whale's bones grow by
+// `scale` about its `middle`, as its flesh does.
+data Sprite { bone: Bone, depth: F32, remaining: F32, middle: Vec2, scale: F32 }
 
 pub fn draw(edit pass: RenderPass, falls: [Fall], light: Light) {
   bones = gpu.Buffer.of(sprites(falls))
@@ -25,14 +26,20 @@ pub fn draw(edit pass: RenderPass, falls: [Fall], light: Light) {
 // A whale's bones aren't drawn until there's a hole to see them through.
 fn sprites(falls: [Fall]) -> List<Sprite> {
   falls.filter(fall => fall.depths.any(depth => depth > 1.5)).flat_map(fall => {
-    remaining = fall.remaining()
-    fall.bones.map(bone => Sprite { bone, depth: fall.depths[bone.patch], remaining })
+    (remaining, middle, scale) = (fall.remaining(), fall.whale.at, scale_at(fall.height()))
+    fall.bones.map(bone => Sprite {
+      bone,
+      depth: fall.depths[bone.patch],
+      remaining,
+      middle,
+      scale,
+    })
   })
 }
 
 fn Sprite.quad(self) -> Quad {
   margin = max(@bone.root, @bone.tip) * 1.4 + abs(@bone.bow) + shadow_reach * 2
-  Quad.stroke(@bone.from, @bone.to, margin)
+  Quad.stroke(@middle.mix(@bone.from, @scale), @middle.mix(@bone.to, @scale), margin * @scale)
 }
 
 // The way from the bone's axis to a place, and the bone's radius there.
@@ -48,7 +55,7 @@ fn Sprite.offset(self, place: Vec2) -> (Vec2, F32) {
 
 // The result is premultiplied, since it includes the bone's shadow.
 fn Sprite.color_at(self, pixel: Fragment, light: Light) -> Rgba {
-  place = pixel.position_2d()
+  place = @middle + (pixel.position_2d() - @middle) / @scale
   decay = smoothstep(2.35, 3.0, @depth)
   pits = mottle(place * 2.2)
   (offset, radius) = @offset(place)

@@ -79,5 +79,5 @@ fn Imprint.cloud_at(self, pixel: Fragment, light: Light) -> Rgba {
   thickness = ring * smoothstep(0, 0.4, @since) * smoothstep(cloud_seconds, 0, @since)
     * smoothstep(19, 14, outside)
   shine = 0.75 + (billows - mottle(rolled * 0.3 + vec2(-0.12, @since * 0.12 - 0.16))) * 2.2
-  (rgb(0.25, 0.32, 0.33) * light.at(place) * shine).with_alpha(thickness * 0.8)
+  (rgb(0.25, 0.32, 0.33) * light.at(place) * shine).with_alpha(thickness * 0.8 * @remaining)
 }

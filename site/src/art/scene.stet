@@ -4,6 +4,7 @@ import browser
 import gpu
 import graphics { Frame, RenderPass }
 import shading { Camera2d, smoothstep, transparent }
+import ../sea/fall { Fall }
 import ../sea/world { World }
 import ./amphipods
 import ./bones
@@ -53,12 +54,11 @@ pub fn Scene.draw(edit self, canvas: HTMLCanvasElement, world: World, camera: Ca
     @draw_floor(edit pass, world, light)
     @draw_smells(edit pass, light)
     carcass.draw_shadows(edit pass, world.falls)
-    bones.draw(edit pass, world.falls, light)
-    carcass.draw(edit pass, world.falls.filter(fall => fall.has_landed()), light)
+    draw_whales(edit pass, world.falls.filter(fall => fall.is_on_floor()), light)
     worms.draw(edit pass, world, light)
     amphipods.draw(edit pass, world, light)
     hagfish.draw(edit pass, world, light)
-    carcass.draw(edit pass, world.falls.filter(fall => not fall.has_landed()), light)
+    draw_whales(edit pass, world.falls.filter(fall => not fall.is_on_floor()), light)
     ground.draw_clouds(edit pass, world.falls, light)
     @draw_snow(edit pass, light)
   })
@@ -87,7 +87,12 @@ fn Scene.draw_floor(self, edit pass: RenderPass, world: World, light: Light) {
   )
 }
 
-// A lamp comes on over each whale as it sinks, and dims as its bones are eaten.
+fn draw_whales(edit pass: RenderPass, falls: [Fall], light: Light) {
+  bones.draw(edit pass, falls, light)
+  carcass.draw(edit pass, falls, light)
+}
+
+// A lamp comes on over each whale as it sinks, and dims as its bones are eaten or it goes back up.
 fn pools_of_light(world: World) -> [Pool; 8] {
   var pools = [Pool {}; 8]
   for fall in world.falls {

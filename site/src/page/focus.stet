@@ -71,5 +71,7 @@ pub fn Focus.keep_up(edit self, world: World, edit lens: Camera) {
 
 fn is_watched(fall: Fall, lens: Camera) -> Bool {
   seen = lens.keep_in_view(fall.whale.nearest_on_spine(lens.target()))
-  not fall.is_rising() and fall.distance_in_picture(seen) < 1.5 and not lens.is_back_from(span_of(fall))
+  not fall.is_rising()
+    and fall.distance_in_picture(seen) < 1.5
+    and not lens.is_back_from(span_of(fall))
 }

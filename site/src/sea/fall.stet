@@ -112,6 +112,8 @@ pub fn Fall.has_landed(self) -> Bool { @age >= sinking_seconds }
 
 pub fn Fall.is_rising(self) -> Bool { @rise is not none }
 
+pub fn Fall.is_on_floor(self) -> Bool { @has_landed() and not @is_rising() }
+
 pub fn Fall.can_be_taken_back(self) -> Bool { @is_viewers and @rise is none }
 
 pub fn Fall.take_back(edit self, turn: Int) {
