@@ -18,6 +18,7 @@ main { position: fixed; inset: 0; display: flex; flex-direction: column; gap: 8p
 .glass { background: rgb(4 14 24 / 72%); border: 1px solid rgb(160 210 230 / 13%); border-radius: 14px; pointer-events: auto; }
 .dock { position: relative; margin-top: auto; display: flex; flex-wrap: wrap; justify-content: center; gap: 6px 8px; pointer-events: none; }
 .dock > .glass { display: flex; flex-wrap: wrap; justify-content: center; align-items: center; gap: 4px; padding: 4px; }
+.dock .pair { display: flex; gap: inherit; }
 .dock .segmented { background: rgb(160 210 230 / 8%); }
 .dock [aria-pressed=true] { background: rgb(111 232 207 / 22%); color: #e8fffa; }
 .dock .caption { display: none; }
@@ -78,6 +79,12 @@ main { position: fixed; inset: 0; display: flex; flex-direction: column; gap: 8p
   .dock .caption { display: inline; }
 }
 
+/* Take back is just an icon where its caption would cost the controls another row. */
+@media (width < 900px) {
+  .dock .caption.wide { display: none; }
+  .dock .segmented button, .dock .primary { padding-inline: 7px; }
+}
+
 /* In a small window the controls are smaller, so that they take two rows at most. */
 @media (width < 380px) or ((width < 760px) and (height < 640px)) {
   .dock { gap: 4px; }
@@ -86,6 +93,10 @@ main { position: fixed; inset: 0; display: flex; flex-direction: column; gap: 8p
   .dock .icon { width: 32px; min-width: 0; height: 30px; padding: 0; }
   .compass { width: 30px; height: 30px; }
   .dock .segmented { margin-right: 3px; }
+}
+
+@media (width < 340px) {
+  .dock .primary svg { display: none; }
 }
 
 .crosshair { --hair: linear-gradient(#e8fffa, #e8fffa) center no-repeat; position: fixed; z-index: 1; width: 22px; height: 22px; translate: -50% -50%; background: var(--hair), var(--hair); background-size: 100% 2px, 2px 100%; filter: drop-shadow(0 0 2px #020a14); pointer-events: none; }

@@ -101,14 +101,23 @@ pub view Dock() {
           </button>
         }
       </div>
-      <button
-        class="primary"
-        data-tip="Or click where you want it"
-        data-tip-keys="W"
-        on.click={run(:lower)}
-      >
-        <Icon name={icons.arrow_down_to_line}/>"Lower a whale"
-      </button>
+      <div class="pair">
+        <button
+          class="primary"
+          data-tip="Or click where you want it"
+          data-tip-keys="W"
+          on.click={run(:lower)}
+        >
+          <Icon name={icons.arrow_down_to_line}/>"Lower a whale"
+        </button>
+        <Tool
+          control={:take_back}
+          disabled={not session.can_take_back}
+          on.keydown.enter={if event.repeat { event.prevent_default() }}
+        >
+          <Icon name={icons.arrow_up_from_line}/><span class="caption wide">"Take back"</span>
+        </Tool>
+      </div>
     </div>
     <div class="glass">
       <Tool control={:turn_left}><Icon name={icons.rotate_ccw}/></Tool>

@@ -367,6 +367,15 @@ test "in a window of any shape, the card is in view, and clear of the controls a
           expect not boxes[..k].any(other => other.overlaps(box))
         }
 
+        controls = tab.bounding_boxes(css(".dock button, .compass"))
+        others = tab.bounding_boxes(css(".followed, .books"))
+        expect controls.size == 14 and controls[4].y == controls[3].y  // Take back stays by Lower.
+        for k, box in controls {
+          expect box.x >= 0.0 and box.x + box.width <= F64(width) and box.width >= 30.0
+          expect box.y >= 0.0 and box.y + box.height <= F64(height)
+          expect not (controls[..k] + others).any(other => other.overlaps(box))
+        }
+
         middle = BoundingBox {
           x: F64(width / 2 - 8),
           y: F64(height / 2 - 8),

@@ -43,6 +43,7 @@ pub var subject = Focus.nothing
 pub var species = Species.humpback
 pub var pace = Pace.steady
 pub var has_nature = true
+pub var can_take_back = false
 pub var heading: F32 = 0.0
 pub var figures: Report? = none
 
@@ -178,6 +179,7 @@ fn show(world: World, canvas: HTMLCanvasElement, seconds: F32) {
   @lens.glide(seconds)
   magnifier.update(world, @lens, seconds, @subject.living_quarry())
   @heading = world.current.heading
+  @can_take_back = world.can_take_back()
   shown = @lens.shown()
   if edit @scene is some(stage) { stage.draw(canvas, world, shown) }
 }

@@ -11,6 +11,7 @@ fn is_paused(tab: BrowserTab) -> Bool { tab.attribute("Pause", "aria-pressed") =
 test "on the first screen, U does nothing" {
   set_time_limit(10m)
   tab = open_sea()
+  expect tab.is_disabled("Take back")
   tab.press("u")
   wait(500ms)
   expect from_whales(tab) == "163,200,000" and story(tab) == "A humpback whale is coming down."
@@ -26,13 +27,35 @@ test "U takes back a whale that a click or a key lowered, and the books drop it 
   for way in ["click", "w", "c"] {
     if way == "click" { click(tab, vec2(100, 22)) } else { tab.press(way) }
     wait(2s)
-    expect from_whales(tab) == "310,080,000"
+    expect from_whales(tab) == "310,080,000" and not tab.is_disabled("Take back")
     tab.press("u")
     wait(100ms)
     expect from_whales(tab) == "163,200,000" and story(tab) == "The blue whale is going back up."
+    expect tab.is_disabled("Take back")
     wait(1900ms)
     expect story(tab).contains("humpback")
   }
+}
+
+test "the button takes back the newest and then the one before, and leaves the keys working" {
+  set_time_limit(10m)
+  tab = open_sea()
+  for species in ["Minke", "Humpback"] {
+    tab.click(species)
+    tab.click("Lower a whale")
+    wait(1s)
+  }
+
+  tab.click("Take back")
+  wait(100ms)
+  expect from_whales(tab) == "204,000,000" and story(tab) == "The humpback whale is going back up."
+  tab.click("Take back")
+  wait(100ms)
+  expect from_whales(tab) == "163,200,000" and story(tab) == "The minke whale is going back up."
+  expect tab.is_disabled("Take back")
+  tab.press("w")
+  wait(400ms)
+  expect from_whales(tab) == "244,800,000"
 }
 
 test "the sixth minke that's taken back makes room for another in two seconds" {
@@ -73,15 +96,19 @@ test "taking a whale back ends a pause, but U with none to take doesn't" {
   expect is_paused(tab)
 }
 
-test "a U that's held down takes back one whale" {
+test "a key that's held down takes back one whale, be it U or Enter on the button" {
   set_time_limit(10m)
   tab = open_sea()
-  for _ in 0..3 { tab.press("w") }
-  tab.key_down("u")
-  for _ in 0..5 { tab.key_repeat("u") }
-  tab.key_up("u")
-  wait(500ms)
-  expect from_whales(tab) == "326,400,000"
+  for _ in 0..4 { tab.press("w") }
+  wait(200ms)
+  tab.click("Take back")
+  for (key, left) in [("enter", "326,400,000"), ("u", "244,800,000")] {
+    tab.key_down(key)
+    for _ in 0..5 { tab.key_repeat(key) }
+    tab.key_up(key)
+    wait(500ms)
+    expect from_whales(tab) == left
+  }
 }
 
 test "U doesn't take back a whale that came down by itself" {
@@ -91,6 +118,7 @@ test "U doesn't take back a whale that came down by itself" {
   tab.press("f")
   expect becomes_true(60s, () => from_whales(tab) != "163,200,000")
   tab.press("f")
+  expect tab.is_disabled("Take back")
   tab.press("u")
   wait(500ms)
   expect from_whales(tab) == "310,080,000" and story(tab) == "A blue whale is coming down."
