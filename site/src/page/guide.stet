@@ -34,6 +34,10 @@ pub view Guide(on.close) {
       <p>
         "Each leaves when its share no longer repays staying. Only those downstream can smell a whale, so sweep the current around to call in more, or turn it away and strand them."
       </p>
+      <h3>"Taking a whale back"</h3>
+      <p>
+        "Take back, or U, sends up the newest whale that you lowered, however long it has lain there. Press again for the one before. Whales that came by themselves stay. The books drop what's left of it at once, and keep what was eaten or has rotted. Its diners leave, and its room is free once it's out of sight."
+      </p>
       <h3>"Following a gamble"</h3>
       <p>
         "Hold a press on an animal for a second to follow it. Follow, or G, takes the one whose card is showing, or else a searcher nearby. A diamond marks where its trip began, and a line its path. To stop, press Follow, G or Escape, move the view, or click a whale."

@@ -38,6 +38,8 @@ test "the guide gives each animal's color and its smell's, and explains the verd
   expect tab.texts(css(".guide .smell")) == ["green smell", "amber smell", "violet smell"]
   expect tab.texts(css(".verdicts b")) == ["Paid:", "Lost:", "Starved:"]
   expect tab.has_text(css(".guide .shortcuts"), "Follow")
+  expect tab.has_text(css(".guide .shortcuts"), "Take back")
+    and tab.is_visible("Taking a whale back")
 }
 
 test "in a window of any shape, Close and the tide's switch are in view, and the rest scrolls" {
