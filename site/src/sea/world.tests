@@ -2,6 +2,7 @@ import math { pi }
 import shading { direction, vec2 }
 import ../rules/kinds { Kind }
 import ./drawn
+import ./nature { Nature }
 import ./plain
 import ./whale { Whale }
 
@@ -387,4 +388,18 @@ test "however lowering and taking back are mixed, it's like a stack" (steps: [St
     expect world.can_take_back() == not stack.is_empty()
     if world.last_taken() is some(last) { expect last.whale == taken }
   }
+}
+
+// The figures are from the program as it was before a whale could be taken back.
+test "if nobody takes a whale back, the viewer's whales and the natural ones go as they always did" {
+  set_time_limit(5m)
+  var world = World.opening(), nature = Nature()
+  expect world.lower(:minke, vec2(100, 20), is_viewers: true)
+  for _ in 0..700 {
+    nature.act(edit world, 1)
+    world.advance(1)
+  }
+
+  expect (fingerprint(world), world.ledger.spent, world.whale_count, world.falls.size)
+    == (817_544_604, 561_955_637, 9, 6)
 }
