@@ -25,6 +25,7 @@ claim never uses Ledger.burn except [Population.beat]
 claim never uses Ledger.lower except [World.lower]
 claim never uses Ledger.take_back except [World.take_back]
 claim never uses Fall.take_back except [World.take_back]
+claim never uses World.take_back except [session.obey]
 
 // Only the first screen is staged.
 claim never uses Population.gather except [World.opening]

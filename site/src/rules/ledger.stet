@@ -37,6 +37,7 @@ pub type Ledger {
   claim every method except [burn, rot, spawn] { @spent == old @spent }
   // Tissue only goes to a diner's mouth, to the microbes, or back up with its whale.
   claim every method except [lower, take_back, bite, rot] { @whales == old @whales }
+  claim every method except [lower] { none_grows(old self, self) }
   // No more is ever taken back than was lowered.
   claim @lowered >= @whales.sum(whale => whale.energy())
   // Each place keeps its kind, and each animal keeps its caution for life.
@@ -96,6 +97,11 @@ spec fn enters(entry: Entry, before: Trip?, now: Trip?) -> Bool {
 // Whether every animal but one is just as it was.
 pub spec fn changes_only(id: AnimalId, before: [Animal], now: [Animal]) -> Bool {
   now.size == before.size and every other, animal in before { other == id or now[other] == animal }
+}
+
+// Whether no whale has more left than it had.
+pub spec fn none_grows(before: Ledger, now: Ledger) -> Bool {
+  every whale, carcass in before.whales { now.whales[whale].energy() <= carcass.energy() }
 }
 
 // Whether the whales have lost `amount` from one layer of one patch, and nothing else.
@@ -248,6 +254,7 @@ pub fn Ledger.burn(edit self, id: AnimalId) {
 pub fn Ledger.rot(edit self, whale: WhaleId, patch: PatchId, layer: Layer, amount: Energy) {
   spec rotted = min(amount, (old @whales)[whale].patches[patch].open(layer))
   claim loses_only(rotted, whale, patch, layer, old @whales, @whales)
+  claim every other, carcass in old @whales { other == whale or @whales[other] == carcass }
   claim @spent == old @spent + rotted and @animals == old @animals
 
   @spent += @whales[whale].remove(patch, layer, amount)

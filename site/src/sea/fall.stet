@@ -3,7 +3,7 @@ import random { Rng }
 import shading { Vec2, Vec3, direction, mix, saturate, sin, smoothstep, vec2, vec3 }
 import ../rules/animal { WhaleId }
 import ../rules/carcass { Carcass, Layer, Patch, patch_count }
-import ../rules/ledger { Ledger }
+import ../rules/ledger { Ledger, none_grows }
 import ./outline
 import ./plain
 import ./plume { Plume }
@@ -206,6 +206,7 @@ spec fn rots_only(whale: WhaleId, before: Ledger, now: Ledger) -> Bool {
   now.animals == before.animals
     and now.lowered == before.lowered
     and now.spent >= before.spent
+    and none_grows(before, now)
     and every other, carcass in before.whales { other == whale or now.whales[other] == carcass }
 }
 
@@ -216,7 +217,11 @@ pub fn Fall.strip(edit self, edit ledger: Ledger) {
 
   @age = 120
   for id in 0..patch_count {
+    invariant rots_only(@id, old ledger, ledger)
+
     for layer in [Layer.hide, :flesh] {
+      invariant rots_only(@id, old ledger, ledger)
+
       ledger.rot(@id, id, layer, ledger.whales[@id].patches[id].left(layer))
     }
 

@@ -5,7 +5,7 @@ import random { Rng }
 import shading { Vec2, direction, sin }
 import ../rules/animal { WhaleId }
 import ../rules/kinds { Kind }
-import ../rules/ledger { AnimalId, Ledger, changes_only, loses_only }
+import ../rules/ledger { AnimalId, Ledger, changes_only, loses_only, none_grows }
 import ./body { Body }
 import ./current { Current }
 import ./fall { Fall }
@@ -97,6 +97,7 @@ pub fn act(
 
   claim if ledger.animals[id].activity is :feeding(whale) { ledger.whales[whale].energy() > 0 }
   claim changes_only(id, (old ledger).animals, ledger.animals)
+  claim none_grows(old ledger, ledger)
 
   (kind, before) = (ledger.animals[id].kind, ledger.animals[id].activity)
   match before {

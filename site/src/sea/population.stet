@@ -5,7 +5,7 @@ import random { Rng }
 import shading { Vec2, vec2 }
 import ../rules/carcass { patch_count }
 import ../rules/kinds { Caution, Kind }
-import ../rules/ledger { AnimalId, Ledger }
+import ../rules/ledger { AnimalId, Ledger, none_grows }
 import ./body { Body }
 import ./fall { Fall, has_diners_only_at, is_down }
 import ./foraging { Surroundings, between }
@@ -90,6 +90,8 @@ pub fn Population.beat(edit self, edit ledger: Ledger, around: Surroundings, edi
   claim every animal in ledger.animals {
     if animal.activity is :feeding(whale) { ledger.whales[whale].energy() > 0 }
   }
+
+  claim none_grows(old ledger, ledger)
 
   // Every living animal takes one turn, and pays for one beat.
   claim every id, before in (old ledger).animals {

@@ -4,7 +4,7 @@ import shading { Vec2, direction, vec2 }
 import ../rules/animal { WhaleId, max_whales }
 import ../rules/carcass { Carcass }
 import ../rules/kinds { Kind }
-import ../rules/ledger { Ledger }
+import ../rules/ledger { Ledger, none_grows }
 import ./current { Current }
 import ./fall { Fall, has_diners_only_at, is_down }
 import ./foraging { Surroundings, between }
@@ -242,6 +242,7 @@ fn World.beat(edit self) {
 
   @beats += 1
   for fall in @falls {
+    invariant none_grows(old @ledger, @ledger)
     invariant every id, carcass in old @ledger.whales {
       is_down(id, @falls) or @ledger.whales[id] == carcass
     }
