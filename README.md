@@ -39,11 +39,12 @@ proves the rules in bold, of the ledger and of the code that drives it (site/src
 stop at geometry, so each rule says what it leaves to tests.
 
 - **No energy is made or lost.** What's in tissues, in animals and in the tally of energy spent
-  always equals what came in whales plus what stray animals brought. Those are the only two ways
-  in, and the tally never goes down. Rotting and spawning move exactly what they should and touch
-  nothing else, and resting moves nothing. All tissue belongs to a whale that's on the plain, and
-  the figures that are handed to the page's books are the ledger's, each in its own row. That the
-  page prints them is only tested, as is how much the microbes take in a beat.
+  always equals what came in whales, less what was taken back, plus what stray animals brought.
+  Those are the only ways in and out, and the tally never goes down. Rotting and spawning move
+  exactly what they should and touch nothing else, and resting moves nothing. All tissue belongs to
+  a whale that's on the plain, and the figures that are handed to the page's books are the ledger's,
+  each in its own row. That the page prints them is only tested, as is how much the microbes take
+  in a beat.
 - **Nothing eats a covered layer.** In each of a whale's 24 patches, the flesh is whole while any
   hide is left, and the bone is whole while any hide or flesh is. A bite takes exactly the diner's
   share of its own kind's layer, or less if its appetite or that patch runs out, and changes no
@@ -52,8 +53,15 @@ stop at geometry, so each rule says what it leaves to tests.
   amphipod that's moving on, and the search for a seat finds one with food if any has it. It's only
   tested that the patch under a place is the one that's drawn there, that reaching a seat means
   being within half a meter, that every patch has seats, and that every diner is given one.
-- **A whale is whole, and has no diners, until it has landed.** Nor is a diner ever left at one that
-  has gone. That landing takes five seconds is only tested.
+- **A whale has no diners until it has landed, and is whole until then unless it's taken back.** Nor
+  is a diner ever left at one that has gone. That landing takes five seconds is only tested.
+- **Only the viewer's own whales are taken back, newest first, and one for each order.** An order
+  does nothing only if there's none to take. The first screen's whales and natural falls are never
+  marked as the viewer's, and those that the viewer lowers always are. That each press gives one
+  order, and a held key no more, is only tested.
+- **Taking a whale back never moves another, or changes what's left of it.** "From whales" drops by
+  exactly what was left of the one taken, and the books have none of its tissue from then on. It
+  changes no animal's reserves, nor what's spent, and a click never finds it.
 - **Every living animal takes one turn in each beat, and is charged for one.** Nothing costs as
   little as resting, and no beat is left overdue. That there are ten in a second is only tested.
   Below four frames a second, the whole world slows down.
@@ -94,6 +102,9 @@ These are only tested, too:
 - The census, the sums on an animal's card, and which whale or animal is under the pointer.
 - The rest of following and looking, as set out below: who's picked, what ends it, the view, the
   mark, the line and the story.
+- The rest of taking back, as set out below: the rise, the room that's freed, the button, the pause,
+  the view and the story. Tests compare mixed presses and falls with a plain stack, and hold over
+  eleven minutes in which nobody takes a whale back to the figures that the plain gave before.
 - That the current turns the way that it's asked to, and that the books, the controls, the followed
   animal's card and the guide fit in windows from 320 by 300 pixels up.
 - The picture. Tests open the page with a GPU and look for the mud, skin, flesh, bones, each kind of
@@ -179,6 +190,7 @@ when it starts to sink until its skeleton has gone, or it has risen out of sight
   whatever lies below, which may be the mud.
 - No other whale is moved or changed. If nobody takes one back, the plain goes as it always did.
 - Taking one back ends a pause. It doesn't move the view or end following.
+- In a window under 900 pixels wide, the button is an arrow with no caption.
 
 ## What the brief left open
 
