@@ -33,75 +33,74 @@ of those that have moved on. A whale takes about two minutes to reach its bones.
 
 ## The rules
 
-All energy is kept in whole numbers, in a `Ledger` (site/src/rules), which the rest of the program
-can only change through its methods. Time passes in beats of a tenth of a second. `stet prove`
-proves the rules in bold, of the ledger and of the code that drives it (site/src/sea). The proofs
-stop at geometry, so each rule says what it leaves to tests.
+`stet prove` proves the bold rules in this section, apart from what each says is only tested.
+Whatever the later sections add is only tested, unless they say that it's proved.
 
-- **No energy is made or lost.** What's in tissues, in animals and in the tally of energy spent
-  always equals what came in whales, less what was taken back, plus what stray animals brought.
-  Those are the only ways in and out, and the tally never goes down. Rotting and spawning move
-  exactly what they should and touch nothing else, and resting moves nothing. All tissue belongs to
-  a whale that's on the plain, and the figures that are handed to the page's books are the ledger's,
-  each in its own row. That the page prints them is only tested, as is how much the microbes take
-  in a beat.
-- **Nothing eats a covered layer.** In each of a whale's 24 patches, the flesh is whole while any
-  hide is left, and the bone is whole while any hide or flesh is. A bite takes exactly the diner's
-  share of its own kind's layer, or less if its appetite or that patch runs out, and changes no
-  other layer, patch or animal. A diner only bites once it has reached its seat, and then from the
-  patch that's under its mouth. One that stays at a seat with food does bite, unless it's an
-  amphipod that's moving on, and the search for a seat finds one with food if any has it. It's only
-  tested that the patch under a place is the one that's drawn there, that reaching a seat means
-  being within half a meter, that every patch has seats, and that every diner is given one.
-- **A whale has no diners until it has landed, and is whole until then unless it's taken back.** Nor
-  is a diner ever left at one that has gone. That landing takes five seconds is only tested.
-- **Only the viewer's own whales are taken back, newest first, and one for each order.** An order
-  does nothing only if there's none to take. The first screen's whales and natural falls are never
-  marked as the viewer's, and those that the viewer lowers always are. That each press gives one
-  order, and a held key no more, is only tested.
+The world moves in *beats* of a tenth of a second. Energy is counted in whole numbers, and *the
+books* are the panel "Where the energy is". Each whale is divided into 24 *patches*, each with hide,
+flesh and bone. A *diner* is an animal that has joined a whale, and its *seat* is where it eats.
+
+Two gaps are shared by all the rules:
+
+- The proofs stop short of the screen. It's only tested that a click or a key asks for the right
+  thing, that a held U asks just once, and that the books, the cards and the picture show what was
+  worked out.
+- They stop short of geometry. It's only tested which patch lies under a mouth, how strong a smell
+  is at a place, and how animals swim, find a whale and reach a seat.
+
+The rules are:
+
+- **No energy is made or lost.** What's in whales, in animals and spent always equals what whales
+  and stray animals brought, less what was taken back. What's spent never comes back. The figures
+  for the books are those totals, each in its own row. How fast a whale rots is only tested.
+- **Nothing eats a covered layer.** In each patch, the flesh is whole while any hide is left, and
+  the bone is whole while any hide or flesh is.
+- **A diner eats only at its seat, from its own kind's layer of the patch under its mouth.** A bite
+  is its share, or less if it fills up or the layer runs out there. A diner that stays at a seat
+  with food takes its bite, unless it's an amphipod that's changing seats. If any seat has food, a
+  diner that looks for one finds one. It's only tested that every patch has seats, and that every
+  diner looks.
+- **A whale has no diners before it lands, or after it has gone.** It's whole until it lands, unless
+  it's taken back. That sinking takes five seconds is only tested.
+- **Take back takes the viewer's newest whale, and just that one.** It takes none only if the viewer
+  has none left. The first screen's whales and natural falls are never taken.
 - **Taking a whale back never moves another, or changes what's left of it.** "From whales" drops by
-  exactly what was left of the one taken, and the books have none of its tissue from then on. It
-  changes no animal's reserves, nor what's spent, and a click never finds it.
-- **Every living animal takes one turn in each beat, and is charged for one.** Nothing costs as
-  little as resting, and no beat is left overdue. That there are ten in a second is only tested.
-  Below four frames a second, the whole world slows down.
-- **On its turn, a resting animal sets out if, and only if, its own layer's smell, where it lies,
-  exceeds its own threshold.** Nothing else gets it up. Hunger never raises a threshold, and an
-  empty animal's is less than a twentieth of a full one's. Clean water tempts nobody, and a smell of
-  2000 tempts anyone. It's only tested that smell comes from open layers and travels downstream,
-  and that a resting animal's body keeps still.
-- **On its turn, a diner of any kind leaves if, and only if, its share is no more than the cost of
-  staying.** Only that or starving unseats it, and a newcomer joins by the same sum. The share is
-  worked out from the true number of diners, never shrinks because there's more food or fewer
-  mouths, and all the shares together never come to more than lies open. That a leaver swims off
-  and lies down is only tested.
-- **Every trip's account balances exactly,** against the animal's own reserves while it's under way.
-  Getting up opens a clean one. Each bite, charge and dowry goes in its own line, each charge counts
-  one beat, and nothing changes an account once the trip is over. A newcomer has none. A trip is
-  starved just when it ends with nothing, has paid only if its gain is above zero, is lost only if
-  not, and never pays without food. That the card prints those figures is only tested.
-- **Every trip is counted once,** in its own group and under its own verdict, and nothing else
-  changes the tally. The six rows that are handed to the books are the ledger's, and each adds up.
-  That the page prints them is only tested, as are the percentages and the mean cautions.
+  exactly what was left of the one taken, and the books have none of its tissue from then on.
+  Animals keep what they ate. A click goes through a rising whale, so it may lower another.
+- **Every living animal takes one turn in each beat, and pays for that beat.** Resting costs less
+  than anything else, but is never free. That there are ten beats in a second is only tested. Below
+  four frames a second, the whole world slows down.
+- **On its turn, a resting animal sets out if, and only if, the smell of its own layer exceeds its
+  own threshold.** Nothing else gets it up. Hunger never raises a threshold, and an empty animal's
+  is less than a twentieth of a full one's. Clean water tempts nobody, and a smell of 2000 tempts
+  anyone. It's only tested that smell comes from open layers and travels downstream, and that a
+  resting animal's body keeps still.
+- **On its turn, a diner leaves if, and only if, its share is no more than the cost of staying.**
+  Otherwise it stays, unless it starves. A newcomer is let in by the same sum. A share counts every
+  diner of its kind at that whale, and never shrinks because there's more food or fewer mouths.
+  Together, the shares never come to more than lies open. It's only tested that a searcher tries to
+  join a whale that it reaches, and that a leaver swims off and lies down.
+- **Every trip's account balances exactly,** and agrees with the animal's reserves while the trip is
+  under way. It starts clean, has what was eaten, burned and given to young each in its own line,
+  and never changes once the trip is over. Its verdict is as set out under Trips, so a trip that
+  finds no food never pays.
+- **Every trip is counted once,** in its own group and under its own verdict, and each of the six
+  rows of Gambles adds up. The percentages and the mean cautions are only tested.
 - **The young are within 10 of their parent's caution.**
-- **Starting or ending following leaves the world as it was.** The code that follows is only lent
-  the world to read. Tests compare a watched world with an unwatched one, and hold ten minutes of
-  the plain to the figures that it gave before there were trips.
-- **Once a followed animal is seen to have starved, what's kept of it never changes.** That its
-  death is seen before its place is taken, and that the card and the view keep to it, are only
-  tested.
+- **Starting or ending following changes nothing in the world.**
+- **Once a followed animal is seen to have starved, its record never changes.** It's only tested
+  that its death is always seen, and that the card and the view keep to that record.
 
 These are only tested, too:
 
 - That the three kinds take their turns until a whale is gone, that a lost gamble costs more than
   waiting, and that strays keep each kind from dying out, but only come while it's scarce.
 - Where a whale lands, as set out below. Tests measure the drawn outlines, and compare the search
-  with a slow one that tries a grid of places and headings. It's proved that the search is given
-  the click and every whale, that its answer is what lands, and that a whale is only refused if
-  there are eight or the search finds nothing.
+  with a slow one that tries a grid of places and headings.
 - The census, the sums on an animal's card, and which whale or animal is under the pointer.
 - The rest of following and looking, as set out below: who's picked, what ends it, the view, the
-  mark, the line and the story.
+  mark, the line and the story. Tests also compare a watched world with an unwatched one, and hold
+  ten minutes of the plain to the figures that it gave before there were trips.
 - The rest of taking back, as set out below: the rise, the room that's freed, the button, the pause,
   the view and the story. Tests compare mixed presses and falls with a plain stack, and hold over
   eleven minutes in which nobody takes a whale back to the figures that the plain gave before.
@@ -112,10 +111,10 @@ These are only tested, too:
   that was eaten. That GPU is drawn in software, so the frame rate on a real one hasn't been
   measured.
 
-The proofs don't rule out a panic. What a function requires of its caller is checked at run time
-wherever it isn't proved: that only a full animal spawns, that a newcomer's place is vacant, that
-only a trip that's under way is added to, that time runs forward and that a click is at a finite
-place. A slip there would stop the world.
+The proofs don't rule out a crash. Some things are checked as the program runs, and the world stops
+if one is false: that only a full animal spawns, that a newcomer never replaces a living animal,
+that nothing is added to a finished trip, that time runs forward and that a click is at a finite
+place.
 
 ## Trips
 
@@ -158,13 +157,17 @@ place. A slip there would stop the world.
 A whale is all that's drawn of it on the floor: trunk, flippers and flukes. It keeps that room from
 when it starts to sink until its skeleton has gone, or it has risen out of sight.
 
+The rules below are only tested, except where they say otherwise. It's proved that the search for a
+place is told of every other whale, and that the whale lands where the search says.
+
 - **No part of a whale lies on another, or beyond the plain's edge.**
 - **It lands as near to the click as there's room.** A place is roomy if the whale could lie with
   its middle there, facing some way, with 2 meters to spare all round. If the click is on a roomy
   place, the whale's middle lands on the click. Otherwise it lands no more than 5 meters farther
   from the click than the nearest roomy place.
-- **It's refused only if there are eight already, or no place is roomy.** A refusal adds no energy,
-  and that much is proved.
+- **It's refused only if there are eight already, or no place is roomy.** It's proved that a refusal
+  adds no energy, and only comes if there are eight or the search finds nothing. That the search
+  misses no roomy place is only tested.
 - The button, its key and natural falls pick a place, which then counts as the click.
 - A whale may take a place that's tighter than roomy, but always has a quarter of a meter to spare.
   Each has its own slight curve, and is turned to fit but never bent.
