@@ -1,6 +1,6 @@
-// Helpers for the tests that look at the picture.
+// Helpers for the tests that look at the picture and the page.
 import shading { Vec2, vec2 }
-import test_tabs { BrowserTab, TestColor, css, open_blank_tab, wait }
+import test_tabs { BoundingBox, BrowserTab, TestColor, css, open_blank_tab, wait }
 import ../sea/nature { Nature }
 import ../sea/whale { Whale }
 import ../sea/world { World }
@@ -15,6 +15,13 @@ pub fn open_sea(
   height: Int = 500,
   has_touch: Bool = false,
 ) -> BrowserTab {
+  tab = open_undrawn(width, height, has_touch)
+  skip(tab, time)
+  tab
+}
+
+// Opens the page for a test that needs no picture.
+pub fn open_undrawn(width: Int, height: Int, has_touch: Bool = false) -> BrowserTab {
   tab = open_blank_tab()
   tab.add_gpu()
   if has_touch { tab.add_touch_screen() }
@@ -22,7 +29,15 @@ pub fn open_sea(
   tab.set_frame_rate(10)
   tab.set_gpu_drawing(false)
   tab.visit("/")
-  skip(tab, time)
+  tab
+}
+
+// The same, paused a second in.
+pub fn open_paused(width: Int, height: Int, has_touch: Bool = false) -> BrowserTab {
+  tab = open_undrawn(width, height, has_touch)
+  wait(1s)
+  tab.press("p")
+  wait(500ms)
   tab
 }
 
@@ -112,3 +127,10 @@ pub fn is_amphipod(seen: TestColor) -> Bool {
 pub fn is_worm(seen: TestColor) -> Bool { seen.r > 130 and seen.r > seen.g * 2 }
 
 pub fn story(tab: BrowserTab) -> Text { tab.texts(css(".heading [role=status]"))[0] }
+
+pub fn is_in_window(tab: BrowserTab, box: BoundingBox) -> Bool {
+  window = tab.bounding_box(css("canvas"))
+  min(box.x, box.y) >= 0.0
+    and box.x + box.width <= window.width
+    and box.y + box.height <= window.height
+}

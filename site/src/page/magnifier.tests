@@ -1,5 +1,5 @@
-import test_tabs { css, wait }
-import ./looking { open_sea, point }
+import test_tabs { BrowserTab, css, wait }
+import ./looking { is_in_window, open_paused, open_sea, point }
 
 with test_tabs
 
@@ -44,4 +44,34 @@ test "a press of under a second reads a rooted worm's share, and neither zooms n
   ring = tab.bounding_box(css(".magnifier"))
   wait(1s)
   expect tab.bounding_box(css(".magnifier")) == ring
+}
+
+// The browser's top layer, which has the open popovers, is over the rest of the page.
+fn expect_readable_card(tab: BrowserTab) {
+  note = tab.bounding_box(css(".note"))
+  expect is_in_window(tab, note) and not tab.overflows_horizontally(css(".note"))
+  expect tab.count(css(":popover-open .note")) == 1
+    or not tab.bounding_boxes(css(".glass, .heading")).any(box => box.overlaps(note))
+  expect not note.overlaps(tab.bounding_box(css(".magnifier")))
+}
+
+test "the card of an amphipod that's just below the books can be read" {
+  set_time_limit(10m)
+  (width, height, x, y) = each((1024, 640, 984.0, 363.0), (1280, 720, 1240.0, 400.0))
+  tab = open_paused(width, height)
+  tab.point_at(css("canvas"), x, y)
+  wait(500ms)
+  expect tab.texts(css(".note strong")) == ["Amphipod, resting"]
+  expect width != 1024 or tab.texts(css(".note span"))[0] == "64%"
+  expect_readable_card(tab)
+}
+
+test "in a window 320 wide, the card of a hagfish in the middle can be read" {
+  set_time_limit(10m)
+  tab = open_paused(320, 568, has_touch: true)
+  tab.finger_down(css("canvas"), 158.0, 150.0)
+  wait(700ms)
+  expect tab.texts(css(".note strong")) == ["Hagfish, resting"]
+  expect tab.has_text(css(".note"), "Sets out above") and tab.texts(css(".note span"))[2] == "497"
+  expect_readable_card(tab)
 }
