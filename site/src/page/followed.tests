@@ -2,7 +2,7 @@ import shading { Vec2, vec2 }
 import test_tabs { BoundingBox, BrowserTab, becomes_true, css, wait }
 import ../sea/plain
 import ../sea/world { World }
-import ./looking { is_hagfish, open_sea, pixel_color, point, skip, story, twin_of }
+import ./looking { is_hagfish, middle_of, open_sea, pixel_color, point, skip, story, twin_of }
 
 with test_tabs
 
@@ -10,10 +10,6 @@ fn is_following(tab: BrowserTab) -> Bool {
   is_pressed = tab.attribute("Follow", "aria-pressed") == "true"
   expect tab.count(css(".followed")) == (if is_pressed { 1 } else { 0 })
   is_pressed
-}
-
-fn middle_of(box: BoundingBox) -> Vec2 {
-  vec2(F32(box.x + box.width / 2.0), F32(box.y + box.height / 2.0))
 }
 
 fn is_centered(tab: BrowserTab) -> Bool {

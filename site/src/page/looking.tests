@@ -1,4 +1,5 @@
 // Helpers for the tests that look at the picture and the page.
+import random { Rng }
 import shading { Vec2, vec2 }
 import test_tabs { BoundingBox, BrowserTab, TestColor, css, open_blank_tab, wait }
 import ../sea/nature { Nature }
@@ -133,4 +134,19 @@ pub fn is_in_window(tab: BrowserTab, box: BoundingBox) -> Bool {
   min(box.x, box.y) >= 0.0
     and box.x + box.width <= window.width
     and box.y + box.height <= window.height
+}
+
+pub fn middle_of(box: BoundingBox) -> Vec2 {
+  vec2(F32(box.x + box.width / 2.0), F32(box.y + box.height / 2.0))
+}
+
+pub fn square_around(pixel: Vec2, reach: F32) -> BoundingBox {
+  side = F64(reach * 2)
+  BoundingBox { x: F64(pixel.x - reach), y: F64(pixel.y - reach), width: side, height: side }
+}
+
+// The size of a window from 320 by 300 up. Small ones are the likeliest, as they have least room.
+pub fn draw_window(edit rng: Rng) -> (Int, Int) {
+  (wider, taller) = ([1, 120, 600, 1700][rng.below(4)], [1, 120, 400, 800][rng.below(4)])
+  (320 + rng.below(wider), 300 + rng.below(taller))
 }

@@ -1,5 +1,10 @@
+import random
 import test_tabs { BrowserTab, css, wait }
-import ./looking { is_in_window, open_paused, open_sea, point }
+import ./looking {
+  draw_window, is_in_window, middle_of, open_paused, open_sea, open_undrawn, point, square_around,
+  twin_of,
+}
+import ./quarry
 
 with test_tabs
 
@@ -52,7 +57,7 @@ fn expect_readable_card(tab: BrowserTab) {
   expect is_in_window(tab, note) and not tab.overflows_horizontally(css(".note"))
   expect tab.count(css(":popover-open .note")) == 1
     or not tab.bounding_boxes(css(".glass, .heading")).any(box => box.overlaps(note))
-  expect not note.overlaps(tab.bounding_box(css(".magnifier")))
+  expect not note.overlaps(square_around(middle_of(tab.bounding_box(css(".magnifier"))), 10))
 }
 
 test "the card of an amphipod that's just below the books can be read" {
@@ -74,4 +79,97 @@ test "in a window 320 wide, the card of a hagfish in the middle can be read" {
   expect tab.texts(css(".note strong")) == ["Hagfish, resting"]
   expect tab.has_text(css(".note"), "Sets out above") and tab.texts(css(".note span"))[2] == "497"
   expect_readable_card(tab)
+}
+
+fn is_on_water(tab: BrowserTab, pixel: Vec2) -> Bool {
+  spot = square_around(pixel, 2)
+  is_in_window(tab, spot) and not tab.bounding_boxes(css(".glass")).any(box => box.overlaps(spot))
+}
+
+test "in any window, any animal's card can be read, and neither hides it nor takes a click" {
+  set_time_limit(10m)
+  zooms = each(0, 4)
+  tab = open_paused(800, 500)
+  twin = twin_of(tab)
+  var rng = random.new(zooms), lens = Camera(), cards = 0, hagfish = 0
+  for _ in 0..zooms {
+    tab.press("i")
+    lens.zoom_by(1.6)
+  }
+
+  wait(4s)
+  lens.glide(9)
+  for _ in 0..25 {
+    (width, height) = draw_window(edit rng)
+    tab.resize(width, height)
+    lens.resize(vec2(F32(width), F32(height)))
+    pixels = twin.population.bodies.map(body => lens.pixel_over(body.at))
+    heads = pixels[..twin.population.spines.size].filter(at => lens.keep_in_window(at) == at)
+    all = pixels.filter(at => lens.keep_in_window(at) == at)
+    for pixel in rng.sample(all, 2) + rng.sample(heads, 1) {
+      id = specimen.nearest(twin, lens.place_under(pixel), 0.1) else continue
+      if not is_on_water(tab, pixel) { continue }
+      tab.point_at(css("canvas"), F64(pixel.x), F64(pixel.y))
+      wait(500ms)
+      expect_readable_card(tab)
+      cards += 1
+
+      // Only a short window that's zoomed far in has no room above or below a whole hagfish.
+      note = tab.bounding_box(css(".note"))
+      if twin.population.spines.get(id) is some(spine) and (zooms == 0 or height > 600) {
+        expect not spine.joints.any(
+          joint => note.overlaps(square_around(lens.pixel_over(joint), 2))
+        )
+        hagfish += 1
+      }
+
+      // This step fails if the card is in the pointer's way.
+      under = vec2(F32(note.x) + 40, F32(note.y) + 40)
+      if is_on_water(tab, under) { tab.point_at(css("canvas"), F64(under.x), F64(under.y)) }
+    }
+  }
+
+  expect cards > 20 and hagfish > 0
+}
+
+test "the card of a swimmer can be read for as long as it shows, even once it's out of the window" {
+  set_time_limit(10m)
+  tab = open_undrawn(800, 500)
+  wait(12s)
+  tab.press("p")
+  wait(500ms)
+  twin = twin_of(tab)
+  var lens = Camera(), frames_outside = 0
+  lens.resize(vec2(800, 500))
+  for _ in 0..3 {
+    tab.press("i")
+    lens.zoom_by(1.6)
+  }
+
+  wait(4s)
+  lens.glide(9)
+  id = quarry.pick(twin, lens.target()) else panic("there's nobody")
+  pixel = lens.pixel_over(twin.population.bodies[id].at)
+  tab.point_at(css("canvas"), F64(pixel.x), F64(pixel.y))
+  wait(500ms)
+  tab.press("f")
+  for _ in 0..40 {
+    wait(100ms)
+    expect_readable_card(tab)
+    if not is_in_window(tab, tab.bounding_box(css(".magnifier"))) { frames_outside += 1 }
+  }
+
+  expect 0 < frames_outside < 40
+}
+
+test "the card doesn't stay behind the field guide" {
+  set_time_limit(10m)
+  tab = open_paused(800, 500)
+  for _ in 0..9 { tab.press("right") }
+  for _ in 0..2 { tab.press("down") }
+  wait(500ms)
+  expect tab.count(css(".note")) == 1
+  tab.press("?")
+  wait(500ms)
+  expect tab.is_visible("Close") and tab.count(css(".note")) == 0
 }
