@@ -130,6 +130,15 @@ place.
   all that have finished, the starved included.
 - The young are within 10 of their parent's caution.
 
+## Cards and notices
+
+These hold in every window from 320 by 300 pixels up.
+
+- The card of the animal under the pointer is wholly in the window, with nothing over it. It may lie
+  over a panel, but takes no click. It keeps above or below its animal, and lies on a hagfish's tail
+  only where the window is too short for both. It waits at the edge if the animal swims out of the
+  window, and goes when the field guide opens.
+
 ## Following and looking
 
 - Watching changes nothing. Followed or not, the animals and the energy go the same way.
@@ -218,8 +227,9 @@ It's all in site/src.
 - page/ has the controls and the panels, and session.stet runs the world. focus.stet has what the
   viewer is looking at or following.
 
-The page uses Stet's look, icons, dialog, toasts, tooltips, shortcuts, extra/gestures, and
-extra/data_table for the gambles. The rest of the books are a short legend and not a table. It
-leaves extra/zoomable, which scales finished markup, because the canvas has to be drawn afresh at
-each zoom and a plain drag turns the current. It leaves widgets/floating for the followed animal's
-card, which has to keep clear of the controls as well as the window's edges.
+The page uses Stet's look, icons, dialog, toasts, tooltips, shortcuts, extra/gestures,
+widgets/floating for the card of the animal under the pointer, and extra/data_table for the gambles.
+The rest of the books are a short legend and not a table. It leaves extra/zoomable, which scales
+finished markup, because the canvas has to be drawn afresh at each zoom and a plain drag turns the
+current. It leaves widgets/floating for the followed animal's card, which has to keep clear of the
+controls as well as the window's edges.

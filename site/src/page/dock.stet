@@ -79,7 +79,10 @@ fn run(control: Control) {
       crosshair.put_away()
       session.order(:stop_following)
     }
-    :help => @shows_guide = true
+    :help => {
+      magnifier.put_away()
+      @shows_guide = true
+    }
   }
 }
 

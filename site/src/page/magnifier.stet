@@ -1,5 +1,7 @@
 // Rest the pointer on an animal, and a card follows it for a while.
+import browser
 import shading { Vec2, vec2 }
+import widgets/floating { Placement }
 import ../rules/ledger { AnimalId }
 import ../sea/world { World }
 import ./camera { Camera }
@@ -13,10 +15,14 @@ const reach: F32 = 12.0
 const delay_seconds: F32 = 0.35
 const lifetime_seconds: F32 = 45.0
 
+// In pixels, the space that the card leaves around its animal, and the height that it needs.
+const clearance: F32 = 18.0
+const headroom: F32 = 120.0
+
 data Gaze { pixel: Vec2, is_pressed: Bool = false, seconds: F32 = 0.0, subject: AnimalId? = none }
 
-// `is_left` and `is_above` keep the card inside the window.
-data Card { id: AnimalId, specimen: Specimen, pixel: Vec2, is_left: Bool, is_above: Bool }
+// The animal's head is at `pixel`. The card goes beside `anchor`, as `placement` says.
+data Card { id: AnimalId, specimen: Specimen, pixel: Vec2, anchor: Vec2, placement: Placement }
 
 var gaze: Gaze? = none
 var card: Card? = none
@@ -61,19 +67,44 @@ fn Gaze.linger(edit self, world: World, lens: Camera, seconds: F32) {
   if is_mourned or @seconds > lifetime_seconds { @subject = none }
 }
 
+// The card goes above or below the whole animal, toward the middle of the window if there's room.
+// It stays at the window's edge if the animal swims out.
 fn card_for(id: AnimalId, world: World, lens: Camera) -> Card {
   found = Specimen.of(world, id)
-  middle = lens.shown().top_left + lens.shown().size / 2
-  Card {
-    id,
-    specimen: found,
-    pixel: lens.pixel_over(found.at),
-    is_left: found.at.x > middle.x,
-    is_above: found.at.y > middle.y,
+  (pixel, middle) = (lens.pixel_over(found.at), lens.middle())
+  head = lens.keep_in_window(pixel)
+  var top = head.y - clearance, bottom = head.y + clearance
+  if found.animal.kind == :hagfish {
+    for joint in world.population.spines[id].joints {
+      y = lens.keep_in_window(lens.pixel_over(joint)).y
+      (top, bottom) = (min(top, y - clearance), max(bottom, y + clearance))
+    }
   }
+
+  // If a hagfish leaves no room on either side, the card lies on its tail and not on its head.
+  (is_above, lowest) = (head.y > middle.y, middle.y * 2 - headroom)
+  if top < headroom and bottom > lowest {
+    if is_above { top = headroom } else { bottom = lowest }
+  }
+
+  placement = Placement {
+    side: if is_above { :top } else { :bottom },
+    align: if head.x > middle.x { :end } else { :start },
+    gap: ((bottom - top) / 2).to_int_clamped(0, 10_000),
+  }
+
+  Card { id, specimen: found, pixel, anchor: vec2(head.x, (top + bottom) / 2), placement }
 }
 
 pub view Magnifier() {
+  // The last popover to open is on top, so the card opens afresh after a notice or a tooltip.
+  var popovers_opened = 0
+
+  fn count_popover(event: ToggleEvent) {
+    toggled = event.target?.as<Element>() else return
+    if toggled.matches(":popover-open:not(.magnifier *)") { @popovers_opened += 1 }
+  }
+
   shown = @card else return
   found = shown.specimen
 
@@ -81,10 +112,16 @@ pub view Magnifier() {
     class="magnifier of-{found.animal.kind.name}"
     style.left="{shown.pixel.x}px"
     style.top="{shown.pixel.y}px"
+    on.mount={document.on_toggle(event => count_popover(event), capture: true)}
   >
-    <div class="note" class.left={shown.is_left} class.above={shown.is_above}>
-      <Vitals found={found}/>
-    </div>
+    <floating.Panel
+      key={@popovers_opened}
+      id="note"
+      anchor={:point(F64(shown.anchor.x), F64(shown.anchor.y))}
+      placement={shown.placement}
+    >
+      <div class="note"><Vitals found={found}/></div>
+    </floating.Panel>
   </div>
 }
 
