@@ -2,7 +2,10 @@ import shading { Vec2, vec2 }
 import test_tabs { BoundingBox, BrowserTab, becomes_true, css, wait }
 import ../sea/plain
 import ../sea/world { World }
-import ./looking { is_hagfish, middle_of, open_sea, pixel_color, point, skip, story, twin_of }
+import ./looking {
+  is_followed_in_sight, is_hagfish, middle_of, open_paused, open_sea, pixel_color, point, skip,
+  story, twin_of,
+}
 
 with test_tabs
 
@@ -387,4 +390,24 @@ test "in a window of any shape, the card is in view, and clear of the controls a
 
     tab.click("Where the energy is")
   }
+}
+
+test "on a phone, one that's followed by the plain's edge is in sight, and Escape moves nothing" {
+  set_time_limit(10m)
+  (y, title) = each((80.0, "Amphipod, resting"), (745.0, "Worm larva, resting"))
+  tab = open_paused(390, 844, has_touch: true)
+  tab.finger_down(css("canvas"), 20.0, y)
+  wait(1300ms)
+  tab.finger_up()
+  wait(3s)
+  expect tab.texts(css(".followed strong")) == [title] and is_followed_in_sight(tab)
+
+  // The same animal is still under that pixel.
+  ring = middle_of(tab.bounding_box(css(".ring")))
+  tab.press("escape")
+  wait(2s)
+  tab.finger_down(css("canvas"), F64(ring.x), F64(ring.y))
+  wait(500ms)
+  expect not is_following(tab) and tab.texts(css(".note strong")) == [title]
+  expect (middle_of(tab.bounding_box(css(".magnifier"))) - ring).length() < 0.5
 }

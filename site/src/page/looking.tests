@@ -150,3 +150,10 @@ pub fn draw_window(edit rng: Rng) -> (Int, Int) {
   (wider, taller) = ([1, 120, 600, 1700][rng.below(4)], [1, 120, 400, 800][rng.below(4)])
   (320 + rng.below(wider), 300 + rng.below(taller))
 }
+
+// Whether the middle of the followed animal's ring is in the window, with nothing over it.
+pub fn is_followed_in_sight(tab: BrowserTab) -> Bool {
+  spot = square_around(middle_of(tab.bounding_box(css(".ring"))), 4)
+  panels = tab.bounding_boxes(css(".glass, .heading > p, .note"))
+  is_in_window(tab, spot) and not panels.any(box => box.overlaps(spot))
+}
