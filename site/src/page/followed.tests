@@ -1,10 +1,11 @@
+import random
 import shading { Vec2, vec2 }
 import test_tabs { BoundingBox, BrowserTab, becomes_true, css, wait }
 import ../sea/plain
 import ../sea/world { World }
 import ./looking {
-  is_followed_in_sight, is_hagfish, middle_of, open_paused, open_sea, pixel_color, point, skip,
-  story, twin_of,
+  draw_window, is_followed_in_sight, is_hagfish, is_on_water, middle_of, open_paused, open_sea,
+  pixel_color, point, skip, story, twin_of,
 }
 
 with test_tabs
@@ -410,4 +411,37 @@ test "on a phone, one that's followed by the plain's edge is in sight, and Escap
   wait(500ms)
   expect not is_following(tab) and tab.texts(css(".note strong")) == [title]
   expect (middle_of(tab.bounding_box(css(".magnifier"))) - ring).length() < 0.5
+}
+
+// The books start open in this first window, and the viewer never touches them.
+test "wherever it is, in any window and at any zoom, nothing hides the followed animal" {
+  set_time_limit(10m)
+  (seed, place) = each((0, vec2(0, 0)), (1, vec2(160, 100)), (2, vec2(108, 58)))
+  tab = open_paused(800, 500, has_touch: seed != 0)
+  twin = twin_of(tab)
+  id = specimen.nearest(twin, place, 20) else panic("there's nobody")
+  point(tab, twin.population.bodies[id].at)
+  wait(500ms)
+  tab.press("g")
+  wait(3s)
+  var rng = random.new(seed), cards = 0
+  for _ in 0..20 {
+    (width, height) = draw_window(edit rng)
+    tab.resize(width, height)
+    tab.press(["i", "o"][rng.below(2)])
+    wait(500ms)
+    expect is_followed_in_sight(tab)
+
+    // Nor does the card of a neighbor.
+    aside = vec2(F32(rng.below(300) - 150), F32(rng.below(200) - 100))
+    pixel = middle_of(tab.bounding_box(css(".ring"))) + aside
+    if not is_on_water(tab, pixel) { continue }
+    tab.point_at(css("canvas"), F64(pixel.x), F64(pixel.y))
+    wait(500ms)
+    expect is_followed_in_sight(tab)
+    cards += tab.count(css(".note"))
+  }
+
+  // The corners are nearly empty, but the skeleton is crowded.
+  expect seed != 2 or cards > 3
 }

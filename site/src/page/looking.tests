@@ -145,6 +145,11 @@ pub fn square_around(pixel: Vec2, reach: F32) -> BoundingBox {
   BoundingBox { x: F64(pixel.x - reach), y: F64(pixel.y - reach), width: side, height: side }
 }
 
+pub fn is_on_water(tab: BrowserTab, pixel: Vec2) -> Bool {
+  spot = square_around(pixel, 2)
+  is_in_window(tab, spot) and not tab.bounding_boxes(css(".glass")).any(box => box.overlaps(spot))
+}
+
 // The size of a window from 320 by 300 up. Small ones are the likeliest, as they have least room.
 pub fn draw_window(edit rng: Rng) -> (Int, Int) {
   (wider, taller) = ([1, 120, 600, 1700][rng.below(4)], [1, 120, 400, 800][rng.below(4)])

@@ -1,8 +1,8 @@
 import random
 import test_tabs { BrowserTab, css, wait }
 import ./looking {
-  draw_window, is_in_window, middle_of, open_paused, open_sea, open_undrawn, point, square_around,
-  twin_of,
+  draw_window, is_in_window, is_on_water, middle_of, open_paused, open_sea, open_undrawn, point,
+  square_around, twin_of,
 }
 import ./quarry
 
@@ -79,11 +79,6 @@ test "in a window 320 wide, the card of a hagfish in the middle can be read" {
   expect tab.texts(css(".note strong")) == ["Hagfish, resting"]
   expect tab.has_text(css(".note"), "Sets out above") and tab.texts(css(".note span"))[2] == "497"
   expect_readable_card(tab)
-}
-
-fn is_on_water(tab: BrowserTab, pixel: Vec2) -> Bool {
-  spot = square_around(pixel, 2)
-  is_in_window(tab, spot) and not tab.bounding_boxes(css(".glass")).any(box => box.overlaps(spot))
 }
 
 test "in any window, any animal's card can be read, and neither hides it nor takes a click" {
