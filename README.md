@@ -146,15 +146,19 @@ These hold in every window from 320 by 300 pixels up.
   Follow and G take the animal whose card is showing, or else the searcher on a trip that's nearest
   the view's middle, or else the nearest living animal. A mouse puts the card away on its way to the
   button, so use G for an animal that the mouse is resting on.
-- The view glides close, and keeps the animal in the middle as far as the plain's edges allow. A
-  mark shows where its trip began, and a line its path on that trip while followed. Both stay while
-  it rests, until it next sets out.
+- The view glides close, and keeps the animal in the middle, even if that shows what's past the
+  plain's edge. A mark shows where its trip began, and a line its path on that trip while followed.
+  Both stay while it rests, until it next sets out.
+- Once the glide is over, nothing covers it but books, Gambles or a field guide that the viewer has
+  opened. If the books started open and the window has since become small, following closes them.
 - Its card stays in the window, clear of the controls. If it starves, the view and that card stay
   until following ends, and never pass to another animal.
 - Escape, Follow or G again, moving the view by hand, or clicking a whale ends following. The first
   three leave the view where it is. Zooming, turning the current, lowering a whale, pausing and fast
   forward don't end it, or take the view off the animal. Two fingers zoom until they clearly slide
   together.
+- A view that was left past the plain's edge can't be dragged farther out. It comes back in when
+  it's dragged back or pulled back, or goes to a whale.
 - A click on a whale looks at it, and backs away only if it's the one being looked at. It stops
   being that when it has gone or is taken back, when the view is pulled back or moved right off it,
   or when an animal is followed.

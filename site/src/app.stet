@@ -47,7 +47,11 @@ view Page() {
       <Heading story={figures.story}>
         if session.subject is :animal(quarry) { <FollowedCard seen={quarry.seen}/> }
       </Heading>
-      <Books figures={figures} has_room={session.lens.is_roomy()}/>
+      <Books
+        figures={figures}
+        has_room={session.lens.is_roomy()}
+        is_following={session.subject.is_following()}
+      />
       <Dock/>
     }
     <toasts.ToastList/>

@@ -13,8 +13,11 @@ pub type Camera { window: Vec2 = plain.size, now: Framing = Framing {}, goal: Fr
 pub fn Camera.new() -> Camera { Camera {} }
 
 pub fn Camera.resize(edit self, window: Vec2) {
-  @window = window.max(vec2(1, 1))
-  (@now, @goal) = (@limited(@now), @limited(@goal))
+  size = window.max(vec2(1, 1))
+  if size == @window { return }
+  (now_past, goal_past) = (@overhang(@now), @overhang(@goal))
+  @window = size
+  (@now, @goal) = (@limited(@now, now_past), @limited(@goal, goal_past))
 }
 
 fn Camera.pixels_per_meter(self, zoom: F32) -> F32 {
@@ -38,16 +41,20 @@ pub fn Camera.middle(self) -> Vec2 { @window / 2 }
 
 pub fn Camera.keep_in_window(self, pixel: Vec2) -> Vec2 { pixel.max(Vec2.zero()).min(@window) }
 
-// What was under the pixel `from` goes to `to`, and everything grows by `scale` about it.
+// What was under the pixel `from` goes to `to`, and everything grows by `scale` about it. A view
+// that's past the plain's edge goes no farther past it, and is drawn in as it pulls back.
 pub fn Camera.drag(edit self, from: Vec2, to: Vec2, scale: F32) {
   held = @place_under(from)
-  zoom = @limited(Framing { zoom: @now.zoom * scale }).zoom
-  @now = @limited(Framing { center: held - (to - @window / 2) / @pixels_per_meter(zoom), zoom })
+  zoom = @limited_zoom(@now.zoom * scale)
+  center = held - (to - @window / 2) / @pixels_per_meter(zoom)
+  @now = @limited(Framing { center, zoom }, @overhang(@now) * min(scale, 1))
   @goal = @now
 }
 
-pub fn Camera.zoom_by(edit self, scale: F32) {
-  @goal = @limited(Framing { ..@goal, zoom: @goal.zoom * scale })
+// Pulling back brings the view within the plain's edges, unless it's following something.
+pub fn Camera.zoom_by(edit self, scale: F32, is_following: Bool = false) {
+  @goal.zoom = @limited_zoom(@goal.zoom * scale)
+  if scale < 1 and not is_following { @goal = @limited(@goal) }
 }
 
 // Glides until something that's `span` meters across fits the window, whichever way it lies.
@@ -76,14 +83,14 @@ pub fn Camera.keep_in_view(self, place: Vec2) -> Vec2 {
 
 // Glides in on something small, and stays as close as it was if that's closer.
 pub fn Camera.close_in(edit self, center: Vec2, span: F32) {
-  @goal = @limited(Framing { center, zoom: max(@goal.zoom, @zoom_to_fit(span)) })
+  @goal = Framing { center, zoom: @limited_zoom(max(@goal.zoom, @zoom_to_fit(span))) }
 }
 
-// Moves along with something, so that a glide toward it doesn't lag behind.
+// Moves along with something, so that a glide toward it doesn't lag behind. It passes the plain's
+// edge to keep that in the middle, which is the one place that the panels always leave clear.
 pub fn Camera.keep_on(edit self, place: Vec2) {
-  goal = @limited(Framing { ..@goal, center: place })
-  @now = @limited(Framing { ..@now, center: @now.center + (goal.center - @goal.center) })
-  @goal = goal
+  @now.center += place - @goal.center
+  @goal.center = place
 }
 
 pub fn Camera.pull_back(edit self) { @goal = @limited(Framing { ..@goal, zoom: 1 }) }
@@ -106,10 +113,20 @@ pub fn Camera.glide(edit self, seconds: F32) {
   @now = Framing { center: @now.center.mix(@goal.center, share), zoom }
 }
 
-// The camera can pull back until the whole plain is in view, and can't be moved off it.
-fn Camera.limited(self, wanted: Framing) -> Framing {
+// The camera can pull back until the whole plain would be in view.
+fn Camera.limited_zoom(self, zoom: F32) -> F32 {
   widest = min(@window.x / plain.size.x, @window.y / plain.size.y) / @pixels_per_meter(1)
-  zoom = clamp(wanted.zoom, widest, closest_zoom)
-  slack = (plain.size - @window / @pixels_per_meter(zoom)).max(Vec2.zero()) / 2
+  clamp(zoom, widest, closest_zoom)
+}
+
+// It can't be moved off the plain, by more than `overhang` meters each way.
+fn Camera.limited(self, wanted: Framing, overhang: Vec2 = Vec2.zero()) -> Framing {
+  zoom = @limited_zoom(wanted.zoom)
+  slack = (plain.size - @window / @pixels_per_meter(zoom)).max(Vec2.zero()) / 2 + overhang
   Framing { center: wanted.center.max(plain.center - slack).min(plain.center + slack), zoom }
+}
+
+// How far following has taken a view past the plain's edges.
+fn Camera.overhang(self, framing: Framing) -> Vec2 {
+  (framing.center - @limited(framing).center).abs()
 }

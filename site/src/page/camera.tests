@@ -27,3 +27,42 @@ test "no gestures can lose the plain" (width: u16, height: u16, gestures: List<(
     expect is_near(plain.keep_inside(middle, 0), middle)
   }
 }
+
+// The place is given in 255ths of the plain.
+fn after_following(width: u8, height: u8, east: u8, south: u8) -> Camera {
+  var camera = in_window(320 + F32(width) * 8, 300 + F32(height) * 4)
+  camera.close_in(plain.size * vec2(F32(east), F32(south)) / 255, 30)
+  camera.glide(9)
+  camera
+}
+
+test "a view that following left past the plain's edge stays there, and a nudge only nudges it" (
+  width: u8,
+  height: u8,
+  east: u8,
+  south: u8,
+) {
+  var camera = after_following(width, height, east, south)
+  place = camera.place_under(camera.middle())
+  camera.resize(camera.window)
+  camera.zoom_by(each(F32(1), 1.6))
+  camera.glide(9)
+  expect is_near(camera.place_under(camera.middle()), place)
+
+  camera.resize(camera.window + vec2(0, 1))
+  camera.drag(camera.middle(), camera.middle() + vec2(3, -4), 1)
+  expect (camera.pixel_over(place) - camera.middle()).length() < 7
+}
+
+test "a view past the plain's edge can't be dragged farther, and pulling back brings it in" {
+  var camera = after_following(60, 50, 0, 0)
+  camera.drag(Vec2.zero(), vec2(500, 500), 1)
+  expect is_near(camera.place_under(camera.middle()), Vec2.zero())
+  is_by_wheel = each(false, true)
+  for _ in 0..50 {
+    if is_by_wheel { camera.drag(Vec2.zero(), Vec2.zero(), 0.8) } else { camera.zoom_by(0.8) }
+  }
+
+  camera.glide(9)
+  expect is_near(camera.shown().top_left, Vec2.zero()) and is_near(camera.shown().size, plain.size)
+}

@@ -66,7 +66,7 @@ fn frame(seconds: F32, edit world: World, edit focus: Focus, edit lens: Camera) 
   lens.glide(0.1)
 }
 
-test "the view keeps a swimmer in the middle, as far as the plain's edges allow" {
+test "the view keeps a swimmer in the middle, even by the plain's edge" {
   set_time_limit(5m)
   var world = World.opening()
   var lens = window(800, 500)
@@ -82,10 +82,14 @@ test "the view keeps a swimmer in the middle, as far as the plain's edges allow"
     :animal(followed) = focus else panic("it was let go")
 
     // The view is 48 meters by 30.
-    wanted = followed.seen.at.max(vec2(24, 15)).min(plain.size - vec2(24, 15))
-    expect (lens.place_under(lens.middle()) - wanted).length() < 0.1
+    at = followed.seen.at
+    expect (lens.place_under(lens.middle()) - at).length() < 0.1
     expect (lens.shown().size - vec2(48, 30)).length() < 0.1
-    if wanted != followed.seen.at { at_edges += 1 } else { in_the_open += 1 }
+    if at.max(vec2(24, 15)).min(plain.size - vec2(24, 15)) != at {
+      at_edges += 1
+    } else {
+      in_the_open += 1
+    }
   }
 
   expect at_edges > 0 and in_the_open > 0

@@ -3,7 +3,7 @@ import extra/data_table
 import ../rules/kinds { Kind }
 import ./report { Gamblers, Report, plural }
 
-pub view Gambles(figures: Report) {
+pub view Gambles(figures: Report, ...details) {
   live columns = [
     data_table.column("kind", "How often they paid", sortable: false),
     data_table.column("set_out", "Set out", sortable: false),
@@ -15,7 +15,7 @@ pub view Gambles(figures: Report) {
 
   live groups = data_table.table(figures.gamblers, group => name_of(group), @columns)
 
-  <details class="gambles">
+  <details class="gambles" ...>
     <summary>"Gambles"</summary>
     <data_table.Table table={@groups} label="Trips" cards={false}>
       view cell(group, field) {

@@ -5,6 +5,7 @@ import widgets/floating { Placement }
 import ../rules/ledger { AnimalId }
 import ../sea/world { World }
 import ./camera { Camera }
+import ./focus { Focus }
 import ./specimen { Specimen, Weighing }
 
 // In pixels.
@@ -15,9 +16,9 @@ const reach: F32 = 12.0
 const delay_seconds: F32 = 0.35
 const lifetime_seconds: F32 = 45.0
 
-// In pixels, the space that the card leaves around its animal, and the height that it needs.
+// In pixels, the space that the card leaves around an animal, and the room that it needs itself.
 const clearance: F32 = 18.0
-const headroom: F32 = 120.0
+const room = vec2(180, 120)
 
 data Gaze { pixel: Vec2, is_pressed: Bool = false, seconds: F32 = 0.0, subject: AnimalId? = none }
 
@@ -41,13 +42,13 @@ pub fn put_away() { @gaze = none }
 // The animal whose card is showing.
 pub fn carded() -> AnimalId? { @card?.id }
 
-// The `followed` animal has a card of its own.
-pub fn update(world: World, lens: Camera, seconds: F32, followed: AnimalId?) {
+// A followed animal has a card of its own.
+pub fn update(world: World, lens: Camera, seconds: F32, watched: Focus) {
   @card = none
   if edit @gaze is some(held) {
     held.linger(world, lens, seconds)
-    if held.seconds >= delay_seconds and held.subject != followed {
-      @card = held.subject.map(id => card_for(id, world, lens))
+    if held.seconds >= delay_seconds and held.subject != watched.living_quarry() {
+      @card = held.subject.map(id => card_for(id, world, lens, watched))
     }
   }
 }
@@ -69,31 +70,46 @@ fn Gaze.linger(edit self, world: World, lens: Camera, seconds: F32) {
 
 // The card goes above or below the whole animal, toward the middle of the window if there's room.
 // It stays at the window's edge if the animal swims out.
-fn card_for(id: AnimalId, world: World, lens: Camera) -> Card {
+fn card_for(id: AnimalId, world: World, lens: Camera, watched: Focus) -> Card {
   found = Specimen.of(world, id)
   (pixel, middle) = (lens.pixel_over(found.at), lens.middle())
   head = lens.keep_in_window(pixel)
-  var top = head.y - clearance, bottom = head.y + clearance
+  var taken = Band.around(head.y)
   if found.animal.kind == :hagfish {
     for joint in world.population.spines[id].joints {
-      y = lens.keep_in_window(lens.pixel_over(joint)).y
-      (top, bottom) = (min(top, y - clearance), max(bottom, y + clearance))
+      taken.add(lens.keep_in_window(lens.pixel_over(joint)).y)
     }
   }
 
+  // A followed animal is in the middle, so a card that could reach it goes the other way, or past.
+  is_near_followed = watched.is_following()
+    and (head.x - middle.x).abs() < room.x
+    and taken.top - room.y < middle.y < taken.bottom + room.y
+  if is_near_followed { taken.add(middle.y) }
+
   // If a hagfish leaves no room on either side, the card lies on its tail and not on its head.
-  (is_above, lowest) = (head.y > middle.y, middle.y * 2 - headroom)
-  if top < headroom and bottom > lowest {
-    if is_above { top = headroom } else { bottom = lowest }
+  (is_low, lowest) = (head.y > middle.y, middle.y * 2 - room.y)
+  if taken.top < room.y and taken.bottom > lowest {
+    if is_low { taken.top = room.y } else { taken.bottom = lowest }
   }
 
   placement = Placement {
-    side: if is_above { :top } else { :bottom },
+    side: if is_low != is_near_followed { :top } else { :bottom },
     align: if head.x > middle.x { :end } else { :start },
-    gap: ((bottom - top) / 2).to_int_clamped(0, 10_000),
+    gap: ((taken.bottom - taken.top) / 2).to_int_clamped(0, 10_000),
   }
 
-  Card { id, specimen: found, pixel, anchor: vec2(head.x, (top + bottom) / 2), placement }
+  anchor = vec2(head.x, (taken.top + taken.bottom) / 2)
+  Card { id, specimen: found, pixel, anchor, placement }
+}
+
+// The rows of pixels that a card keeps off.
+data Band { top: F32, bottom: F32 }
+
+fn Band.around(y: F32) -> Band { Band { top: y - clearance, bottom: y + clearance } }
+
+fn Band.add(edit self, y: F32) {
+  (@top, @bottom) = (min(@top, y - clearance), max(@bottom, y + clearance))
 }
 
 pub view Magnifier() {

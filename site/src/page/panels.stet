@@ -13,11 +13,21 @@ pub view Heading(story: Str, children: view()) {
   </header>
 }
 
-pub view Books(figures: Report, has_room: Bool) {
+pub view Books(figures: Report, has_room: Bool, is_following: Bool) {
   var starts_open = has_room
+  var is_viewers_choice = false
+
+  // In a window that has shrunk, books that opened by themselves could hide a followed animal.
+  task make_way {
+    run while is_following and not has_room and not @is_viewers_choice
+
+    @starts_open = false
+  }
 
   <details class="books glass" open={@starts_open}>
-    <summary>"Where the energy is"<EnergyBar figures={figures}/></summary>
+    <summary on.click={@is_viewers_choice = true}>
+      "Where the energy is"<EnergyBar figures={figures}/>
+    </summary>
     <dl>
       for balance in figures.balances {
         <div class="swatched of-{balance.account.name}">
@@ -31,7 +41,7 @@ pub view Books(figures: Report, has_room: Bool) {
     <ul>
       for census in figures.census { <Diners census={census}/> }
     </ul>
-    <Gambles figures={figures}/>
+    <Gambles figures={figures} on.toggle={@is_viewers_choice = true}/>
   </details>
 }
 

@@ -1,7 +1,7 @@
 import shading { vec2 }
 import test_tabs { BrowserTab, css, wait }
 import ../sea/world { World }
-import ./looking { is_skin, number, open_sea, pixel_color }
+import ./looking { is_skin, number, open_paused, open_sea, pixel_color }
 
 with test_tabs
 
@@ -104,4 +104,20 @@ test "in a window of any shape, the books and the controls are in view and clear
 
     tab.click("Where the energy is")
   }
+}
+
+test "in a window that has shrunk, following closes the books unless the viewer opened them" {
+  set_time_limit(10m)
+  (target, clicks) = each(("Gambles", 0), ("Gambles", 1), ("Where the energy is", 2))
+  tab = open_paused(800, 500)
+  for _ in 0..clicks { tab.click(target) }
+  tab.resize(390, 844)
+  wait(200ms)
+  expect tab.is_visible("In hide")
+  tab.press("g")
+  wait(200ms)
+  expect tab.is_visible("In hide") == (clicks > 0)
+  tab.click("Where the energy is")
+  wait(200ms)
+  expect tab.is_visible("In hide") == (clicks == 0)
 }

@@ -59,7 +59,7 @@ pub fn toggle_pace(wanted: Pace) {
 
 pub fn set_nature(is_on: Bool) { @has_nature = is_on }
 
-pub fn zoom_by(scale: F32) { @lens.zoom_by(scale) }
+pub fn zoom_by(scale: F32) { @lens.zoom_by(scale, is_following: @subject.is_following()) }
 
 pub fn drag_view(from: Vec2, to: Vec2, scale: F32) {
   @subject.stop_following()
@@ -177,7 +177,7 @@ fn show(world: World, canvas: HTMLCanvasElement, seconds: F32) {
 
   @subject.keep_up(world, edit @lens)
   @lens.glide(seconds)
-  magnifier.update(world, @lens, seconds, @subject.living_quarry())
+  magnifier.update(world, @lens, seconds, @subject)
   @heading = world.current.heading
   @can_take_back = world.can_take_back()
   shown = @lens.shown()
