@@ -1,6 +1,6 @@
 // Taking a whale back, as the viewer does it.
 import test_tabs { BrowserTab, becomes_true, css, wait }
-import ./looking { click, open_sea, story }
+import ./looking { click, open_sea, open_undrawn, story }
 
 with test_tabs
 
@@ -122,4 +122,23 @@ test "U doesn't take back a whale that came down by itself" {
   tab.press("u")
   wait(500ms)
   expect from_whales(tab) == "310,080,000" and story(tab) == "A blue whale is coming down."
+}
+
+test "on a phone, Take back can be tapped at once after a refusal" {
+  set_time_limit(10m)
+  tab = open_undrawn(390, 844, has_touch: true)
+  wait(1s)
+  tab.tap("Minke")
+  for _ in 0..7 {
+    tab.tap("Lower a whale")
+    wait(200ms)
+  }
+
+  notice = tab.bounding_box(css(".toast"))
+  expect not tab.bounding_boxes(css(".dock button")).any(box => box.overlaps(notice))
+  tab.tap("Take back")
+  wait(100ms)
+  expect story(tab) == "The minke whale is going back up."
+  tab.tap("Where the energy is")
+  expect from_whales(tab) == "367,200,000"
 }
