@@ -159,6 +159,6 @@ pub fn draw_window(edit rng: Rng) -> (Int, Int) {
 // Whether the middle of the followed animal's ring is in the window, with nothing over it.
 pub fn is_followed_in_sight(tab: BrowserTab) -> Bool {
   spot = square_around(middle_of(tab.bounding_box(css(".ring"))), 4)
-  panels = tab.bounding_boxes(css(".glass, .heading > p, .note"))
+  panels = tab.bounding_boxes(css(".glass, .heading > p, .note, .toast"))
   is_in_window(tab, spot) and not panels.any(box => box.overlaps(spot))
 }
