@@ -138,6 +138,9 @@ These hold in every window from 320 by 300 pixels up.
   over a panel, but takes no click. It keeps above or below its animal, and lies on a hagfish's tail
   only where the window is too short for both. It waits at the edge if the animal swims out of the
   window, and goes when the field guide opens.
+- A notice is wholly in the window, and never lies on a control, a followed animal or its card. From
+  760 by 800 up, as many as three show above the controls. In a smaller window just the newest does,
+  in the title's place.
 
 ## Following and looking
 

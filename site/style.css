@@ -24,7 +24,6 @@ main { position: fixed; inset: 0; display: flex; flex-direction: column; gap: 8p
 .dock .caption { display: none; }
 .compass { display: grid; place-items: center; width: 32px; height: 32px; border: 1px solid #4fd8bd80; border-radius: 50%; color: #6fe8cf; }
 .compass > span { display: grid; font-size: 20px; }
-.toasts { --toasts-inset: auto 1rem 7rem auto; }
 
 .heading { position: fixed; top: 16px; left: 20px; max-width: min(31rem, 100vw - 40px); pointer-events: none; text-shadow: 0 1px 8px #020a14, 0 0 2px #020a14; }
 .heading::before { content: ""; position: absolute; inset: -60px -120px -70px -120px; z-index: -1; background: radial-gradient(closest-side, rgb(3 10 18 / 65%) 35%, transparent); }
@@ -127,12 +126,39 @@ main { position: fixed; inset: 0; display: flex; flex-direction: column; gap: 8p
 
 @media (height < 520px) {
   main:has(.followed) { gap: 4px; padding-block: 4px; }
-  .heading:has(.followed) { top: 0; }
   .heading:has(.followed) h1 { display: none; }
   .heading:has(.followed) > p { font-size: 0.9rem; }
   .followed { margin-top: 3px; padding-block: 3px; font-size: 11px; line-height: 1.15; }
   .followed p { margin: 0; }
   main:has(.followed) .books:not([open]) { padding-block: 2px; }
+}
+
+@media (width >= 760px) and (height < 520px) {
+  .heading:has(.followed) { top: 4px; }
+}
+
+/* A large window has room for notices between the books and the controls, but not by the guide. */
+.toasts { --toasts-inset: auto 1rem 9rem auto; }
+.guide .toasts { --toasts-inset: 1rem 1rem auto auto; }
+
+/* In any other, the newest one takes the title's place. */
+@media (width < 760px) or (height < 800px) {
+  .toasts, .guide .toasts { --toasts-inset: 4px auto auto 8px; width: min(356px, 100vw - 16px); padding: 0; }
+  .toast { min-height: 0; margin: 0; padding: 2px 4px 2px 10px; font-size: 12px; line-height: 1.25; }
+  .toast:not(:first-child) { display: none; }
+  .toast .toast-dismiss { height: 24px; min-height: 0; margin: 0; }
+  main:has(.toast) h1 { visibility: hidden; }
+}
+
+/* Open books stop short of it. */
+@media (width < 760px) {
+  main:has(.toast):not(:has(.followed)) { padding-top: 44px; }
+}
+
+/* Where the followed animal's card has already taken the title's place, it takes the story's. */
+@media (height < 520px) {
+  main:has(.followed) .toasts { --toasts-inset: 0 auto auto 8px; }
+  main:has(.followed) .toast { padding-block: 0; font-size: 11px; line-height: 1.15; }
 }
 
 /* Only the guide's pages scroll, so its footer stays in view. */
