@@ -2,7 +2,7 @@ import shading { Vec2, vec2 }
 import test_tabs { BrowserTab, css, wait }
 import ../rules/animal { Animal }
 import ../sea/plain
-import ./looking { click, is_skin, open_sea, pixel_color, skip, story }
+import ./looking { click, is_bone, is_skin, open_sea, open_undrawn, pixel_color, skip, story }
 
 fn window(width: F32, height: F32) -> Camera {
   var lens = Camera()
@@ -191,4 +191,36 @@ test "the view and the story go to the whale that's clicked, even from close by"
   expect back.count(place => is_skin(looking.color(tab, place))) >= 3
   expect not is_skin(pixel_color(tab, lens.middle()))
   expect tab.texts(css(".books .total dd")) == ["163,200,000"]
+}
+
+fn tap(tab: BrowserTab, pixel: Vec2) {
+  tab.finger_down(css("canvas"), F64(pixel.x), F64(pixel.y))
+  tab.finger_up()
+}
+
+test "on a phone, a natural fall leaves the view and the story with the whale" with test_tabs {
+  set_time_limit(10m)
+  tab = open_undrawn(390, 844, has_touch: true)
+  wait(6s)
+  tap(tab, vec2(195, 371))
+  wait(3s)
+  tab.set_frame_rate(4)
+  tab.press("f")
+  for _ in 0..30 {
+    wait(1s)
+    expect story(tab).contains("humpback")
+  }
+
+  // Its bones are still where the tap put them, though a blue whale has come.
+  tab.press("p")
+  tab.set_frame_rate(10)
+  skip(tab, 500ms)
+  fall = World.opening().falls[1]
+  var lens = window(390, 844), focus = Focus.nothing
+  focus.click(fall, edit lens)
+  lens.glide(9)
+  skull = List.filled_by(20, k => fall.whale.to_plain(vec2(0.17 + F32(k) * 0.004, 0)))
+  expect skull.count(place => is_bone(pixel_color(tab, lens.pixel_over(place)))) > 5
+  tab.tap("Where the energy is")
+  expect tab.texts(css(".books .total dd")) == ["310,080,000"]
 }
