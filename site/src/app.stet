@@ -2,7 +2,9 @@
 import widgets/shortcuts
 import widgets/toasts
 import widgets/tooltips
+import ./page/camera { Camera }
 import ./page/dock { Dock }
+import ./page/focus { Focus }
 import ./page/followed { FollowedCard }
 import ./page/panels { Books, Heading }
 import ./page/sea_view { SeaView }
@@ -26,6 +28,12 @@ claim never uses Ledger.lower except [World.lower]
 claim never uses Ledger.take_back except [World.take_back]
 claim never uses Fall.take_back except [World.take_back]
 claim never uses World.take_back except [session.obey]
+
+// The view is only sent to a whale or an animal by way of what the viewer is watching.
+claim never uses Camera.notice except [Focus.notice]
+claim never uses Camera.look_at except [Focus.click]
+claim never uses Camera.close_in except [Focus.follow]
+claim never uses Camera.keep_on except [Focus.keep_up]
 
 // Only the first screen is staged.
 claim never uses Population.gather except [World.opening]

@@ -57,8 +57,18 @@ pub fn Focus.widen(edit self, edit lens: Camera) {
   }
 }
 
+// Goes to a whale that has just been lowered, if it's out of view.
+pub fn Focus.notice(self, fall: Fall, edit lens: Camera) {
+  // A natural fall never takes the view from what the viewer chose to watch.
+  claim self is :nothing or fall.is_viewers or identical(lens, old lens)
+
+  if not @is_following() { lens.notice(fall.whale.at) }
+}
+
 // This runs at every frame, so it sees an animal or a whale go before another can take its id.
 pub fn Focus.keep_up(edit self, world: World, edit lens: Camera) {
+  claim old @is_following() or identical(lens, old lens)
+
   if edit self is :animal(followed) {
     followed.keep_up(world)
     lens.keep_on(followed.seen.at)

@@ -1,3 +1,4 @@
+import random
 import shading { Vec2, vec2 }
 import test_tabs { BrowserTab, css, wait }
 import ../rules/animal { Animal }
@@ -57,6 +58,33 @@ test "a whale that's taken back isn't looked at any more, and the view stays whe
   expect world.take_back()
   focus.keep_up(world, edit lens)
   expect focus == (if looked_at == 0 { :whale(0) } else { :nothing }) and lens == before
+}
+
+test "in any window, a natural fall draws the view only if nothing is being watched" {
+  set_time_limit(5m)
+  var world = World.opening(), rng = random.new(1), moves = 0
+  for place in [vec2(20, 80), vec2(140, 15)] { expect world.lower(:blue, place) }
+  for _ in 0..500 {
+    (width, height) = looking.draw_window(edit rng)
+    var lens = window(F32(width), F32(height)), focus = Focus.nothing
+    match rng.below(3) {
+      0 => focus.click(world.falls[rng.below(3)], edit lens)
+      1 => focus.toggle(none, world, edit lens)
+      else => {}
+    }
+
+    // The viewer may have pulled back a little, or so far that a whale is let go.
+    lens.zoom_by(0.3 + F32(rng.float()), is_following: focus.is_following())
+    lens.glide(9)
+    focus.keep_up(world, edit lens)
+    (watched, before) = (copy focus, copy lens)
+    focus.notice(world.falls[3], edit lens)
+    focus.keep_up(world, edit lens)
+    expect focus == watched and (focus == :nothing or lens == before)
+    if lens != before { moves += 1 }
+  }
+
+  expect moves > 50
 }
 
 // A frame of the page, in which this many of the world's seconds pass.

@@ -171,7 +171,7 @@ fn show(world: World, canvas: HTMLCanvasElement, seconds: F32) {
   graphics.resize_to_display(canvas, most_pixels: 3_000_000)
   @lens.resize(vec2(F32(canvas.client_width), F32(canvas.client_height)))
   if world.whale_count > @whales_noticed and world.falls.last() is some(newest) {
-    if not @subject.is_following() { @lens.notice(newest.whale.at) }
+    @subject.notice(newest, edit @lens)
     @whales_noticed = world.whale_count
   }
 
