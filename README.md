@@ -88,6 +88,8 @@ The rules are:
   rows of Gambles adds up. The percentages and the mean cautions are only tested.
 - **The young are within 10 of their parent's caution.**
 - **Starting or ending following changes nothing in the world.**
+- **A natural fall never moves the view while a whale is looked at or an animal is followed.** It's
+  only tested that the story stays too, and that the view goes to a new whale otherwise.
 - **Once a followed animal is seen to have starved, its record never changes.** It's only tested
   that its death is always seen, and that the card and the view keep to that record.
 
@@ -165,6 +167,9 @@ These hold in every window from 320 by 300 pixels up.
 - A click on a whale looks at it, and backs away only if it's the one being looked at. It stops
   being that when it has gone or is taken back, when the view is pulled back or moved right off it,
   or when an animal is followed.
+- A natural fall leaves the view and the story with an animal that's followed, or a whale that's
+  looked at. With neither, the view goes to a new whale that's out of sight or nearly so, unless
+  it's zoomed in.
 - The line of story tells of the followed animal, else of the whale being looked at, else of the
   last one taken back that's still rising, else of the newest.
 

@@ -95,8 +95,7 @@ pub fn Camera.keep_on(edit self, place: Vec2) {
 
 pub fn Camera.pull_back(edit self) { @goal = @limited(Framing { ..@goal, zoom: 1 }) }
 
-// Glides over to a place that's out of view or nearly so, unless the viewer is looking at
-// something.
+// Glides over to a place that's out of view or nearly so, unless the viewer has zoomed in.
 pub fn Camera.notice(edit self, place: Vec2) {
   off_center = (@pixel_over(place) / @window - vec2(0.5, 0.5)).max_abs_component()
   if off_center > 0.4 and not @is_close() { @goal = @limited(Framing { ..@goal, center: place }) }

@@ -62,7 +62,7 @@ pub fn Focus.notice(self, fall: Fall, edit lens: Camera) {
   // A natural fall never takes the view from what the viewer chose to watch.
   claim self is :nothing or fall.is_viewers or identical(lens, old lens)
 
-  if not @is_following() { lens.notice(fall.whale.at) }
+  if self is :nothing or (fall.is_viewers and not @is_following()) { lens.notice(fall.whale.at) }
 }
 
 // This runs at every frame, so it sees an animal or a whale go before another can take its id.

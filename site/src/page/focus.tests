@@ -3,7 +3,7 @@ import shading { Vec2, vec2 }
 import test_tabs { BrowserTab, css, wait }
 import ../rules/animal { Animal }
 import ../sea/plain
-import ./looking { click, is_bone, is_skin, open_sea, open_undrawn, pixel_color, skip, story }
+import ./looking { click, is_skin, is_worm, open_sea, open_undrawn, pixel_color, skip, story }
 
 fn window(width: F32, height: F32) -> Camera {
   var lens = Camera()
@@ -239,7 +239,7 @@ test "on a phone, a natural fall leaves the view and the story with the whale" w
     expect story(tab).contains("humpback")
   }
 
-  // Its bones are still where the tap put them, though a blue whale has come.
+  // Its skull, red with worms, is still where the tap put it, though a blue whale has come.
   tab.press("p")
   tab.set_frame_rate(10)
   skip(tab, 500ms)
@@ -248,7 +248,7 @@ test "on a phone, a natural fall leaves the view and the story with the whale" w
   focus.click(fall, edit lens)
   lens.glide(9)
   skull = List.filled_by(20, k => fall.whale.to_plain(vec2(0.17 + F32(k) * 0.004, 0)))
-  expect skull.count(place => is_bone(pixel_color(tab, lens.pixel_over(place)))) > 5
+  expect skull.count(place => is_worm(pixel_color(tab, lens.pixel_over(place)))) > 10
   tab.tap("Where the energy is")
   expect tab.texts(css(".books .total dd")) == ["310,080,000"]
 }
