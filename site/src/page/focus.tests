@@ -3,7 +3,10 @@ import shading { Vec2, vec2 }
 import test_tabs { BrowserTab, css, wait }
 import ../rules/animal { Animal }
 import ../sea/plain
-import ./looking { click, is_skin, is_worm, open_sea, open_undrawn, pixel_color, skip, story }
+import ./looking {
+  click, is_on_water, is_skin, is_worm, middle_of, open_sea, open_undrawn, pixel_color, skip, story,
+  twin_of,
+}
 
 fn window(width: F32, height: F32) -> Camera {
   var lens = Camera()
@@ -251,4 +254,64 @@ test "on a phone, a natural fall leaves the view and the story with the whale" w
   expect skull.count(place => is_worm(pixel_color(tab, lens.pixel_over(place)))) > 10
   tab.tap("Where the energy is")
   expect tab.texts(css(".books .total dd")) == ["310,080,000"]
+}
+
+// The page's pixels to the meter, from the rings on two resting animals. The twin's camera only
+// says where to point.
+fn scale_of(tab: BrowserTab, twin: World, lens: Camera) -> F32 {
+  var places = List<Vec2>(), rings = List<Vec2>()
+  for id, body in twin.population.bodies {
+    pixel = lens.pixel_over(body.at)
+    is_still = twin.ledger.animals[id].activity == :resting and body.settled == 1
+    if not is_still or lens.keep_in_window(pixel) != pixel or not is_on_water(tab, pixel) {
+      continue
+    }
+
+    if places.any(place => (place - body.at).length() < 15) { continue }
+    tab.point_at(css("canvas"), F64(pixel.x), F64(pixel.y))
+    wait(500ms)
+    places.push(body.at)
+    rings.push(middle_of(tab.bounding_box(css(".magnifier"))))
+    expect (rings[rings.size - 1] - pixel).length() < 0.5
+    if rings.size == 2 { break }
+  }
+
+  (rings[1] - rings[0]).length() / (places[1] - places[0]).length()
+}
+
+test "a tap shows a whale a fifth larger, and a second brings back the first scale" with test_tabs {
+  set_time_limit(10m)
+  (width, height, is_blue) = each((390, 844, true), (390, 844, false), (1700, 640, true))
+  tab = open_undrawn(width, height, has_touch: true)
+  wait(3s)
+  tab.press("p")
+  if width == 390 { tab.tap("Where the energy is") }
+  wait(500ms)
+  var twin = twin_of(tab), lens = window(F32(width), F32(height)), focus = Focus.nothing
+  tab.tap("Where the energy is")
+  focus.notice(twin.falls[1], edit lens)
+  lens.glide(9)
+  if is_blue {
+    tab.tap("Blue")
+    tab.tap("Lower a whale")
+    expect twin.lower(:blue, twin.promising_place(), is_viewers: true)
+    focus.notice(twin.falls[2], edit lens)
+  } else {
+    tab.press("p")
+  }
+
+  wait(6s)
+  tab.press("p")
+  twin.advance(6)
+  lens.glide(9)
+  fall = twin.falls[twin.falls.size - 1]
+  first = scale_of(tab, twin, lens)
+  for is_looking in [true, false] {
+    tap(tab, lens.pixel_over(fall.whale.at))
+    focus.click(fall, edit lens)
+    wait(3s)
+    lens.glide(9)
+    growth = scale_of(tab, twin, lens) / first
+    expect if is_looking { growth >= 1.2 } else { (growth - 1).abs() < 0.005 }
+  }
 }
