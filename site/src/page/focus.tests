@@ -27,6 +27,37 @@ test "in a window of any shape, a click looks at a whale and a second backs away
   expect focus == :nothing and not lens.is_close()
 }
 
+fn pixels_to_the_meter(lens: Camera) -> F32 { lens.middle().x * 2 / lens.shown().size.x }
+
+test "whatever the window and the zoom, a look enlarges a whale, and backing away never does" {
+  set_time_limit(5m)
+  var world = World.opening(), rng = random.new(1), looks = 0, retreats = 0
+  expect world.lower(:blue, vec2(110, 15)) and world.lower(:minke, vec2(20, 80))
+  for _ in 0..300 {
+    (width, height) = looking.draw_window(edit rng)
+    var lens = window(F32(width), F32(height)), focus = Focus.nothing
+    (first, fall) = (pixels_to_the_meter(lens), world.falls[rng.below(4)])
+    for _ in 0..8 {
+      // A click may come after a zoom, and partway through a glide.
+      lens.zoom_by([F32(1), 1, 0.625, 0.8, 1.6][rng.below(5)])
+      lens.glide([F32(0), 0.05, 9][rng.below(3)])
+      focus.keep_up(world, edit lens)
+      focus.click(fall, edit lens)
+      var after = copy lens
+      after.glide(3)
+      if focus == :nothing {
+        expect pixels_to_the_meter(after) <= min(pixels_to_the_meter(lens), first) * 1.001
+        retreats += 1
+      } else {
+        expect pixels_to_the_meter(after) >= first * 1.2
+        looks += 1
+      }
+    }
+  }
+
+  expect looks > 500 and retreats > 500
+}
+
 test "a whale is looked at until the view is moved right off it, or pulled back" {
   world = World.opening()
   (shift, scale, is_kept) = each(
