@@ -167,6 +167,9 @@ These hold in every window from 320 by 300 pixels up.
 - A click on a whale looks at it, and backs away only if it's the one being looked at. It stops
   being that when it has gone or is taken back, when the view is pulled back or moved right off it,
   or when an animal is followed.
+- A look fits the whale to the window, but shows it at least a fifth larger than the first screen's
+  scale would, even if its ends then leave the window. Backing away goes out to that scale, and
+  never comes closer.
 - A natural fall leaves the view and the story with an animal that's followed, or a whale that's
   looked at. With neither, the view goes to a new whale that's out of sight or nearly so, unless
   it's zoomed in.

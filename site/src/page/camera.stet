@@ -4,6 +4,9 @@ import ../sea/plain
 
 const closest_zoom: F32 = 9.0
 
+// A look at something is never from farther off than this, even if its ends then leave the window.
+const least_looking_zoom: F32 = 1.25
+
 // At a `zoom` of 1.0, the plain just covers the window.
 data Framing { center: Vec2 = plain.center, zoom: F32 = 1.0 }
 
@@ -59,7 +62,7 @@ pub fn Camera.zoom_by(edit self, scale: F32, is_following: Bool = false) {
 
 // Glides until something that's `span` meters across fits the window, whichever way it lies.
 pub fn Camera.look_at(edit self, center: Vec2, span: F32) {
-  @goal = @limited(Framing { center, zoom: @zoom_to_fit(span) })
+  @goal = @limited(Framing { center, zoom: max(@zoom_to_fit(span), least_looking_zoom) })
 }
 
 fn Camera.zoom_to_fit(self, span: F32) -> F32 {
@@ -93,7 +96,10 @@ pub fn Camera.keep_on(edit self, place: Vec2) {
   @goal.center = place
 }
 
-pub fn Camera.pull_back(edit self) { @goal = @limited(Framing { ..@goal, zoom: 1 }) }
+// Glides out to the first screen's scale, but never in to it.
+pub fn Camera.pull_back(edit self) {
+  @goal = @limited(Framing { ..@goal, zoom: min(1, min(@now.zoom, @goal.zoom)) })
+}
 
 // Glides over to a place that's out of view or nearly so, unless the viewer has zoomed in.
 pub fn Camera.notice(edit self, place: Vec2) {

@@ -51,10 +51,10 @@ test "the keys move the view to a whale that's out of sight, and look closer" {
   tab.click("Where the energy is")
   expect tab.texts(css(".books .total dd")) == ["163,200,000"]
 
-  // The skeleton has come to the middle from side to side. The window shows the plain's whole
-  // height.
+  // The skeleton has come to the middle, where the crosshair starts again.
   tab.press("escape")
-  steer(tab, 0, 4)
+  steer(tab, 0, 1)
+  steer(tab, 0, -1)
   wait(500ms)
   expect tab.texts(css(".note strong")) == ["Bone worm, feeding"]
 }
