@@ -172,7 +172,7 @@ These hold in every window from 320 by 300 pixels up.
   never comes closer.
 - A natural fall leaves the view and the story with an animal that's followed, or a whale that's
   looked at. With neither, the view goes to a new whale that's out of sight or nearly so, unless
-  it's zoomed in.
+  it's zoomed in. The slight zoom that a look leaves behind on a phone doesn't count.
 - The line of story tells of the followed animal, else of the whale being looked at, else of the
   last one taken back that's still rising, else of the newest.
 

@@ -101,10 +101,12 @@ pub fn Camera.pull_back(edit self) {
   @goal = @limited(Framing { ..@goal, zoom: min(1, min(@now.zoom, @goal.zoom)) })
 }
 
-// Glides over to a place that's out of view or nearly so, unless the viewer has zoomed in.
+// Glides over to a place that's out of view or nearly so, unless the viewer has zoomed in. The
+// little that's left over from a look at a whale in a narrow window doesn't count.
 pub fn Camera.notice(edit self, place: Vec2) {
   off_center = (@pixel_over(place) / @window - vec2(0.5, 0.5)).max_abs_component()
-  if off_center > 0.4 and not @is_close() { @goal = @limited(Framing { ..@goal, center: place }) }
+  is_zoomed_in = @is_close() and @goal.zoom != least_looking_zoom
+  if off_center > 0.4 and not is_zoomed_in { @goal = @limited(Framing { ..@goal, center: place }) }
 }
 
 // Whether the window has room for a panel beside the title.

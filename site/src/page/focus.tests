@@ -121,6 +121,18 @@ test "in any window, a natural fall draws the view only if nothing is being watc
   expect moves > 50
 }
 
+test "once a whale has gone, a phone's view goes to the next, unless the viewer has zoomed in" {
+  world = World.opening()
+  scale = each(F32(1), 1.6)
+  var lens = window(390, 844), focus = Focus.nothing
+  focus.click(world.falls[0], edit lens)
+  lens.zoom_by(scale)
+  lens.glide(9)
+  focus.keep_up(World.new(1), edit lens)
+  focus.notice(world.falls[1], edit lens)
+  expect (lens.target() == world.falls[1].whale.at) == (scale == 1)
+}
+
 // A frame of the page, in which this many of the world's seconds pass.
 fn frame(seconds: F32, edit world: World, edit focus: Focus, edit lens: Camera) {
   world.advance(seconds)
