@@ -30,6 +30,15 @@ of those that have moved on. A whale takes about two minutes to reach its bones.
   faster screen. The books aren't affected.
 - **Placing a whale may cause a short stall.** The search always runs to its end, and no limit on it
   is proved.
+- **Escape goes to a button's tooltip first.** While one is showing, it can take two or three
+  presses to end following. G always takes one.
+- **Ending following doesn't stop a glide.** In its first second or so, the view goes on closing in
+  on where the animal was.
+- **A press of under half a second is a click,** even if an animal's card has just shown. So a
+  finger that's lifted then may lower a whale.
+- **Held keys repeat,** apart from U. A held P leaves the pause on or off by chance, and a held A or
+  D goes on turning the current after it's let go.
+- **Keys that are pressed while the GPU is away take effect when it's back.**
 
 ## The rules
 
@@ -106,6 +115,9 @@ These are only tested, too:
 - The rest of taking back, as set out below: the rise, the room that's freed, the button, the pause,
   the view and the story. Tests compare mixed presses and falls with a plain stack, and hold over
   eleven minutes in which nobody takes a whale back to the figures that the plain gave before.
+- Where cards and notices lie, as set out below, that nothing hides a followed animal, and how close
+  a click on a whale comes. Tests try those in windows of random sizes. They can't see which of two
+  popovers is on top, so that a card stays over a later notice or tooltip was only seen in pictures.
 - That the current turns the way that it's asked to, and that the books, the controls, the followed
   animal's card and the guide fit in windows from 320 by 300 pixels up.
 - The picture. Tests open the page with a GPU and look for the mud, skin, flesh, bones, each kind of
@@ -159,14 +171,15 @@ These hold in every window from 320 by 300 pixels up.
 - Its card stays in the window, clear of the controls. If it starves, the view and that card stay
   until following ends, and never pass to another animal.
 - Escape, Follow or G again, moving the view by hand, or clicking a whale ends following. The first
-  three leave the view where it is. Zooming, turning the current, lowering a whale, pausing and fast
-  forward don't end it, or take the view off the animal. Two fingers zoom until they clearly slide
-  together.
+  three leave the view where it is, once the glide is over, and Escape may take more than one press
+  (see Limits). Zooming, turning the current, lowering a whale, pausing and fast forward don't end
+  it, or take the view off the animal. Two fingers zoom until they clearly slide together.
 - A view that was left past the plain's edge can't be dragged farther out. It comes back in when
   it's dragged back or pulled back, or goes to a whale.
 - A click on a whale looks at it, and backs away only if it's the one being looked at. It stops
   being that when it has gone or is taken back, when the view is pulled back or moved right off it,
-  or when an animal is followed.
+  or when an animal is followed. "Lower a whale" and W pull a close view back, even if the whale is
+  refused.
 - A look fits the whale to the window, but shows it at least a fifth larger than the first screen's
   scale would, even if its ends then leave the window. Backing away goes out to that scale, and
   never comes closer.
