@@ -154,7 +154,7 @@ These hold in every window from 320 by 300 pixels up.
   window, and goes when the field guide opens.
 - A notice is wholly in the window, and never lies on a control, a followed animal or its card. From
   760 by 800 up, as many as three show above the controls. In a smaller window just the newest does,
-  in the title's place.
+  in the title's place. While the field guide is open they're at the top left, whatever's behind it.
 
 ## Following and looking
 

@@ -137,9 +137,9 @@ main { position: fixed; inset: 0; display: flex; flex-direction: column; gap: 8p
   .heading:has(.followed) { top: 4px; }
 }
 
-/* A large window has room for notices between the books and the controls, but not by the guide. */
+/* A large window has room for notices between the books and the controls, unless the guide's footer is there. */
 .toasts { --toasts-inset: auto 1rem 9rem auto; }
-.guide .toasts { --toasts-inset: 1rem 1rem auto auto; }
+.guide .toasts { --toasts-inset: 1rem auto auto 1rem; }
 
 /* In any other, the newest one takes the title's place. */
 @media (width < 760px) or (height < 800px) {

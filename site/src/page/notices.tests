@@ -62,7 +62,7 @@ test "in any window, with anything open, no notice is cut off or lies on a contr
       }
 
       tab.press("?")
-      expect_notices_clear(tab, ".guide footer :is(label, button)")
+      expect_notices_clear(tab, ".guide footer :is(label, button), .dock button, summary")
       tab.click("Close")
     }
   }
