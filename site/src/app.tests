@@ -2,10 +2,12 @@
 import shading { vec2 }
 import test_tabs { BrowserTab, css, open_tab, role, wait }
 import ./page/camera { Camera }
-import ./page/looking {
-  click, color, colors_on, is_amphipod, is_blue_skin, is_bone, is_flesh, is_hagfish, is_mud,
-  is_skin, is_worm, open_sea, pixel_color, point, skip, wash,
+import ./page/colors {
+  color, colors_on, is_amphipod, is_blue_skin, is_bone, is_flesh, is_hagfish, is_mud, is_skin,
+  is_worm, pixel_color, wash,
 }
+import ./page/readings { number }
+import ./page/viewer { click, open_sea, point, skip }
 import ./sea/skeleton
 import ./sea/whale { Species }
 import ./sea/world { World }
@@ -154,7 +156,7 @@ test "a skeleton that's taken back rises too, and the books keep what was eaten 
   skip(tab, 1200ms)
   expect colors_on(tab, whale).count(is_bone) == 0
 
-  books = tab.texts(css(".books dd")).map(looking.number)
+  books = tab.texts(css(".books dd")).map(number)
   expect books[..5].sum() == books[5] + books[6]
 }
 

@@ -3,10 +3,10 @@ import shading { Vec2, vec2 }
 import test_tabs { BrowserTab, css, wait }
 import ../rules/animal { Animal }
 import ../sea/plain
-import ./looking {
-  click, is_on_water, is_skin, is_worm, middle_of, open_sea, open_undrawn, pixel_color, skip, story,
-  twin_of,
-}
+import ./colors { color, is_skin, is_worm, pixel_color }
+import ./layout { draw_window, is_on_water, middle_of }
+import ./readings { story }
+import ./viewer { click, open_sea, open_undrawn, skip, twin_of }
 
 fn window(width: F32, height: F32) -> Camera {
   var lens = Camera()
@@ -34,7 +34,7 @@ test "whatever the window and the zoom, a look enlarges a whale, and backing awa
   var world = World.opening(), rng = random.new(1), looks = 0, retreats = 0
   expect world.lower(:blue, vec2(110, 15)) and world.lower(:minke, vec2(20, 80))
   for _ in 0..300 {
-    (width, height) = looking.draw_window(edit rng)
+    (width, height) = draw_window(edit rng)
     var lens = window(F32(width), F32(height)), focus = Focus.nothing
     (first, fall) = (pixels_to_the_meter(lens), world.falls[rng.below(4)])
     for _ in 0..8 {
@@ -99,7 +99,7 @@ test "in any window, a natural fall draws the view only if nothing is being watc
   var world = World.opening(), rng = random.new(1), moves = 0
   for place in [vec2(20, 80), vec2(140, 15)] { expect world.lower(:blue, place) }
   for _ in 0..500 {
-    (width, height) = looking.draw_window(edit rng)
+    (width, height) = draw_window(edit rng)
     var lens = window(F32(width), F32(height)), focus = Focus.nothing
     match rng.below(3) {
       0 => focus.click(world.falls[rng.below(3)], edit lens)
@@ -216,7 +216,7 @@ test "after ten minutes, a watched world is just like one that nobody watched" {
   expect watched.ledger == alone.ledger and watched.population.bodies == alone.population.bodies
 }
 
-fn click_pixel(tab: BrowserTab, pixel: Vec2) { click(tab, pixel / looking.scale) }
+fn click_pixel(tab: BrowserTab, pixel: Vec2) { click(tab, pixel / viewer.scale) }
 
 test "the view and the story go to the whale that's clicked, even from close by" with test_tabs {
   set_time_limit(10m)
@@ -262,7 +262,7 @@ test "the view and the story go to the whale that's clicked, even from close by"
   // It backs away to the whole plain.
   click_pixel(tab, lens.middle())
   skip(tab, 3s)
-  expect back.count(place => is_skin(looking.color(tab, place))) >= 3
+  expect back.count(place => is_skin(color(tab, place))) >= 3
   expect not is_skin(pixel_color(tab, lens.middle()))
   expect tab.texts(css(".books .total dd")) == ["163,200,000"]
 }

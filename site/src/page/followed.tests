@@ -3,10 +3,10 @@ import shading { Vec2, vec2 }
 import test_tabs { BoundingBox, BrowserTab, becomes_true, css, wait }
 import ../sea/plain
 import ../sea/world { World }
-import ./looking {
-  draw_window, is_followed_in_sight, is_hagfish, is_on_water, middle_of, open_paused, open_sea,
-  pixel_color, point, skip, story, twin_of,
-}
+import ./colors { is_hagfish, pixel_color }
+import ./layout { draw_window, is_followed_in_sight, is_on_water, middle_of }
+import ./readings { story }
+import ./viewer { open_paused, open_sea, point, skip, twin_of }
 
 with test_tabs
 
@@ -173,7 +173,7 @@ test "a press that's held for a second follows the swimmer that it came down on"
   twin = paused_twin(tab)
   id = quarry.pick(twin, vec2(100, 60)) else panic("there's nobody")
   (animal, at) = (twin.ledger.animals[id], twin.population.bodies[id].at)
-  pixel = at * looking.scale
+  pixel = at * viewer.scale
   if is_finger {
     tab.finger_down(css("canvas"), F64(pixel.x), F64(pixel.y))
   } else {
@@ -207,7 +207,7 @@ test "a press that moves, or that a second finger joins, follows nobody" {
   tab.pointer_up()
   expect not is_following(tab)
 
-  pixel = worm * looking.scale
+  pixel = worm * viewer.scale
   tab.finger_down(css("canvas"), 300.0, 400.0, finger: 1)
   tab.finger_down(css("canvas"), F64(pixel.x), F64(pixel.y), finger: 2)
   wait(1500ms)

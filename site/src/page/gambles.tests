@@ -1,6 +1,6 @@
 import test_tabs { css, wait }
 import ../rules/kinds { Temper }
-import ./looking { open_sea, twin_of }
+import ./viewer { open_sea, twin_of }
 
 with test_tabs
 

@@ -1,5 +1,5 @@
 import test_tabs { css, wait }
-import ./looking { open_sea }
+import ./viewer { open_sea }
 
 with test_tabs
 

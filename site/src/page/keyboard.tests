@@ -2,7 +2,8 @@
 import shading { vec2 }
 import test_tabs { BrowserTab, css, wait }
 import ../sea/world { World }
-import ./looking { color, is_skin, open_sea, skip }
+import ./colors { color, is_skin }
+import ./viewer { open_sea, skip }
 
 with test_tabs
 

@@ -1,10 +1,8 @@
 import random
 import test_tabs { BrowserTab, css, wait }
-import ./looking {
-  draw_window, is_in_window, is_on_water, middle_of, open_paused, open_sea, open_undrawn, point,
-  square_around, twin_of,
-}
+import ./layout { draw_window, is_in_window, is_on_water, middle_of, square_around }
 import ./quarry
+import ./viewer { open_paused, open_sea, open_undrawn, point, twin_of }
 
 with test_tabs
 

@@ -1,7 +1,8 @@
 // Where the notices of a refusal lie.
 import random
 import test_tabs { BrowserTab, css, wait }
-import ./looking { draw_window, is_followed_in_sight, is_in_window, open_undrawn }
+import ./layout { draw_window, is_followed_in_sight, is_in_window }
+import ./viewer { open_undrawn }
 
 with test_tabs
 

@@ -1,7 +1,9 @@
 import shading { vec2 }
 import test_tabs { BrowserTab, css, wait }
 import ../sea/world { World }
-import ./looking { is_skin, number, open_paused, open_sea, pixel_color }
+import ./colors { is_skin, pixel_color }
+import ./readings { number }
+import ./viewer { open_paused, open_sea }
 
 with test_tabs
 

@@ -1,5 +1,6 @@
 import test_tabs { css }
-import ./looking { is_skin, open_sea, pixel_color, skip }
+import ./colors { is_skin, pixel_color }
+import ./viewer { open_sea, skip }
 
 with test_tabs
 

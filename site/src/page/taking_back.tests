@@ -1,6 +1,8 @@
 // Taking a whale back, as the viewer does it.
+import shading { vec2 }
 import test_tabs { BrowserTab, becomes_true, css, wait }
-import ./looking { click, open_sea, open_undrawn, story }
+import ./readings { story }
+import ./viewer { click, open_sea, open_undrawn }
 
 with test_tabs
 
