@@ -1,13 +1,12 @@
 // These look at the picture. To know where things should be, each runs a twin of the page's world.
 import shading { vec2 }
 import test_tabs { BrowserTab, css, open_tab, role, wait }
-import ./page/camera { Camera }
 import ./page/colors {
   color, colors_on, is_amphipod, is_blue_skin, is_bone, is_flesh, is_hagfish, is_mud, is_skin,
   is_worm, pixel_color, wash,
 }
-import ./page/readings { number }
-import ./page/viewer { click, open_sea, point, skip }
+import ./page/readings { energy_figures, from_whales }
+import ./page/viewer { camera_in, click, open_sea, pixel_of, point, skip }
 import ./sea/skeleton
 import ./sea/whale { Species }
 import ./sea/world { World }
@@ -80,9 +79,9 @@ test "a whale's smell turns the water green downstream, and a drag sends it the 
 
   expect [F32(64), 68, 72].sum(x => wisps_across(tab, x)) > 8
 
-  point(tab, vec2(100, 30))
+  point(tab, pixel_of(vec2(100, 30)))
   tab.pointer_down()
-  point(tab, vec2(80, 30))
+  point(tab, pixel_of(vec2(80, 30)))
   expect tab.count(css(".arrow")) == 1
   tab.pointer_up()
   expect tab.count(css(".arrow")) == 0
@@ -98,7 +97,7 @@ test "a click lowers a whale at that spot, which raises a cloud as it lands" {
   whale = twin.falls[2].whale
   expect whale.at == vec2(105, 25) and not is_skin(color(tab, whale.at))
 
-  click(tab, whale.at)
+  click(tab, pixel_of(whale.at))
   beside = whale.to_plain(vec2(0.7, -0.22))
   skip(tab, 4s)
   clear = wash(tab, beside)
@@ -114,7 +113,7 @@ test "a blue whale that's taken back is seen to rise, and soon nothing of it is 
   expect twin.lower(:blue, vec2(100, 22))
   whale = twin.falls[2].whale
   tab.click("Blue")
-  click(tab, vec2(100, 22))
+  click(tab, pixel_of(vec2(100, 22)))
   skip(tab, 2s)
   tab.press("u")
   skip(tab, 200ms)
@@ -135,7 +134,7 @@ test "a skeleton that's taken back rises too, and the books keep what was eaten 
   var twin = World.opening()
   expect twin.lower(:humpback, vec2(50, 76))
   whale = twin.falls[2].whale
-  click(tab, vec2(50, 76))
+  click(tab, pixel_of(vec2(50, 76)))
   tab.set_frame_rate(4)
   tab.press("f")
   wait(20s)
@@ -156,7 +155,7 @@ test "a skeleton that's taken back rises too, and the books keep what was eaten 
   skip(tab, 1200ms)
   expect colors_on(tab, whale).count(is_bone) == 0
 
-  books = tab.texts(css(".books dd")).map(number)
+  books = energy_figures(tab)
   expect books[..5].sum() == books[5] + books[6]
 }
 
@@ -164,9 +163,9 @@ test "a click on a flipper looks closer, and lowers no whale" {
   set_time_limit(10m)
   tab = open_sea(5s)
   whale = World.opening().falls[1].whale
-  click(tab, whale.to_plain(skeleton.flipper_point(whale, 1, vec2(0.7, 0))))
+  click(tab, pixel_of(whale.to_plain(skeleton.flipper_point(whale, 1, vec2(0.7, 0)))))
   wait(2s)
-  expect tab.texts(css(".books .total dd")) == ["163,200,000"]
+  expect from_whales(tab) == "163,200,000"
 
   // The whale has come to the middle of the window.
   skip(tab, 1s)
@@ -177,17 +176,15 @@ test "whales that are lowered in tight places are drawn near the clicks, flipper
   set_time_limit(10m)
   tab = open_sea(width: 1280, height: 800)
   var twin = World.opening()
-  for (species, x, y) in [(Species.humpback, 40, 240), (:blue, 80, 520)] {
+  for (species, pixel) in [(Species.humpback, vec2(40, 240)), (Species.blue, vec2(80, 520))] {
     tab.click(species.label)
-    tab.point_at(css("canvas"), F64(x), F64(y))
-    tab.pointer_down()
-    tab.pointer_up()
+    click(tab, pixel)
     wait(200ms)
-    expect twin.lower(species, vec2(F32(x), F32(y)) / 8)
+    expect twin.lower(species, pixel / 8)
   }
 
   skip(tab, 5s)
-  expect tab.texts(css(".books .total dd"))[0] == "391,680,000"
+  expect from_whales(tab) == "391,680,000"
   for fall in twin.falls[2..] {
     back = List.filled_by(20, k => fall.whale.to_plain(vec2(0.1 + F32(k) * 0.025, 0.01)))
     seen = back.map(place => pixel_color(tab, place * 8))
@@ -210,11 +207,10 @@ test "a click on a skeleton zooms in, where each hagfish track is a groove betwe
   tab = open_sea()
   twin = World.opening()
   whale = twin.falls[0].whale
-  var lens = Camera()
-  lens.resize(vec2(800, 500))
+  var lens = camera_in()
   lens.look_at(whale.at, 42 * 1.15)
   lens.glide(9)
-  click(tab, whale.at)
+  click(tab, pixel_of(whale.at))
   skip(tab, 3s)
 
   marks = twin.tracks.since(0).filter(mark => {
@@ -237,7 +233,7 @@ test "a click on a skeleton zooms in, where each hagfish track is a groove betwe
 test "the world carries on after the GPU is lost" {
   set_time_limit(10m)
   tab = open_sea()
-  click(tab, vec2(105, 25))
+  click(tab, pixel_of(vec2(105, 25)))
   skip(tab, 4s)
   tab.lose_gpu(missing_for: 3s)
   wait(2.5s)

@@ -1,26 +1,22 @@
-fn in_window(width: F32, height: F32) -> Camera {
-  var camera = Camera()
-  camera.resize(vec2(width, height))
-  camera
-}
+import ./viewer { camera_in }
 
 fn is_near(a: Vec2, b: Vec2) -> Bool { (a - b).length() < 0.01 }
 
 test "the plain covers a window of any shape, without being stretched" {
-  expect is_near(in_window(1600, 500).shown().size, vec2(160, 50))
-  expect is_near(in_window(400, 800).shown().size, vec2(50, 100))
-  expect is_near(in_window(400, 800).place_under(vec2(0, 400)), vec2(55, 50))
+  expect is_near(camera_in(1600, 500).shown().size, vec2(160, 50))
+  expect is_near(camera_in(400, 800).shown().size, vec2(50, 100))
+  expect is_near(camera_in(400, 800).place_under(vec2(0, 400)), vec2(55, 50))
 }
 
 test "zooming keeps the place that's under the pointer" {
-  var camera = in_window(1600, 1000)
+  var camera = camera_in(1600, 1000)
   camera.drag(vec2(400, 300), vec2(400, 300), 3)
   expect is_near(camera.pixel_over(vec2(40, 30)), vec2(400, 300))
   expect is_near(camera.pixel_over(vec2(41, 30)), vec2(430, 300))
 }
 
 test "no gestures can lose the plain" (width: u16, height: u16, gestures: List<(i16, i16, u8)>) {
-  var camera = in_window(F32(width), F32(height))
+  var camera = camera_in(width, height)
   for (dx, dy, percent) in gestures {
     camera.drag(Vec2.zero(), vec2(F32(dx), F32(dy)), F32(percent) / 100)
     middle = camera.place_under(camera.window / 2)
@@ -30,7 +26,7 @@ test "no gestures can lose the plain" (width: u16, height: u16, gestures: List<(
 
 // The place is given in 255ths of the plain.
 fn after_following(width: u8, height: u8, east: u8, south: u8) -> Camera {
-  var camera = in_window(320 + F32(width) * 8, 300 + F32(height) * 4)
+  var camera = camera_in(320 + Int(width) * 8, 300 + Int(height) * 4)
   camera.close_in(plain.size * vec2(F32(east), F32(south)) / 255, 30)
   camera.glide(9)
   camera

@@ -2,14 +2,14 @@
 import shading { Vec2, vec2 }
 import test_tabs { BrowserTab, TestColor, css }
 import ../sea/whale { Whale }
-import ./viewer
+import ./viewer { pixel_of }
 
 pub fn pixel_color(tab: BrowserTab, pixel: Vec2) -> TestColor {
   tab.color_at(css("canvas"), F64(pixel.x), F64(pixel.y))
 }
 
 // The color at a place on the plain, while the camera shows all of it.
-pub fn color(tab: BrowserTab, place: Vec2) -> TestColor { pixel_color(tab, place * viewer.scale) }
+pub fn color(tab: BrowserTab, place: Vec2) -> TestColor { pixel_color(tab, pixel_of(place)) }
 
 // The middle color of nine around a place, which passes over a speck or an animal.
 pub fn wash(tab: BrowserTab, place: Vec2) -> TestColor {

@@ -1,4 +1,5 @@
 import test_tabs { css, wait }
+import ./readings { from_whales }
 import ./viewer { open_sea }
 
 with test_tabs
@@ -61,8 +62,8 @@ test "the key lowers six blue whales, and the books gain nothing from the sevent
     expect tab.count(css(".toast")) == 0
     tab.press("w")
     wait(400ms)
-    from_whales = 163_200_000 + min(count, 6) * 146_880_000
-    expect tab.texts(css(".books .total dd"))[0] == from_whales.with_commas()
+    total = 163_200_000 + min(count, 6) * 146_880_000
+    expect from_whales(tab) == total.with_commas()
   }
 
   expect tab.has_text(css(".toasts"), "There's no room for a blue whale until an old one has gone.")
@@ -79,6 +80,6 @@ test "a key that's held down on a plain with no room has it searched just once i
   for _ in 0..8 { tab.key_repeat("w") }
   tab.key_up("w")
   wait(3s)
-  expect tab.texts(css(".books .total dd"))[0] == "652,800,000"
+  expect from_whales(tab) == "652,800,000"
   expect tab.count(css(".toast")) == 1
 }

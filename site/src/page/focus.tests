@@ -5,18 +5,14 @@ import ../rules/animal { Animal }
 import ../sea/plain
 import ./colors { color, is_skin, is_worm, pixel_color }
 import ./layout { draw_window, is_on_water, middle_of }
-import ./readings { story }
-import ./viewer { click, open_sea, open_undrawn, skip, twin_of }
-
-fn window(width: F32, height: F32) -> Camera {
-  var lens = Camera()
-  lens.resize(vec2(width, height))
-  lens
+import ./readings { from_whales, story }
+import ./viewer {
+  camera_in, click, open_sea, open_undrawn, pixel_of, point, skip, tap, touch, twin_of,
 }
 
 test "in a window of any shape, a click looks at a whale and a second backs away" {
   world = World.opening()
-  var lens = window(each(F32(320), 390, 800, 2000), each(F32(300), 800)), focus = Focus.nothing
+  var lens = camera_in(each(320, 390, 800, 2000), each(300, 800)), focus = Focus.nothing
   for fall in world.falls {
     focus.click(fall, edit lens)
     focus.keep_up(world, edit lens)
@@ -35,7 +31,7 @@ test "whatever the window and the zoom, a look enlarges a whale, and backing awa
   expect world.lower(:blue, vec2(110, 15)) and world.lower(:minke, vec2(20, 80))
   for _ in 0..300 {
     (width, height) = draw_window(edit rng)
-    var lens = window(F32(width), F32(height)), focus = Focus.nothing
+    var lens = camera_in(width, height), focus = Focus.nothing
     (first, fall) = (pixels_to_the_meter(lens), world.falls[rng.below(4)])
     for _ in 0..8 {
       // A click may come after a zoom, and partway through a glide.
@@ -68,7 +64,7 @@ test "a whale is looked at until the view is moved right off it, or pulled back"
     (F32(0), F32(0.4), false),
   )
 
-  var lens = window(800, 500), focus = Focus.nothing
+  var lens = camera_in(), focus = Focus.nothing
   focus.click(world.falls[0], edit lens)
   lens.glide(9)
   lens.drag(lens.middle(), lens.middle() + vec2(shift, 0), scale)
@@ -77,14 +73,14 @@ test "a whale is looked at until the view is moved right off it, or pulled back"
 }
 
 test "a whale that has gone isn't looked at" {
-  var lens = window(800, 500), focus = Focus.nothing
+  var lens = camera_in(), focus = Focus.nothing
   focus.click(World.opening().falls[0], edit lens)
   focus.keep_up(World.new(1), edit lens)
   expect focus == :nothing
 }
 
 test "a whale that's taken back isn't looked at any more, and the view stays where it is" {
-  var world = World.opening(), lens = window(800, 500), focus = Focus.nothing
+  var world = World.opening(), lens = camera_in(), focus = Focus.nothing
   expect world.lower(:minke, vec2(100, 20), is_viewers: true)
   looked_at = each(0, 2)
   focus.click(world.falls[looked_at], edit lens)
@@ -100,7 +96,7 @@ test "in any window, a natural fall draws the view only if nothing is being watc
   for place in [vec2(20, 80), vec2(140, 15)] { expect world.lower(:blue, place) }
   for _ in 0..500 {
     (width, height) = draw_window(edit rng)
-    var lens = window(F32(width), F32(height)), focus = Focus.nothing
+    var lens = camera_in(width, height), focus = Focus.nothing
     match rng.below(3) {
       0 => focus.click(world.falls[rng.below(3)], edit lens)
       1 => focus.toggle(none, world, edit lens)
@@ -124,7 +120,7 @@ test "in any window, a natural fall draws the view only if nothing is being watc
 test "once a whale has gone, a phone's view goes to the next, unless the viewer has zoomed in" {
   world = World.opening()
   scale = each(F32(1), 1.6)
-  var lens = window(390, 844), focus = Focus.nothing
+  var lens = camera_in(390, 844), focus = Focus.nothing
   focus.click(world.falls[0], edit lens)
   lens.zoom_by(scale)
   lens.glide(9)
@@ -143,7 +139,7 @@ fn frame(seconds: F32, edit world: World, edit focus: Focus, edit lens: Camera) 
 test "the view keeps a swimmer in the middle, even by the plain's edge" {
   set_time_limit(5m)
   var world = World.opening()
-  var lens = window(800, 500)
+  var lens = camera_in()
   var focus = Focus.nothing
   var at_edges = 0
   var in_the_open = 0
@@ -178,7 +174,7 @@ test "the view and the card stay with one that has starved, when another has tak
   id = ahead.ledger.animals.find_where(has_starved) else panic("one has starved")
 
   // These are the longest frames that there are, in fast forward.
-  var lens = window(800, 500), focus = Focus.nothing
+  var lens = camera_in(), focus = Focus.nothing
   focus.follow(id, world, edit lens)
   while world.time < ahead.time { frame(1.25, edit world, edit focus, edit lens) }
   lens.glide(9)
@@ -199,7 +195,7 @@ test "the view and the card stay with one that has starved, when another has tak
 test "after ten minutes, a watched world is just like one that nobody watched" {
   set_time_limit(10m)
   var watched = World.opening(), alone = World.opening()
-  var lens = window(800, 500), focus = Focus.nothing
+  var lens = camera_in(), focus = Focus.nothing
   for count in 0..2400 {
     if count % 13 == 0 { focus.toggle(none, watched, edit lens) }
     if count % 700 == 600 {
@@ -216,24 +212,22 @@ test "after ten minutes, a watched world is just like one that nobody watched" {
   expect watched.ledger == alone.ledger and watched.population.bodies == alone.population.bodies
 }
 
-fn click_pixel(tab: BrowserTab, pixel: Vec2) { click(tab, pixel / viewer.scale) }
-
 test "the view and the story go to the whale that's clicked, even from close by" with test_tabs {
   set_time_limit(10m)
   tab = open_sea()
   twin = World.opening()
   (skeleton, newer) = (twin.falls[0], twin.falls[1])
-  click(tab, skeleton.whale.at)
+  click(tab, pixel_of(skeleton.whale.at))
   wait(3s)
   expect story(tab) == "Bone worms are making a red garden of the humpback whale."
 
   // Two fingers slide the view west, until both whales are in it.
-  var lens = window(800, 500)
+  var lens = camera_in()
   lens.look_at(skeleton.whale.at, span_of(skeleton))
   lens.glide(9)
   lens.drag(vec2(100, 300), vec2(400, 300), 1)
   for finger in 1..=2 {
-    tab.finger_down(css("canvas"), 100.0, 200.0 + F64(finger) * 70.0, finger: finger)
+    touch(tab, vec2(100, 200 + F32(finger) * 70), finger: finger)
   }
 
   for x in 1..=10 {
@@ -251,7 +245,7 @@ test "the view and the story go to the whale that's clicked, even from close by"
   wait(500ms)
   expect story(tab) == "Bone worms are making a red garden of the humpback whale."
 
-  click_pixel(tab, lens.pixel_over(newer.whale.at))
+  click(tab, lens.pixel_over(newer.whale.at))
   skip(tab, 3s)
   expect story(tab) == "Hagfish are opening the humpback whale's hide."
   lens.look_at(newer.whale.at, span_of(newer))
@@ -260,16 +254,11 @@ test "the view and the story go to the whale that's clicked, even from close by"
   expect back.all(place => is_skin(pixel_color(tab, lens.pixel_over(place))))
 
   // It backs away to the whole plain.
-  click_pixel(tab, lens.middle())
+  click(tab, lens.middle())
   skip(tab, 3s)
   expect back.count(place => is_skin(color(tab, place))) >= 3
   expect not is_skin(pixel_color(tab, lens.middle()))
-  expect tab.texts(css(".books .total dd")) == ["163,200,000"]
-}
-
-fn tap(tab: BrowserTab, pixel: Vec2) {
-  tab.finger_down(css("canvas"), F64(pixel.x), F64(pixel.y))
-  tab.finger_up()
+  expect from_whales(tab) == "163,200,000"
 }
 
 test "on a phone, a natural fall leaves the view and the story with the whale" with test_tabs {
@@ -290,13 +279,13 @@ test "on a phone, a natural fall leaves the view and the story with the whale" w
   tab.set_frame_rate(10)
   skip(tab, 500ms)
   fall = World.opening().falls[1]
-  var lens = window(390, 844), focus = Focus.nothing
+  var lens = camera_in(390, 844), focus = Focus.nothing
   focus.click(fall, edit lens)
   lens.glide(9)
   skull = List.filled_by(20, k => fall.whale.to_plain(vec2(0.17 + F32(k) * 0.004, 0)))
   expect skull.count(place => is_worm(pixel_color(tab, lens.pixel_over(place)))) > 10
   tab.tap("Where the energy is")
-  expect tab.texts(css(".books .total dd")) == ["310,080,000"]
+  expect from_whales(tab) == "310,080,000"
 }
 
 // The page's pixels to the meter, from the rings on two resting animals. The twin's camera only
@@ -311,7 +300,7 @@ fn scale_of(tab: BrowserTab, twin: World, lens: Camera) -> F32 {
     }
 
     if places.any(place => (place - body.at).length() < 15) { continue }
-    tab.point_at(css("canvas"), F64(pixel.x), F64(pixel.y))
+    point(tab, pixel)
     wait(500ms)
     places.push(body.at)
     rings.push(middle_of(tab.bounding_box(css(".magnifier"))))
@@ -330,7 +319,7 @@ test "a tap shows a whale a fifth larger, and a second brings back the first sca
   tab.press("p")
   if width == 390 { tab.tap("Where the energy is") }
   wait(500ms)
-  var twin = twin_of(tab), lens = window(F32(width), F32(height)), focus = Focus.nothing
+  var twin = twin_of(tab), lens = camera_in(width, height), focus = Focus.nothing
   tab.tap("Where the energy is")
   focus.notice(twin.falls[1], edit lens)
   lens.glide(9)

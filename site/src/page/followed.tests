@@ -5,16 +5,10 @@ import ../sea/plain
 import ../sea/world { World }
 import ./colors { is_hagfish, pixel_color }
 import ./layout { draw_window, is_followed_in_sight, is_on_water, middle_of }
-import ./readings { story }
-import ./viewer { open_paused, open_sea, point, skip, twin_of }
+import ./readings { from_whales, is_following, story }
+import ./viewer { open_paused, open_sea, pixel_of, point, skip, touch, twin_of }
 
 with test_tabs
-
-fn is_following(tab: BrowserTab) -> Bool {
-  is_pressed = tab.attribute("Follow", "aria-pressed") == "true"
-  expect tab.count(css(".followed")) == (if is_pressed { 1 } else { 0 })
-  is_pressed
-}
 
 fn is_centered(tab: BrowserTab) -> Bool {
   (middle_of(tab.bounding_box(css(".ring"))) - vec2(400, 250)).length() < 2
@@ -105,7 +99,7 @@ test "G follows the animal whose card is showing, which says if it has made no t
       .filled_by(64, k => k)
       .min_by(k => (twin.population.bodies[k].at - vec2(30, 60)).length())
     else 0
-  point(tab, twin.population.bodies[id].at)
+  point(tab, pixel_of(twin.population.bodies[id].at))
   wait(500ms)
   tab.press("g")
   wait(500ms)
@@ -142,7 +136,7 @@ test "zooming, turning, lowering and changing pace keep the view on it, and Esca
     expect is_following(tab) and is_centered(tab)
   }
 
-  expect tab.texts(css(".books .total dd"))[0] == "244,800,000"
+  expect from_whales(tab) == "244,800,000"
   expect tab.texts(css(".account span"))[0] == began_with
   tab.press("escape")
   wait(200ms)
@@ -155,13 +149,13 @@ test "lowering a whale and taking it back keep the view, the card and the story 
   tab.press("g")
   wait(2s)
   began_with = tab.texts(css(".account span"))[0]
-  for (key, from_whales) in [("w", "244,800,000"), ("u", "163,200,000"), ("u", "163,200,000")] {
+  for (key, total) in [("w", "244,800,000"), ("u", "163,200,000"), ("u", "163,200,000")] {
     tab.press(key)
     for _ in 0..2 {
       wait(500ms)
       expect is_following(tab) and is_centered(tab) and story(tab).starts_with("The wary hagfish")
       expect tab.texts(css(".account span"))[0] == began_with
-      expect tab.texts(css(".books .total dd"))[0] == from_whales
+      expect from_whales(tab) == total
     }
   }
 }
@@ -173,11 +167,11 @@ test "a press that's held for a second follows the swimmer that it came down on"
   twin = paused_twin(tab)
   id = quarry.pick(twin, vec2(100, 60)) else panic("there's nobody")
   (animal, at) = (twin.ledger.animals[id], twin.population.bodies[id].at)
-  pixel = at * viewer.scale
+  pixel = pixel_of(at)
   if is_finger {
-    tab.finger_down(css("canvas"), F64(pixel.x), F64(pixel.y))
+    touch(tab, pixel)
   } else {
-    point(tab, at)
+    point(tab, pixel)
     tab.pointer_down()
   }
 
@@ -191,25 +185,25 @@ test "a press that's held for a second follows the swimmer that it came down on"
   if is_finger { tab.finger_up() } else { tab.pointer_up() }
   wait(2s)
   expect is_following(tab) and is_centered(tab)
-  expect tab.texts(css(".books .total dd")) == ["163,200,000"]
+  expect from_whales(tab) == "163,200,000"
 }
 
 test "a press that moves, or that a second finger joins, follows nobody" {
   set_time_limit(10m)
   tab = open_sea()
   worm = World.opening().falls[0].whale.to_plain(vec2(0.55, 0))
-  point(tab, worm)
+  point(tab, pixel_of(worm))
   tab.pointer_down()
   wait(600ms)
   expect tab.count(css(".note")) == 1
-  point(tab, worm + vec2(4, 0))
+  point(tab, pixel_of(worm + vec2(4, 0)))
   wait(1500ms)
   tab.pointer_up()
   expect not is_following(tab)
 
-  pixel = worm * viewer.scale
-  tab.finger_down(css("canvas"), 300.0, 400.0, finger: 1)
-  tab.finger_down(css("canvas"), F64(pixel.x), F64(pixel.y), finger: 2)
+  pixel = pixel_of(worm)
+  touch(tab, vec2(300, 400), finger: 1)
+  touch(tab, pixel, finger: 2)
   wait(1500ms)
   expect not is_following(tab)
 }
@@ -226,7 +220,7 @@ test "a minute of fast forward after it has starved, the card and the view are a
   id = ahead.ledger.animals.find_where(animal => animal.trip?.verdict == :starved)
     else panic("one has")
   tab.click("Where the energy is")
-  point(tab, twin.population.spines[id].joints[0])
+  point(tab, pixel_of(twin.population.spines[id].joints[0]))
   wait(500ms)
   tab.press("g")
   tab.click("Where the energy is")
@@ -245,7 +239,7 @@ test "a minute of fast forward after it has starved, the card and the view are a
   expect (way_to_mark(tab) - mark).length() < 0.5
 
   // The tide has brought other whales down meanwhile.
-  expect tab.texts(css(".books .total dd")) != ["163,200,000"]
+  expect from_whales(tab) != "163,200,000"
 }
 
 // The books after ten of the world's minutes, in which this key is pressed every few seconds. It
@@ -278,8 +272,8 @@ test "pressing G changes nothing in the books or the tally" {
 
 // Puts two fingers down, 80 pixels apart, and slides each this far to the right.
 fn slide(tab: BrowserTab, first: F64, second: F64) {
-  tab.finger_down(css("canvas"), 200.0, 350.0, finger: 1)
-  tab.finger_down(css("canvas"), 280.0, 350.0, finger: 2)
+  touch(tab, vec2(200, 350), finger: 1)
+  touch(tab, vec2(280, 350), finger: 2)
   for step in 1..=5 {
     tab.finger_move(css("canvas"), 200.0 + first * F64(step) / 5.0, 350.0 + F64(step), finger: 1)
     tab.finger_move(css("canvas"), 280.0 + second * F64(step) / 5.0, 350.0, finger: 2)
@@ -308,13 +302,13 @@ test "the wheel, a pinch and a drag of the current keep the view on it, and slid
   slide(tab, 20.0, -20.0)
   expect is_following(tab) and (way_to_mark(tab).length() / first - 1).abs() < 0.05
 
-  tab.point_at(css("canvas"), 100.0, 400.0)
+  point(tab, vec2(100, 400))
   tab.scroll_by(css("canvas"), 0.0, -200.0)
   wait(2s)
   expect is_following(tab) and is_centered(tab) and way_to_mark(tab).length() > first * 1.1
 
   tab.pointer_down()
-  tab.point_at(css("canvas"), 200.0, 400.0)
+  point(tab, vec2(200, 400))
   tab.pointer_up()
   wait(500ms)
   expect is_following(tab) and is_centered(tab)
@@ -333,7 +327,7 @@ test "a click on the mud keeps following, and the crosshair at an edge or a clic
   wait(2s)
   expect is_following(tab) and story(tab).starts_with("The wary hagfish")
   tab.click("Where the energy is")
-  expect tab.texts(css(".books .total dd")) == ["244,800,000"]
+  expect from_whales(tab) == "244,800,000"
   expect (middle_of(tab.bounding_box(css(".ring"))) - vec2(200, 200)).length() < 2
 
   expect becomes_true(10s, () => tab.is_visible("Hagfish, feeding"))
@@ -395,9 +389,9 @@ test "in a window of any shape, the card is in view, and clear of the controls a
 
 test "on a phone, one that's followed by the plain's edge is in sight, and Escape moves nothing" {
   set_time_limit(10m)
-  (y, title) = each((80.0, "Amphipod, resting"), (745.0, "Worm larva, resting"))
+  (y, title) = each((F32(80), "Amphipod, resting"), (F32(745), "Worm larva, resting"))
   tab = open_paused(390, 844, has_touch: true)
-  tab.finger_down(css("canvas"), 20.0, y)
+  touch(tab, vec2(20, y))
   wait(1300ms)
   tab.finger_up()
   wait(3s)
@@ -407,7 +401,7 @@ test "on a phone, one that's followed by the plain's edge is in sight, and Escap
   ring = middle_of(tab.bounding_box(css(".ring")))
   tab.press("escape")
   wait(2s)
-  tab.finger_down(css("canvas"), F64(ring.x), F64(ring.y))
+  touch(tab, ring)
   wait(500ms)
   expect not is_following(tab) and tab.texts(css(".note strong")) == [title]
   expect (middle_of(tab.bounding_box(css(".magnifier"))) - ring).length() < 0.5
@@ -420,7 +414,7 @@ test "wherever it is, in any window and at any zoom, nothing hides the followed 
   tab = open_paused(800, 500, has_touch: seed != 0)
   twin = twin_of(tab)
   id = specimen.nearest(twin, place, 20) else panic("there's nobody")
-  point(tab, twin.population.bodies[id].at)
+  point(tab, pixel_of(twin.population.bodies[id].at))
   wait(500ms)
   tab.press("g")
   wait(3s)
@@ -436,7 +430,7 @@ test "wherever it is, in any window and at any zoom, nothing hides the followed 
     aside = vec2(F32(rng.below(300) - 150), F32(rng.below(200) - 100))
     pixel = middle_of(tab.bounding_box(css(".ring"))) + aside
     if not is_on_water(tab, pixel) { continue }
-    tab.point_at(css("canvas"), F64(pixel.x), F64(pixel.y))
+    point(tab, pixel)
     wait(500ms)
     expect is_followed_in_sight(tab)
     cards += tab.count(css(".note"))

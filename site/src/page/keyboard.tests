@@ -3,6 +3,7 @@ import shading { vec2 }
 import test_tabs { BrowserTab, css, wait }
 import ../sea/world { World }
 import ./colors { color, is_skin }
+import ./readings { from_whales }
 import ./viewer { open_sea, skip }
 
 with test_tabs
@@ -24,7 +25,7 @@ test "the keys lower a whale at a chosen place" {
   steer(tab, 8, -8)
   tab.press("c")
   skip(tab, 6s)
-  expect tab.texts(css(".books .total dd")) == ["244,800,000"]
+  expect from_whales(tab) == "244,800,000"
   expect is_skin(color(tab, vec2(105.6, 24.4)))
 }
 
@@ -50,7 +51,7 @@ test "the keys move the view to a whale that's out of sight, and look closer" {
   tab.press("c")
   wait(3s)
   tab.click("Where the energy is")
-  expect tab.texts(css(".books .total dd")) == ["163,200,000"]
+  expect from_whales(tab) == "163,200,000"
 
   // The skeleton has come to the middle, where the crosshair starts again.
   tab.press("escape")

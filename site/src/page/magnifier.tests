@@ -2,7 +2,7 @@ import random
 import test_tabs { BrowserTab, css, wait }
 import ./layout { draw_window, is_in_window, is_on_water, middle_of, square_around }
 import ./quarry
-import ./viewer { open_paused, open_sea, open_undrawn, point, twin_of }
+import ./viewer { camera_in, open_paused, open_sea, open_undrawn, pixel_of, point, touch, twin_of }
 
 with test_tabs
 
@@ -18,7 +18,7 @@ test "the card gives a resting hagfish's own threshold, and goes when the pointe
     else 0
   animal = twin.ledger.animals[hagfish]
 
-  point(tab, twin.population.bodies[hagfish].at)
+  point(tab, pixel_of(twin.population.bodies[hagfish].at))
   wait(200ms)
   expect tab.count(css(".note")) == 0
   wait(300ms)
@@ -36,7 +36,7 @@ test "a press of under a second reads a rooted worm's share, and neither zooms n
   tab = open_sea()
   twin = World.opening()
   spot = twin.falls[0].whale.to_plain(vec2(0.55, 0))
-  point(tab, spot)
+  point(tab, pixel_of(spot))
   tab.pointer_down()
   wait(900ms)
   tab.pointer_up()
@@ -60,9 +60,9 @@ fn expect_readable_card(tab: BrowserTab) {
 
 test "the card of an amphipod that's just below the books can be read" {
   set_time_limit(10m)
-  (width, height, x, y) = each((1024, 640, 984.0, 363.0), (1280, 720, 1240.0, 400.0))
+  (width, height, pixel) = each((1024, 640, vec2(984, 363)), (1280, 720, vec2(1240, 400)))
   tab = open_paused(width, height)
-  tab.point_at(css("canvas"), x, y)
+  point(tab, pixel)
   wait(500ms)
   expect tab.texts(css(".note strong")) == ["Amphipod, resting"]
   expect width != 1024 or tab.texts(css(".note span"))[0] == "64%"
@@ -72,7 +72,7 @@ test "the card of an amphipod that's just below the books can be read" {
 test "in a window 320 wide, the card of a hagfish in the middle can be read" {
   set_time_limit(10m)
   tab = open_paused(320, 568, has_touch: true)
-  tab.finger_down(css("canvas"), 158.0, 150.0)
+  touch(tab, vec2(158, 150))
   wait(700ms)
   expect tab.texts(css(".note strong")) == ["Hagfish, resting"]
   expect tab.has_text(css(".note"), "Sets out above") and tab.texts(css(".note span"))[2] == "497"
@@ -84,7 +84,7 @@ test "in any window, any animal's card can be read, and neither hides it nor tak
   zooms = each(0, 4)
   tab = open_paused(800, 500)
   twin = twin_of(tab)
-  var rng = random.new(zooms), lens = Camera(), cards = 0, hagfish = 0
+  var rng = random.new(zooms), lens = camera_in(), cards = 0, hagfish = 0
   for _ in 0..zooms {
     tab.press("i")
     lens.zoom_by(1.6)
@@ -102,7 +102,7 @@ test "in any window, any animal's card can be read, and neither hides it nor tak
     for pixel in rng.sample(all, 2) + rng.sample(heads, 1) {
       id = specimen.nearest(twin, lens.place_under(pixel), 0.1) else continue
       if not is_on_water(tab, pixel) { continue }
-      tab.point_at(css("canvas"), F64(pixel.x), F64(pixel.y))
+      point(tab, pixel)
       wait(500ms)
       expect_readable_card(tab)
       cards += 1
@@ -118,7 +118,7 @@ test "in any window, any animal's card can be read, and neither hides it nor tak
 
       // This step fails if the card is in the pointer's way.
       under = vec2(F32(note.x) + 40, F32(note.y) + 40)
-      if is_on_water(tab, under) { tab.point_at(css("canvas"), F64(under.x), F64(under.y)) }
+      if is_on_water(tab, under) { point(tab, under) }
     }
   }
 
@@ -132,8 +132,7 @@ test "the card of a swimmer can be read for as long as it shows, even once it's 
   tab.press("p")
   wait(500ms)
   twin = twin_of(tab)
-  var lens = Camera(), frames_outside = 0
-  lens.resize(vec2(800, 500))
+  var lens = camera_in(), frames_outside = 0
   for _ in 0..3 {
     tab.press("i")
     lens.zoom_by(1.6)
@@ -143,7 +142,7 @@ test "the card of a swimmer can be read for as long as it shows, even once it's 
   lens.glide(9)
   id = quarry.pick(twin, lens.target()) else panic("there's nobody")
   pixel = lens.pixel_over(twin.population.bodies[id].at)
-  tab.point_at(css("canvas"), F64(pixel.x), F64(pixel.y))
+  point(tab, pixel)
   wait(500ms)
   tab.press("f")
   for _ in 0..40 {

@@ -2,12 +2,10 @@ import shading { vec2 }
 import test_tabs { BrowserTab, css, wait }
 import ../sea/world { World }
 import ./colors { is_skin, pixel_color }
-import ./readings { number }
+import ./readings { energy_figures, story }
 import ./viewer { open_paused, open_sea }
 
 with test_tabs
-
-fn numbers(tab: BrowserTab) -> List<Int> { tab.texts(css(".books dd")).map(number) }
 
 test "the books balance, and take in the chosen whale" {
   set_time_limit(10m)
@@ -17,18 +15,18 @@ test "the books balance, and take in the chosen whale" {
   ]
 
   // One humpback is whole, and the other is down to its bones.
-  before = numbers(tab)
+  before = energy_figures(tab)
   expect before[..2] == [16_800_000, 43_200_000] and before[5] == 2 * 81_600_000
   expect before[..5].sum() == before[5] + before[6]
-  expect tab.texts(css(".heading [role=status]")) == ["A humpback whale is coming down."]
+  expect story(tab) == "A humpback whale is coming down."
 
   tab.click("Minke")
   tab.click("Lower a whale")
   wait(1s)
-  after = numbers(tab)
+  after = energy_figures(tab)
   expect after[0] == before[0] + 8_400_000 and after[5] == before[5] + 40_800_000
   expect after[..5].sum() == after[5] + after[6] and after[4] > before[4]
-  expect tab.texts(css(".heading [role=status]")) == ["A minke whale is coming down."]
+  expect story(tab) == "A minke whale is coming down."
 }
 
 test "the bar is shared by the energy that's left, and what's spent only has its figure" {
@@ -36,7 +34,7 @@ test "the bar is shared by the energy that's left, and what's spent only has its
   tab = open_sea()
   tab.click("Pause")
   wait(500ms)
-  (figures, parts) = (numbers(tab), tab.bounding_boxes(css(".bar > span")))
+  (figures, parts) = (energy_figures(tab), tab.bounding_boxes(css(".bar > span")))
   expect parts.size == 4 and figures[4] > 50_000_000
   room = tab.bounding_box(css(".bar")).width - 3.0
   for k, part in parts {
@@ -60,8 +58,7 @@ test "the census counts the hagfish, who are soon feeding in fast forward" {
   expect tab.texts(css(".of-hagfish small")) == ["{86 - leaving} rest · {leaving} swim · 0 starved"]
   wait(3s)
   expect tab.texts(css(".of-hagfish .feeding")) != ["0 feeding"]
-  expect tab.texts(css(".heading [role=status]"))
-    == ["Hagfish are opening the humpback whale's hide."]
+  expect story(tab) == "Hagfish are opening the humpback whale's hide."
 }
 
 test "on a phone, the books start closed, the controls fit, and the view moves to the whale" {

@@ -1,14 +1,10 @@
 // Taking a whale back, as the viewer does it.
 import shading { vec2 }
 import test_tabs { BrowserTab, becomes_true, css, wait }
-import ./readings { story }
-import ./viewer { click, open_sea, open_undrawn }
+import ./readings { from_whales, is_paused, story }
+import ./viewer { click, open_sea, open_undrawn, pixel_of }
 
 with test_tabs
-
-fn from_whales(tab: BrowserTab) -> Text { tab.texts(css(".books .total dd"))[0] }
-
-fn is_paused(tab: BrowserTab) -> Bool { tab.attribute("Pause", "aria-pressed") == "true" }
 
 test "on the first screen, U does nothing" {
   set_time_limit(10m)
@@ -27,7 +23,7 @@ test "U takes back a whale that a click or a key lowered, and the books drop it 
   tab = open_sea()
   tab.click("Blue")
   for way in ["click", "w", "c"] {
-    if way == "click" { click(tab, vec2(100, 22)) } else { tab.press(way) }
+    if way == "click" { click(tab, pixel_of(vec2(100, 22))) } else { tab.press(way) }
     wait(2s)
     expect from_whales(tab) == "310,080,000" and not tab.is_disabled("Take back")
     tab.press("u")

@@ -1,12 +1,10 @@
 // Helpers that open the page, and do what a viewer does.
-import shading { Vec2 }
+import shading { Vec2, vec2 }
 import test_tabs { BrowserTab, css, open_blank_tab, wait }
 import ../sea/nature { Nature }
 import ../sea/world { World }
-import ./readings { number }
-
-// The usual window has the plain's shape, with this many pixels to the meter.
-pub const scale: F32 = 5.0
+import ./camera { Camera }
+import ./readings { energy_figures }
 
 // Opens the page, and lets it run for this long.
 pub fn open_sea(
@@ -53,7 +51,7 @@ pub fn skip(tab: BrowserTab, time: Duration) {
 // The world of a page that's been left alone at the usual pace, and then paused. The books tell
 // how far it has got.
 pub fn twin_of(tab: BrowserTab) -> World {
-  spent = number(tab.texts(css(".books .of-spent dd"))[0])
+  spent = energy_figures(tab)[4]
   var twin = World.opening(), nature = Nature()
   while twin.ledger.spent < spent {
     nature.act(edit twin, 0.1)
@@ -64,12 +62,34 @@ pub fn twin_of(tab: BrowserTab) -> World {
   twin
 }
 
-pub fn point(tab: BrowserTab, place: Vec2) {
-  tab.point_at(css("canvas"), F64(place.x * scale), F64(place.y * scale))
+// The camera of a page that has just opened in a window of this size.
+pub fn camera_in(width: Int = 800, height: Int = 500) -> Camera {
+  var lens = Camera()
+  lens.resize(vec2(F32(width), F32(height)))
+  lens
 }
 
-pub fn click(tab: BrowserTab, place: Vec2) {
-  point(tab, place)
+// ## The pointer, which always goes by pixels
+
+// Where a place on the plain is on the first screen of the usual window, which has its shape.
+pub fn pixel_of(place: Vec2) -> Vec2 { place * 5 }
+
+pub fn point(tab: BrowserTab, pixel: Vec2) {
+  tab.point_at(css("canvas"), F64(pixel.x), F64(pixel.y))
+}
+
+pub fn click(tab: BrowserTab, pixel: Vec2) {
+  point(tab, pixel)
   tab.pointer_down()
   tab.pointer_up()
+}
+
+// Puts a finger down, and leaves it there.
+pub fn touch(tab: BrowserTab, pixel: Vec2, finger: Int = 1) {
+  tab.finger_down(css("canvas"), F64(pixel.x), F64(pixel.y), finger: finger)
+}
+
+pub fn tap(tab: BrowserTab, pixel: Vec2) {
+  touch(tab, pixel)
+  tab.finger_up()
 }
