@@ -1,10 +1,13 @@
 import random
-import shading { Vec2, vec2 }
-import test_tabs { BoundingBox, BrowserTab, becomes_true, css, wait }
+import shading { Vec2, floor, vec2 }
+import test_tabs { BrowserTab, becomes_true, css, wait }
 import ../sea/plain
 import ../sea/world { World }
 import ./colors { is_hagfish, pixel_color }
-import ./layout { draw_window, is_followed_in_sight, is_on_water, middle_of }
+import ./layout {
+  draw_window, expect_apart_in_window, is_followed_in_sight, is_on_water, middle_of, square_around,
+  sweep_windows,
+}
 import ./readings { from_whales, is_following, story }
 import ./viewer { open_paused, open_sea, pixel_of, point, skip, touch, twin_of }
 
@@ -349,42 +352,22 @@ test "in a window of any shape, the card is in view, and clear of the controls a
   tab.press("g")
   tab.press("p")
   tab.click("Gambles")
-  for books in ["open", "closed"] {
-    for width in [320, 380, 568, 759, 760, 1280] {
-      for height in [300, 375, 519, 520, 640, 800] {
-        tab.resize(width, height)
-        boxes = tab.bounding_boxes(css(".glass, .heading > [role=status]"))
-        expect boxes.size == 6
-        for k, box in boxes {
-          expect box.x >= 0.0 and box.x + box.width <= F64(width)
-          expect box.y >= 0.0 and box.y + box.height <= F64(height) and box.height > 15.0
-          expect not boxes[..k].any(other => other.overlaps(box))
-        }
+  sweep_windows(tab, are_books_open => {
+    panels = tab.bounding_boxes(css(".glass, .heading > [role=status]"))
+    expect panels.size == 6 and panels.all(box => box.height > 15.0)
+    expect_apart_in_window(tab, panels)
 
-        controls = tab.bounding_boxes(css(".dock button, .compass"))
-        others = tab.bounding_boxes(css(".followed, .books"))
-        expect controls.size == 14 and controls[4].y == controls[3].y  // Take back stays by Lower.
-        for k, box in controls {
-          expect box.x >= 0.0 and box.x + box.width <= F64(width) and box.width >= 30.0
-          expect box.y >= 0.0 and box.y + box.height <= F64(height)
-          expect not (controls[..k] + others).any(other => other.overlaps(box))
-        }
+    controls = tab.bounding_boxes(css(".dock button, .compass"))
+    expect controls.size == 14 and controls.all(box => box.width >= 30.0)
+    expect controls[4].y == controls[3].y  // Take back stays by Lower.
+    expect_apart_in_window(tab, controls + tab.bounding_boxes(css(".followed, .books")))
 
-        middle = BoundingBox {
-          x: F64(width / 2 - 8),
-          y: F64(height / 2 - 8),
-          width: 16.0,
-          height: 16.0,
-        }
-
-        expect not tab.bounding_box(css(".followed")).overlaps(middle)
-        expect books == "open" or not boxes.any(box => box.overlaps(middle))
-        expect not tab.overflows_horizontally(css(".followed"))
-      }
-    }
-
-    tab.click("Where the energy is")
-  }
+    window = tab.bounding_box(css("canvas"))
+    middle = square_around(middle_of(window).map(floor), 8)
+    expect not tab.bounding_box(css(".followed")).overlaps(middle)
+    expect are_books_open or not panels.any(box => box.overlaps(middle))
+    expect not tab.overflows_horizontally(css(".followed"))
+  })
 }
 
 test "on a phone, one that's followed by the plain's edge is in sight, and Escape moves nothing" {

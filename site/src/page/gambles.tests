@@ -1,5 +1,6 @@
 import test_tabs { css, wait }
 import ../rules/kinds { Temper }
+import ./layout { is_in_window }
 import ./viewer { open_sea, twin_of }
 
 with test_tabs
@@ -73,7 +74,7 @@ test "the table of gambles fits across the narrowest window, and its end can be 
   tab.click("Gambles")
   tab.scroll_by(css(".books"), 0.0, 2000.0)
   books = tab.bounding_box(css(".books"))
-  expect books.x >= 0.0 and books.x + books.width <= 320.0 and books.y >= 0.0
+  expect is_in_window(tab, books)
   for cell in tab.bounding_boxes(css(".gambles td, .cautions span")) {
     expect cell.x >= books.x and cell.x + cell.width <= books.x + books.width
     expect cell.y + cell.height <= books.y + books.height

@@ -1,4 +1,5 @@
 import test_tabs { css, wait }
+import ./layout { is_in_window, lies_within }
 import ./viewer { open_sea }
 
 with test_tabs
@@ -49,14 +50,10 @@ test "in a window of any shape, Close and the tide's switch are in view, and the
   for (width, height) in [(320, 300), (320, 568), (390, 800), (667, 375), (1280, 800)] {
     tab.resize(width, height)
     guide = tab.bounding_box(css(".guide"))
-    expect guide.x >= 0.0 and guide.x + guide.width <= F64(width)
-    expect guide.y >= 0.0 and guide.y + guide.height <= F64(height)
+    expect is_in_window(tab, guide)
     for scroll in [-5000.0, 5000.0] {
       tab.scroll_by(css(".pages"), 0.0, scroll)
-      for box in tab.bounding_boxes(css(".guide footer > *")) {
-        expect box.x >= guide.x and box.x + box.width <= guide.x + guide.width
-        expect box.y >= guide.y and box.y + box.height <= guide.y + guide.height
-      }
+      expect tab.bounding_boxes(css(".guide footer > *")).all(box => lies_within(box, guide))
     }
 
     keys = tab.bounding_box(css(".guide .shortcuts"))

@@ -3,11 +3,24 @@ import random { Rng }
 import shading { Vec2, vec2 }
 import test_tabs { BoundingBox, BrowserTab, css }
 
+pub fn lies_within(box: BoundingBox, outer: BoundingBox) -> Bool {
+  box.x >= outer.x
+    and box.y >= outer.y
+    and box.x + box.width <= outer.x + outer.width
+    and box.y + box.height <= outer.y + outer.height
+}
+
+// The canvas fills the window.
 pub fn is_in_window(tab: BrowserTab, box: BoundingBox) -> Bool {
+  lies_within(box, tab.bounding_box(css("canvas")))
+}
+
+// Each is wholly in the window, and none lies on another.
+pub fn expect_apart_in_window(tab: BrowserTab, boxes: [BoundingBox]) {
   window = tab.bounding_box(css("canvas"))
-  min(box.x, box.y) >= 0.0
-    and box.x + box.width <= window.width
-    and box.y + box.height <= window.height
+  for k, box in boxes {
+    expect lies_within(box, window) and not boxes[..k].any(other => other.overlaps(box))
+  }
 }
 
 pub fn middle_of(box: BoundingBox) -> Vec2 {
@@ -22,6 +35,23 @@ pub fn square_around(pixel: Vec2, reach: F32) -> BoundingBox {
 pub fn is_on_water(tab: BrowserTab, pixel: Vec2) -> Bool {
   spot = square_around(pixel, 2)
   is_in_window(tab, spot) and not tab.bounding_boxes(css(".glass")).any(box => box.overlaps(spot))
+}
+
+// Calls `check` in windows on each side of the style sheet's limits, and tells it whether the books
+// are open. They have to be at first.
+pub fn sweep_windows(tab: BrowserTab, check: fn(Bool)) {
+  for are_books_open in [true, false] {
+    for width in [320, 360, 380, 568, 759, 760, 844, 1280] {
+      for height in [300, 375, 440, 519, 520, 568, 640, 800] {
+        tab.resize(width, height)
+        expect tab.bounding_box(css("canvas"))
+          == BoundingBox { x: 0.0, y: 0.0, width: F64(width), height: F64(height) }
+        check(are_books_open)
+      }
+    }
+
+    tab.click("Where the energy is")
+  }
 }
 
 // The size of a window from 320 by 300 up. Small ones are the likeliest, as they have least room.

@@ -2,6 +2,7 @@ import shading { vec2 }
 import test_tabs { BrowserTab, css, wait }
 import ../sea/world { World }
 import ./colors { is_skin, pixel_color }
+import ./layout { expect_apart_in_window, sweep_windows }
 import ./readings { energy_figures, story }
 import ./viewer { open_paused, open_sea }
 
@@ -65,12 +66,7 @@ test "on a phone, the books start closed, the controls fit, and the view moves t
   set_time_limit(10m)
   tab = open_sea(5s, width: 390, height: 800)
   expect tab.is_visible("Where the energy is") and not tab.is_visible("In hide")
-  boxes = tab.bounding_boxes(css(".glass")) + [tab.bounding_box(css(".heading"))]
-  for k, box in boxes {
-    expect box.x >= 0.0 and box.x + box.width <= 390.0 and box.y + box.height <= 800.0
-    expect not boxes[..k].any(other => other.overlaps(box))
-  }
-
+  expect_apart_in_window(tab, tab.bounding_boxes(css(".glass, .heading")))
   expect is_skin(pixel_color(tab, vec2(195, 44 * 8)))
   tab.click("Where the energy is")
   expect tab.is_visible("In hide")
@@ -88,21 +84,7 @@ test "on a phone that's on its side, the books can be closed again" {
 test "in a window of any shape, the books and the controls are in view and clear of each other" {
   set_time_limit(10m)
   tab = open_sea()
-  for _ in ["open", "closed"] {
-    for width in [320, 360, 568, 759, 760, 844, 1280] {
-      for height in [300, 375, 440, 568, 800] {
-        tab.resize(width, height)
-        boxes = tab.bounding_boxes(css(".glass"))
-        for k, box in boxes {
-          expect box.x >= 0.0 and box.x + box.width <= F64(width)
-          expect box.y >= 0.0 and box.y + box.height <= F64(height)
-          expect not boxes[..k].any(other => other.overlaps(box))
-        }
-      }
-    }
-
-    tab.click("Where the energy is")
-  }
+  sweep_windows(tab, _ => expect_apart_in_window(tab, tab.bounding_boxes(css(".glass"))))
 }
 
 test "in a window that has shrunk, following closes the books unless the viewer opened them" {
