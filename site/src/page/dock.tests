@@ -1,6 +1,6 @@
 import test_tabs { css, wait }
 import ./readings { from_whales }
-import ./viewer { open_sea }
+import ./viewer { open_paused, open_sea }
 
 with test_tabs
 
@@ -82,4 +82,14 @@ test "a key that's held down on a plain with no room has it searched just once i
   wait(3s)
   expect from_whales(tab) == "652,800,000"
   expect tab.count(css(".toast")) == 1
+}
+
+test "Take back has a caption from 900 pixels wide, and Follow from 760" {
+  set_time_limit(10m)
+  tab = open_paused()
+  for width in [900, 899, 760, 759] {
+    tab.resize(width, 600)
+    expect tab.is_visible(css(".caption", text: "Take back")) == (width >= 900)
+    expect tab.is_visible(css(".caption", text: "Follow")) == (width >= 760)
+  }
 }

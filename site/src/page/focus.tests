@@ -3,7 +3,7 @@ import shading { Vec2, vec2 }
 import test_tabs { BrowserTab, css, wait }
 import ../rules/animal { Animal }
 import ../sea/plain
-import ./colors { color, is_skin, is_worm, pixel_color }
+import ./colors { color, colors_on, is_skin, is_worm, pixel_color }
 import ./layout { draw_window, is_on_water, middle_of }
 import ./readings { from_whales, story }
 import ./viewer {
@@ -259,6 +259,33 @@ test "the view and the story go to the whale that's clicked, even from close by"
   expect back.count(place => is_skin(color(tab, place))) >= 3
   expect not is_skin(pixel_color(tab, lens.middle()))
   expect from_whales(tab) == "163,200,000"
+}
+
+// Whether both of the first screen's whales are drawn where that screen has them.
+fn shows_whole_plain(tab: BrowserTab) -> Bool {
+  falls = World.opening().falls
+  colors_on(tab, falls[0].whale).count(is_worm) > 5
+    and colors_on(tab, falls[1].whale).count(is_skin) > 30
+}
+
+test "W pulls the view back from a whale, even if there's no room for another" with test_tabs {
+  set_time_limit(10m)
+  (minkes, total) = each((0, "204,000,000"), (6, "408,000,000"))
+  tab = open_undrawn()
+  wait(1s)
+  tab.click("Minke")
+  for _ in 0..minkes { tab.press("w") }
+  wait(6s)
+  click(tab, vec2(540, 290))
+  skip(tab, 3s)
+  expect story(tab) == "Bone worms are making a red garden of the humpback whale."
+  expect not shows_whole_plain(tab)
+
+  tab.press("w")
+  skip(tab, 3s)
+  expect shows_whole_plain(tab) and from_whales(tab) == total
+  expect tab.count(css(".toast")) == (if minkes == 0 { 0 } else { 1 })
+  expect minkes > 0 or story(tab) == "A minke whale is coming down."
 }
 
 test "on a phone, a natural fall leaves the view and the story with the whale" with test_tabs {

@@ -9,7 +9,7 @@ import ./layout {
   sweep_windows,
 }
 import ./readings { from_whales, is_following, story }
-import ./viewer { open_paused, open_sea, pixel_of, point, skip, touch, twin_of }
+import ./viewer { open_paused, open_sea, open_undrawn, pixel_of, point, skip, touch, twin_of }
 
 with test_tabs
 
@@ -76,6 +76,25 @@ test "G follows the nearest searcher, and the card has its account through to th
   expect story(tab) == "Amphipods are cleaning the flesh from the humpback whale."
 }
 
+test "a searcher whose smell is turned away loses its gamble, and starves with that account" {
+  set_time_limit(10m)
+  tab = open_undrawn()
+  wait(12s)
+  for key in ["g", "d", "d", "d"] { tab.press(key) }
+  wait(1s)
+  expect tab.texts(css(".followed strong"))[0] == "Hagfish, searching"
+  expect tab.texts(css(".followed p")).has("Loses the trail below 15")
+
+  for (time, plight) in [(14s, "rests. Its gamble was lost"), (20s, "has starved")] {
+    wait(time)
+    expect story(tab) == "The wary hagfish {plight}."
+    expect tab.texts(css(".account > *")) == [
+      "Last trip: lost", "Set out with 142,280", "Eaten 0", "Burned 131,400", "Given to young 0",
+      "Ended with 10,880", "Rest would cost 10,220", "Gain -121,180",
+    ]
+  }
+}
+
 test "the mark is where the animal had been lying, and the line is its path while followed" {
   set_time_limit(10m)
   tab = open_sea(12s)
@@ -118,6 +137,17 @@ test "G follows the animal whose card is showing, which says if it has made no t
   tab.click("Follow")
   wait(200ms)
   expect not is_following(tab)
+}
+
+test "the card of a worm that's still on its first outing says that it isn't a trip" {
+  set_time_limit(10m)
+  tab = open_paused()
+  point(tab, vec2(544, 282))
+  wait(500ms)
+  tab.press("g")
+  wait(500ms)
+  expect tab.texts(css(".followed strong")) == ["Bone worm, feeding"] and tab.is_visible("74, bold")
+  expect tab.texts(css(".account")) == ["It has made no trip yet. A first outing isn't one."]
 }
 
 test "zooming, turning, lowering and changing pace keep the view on it, and Escape ends following" {
@@ -394,7 +424,7 @@ test "on a phone, one that's followed by the plain's edge is in sight, and Escap
 test "wherever it is, in any window and at any zoom, nothing hides the followed animal" {
   set_time_limit(10m)
   (seed, place) = each((0, vec2(0, 0)), (1, vec2(160, 100)), (2, vec2(108, 58)))
-  tab = open_paused(800, 500, has_touch: seed != 0)
+  tab = open_paused(has_touch: seed != 0)
   twin = twin_of(tab)
   id = specimen.nearest(twin, place, 20) else panic("there's nobody")
   point(tab, pixel_of(twin.population.bodies[id].at))

@@ -1,6 +1,7 @@
 import test_tabs { css, wait }
 import ./layout { is_in_window, lies_within }
-import ./viewer { open_sea }
+import ./readings { energy_figures, from_whales, story }
+import ./viewer { open_sea, open_undrawn }
 
 with test_tabs
 
@@ -24,6 +25,30 @@ test "the guide lists the keys, and its switch stops the tide" {
   tab.press("escape")
   wait(20s)
   expect tab.name_of(css(".compass")) != "The current flows east"
+}
+
+test "with natural falls switched off, the last whale sinks into the mud and no other comes" {
+  set_time_limit(10m)
+  tab = open_undrawn()
+  wait(1s)
+  tab.press("?")
+  tab.click("Tides and natural falls")
+  tab.click("Close")
+  tab.set_frame_rate(4)
+  tab.press("f")
+  var told = List<Text>()
+  for _ in 0..150 {
+    wait(1s)
+    line = story(tab)
+    if told.last() != line { told.push(line) }
+  }
+
+  expect told[told.size - 2..] == [
+    "The last of the humpback whale is sinking into the mud.",
+    "Nothing has fallen for a long time. Everyone waits.",
+  ]
+
+  expect energy_figures(tab)[..3] == [0, 0, 0] and from_whales(tab) == "163,200,000"
 }
 
 test "the guide gives each animal's color and its smell's, and explains the verdicts" {

@@ -69,6 +69,24 @@ test "the card of an amphipod that's just below the books can be read" {
   expect_readable_card(tab)
 }
 
+test "the card goes after 45 seconds, and a tremor doesn't bring it back, though a move does" {
+  set_time_limit(10m)
+  tab = open_paused(1024, 640)
+  point(tab, vec2(984, 363))
+  wait(44s)
+  expect tab.texts(css(".note strong")) == ["Amphipod, resting"]
+  wait(2s)
+  expect tab.count(css(".note")) == 0
+
+  point(tab, vec2(986, 363))
+  wait(1s)
+  expect tab.count(css(".note")) == 0
+  point(tab, vec2(900, 450))
+  point(tab, vec2(984, 363))
+  wait(500ms)
+  expect tab.texts(css(".note strong")) == ["Amphipod, resting"]
+}
+
 test "in a window 320 wide, the card of a hagfish in the middle can be read" {
   set_time_limit(10m)
   tab = open_paused(320, 568, has_touch: true)
@@ -82,7 +100,7 @@ test "in a window 320 wide, the card of a hagfish in the middle can be read" {
 test "in any window, any animal's card can be read, and neither hides it nor takes a click" {
   set_time_limit(10m)
   zooms = each(0, 4)
-  tab = open_paused(800, 500)
+  tab = open_paused()
   twin = twin_of(tab)
   var rng = random.new(zooms), lens = camera_in(), cards = 0, hagfish = 0
   for _ in 0..zooms {
@@ -127,7 +145,7 @@ test "in any window, any animal's card can be read, and neither hides it nor tak
 
 test "the card of a swimmer can be read for as long as it shows, even once it's out of the window" {
   set_time_limit(10m)
-  tab = open_undrawn(800, 500)
+  tab = open_undrawn()
   wait(12s)
   tab.press("p")
   wait(500ms)
@@ -156,7 +174,7 @@ test "the card of a swimmer can be read for as long as it shows, even once it's 
 
 test "the card doesn't stay behind the field guide" {
   set_time_limit(10m)
-  tab = open_paused(800, 500)
+  tab = open_paused()
   for _ in 0..9 { tab.press("right") }
   for _ in 0..2 { tab.press("down") }
   wait(500ms)

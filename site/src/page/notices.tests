@@ -39,6 +39,26 @@ test "after three refusals, every notice is in the window and every control can 
   }
 }
 
+test "from 760 by 800 up three notices show, and in less the newest takes the title's place" {
+  set_time_limit(10m)
+  (width, height, is_large) = each((760, 800, true), (759, 800, false), (760, 799, false))
+  tab = open_full_plain(width, height, has_touch: false)
+  for species in ["Minke", "Humpback", "Blue"] {
+    tab.click(species)
+    tab.press("w")
+    wait(400ms)
+  }
+
+  for name in ["minke", "humpback", "blue"] {
+    expect tab.has_text(css(".toasts"), "There's no room for a {name} whale")
+      == (is_large or name == "blue")
+  }
+
+  expect tab.is_visible("A Whale Comes Down") == is_large
+  wait(7s)
+  expect tab.count(css(".toast")) == 0 and tab.is_visible("A Whale Comes Down")
+}
+
 test "in any window, with anything open, no notice is cut off or lies on a control" {
   set_time_limit(10m)
   has_touch = each(false, true)

@@ -90,7 +90,7 @@ test "in a window of any shape, the books and the controls are in view and clear
 test "in a window that has shrunk, following closes the books unless the viewer opened them" {
   set_time_limit(10m)
   (target, clicks) = each(("Gambles", 0), ("Gambles", 1), ("Where the energy is", 2))
-  tab = open_paused(800, 500)
+  tab = open_paused()
   for _ in 0..clicks { tab.click(target) }
   tab.resize(390, 844)
   wait(200ms)

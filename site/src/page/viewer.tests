@@ -19,7 +19,7 @@ pub fn open_sea(
 }
 
 // Opens the page for a test that needs no picture.
-pub fn open_undrawn(width: Int, height: Int, has_touch: Bool = false) -> BrowserTab {
+pub fn open_undrawn(width: Int = 800, height: Int = 500, has_touch: Bool = false) -> BrowserTab {
   tab = open_blank_tab()
   tab.add_gpu()
   if has_touch { tab.add_touch_screen() }
@@ -31,7 +31,7 @@ pub fn open_undrawn(width: Int, height: Int, has_touch: Bool = false) -> Browser
 }
 
 // The same, paused a second in.
-pub fn open_paused(width: Int, height: Int, has_touch: Bool = false) -> BrowserTab {
+pub fn open_paused(width: Int = 800, height: Int = 500, has_touch: Bool = false) -> BrowserTab {
   tab = open_undrawn(width, height, has_touch)
   wait(1s)
   tab.press("p")
