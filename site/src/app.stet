@@ -34,6 +34,7 @@ claim never uses Camera.notice except [Focus.notice]
 claim never uses Camera.look_at except [Focus.click]
 claim never uses Camera.close_in except [Focus.follow]
 claim never uses Camera.keep_on except [Focus.keep_up]
+claim never uses Camera.zoom_on_followed except [Focus.zoom_by]
 
 // Only the first screen is staged.
 claim never uses Population.gather except [World.opening]
@@ -57,7 +58,7 @@ view Page() {
       </Heading>
       <Books
         figures={figures}
-        has_room={session.lens.is_roomy()}
+        fits_beside_title={panels.books_fit_beside_title(session.lens.window)}
         is_following={session.subject.is_following()}
       />
       <Dock/>

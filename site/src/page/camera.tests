@@ -15,6 +15,18 @@ test "zooming keeps the place that's under the pointer" {
   expect is_near(camera.pixel_over(vec2(41, 30)), vec2(430, 300))
 }
 
+test "a look at a whale zooms in, but on a phone only slightly, until the viewer zooms further" {
+  (width, height, after_look) = each((800, 500, Closeness.zoomed_in), (390, 844, Closeness.slight))
+  var camera = camera_in(width, height)
+  expect camera.closeness() == :wide
+  camera.look_at(plain.center, 48)
+  expect camera.closeness() == after_look and camera.is_filled_by(48)
+  camera.zoom_by(1.6)
+  expect camera.closeness() == :zoomed_in
+  camera.pull_back()
+  expect camera.closeness() == :wide and camera.is_filled_by(48) == (width == 390)
+}
+
 test "no gestures can lose the plain" (width: u16, height: u16, gestures: List<(i16, i16, u8)>) {
   var camera = camera_in(width, height)
   for (dx, dy, percent) in gestures {

@@ -49,9 +49,13 @@ pub fn Focus.click(edit self, fall: Fall, edit lens: Camera) {
 
 fn span_of(fall: Fall) -> F32 { fall.whale.species.length * 1.15 }
 
+pub fn Focus.zoom_by(self, scale: F32, edit lens: Camera) {
+  if @is_following() { lens.zoom_on_followed(scale) } else { lens.zoom_by(scale) }
+}
+
 // Makes way for a whale that was lowered with no place chosen.
 pub fn Focus.widen(edit self, edit lens: Camera) {
-  if lens.is_close() and not @is_following() {
+  if lens.closeness() != :wide and not @is_following() {
     self = :nothing
     lens.pull_back()
   }
@@ -79,9 +83,10 @@ pub fn Focus.keep_up(edit self, world: World, edit lens: Camera) {
   }
 }
 
+// A whale is let go when it's taken back, or when the view is moved or pulled right back from it.
 fn is_watched(fall: Fall, lens: Camera) -> Bool {
   seen = lens.keep_in_view(fall.whale.nearest_on_spine(lens.target()))
   not fall.is_rising()
     and fall.distance_in_picture(seen) < 1.5
-    and not lens.is_back_from(span_of(fall))
+    and (lens.closeness() != :wide or lens.is_filled_by(span_of(fall)))
 }

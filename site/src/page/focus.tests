@@ -20,7 +20,7 @@ test "in a window of any shape, a click looks at a whale and a second backs away
   }
 
   focus.click(world.falls[1], edit lens)
-  expect focus == :nothing and not lens.is_close()
+  expect focus == :nothing and lens.closeness() == :wide
 }
 
 fn pixels_to_the_meter(lens: Camera) -> F32 { lens.middle().x * 2 / lens.shown().size.x }
@@ -104,7 +104,7 @@ test "in any window, a natural fall draws the view only if nothing is being watc
     }
 
     // The viewer may have pulled back a little, or so far that a whale is let go.
-    lens.zoom_by(0.3 + F32(rng.float()), is_following: focus.is_following())
+    focus.zoom_by(0.3 + F32(rng.float()), edit lens)
     lens.glide(9)
     focus.keep_up(world, edit lens)
     (watched, before) = (copy focus, copy lens)

@@ -1,4 +1,5 @@
 // The title and the story so far, and the panel that says where the energy and the animals are.
+import shading { Vec2 }
 import ./gambles { Gambles }
 import ./report { Census, Report, plural }
 
@@ -13,13 +14,16 @@ pub view Heading(story: Str, children: view()) {
   </header>
 }
 
-pub view Books(figures: Report, has_room: Bool, is_following: Bool) {
-  var starts_open = has_room
+// In a narrower window than this, style.css moves the books down to the controls.
+pub fn books_fit_beside_title(window: Vec2) -> Bool { window.x >= 760 and window.y >= 440 }
+
+pub view Books(figures: Report, fits_beside_title: Bool, is_following: Bool) {
+  var starts_open = fits_beside_title
   var is_viewers_choice = false
 
   // In a window that has shrunk, books that opened by themselves could hide a followed animal.
   task make_way {
-    run while is_following and not has_room and not @is_viewers_choice
+    run while is_following and not fits_beside_title and not @is_viewers_choice
 
     @starts_open = false
   }

@@ -59,7 +59,7 @@ pub fn toggle_pace(wanted: Pace) {
 
 pub fn set_nature(is_on: Bool) { @has_nature = is_on }
 
-pub fn zoom_by(scale: F32) { @lens.zoom_by(scale, is_following: @subject.is_following()) }
+pub fn zoom_by(scale: F32) { @subject.zoom_by(scale, edit @lens) }
 
 pub fn drag_view(from: Vec2, to: Vec2, scale: F32) {
   @subject.stop_following()
