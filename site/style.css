@@ -101,7 +101,8 @@ main { position: fixed; inset: 0; display: flex; flex-direction: column; gap: 8p
 .crosshair { --hair: linear-gradient(#e8fffa, #e8fffa) center no-repeat; position: fixed; z-index: 1; width: 22px; height: 22px; translate: -50% -50%; background: var(--hair), var(--hair); background-size: 100% 2px, 2px 100%; filter: drop-shadow(0 0 2px #020a14); pointer-events: none; }
 .magnifier { position: fixed; width: 30px; height: 30px; translate: -50% -50%; border: 1.5px solid var(--swatch); border-radius: 50%; pointer-events: none; }
 .magnifier .floating-panel { width: auto; min-width: 0; max-height: none; padding: 0; border: 0; background: none; box-shadow: none; animation: none; transition: none; pointer-events: none; }
-.note { width: 168px; padding: 7px 10px; border: 1px solid rgb(160 210 230 / 13%); border-radius: 10px; background: #040e18; font-size: 12px; font-variant-numeric: tabular-nums; }
+/* page/card_spot.stet gives this card its width, and its `card_space` has to allow for its height. */
+.note { padding: 7px 10px; border: 1px solid rgb(160 210 230 / 13%); border-radius: 10px; background: #040e18; font-size: 12px; font-variant-numeric: tabular-nums; }
 :is(.note, .followed) strong { color: var(--swatch); }
 :is(.note, .followed) p { display: flex; justify-content: space-between; margin: 2px 0; color: #c4dde2; }
 .gauge { position: relative; height: 4px; margin: 3px 0; background: rgb(160 210 230 / 18%); }

@@ -1,10 +1,11 @@
 // Rest the pointer on an animal, and a card follows it for a while.
 import browser
 import shading { Vec2, vec2 }
-import widgets/floating { Placement }
+import widgets/floating
 import ../rules/ledger { AnimalId }
 import ../sea/world { World }
 import ./camera { Camera }
+import ./card_spot { Spot, card_width }
 import ./focus { Focus }
 import ./specimen { Specimen, Weighing }
 
@@ -16,14 +17,10 @@ const reach: F32 = 12.0
 const delay_seconds: F32 = 0.35
 const lifetime_seconds: F32 = 45.0
 
-// In pixels, the space that the card leaves around an animal, and the room that it needs itself.
-const clearance: F32 = 18.0
-const room = vec2(180, 120)
-
 data Gaze { pixel: Vec2, is_pressed: Bool = false, seconds: F32 = 0.0, subject: AnimalId? = none }
 
-// The animal's head is at `pixel`. The card goes beside `anchor`, as `placement` says.
-data Card { id: AnimalId, specimen: Specimen, pixel: Vec2, anchor: Vec2, placement: Placement }
+// The animal's head is at `pixel`.
+data Card { id: AnimalId, specimen: Specimen, pixel: Vec2, spot: Spot }
 
 var gaze: Gaze? = none
 var card: Card? = none
@@ -68,48 +65,16 @@ fn Gaze.linger(edit self, world: World, lens: Camera, seconds: F32) {
   if is_mourned or @seconds > lifetime_seconds { @subject = none }
 }
 
-// The card goes above or below the whole animal, toward the middle of the window if there's room.
-// It stays at the window's edge if the animal swims out.
 fn card_for(id: AnimalId, world: World, lens: Camera, watched: Focus) -> Card {
   found = Specimen.of(world, id)
-  (pixel, middle) = (lens.pixel_over(found.at), lens.middle())
-  head = lens.keep_in_window(pixel)
-  var taken = Band.around(head.y)
-  if found.animal.kind == :hagfish {
-    for joint in world.population.spines[id].joints {
-      taken.add(lens.keep_in_window(lens.pixel_over(joint)).y)
-    }
+  pixel = lens.pixel_over(found.at)
+  body = if found.animal.kind == :hagfish {
+    world.population.spines[id].joints[..].map(joint => lens.pixel_over(joint))
+  } else {
+    []
   }
 
-  // A followed animal is in the middle, so a card that could reach it goes the other way, or past.
-  is_near_followed = watched.is_following()
-    and (head.x - middle.x).abs() < room.x
-    and taken.top - room.y < middle.y < taken.bottom + room.y
-  if is_near_followed { taken.add(middle.y) }
-
-  // If a hagfish leaves no room on either side, the card lies on its tail and not on its head.
-  (is_low, lowest) = (head.y > middle.y, middle.y * 2 - room.y)
-  if taken.top < room.y and taken.bottom > lowest {
-    if is_low { taken.top = room.y } else { taken.bottom = lowest }
-  }
-
-  placement = Placement {
-    side: if is_low != is_near_followed { :top } else { :bottom },
-    align: if head.x > middle.x { :end } else { :start },
-    gap: ((taken.bottom - taken.top) / 2).to_int_clamped(0, 10_000),
-  }
-
-  anchor = vec2(head.x, (taken.top + taken.bottom) / 2)
-  Card { id, specimen: found, pixel, anchor, placement }
-}
-
-// The rows of pixels that a card keeps off.
-data Band { top: F32, bottom: F32 }
-
-fn Band.around(y: F32) -> Band { Band { top: y - clearance, bottom: y + clearance } }
-
-fn Band.add(edit self, y: F32) {
-  (@top, @bottom) = (min(@top, y - clearance), max(@bottom, y + clearance))
+  Card { id, specimen: found, pixel, spot: Spot.beside(pixel, body, lens, watched.is_following()) }
 }
 
 pub view Magnifier() {
@@ -133,10 +98,10 @@ pub view Magnifier() {
     <floating.Panel
       key={@popovers_opened}
       id="note"
-      anchor={:point(F64(shown.anchor.x), F64(shown.anchor.y))}
-      placement={shown.placement}
+      anchor={:point(F64(shown.spot.anchor.x), F64(shown.spot.anchor.y))}
+      placement={shown.spot.placement}
     >
-      <div class="note"><Vitals found={found}/></div>
+      <div class="note" style.width="{card_width}px"><Vitals found={found}/></div>
     </floating.Panel>
   </div>
 }

@@ -1,5 +1,6 @@
 import random
 import test_tabs { BrowserTab, css, wait }
+import ./card_spot { card_space }
 import ./layout { draw_window, is_in_window, is_on_water, middle_of, square_around }
 import ./quarry
 import ./viewer { camera_in, open_paused, open_sea, open_undrawn, pixel_of, point, touch, twin_of }
@@ -53,6 +54,7 @@ test "a press of under a second reads a rooted worm's share, and neither zooms n
 fn expect_readable_card(tab: BrowserTab) {
   note = tab.bounding_box(css(".note"))
   expect is_in_window(tab, note) and not tab.overflows_horizontally(css(".note"))
+  expect F32(note.width) < card_space.x and F32(note.height) < card_space.y
   expect tab.count(css(":popover-open .note")) == 1
     or not tab.bounding_boxes(css(".glass, .heading")).any(box => box.overlaps(note))
   expect not note.overlaps(square_around(middle_of(tab.bounding_box(css(".magnifier"))), 10))
