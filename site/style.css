@@ -21,7 +21,6 @@ main { position: fixed; inset: 0; display: flex; flex-direction: column; gap: 8p
 .dock .pair { display: flex; gap: inherit; }
 .dock .segmented { background: rgb(160 210 230 / 8%); }
 .dock [aria-pressed=true] { background: rgb(111 232 207 / 22%); color: #e8fffa; }
-.dock .caption { display: none; }
 .compass { display: grid; place-items: center; width: 32px; height: 32px; border: 1px solid #4fd8bd80; border-radius: 50%; color: #6fe8cf; }
 .compass > span { display: grid; font-size: 20px; }
 
@@ -66,38 +65,6 @@ main { position: fixed; inset: 0; display: flex; flex-direction: column; gap: 8p
 .gambles .cautions { display: flex; flex-wrap: wrap; justify-content: space-between; margin: 0; color: inherit; }
 .cautions span::before { display: inline-block; margin-right: 3px; }
 
-@media (width < 760px) {
-  .heading { top: 10px; left: 12px; }
-  .heading h1 { font-size: 1.35rem; }
-  .books { margin: auto 0 0; }
-  .dock { margin-top: 0; }
-}
-
-@media (width >= 760px) {
-  .dock .icon:has(.caption) { width: auto; aspect-ratio: auto; padding-inline: 8px; gap: 6px; }
-  .dock .caption { display: inline; }
-}
-
-/* Take back is just an icon where its caption would cost the controls another row. */
-@media (width < 900px) {
-  .dock .caption.wide { display: none; }
-  .dock .segmented button, .dock .primary { padding-inline: 7px; }
-}
-
-/* In a small window the controls are smaller, so that they take two rows at most. */
-@media (width < 380px) or ((width < 760px) and (height < 640px)) {
-  .dock { gap: 4px; }
-  .dock > .glass { gap: 0; padding: 2px; }
-  .dock button, .dock .segmented button { height: 30px; min-height: 0; padding-inline: 6px; font-size: 12px; }
-  .dock .icon { width: 32px; min-width: 0; height: 30px; padding: 0; }
-  .compass { width: 30px; height: 30px; }
-  .dock .segmented { margin-right: 3px; }
-}
-
-@media (width < 340px) {
-  .dock .primary svg { display: none; }
-}
-
 .crosshair { --hair: linear-gradient(#e8fffa, #e8fffa) center no-repeat; position: fixed; z-index: 1; width: 22px; height: 22px; translate: -50% -50%; background: var(--hair), var(--hair); background-size: 100% 2px, 2px 100%; filter: drop-shadow(0 0 2px #020a14); pointer-events: none; }
 .magnifier { position: fixed; width: 30px; height: 30px; translate: -50% -50%; border: 1.5px solid var(--swatch); border-radius: 50%; pointer-events: none; }
 .magnifier .floating-panel { width: auto; min-width: 0; max-height: none; padding: 0; border: 0; background: none; box-shadow: none; animation: none; transition: none; pointer-events: none; }
@@ -121,47 +88,6 @@ main { position: fixed; inset: 0; display: flex; flex-direction: column; gap: 8p
 .followed p.aside { border-top: 1px solid rgb(160 210 230 / 16%); }
 .followed p.gain { color: white; font-weight: bold; }
 
-@media (width < 760px) {
-  .heading:has(.followed) { position: relative; inset: auto; max-width: none; }
-}
-
-@media (height < 520px) {
-  main:has(.followed) { gap: 4px; padding-block: 4px; }
-  .heading:has(.followed) h1 { display: none; }
-  .heading:has(.followed) > p { font-size: 0.9rem; }
-  .followed { margin-top: 3px; padding-block: 3px; font-size: 11px; line-height: 1.15; }
-  .followed p { margin: 0; }
-  main:has(.followed) .books:not([open]) { padding-block: 2px; }
-}
-
-@media (width >= 760px) and (height < 520px) {
-  .heading:has(.followed) { top: 4px; }
-}
-
-/* A large window has room for notices between the books and the controls, unless the guide's footer is there. */
-.toasts { --toasts-inset: auto 1rem 9rem auto; }
-.guide .toasts { --toasts-inset: 1rem auto auto 1rem; }
-
-/* In any other, the newest one takes the title's place. */
-@media (width < 760px) or (height < 800px) {
-  .toasts, .guide .toasts { --toasts-inset: 4px auto auto 8px; width: min(356px, 100vw - 16px); padding: 0; }
-  .toast { min-height: 0; margin: 0; padding: 2px 4px 2px 10px; font-size: 12px; line-height: 1.25; }
-  .toast:not(:first-child) { display: none; }
-  .toast .toast-dismiss { height: 24px; min-height: 0; margin: 0; }
-  main:has(.toast) h1 { visibility: hidden; }
-}
-
-/* Open books stop short of it. */
-@media (width < 760px) {
-  main:has(.toast):not(:has(.followed)) { padding-top: 44px; }
-}
-
-/* Where the followed animal's card has already taken the title's place, it takes the story's. */
-@media (height < 520px) {
-  main:has(.followed) .toasts { --toasts-inset: 0 auto auto 8px; }
-  main:has(.followed) .toast { padding-block: 0; font-size: 11px; line-height: 1.15; }
-}
-
 /* Only the guide's pages scroll, so its footer stays in view. */
 .guide { display: flex; flex-direction: column; width: min(36rem, 100vw - 24px); padding: 0; overflow: hidden; background: #07141f; }
 .guide .pages { min-height: 0; padding: 20px 24px 12px; overflow-y: auto; }
@@ -177,3 +103,70 @@ main { position: fixed; inset: 0; display: flex; flex-direction: column; gap: 8p
 .guide footer { display: flex; flex-wrap: nowrap; align-items: center; justify-content: space-between; gap: 12px; margin: 0; padding: 10px 14px; border-top: 1px solid rgb(160 210 230 / 16%); }
 .guide footer button { flex: none; }
 .guide p { color: inherit; }
+
+/* The rest depends on the window. Each kind of window has one block, and a later block wins. */
+
+/* A large window shows up to three notices between the books and the controls, or else clear of the guide's footer. */
+@media (width >= 760px) and (height >= 800px) {
+  .toasts { --toasts-inset: auto 1rem 9rem auto; }
+  .guide .toasts { --toasts-inset: 1rem auto auto 1rem; }
+}
+
+/* In any other, just the newest shows, in the title's place. */
+@media (width < 760px) or (height < 800px) {
+  .toasts { --toasts-inset: 4px auto auto 8px; width: min(356px, 100vw - 16px); padding: 0; }
+  .toast { min-height: 0; margin: 0; padding: 2px 4px 2px 10px; font-size: 12px; line-height: 1.25; }
+  .toast:not(:first-child) { display: none; }
+  .toast .toast-dismiss { height: 24px; min-height: 0; margin: 0; }
+  main:has(.toast) h1 { visibility: hidden; }
+}
+
+/* In a short window, the followed animal's card takes the title's place, and a notice takes the story's. */
+@media (height < 520px) {
+  main:has(.followed) { gap: 4px; padding-block: 4px; }
+  main:has(.followed) .books:not([open]) { padding-block: 2px; }
+  main:has(.followed) .toasts { --toasts-inset: 0 auto auto 8px; }
+  main:has(.followed) .toast { padding-block: 0; font-size: 11px; line-height: 1.15; }
+  .heading:has(.followed) { top: 4px; }
+  .heading:has(.followed) h1 { display: none; }
+  .heading:has(.followed) > p { font-size: 0.9rem; }
+  .followed { margin-top: 3px; padding-block: 3px; font-size: 11px; line-height: 1.15; }
+  .followed p { margin: 0; }
+}
+
+/* In a wide window, a button grows to hold its caption. */
+@media (width >= 760px) {
+  .dock .icon:has(.caption) { width: auto; aspect-ratio: auto; padding-inline: 8px; gap: 6px; }
+}
+
+/* Take back is just an icon where its caption would cost the controls another row. */
+@media (width < 900px) {
+  .dock .caption.wide { display: none; }
+  .dock .segmented button, .dock .primary { padding-inline: 7px; }
+}
+
+/* On a phone, the books sit on the controls. Open, they stop short of a notice or the followed animal's card. */
+@media (width < 760px) {
+  main:has(.toast):not(:has(.followed)) { padding-top: 44px; }
+  .heading { top: 10px; left: 12px; }
+  .heading:has(.followed) { position: relative; inset: auto; max-width: none; }
+  .heading h1 { font-size: 1.35rem; }
+  .books { margin: auto 0 0; }
+  .dock { margin-top: 0; }
+  .dock .caption { display: none; }
+}
+
+/* On a small phone the controls are smaller, so that they take two rows at most. */
+@media (width < 380px) or ((width < 760px) and (height < 640px)) {
+  .dock { gap: 4px; }
+  .dock > .glass { gap: 0; padding: 2px; }
+  .dock button, .dock .segmented button { height: 30px; min-height: 0; padding-inline: 6px; font-size: 12px; }
+  .dock .icon { width: 32px; min-width: 0; height: 30px; padding: 0; }
+  .compass { width: 30px; height: 30px; }
+  .dock .segmented { margin-right: 3px; }
+}
+
+/* On the very narrowest, "Lower a whale" has no icon. */
+@media (width < 340px) {
+  .dock .primary svg { display: none; }
+}
