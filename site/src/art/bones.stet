@@ -8,9 +8,9 @@ import ./light { Light, facing, mottle, toward_lamp }
 
 const shadow_reach: F32 = 0.5
 
-// `depth` is how far the diners have got in the bone's patch, as in a Fall. `remaining` fades from
-// 1.0 once the worms have nearly finished the whole skeleton. A rising whale's bones grow by
-// `scale` about its `middle`, as its flesh does.
+// `depth` is how far the diners have got in the bone's patch, as in sea/depths.stet. `remaining`
+// fades from 1.0 once the worms have nearly finished the whole skeleton. A rising whale's bones
+// grow by `scale` about its `middle`, as its flesh does.
 data Sprite { bone: Bone, depth: F32, remaining: F32, middle: Vec2, scale: F32 }
 
 pub fn draw(edit pass: RenderPass, falls: [Fall], light: Light) {
@@ -25,11 +25,11 @@ pub fn draw(edit pass: RenderPass, falls: [Fall], light: Light) {
 
 // A whale's bones aren't drawn until there's a hole to see them through.
 fn sprites(falls: [Fall]) -> List<Sprite> {
-  falls.filter(fall => fall.depths.any(depth => depth > 1.5)).flat_map(fall => {
+  falls.filter(fall => fall.depths.patches.any(depth => depth > 1.5)).flat_map(fall => {
     (remaining, middle, scale) = (fall.remaining(), fall.whale.at, scale_at(fall.height()))
     fall.bones.map(bone => Sprite {
       bone,
-      depth: fall.depths[bone.patch],
+      depth: fall.depths.patches[bone.patch],
       remaining,
       middle,
       scale,

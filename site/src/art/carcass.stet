@@ -42,7 +42,7 @@ pub fn draw_shadows(edit pass: RenderPass, falls: [Fall]) {
 }
 
 fn Sprite.of(fall: Fall) -> Sprite {
-  Sprite { whale: fall.posed(), height: fall.height(), depths: fall.depths }
+  Sprite { whale: fall.posed(), height: fall.height(), depths: fall.depths.patches }
 }
 
 fn Sprite.scale(self) -> F32 { scale_at(@height) }

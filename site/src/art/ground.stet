@@ -15,7 +15,7 @@ data Imprint { whale: Whale, depth: F32, since: F32, remaining: F32 }
 fn Imprint.of(fall: Fall) -> Imprint {
   Imprint {
     whale: fall.whale,
-    depth: fall.mean_depth(),
+    depth: fall.depths.mean(),
     since: fall.age - sinking_seconds + 0.6,
     remaining: fall.remaining(),
   }

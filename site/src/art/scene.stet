@@ -101,7 +101,7 @@ fn pools_of_light(world: World) -> [Pool; 8] {
       at: fall.whale.at,
       radius,
       strength: smoothstep(0, 2.5, fall.age) * fall.remaining()
-        * (1.4 - smoothstep(2, 3, fall.mean_depth()) * 0.9),
+        * (1.4 - smoothstep(2, 3, fall.depths.mean()) * 0.9),
     }
   }
 

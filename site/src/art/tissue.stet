@@ -1,5 +1,5 @@
 // What a whale looks like as it's eaten: skin, the blubber under it, and then muscle. Places are in
-// meters along and across the body, and a depth is as in a Fall.
+// meters along and across the body, and a depth is as in sea/depths.stet.
 import shading { Rgb, Rgba, Vec2, abs, noise, rgb, smoothstep, vec2 }
 import ./light { mottle }
 

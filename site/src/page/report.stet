@@ -160,7 +160,7 @@ fn story(world: World, subject: Focus = :nothing) -> Text {
 
   kind = next_diner(fall, world)
   is_attended = world.ledger.crowd(kind, fall.id) > 0
-  if not is_attended and kind == :worm and fall.mean_depth() > 2.8 {
+  if not is_attended and kind == :worm and fall.depths.is_nearly_finished() {
     return "The last of the {name} is sinking into the mud."
   }
 

@@ -1,13 +1,12 @@
 // A whale that's been lowered. Its energy is in the ledger, and this is the rest of it.
-import random { Rng }
 import shading { Vec2, Vec3, direction, mix, saturate, sin, smoothstep, vec2, vec3 }
 import ../rules/animal { WhaleId }
 import ../rules/carcass { Carcass, Layer, Patch, patch_count }
 import ../rules/ledger { Ledger, none_grows }
+import ./depths { Depths }
 import ./outline
-import ./plain
 import ./plume { Plume }
-import ./body { Seat }
+import ./seats { Seats }
 import ./skeleton { Bone }
 import ./whale { Whale }
 
@@ -21,9 +20,6 @@ const beats_to_rot = 5000
 pub data Rise { turn: Int, seconds: F32 = 0.0 }
 
 // `number` counts the whales that came before it, and `is_viewers` says if the viewer lowered it.
-// `depths` is how far each patch has been eaten: from 0.0 to 1.0 through its hide, on to 2.0
-// through its flesh, and to 3.0 through its bone. It follows the ledger smoothly, for the picture's
-// sake.
 pub type Fall {
   pub readonly id: WhaleId,
   pub readonly whale: Whale,
@@ -31,10 +27,9 @@ pub type Fall {
   pub readonly is_viewers: Bool,
   pub readonly rise: Rise? = none,
   pub readonly age: F32 = 0.0,
-  pub readonly depths: [F32; patch_count] = [0; patch_count],
+  pub readonly depths: Depths = Depths(),
   pub readonly bones: List<Bone>,
-  trunk_seats: List<Seat>,
-  bone_seats: List<Seat>,
+  pub readonly seats: Seats,
 }
   // A whale stays where it was put.
   claim every method { @id == old @id and identical(@whale, old @whale) }
@@ -45,60 +40,7 @@ pub type Fall {
 
 pub fn Fall.new(id: WhaleId, whale: Whale, number: Int = 0, is_viewers: Bool = false) -> Fall {
   bones = skeleton.of(whale)
-  Fall {
-    id,
-    whale,
-    number,
-    is_viewers,
-    bones,
-    trunk_seats: seats_on_trunk(whale),
-    bone_seats: skeleton.seats(whale, bones),
-  }
-}
-
-fn seats_on_trunk(whale: Whale) -> List<Seat> {
-  List.filled_by(1200, k => {
-    // Every patch gets its share of seats, though the trunk ends partway through the last pair.
-    spread = shading.random(k)
-    x = spread - max(spread - 0.92, 0) * 0.6
-    on_body = vec2(x, (shading.random(k + 5000) * 2 - 1) * whale.half_width(x))
-    at = whale.to_plain(on_body)
-
-    // Diners face the spine, so their tails fan out around the whale.
-    heading = plain.angle_of(whale.nearest_on_spine(at) - at) + shading.random(k + 9000) - 0.5
-    Seat { at, patch: whale.patch_under(at), heading }
-  })
-}
-
-fn Fall.seats(self, layer: Layer) -> [Seat] {
-  if layer == :bone { @bone_seats } else { @trunk_seats }
-}
-
-// A swimmer glances at a few seats, and picks one that's near and has plenty left. If none of those
-// has food, it looks among those that do. A larva doesn't mind how far it drifts, so a garden
-// spreads over all of the bare bone.
-pub fn Fall.find_seat(self, layer: Layer, from: Vec2, carcass: Carcass, edit rng: Rng) -> Seat? {
-  // It's given a seat that has food, whenever there is one.
-  claim match result {
-    some(seat) => carcass.patches[seat.patch].open(layer) > 0
-    none => every seat in @seats(layer) { carcass.patches[seat.patch].open(layer) == 0 }
-  }
-
-  glances = if layer == :bone { 2 } else { 5 }
-  var open = with_food(rng.sample(@seats(layer), glances), layer, carcass)
-  if open.is_empty() {
-    open = rng.sample(with_food(@seats(layer), layer, carcass), glances)
-  }
-
-  open.min_by(seat => {
-    plenty = share_left(carcass.patches[seat.patch], layer) + 0.3
-    effort = if layer == :bone { 1 } else { (seat.at - from).length() + 4 }
-    effort / plenty
-  })
-}
-
-fn with_food(seats: [Seat], layer: Layer, carcass: Carcass) -> List<Seat> {
-  seats.filter(seat => carcass.patches[seat.patch].open(layer) > 0)
+  Fall { id, whale, number, is_viewers, bones, seats: Seats.of(whale, bones) }
 }
 
 // The first test is only a quick way to rule out most places.
@@ -177,29 +119,11 @@ pub fn Fall.step(edit self, carcass: Carcass, seconds: F32) {
     return
   }
 
-  for id, patch in carcass.patches {
-    @depths[id] = mix(@depths[id], depth_of(patch), seconds * 0.7)
-  }
+  @depths.follow(carcass, seconds)
 }
 
-// The depth jumps when a layer runs out, so that the next one only shows once it's really open.
-fn depth_of(patch: Patch) -> F32 {
-  if patch.hide > 0 { return 0.8 - share_left(patch, :hide) * 0.8 }
-  if patch.flesh > 0 { return 1.85 - share_left(patch, :flesh) * 0.6 }
-  3 - share_left(patch, :bone) * 0.75
-}
-
-fn share_left(patch: Patch, layer: Layer) -> F32 {
-  F32(patch.left(layer)) / F32(patch.bulk * layer.richness)
-}
-
-// This is 1.0 until even the richest patch is nearly finished, or the whale is well on its way back
-// up, and then fades to 0.0.
-pub fn Fall.remaining(self) -> F32 {
-  smoothstep(2.999, 2.95, @depths.min() else 3) * opacity_at(@risen())
-}
-
-pub fn Fall.mean_depth(self) -> F32 { @depths.sum() / patch_count }
+// This is 1.0 until the whale is all but eaten, or well on its way back up, and then fades to 0.0.
+pub fn Fall.remaining(self) -> F32 { @depths.remaining() * opacity_at(@risen()) }
 
 // Whether the other whales and the animals are as they were, and no energy has come in.
 spec fn rots_only(whale: WhaleId, before: Ledger, now: Ledger) -> Bool {
@@ -224,9 +148,9 @@ pub fn Fall.strip(edit self, edit ledger: Ledger) {
 
       ledger.rot(@id, id, layer, ledger.whales[@id].patches[id].left(layer))
     }
-
-    @depths[id] = depth_of(ledger.whales[@id].patches[id])
   }
+
+  @depths.catch_up(ledger.whales[@id])
 }
 
 // For one beat, whatever lies open rots a little, and gives off its smell.

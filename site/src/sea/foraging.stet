@@ -11,6 +11,7 @@ import ./current { Current }
 import ./fall { Fall }
 import ./plain
 import ./plume { Plume }
+import ./seats { Seats }
 
 // A searcher notices food that's this many meters away, and needs its nose no longer.
 const reach: F32 = 5.0
@@ -87,7 +88,12 @@ pub fn act(
   }
 
   // A seat is on the whale that it's eating, and is given up when it does anything else.
-  claim before Fall.find_seat(fall) { was.activity == :feeding(fall.id) }
+  claim before Seats.find(offered) {
+    any fall in around.falls {
+      was.activity == :feeding(fall.id) and identical(offered, fall.seats)
+    }
+  }
+
   claim ledger.animals[id].activity == was.activity or body.seat is none
 
   // It never takes the last of a whale, or sits at one that has nothing left.
@@ -163,7 +169,7 @@ fn feed(
 
   // Amphipods never keep to one spot for long.
   if not has_food or (kind == :amphipod and body.patience <= 0) {
-    body.seat = fall.find_seat(kind.layer, body.at, ledger.whales[whale], edit rng)
+    body.seat = fall.seats.find(kind.layer, body.at, ledger.whales[whale], edit rng)
     body.patience = between(edit rng, 1.5, 6)
   } else if body.is_seated() {
     ledger.bite(id, fall.whale.patch_under(body.at))

@@ -39,5 +39,4 @@ pub fn Nature.act(edit self, edit world: World, seconds: F32) {
   }
 }
 
-// A few scraps don't count.
-fn has_meat(world: World) -> Bool { world.falls.any(fall => fall.mean_depth() < 2.1) }
+fn has_meat(world: World) -> Bool { world.falls.any(fall => fall.depths.has_meat()) }

@@ -175,12 +175,12 @@ test "the picture's depths never show a layer that the ledger has covered" {
   for _ in 0..100 {
     world.advance(1)
     for id, patch in world.ledger.whales[0].patches {
-      depth = world.falls[0].depths[id]
+      depth = world.falls[0].depths.patches[id]
       expect (patch.hide == 0 or depth < 1) and (patch.flesh == 0 or depth < 2)
     }
   }
 
-  expect world.falls[0].mean_depth() > 2
+  expect world.falls[0].depths.mean() > 2
 }
 
 test "a resting animal wakes just when its own layer's smell, where it lies, passes its threshold" {
