@@ -10,6 +10,7 @@ import ./page/panels { Books, Heading }
 import ./page/sea_view { SeaView }
 import ./page/session
 import ./rules/ledger { Ledger }
+import ./sea/decay
 import ./sea/fall { Fall }
 import ./sea/foraging
 import ./sea/population { Population }
@@ -21,7 +22,7 @@ claim never uses Ledger.bite except [foraging.act]
 claim never uses Ledger.reconsider except [foraging.act]
 claim never uses Ledger.arrive except [foraging.act, Population.gather]
 claim never uses Ledger.rest except [foraging.act, Population.new]
-claim never uses Ledger.rot except [Fall.rot, Fall.strip]
+claim never uses Ledger.rot except [decay.rot, decay.strip]
 claim never uses foraging.act except [Population.beat]
 claim never uses Ledger.burn except [Population.beat]
 claim never uses Ledger.lower except [World.lower]
@@ -38,7 +39,8 @@ claim never uses Camera.zoom_on_followed except [Focus.zoom_by]
 
 // Only the first screen is staged.
 claim never uses Population.gather except [World.opening]
-claim never uses Fall.strip except [World.opening]
+claim never uses decay.strip except [World.opening]
+claim never uses Fall.skip_ahead except [decay.strip]
 
 var keys = shortcuts.Listener()
 

@@ -8,7 +8,7 @@ import shading {
 import ../rules/animal { max_whales }
 import ../rules/carcass { patch_count }
 import ../sea/current { Current }
-import ../sea/fall
+import ../sea/decay
 import ../sea/world { World }
 import ./light { Light }
 import ./water
@@ -54,11 +54,11 @@ pub fn drift(edit all: gpu.Buffer<Knot>, world: World, seconds: F32) {
 
 fn sources_in(world: World) -> List<Source> {
   var sources = List.filled(wisp_count, Source {})
-  for landed in world.falls.filter(any_fall => any_fall.has_landed()) {
+  for landed in world.falls.filter(fall => fall.has_ever_landed()) {
     for id, patch in world.ledger.whales[landed.id].patches {
       sources[landed.id * patch_count + id] = Source {
         at: landed.whale.patch_center(id),
-        color: water.color_of(fall.reek(patch) * 8),
+        color: water.color_of(decay.reek(patch) * 8),
       }
     }
   }

@@ -156,7 +156,7 @@ fn story(world: World, subject: Focus = :nothing) -> Text {
     else return "Nothing has fallen for a long time. Everyone waits."
   name = "{fall.whale.species.name} whale"
   if fall.is_rising() { return "The {name} is going back up." }
-  if not fall.has_landed() { return "A {name} is coming down." }
+  if not fall.has_ever_landed() { return "A {name} is coming down." }
 
   kind = next_diner(fall, world)
   is_attended = world.ledger.crowd(kind, fall.id) > 0

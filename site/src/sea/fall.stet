@@ -1,11 +1,10 @@
-// A whale that's been lowered. Its energy is in the ledger, and this is the rest of it.
-import shading { Vec2, Vec3, direction, mix, saturate, sin, smoothstep, vec2, vec3 }
+// A whale that's been lowered, and how it sinks and rises. Its energy is in the ledger.
+import shading { Vec2, direction, mix, saturate, sin, smoothstep }
 import ../rules/animal { WhaleId }
-import ../rules/carcass { Carcass, Layer, Patch, patch_count }
-import ../rules/ledger { Ledger, none_grows }
+import ../rules/carcass { Carcass }
+import ../rules/ledger { Ledger }
 import ./depths { Depths }
 import ./outline
-import ./plume { Plume }
 import ./seats { Seats }
 import ./skeleton { Bone }
 import ./whale { Whale }
@@ -13,13 +12,11 @@ import ./whale { Whale }
 pub const sinking_seconds: F32 = 5.0
 const rising_seconds: F32 = 1.5
 
-// With no diners, the microbes would take this many beats to get through a layer.
-const beats_to_rot = 5000
-
 // A whale's way back up. `turn` counts the whales that were taken back before it.
 pub data Rise { turn: Int, seconds: F32 = 0.0 }
 
 // `number` counts the whales that came before it, and `is_viewers` says if the viewer lowered it.
+// `age` is the seconds since it was lowered, and stops if it's taken back before it lands.
 pub type Fall {
   pub readonly id: WhaleId,
   pub readonly whale: Whale,
@@ -43,18 +40,14 @@ pub fn Fall.new(id: WhaleId, whale: Whale, number: Int = 0, is_viewers: Bool = f
   Fall { id, whale, number, is_viewers, bones, seats: Seats.of(whale, bones) }
 }
 
-// The first test is only a quick way to rule out most places.
-pub fn Fall.is_within(self, meters: F32, place: Vec2) -> Bool {
-  (place - @whale.at).length() < @whale.species.length * 0.55 + meters
-    and @whale.distance_to(place) < meters
-}
+// ## Sinking and rising
 
-// This stays as it was once the whale is taken back.
-pub fn Fall.has_landed(self) -> Bool { @age >= sinking_seconds }
+// It may have left the floor since, which `is_on_floor` tells.
+pub fn Fall.has_ever_landed(self) -> Bool { @age >= sinking_seconds }
 
 pub fn Fall.is_rising(self) -> Bool { @rise is not none }
 
-pub fn Fall.is_on_floor(self) -> Bool { @has_landed() and not @is_rising() }
+pub fn Fall.is_on_floor(self) -> Bool { @has_ever_landed() and not @is_rising() }
 
 pub fn Fall.can_be_taken_back(self) -> Bool { @is_viewers and @rise is none }
 
@@ -64,29 +57,49 @@ pub fn Fall.take_back(edit self, turn: Int) {
   @rise = Rise { turn }
 }
 
-// Whether one of these falls is that whale, and has landed.
-pub spec fn is_down(whale: WhaleId, falls: [Fall]) -> Bool {
-  any fall in falls { fall.id == whale and fall.has_landed() }
+pub fn Fall.step(edit self, carcass: Carcass, seconds: F32) {
+  claim if seconds >= 0 and old @has_ever_landed() { @has_ever_landed() }
+
+  // A whale that's taken back on its way down never lands.
+  claim if old @is_rising() and not old @has_ever_landed() { not @has_ever_landed() }
+
+  if @has_ever_landed() or not @is_rising() { @age += seconds }
+
+  // It has left the ledger, and goes up looking as it did then.
+  if edit @rise is some(rise) {
+    rise.seconds += seconds
+    return
+  }
+
+  @depths.follow(carcass, seconds)
 }
 
-// Whether every diner is at a whale that has landed.
-pub spec fn has_diners_only_at(falls: [Fall], ledger: Ledger) -> Bool {
-  every animal in ledger.animals {
-    if animal.activity is :feeding(whale) { is_down(whale, falls) }
-  }
+// Makes it a whale that has lain on the floor for two minutes, and has this much left.
+pub fn Fall.skip_ahead(edit self, carcass: Carcass) {
+  @age = 120
+  @depths.catch_up(carcass)
+}
+
+// ## Where it is, and how it looks
+
+// The first test is only a quick way to rule out most places.
+pub fn Fall.is_within(self, meters: F32, place: Vec2) -> Bool {
+  (place - @whale.at).length() < @whale.species.length * 0.55 + meters
+    and @whale.distance_to(place) < meters
 }
 
 // From 1.0 when it comes into sight to 0.0 on the floor.
-pub fn Fall.height(self) -> F32 { mix(@lowest_height(), 1, @risen()) }
+pub fn Fall.height(self) -> F32 { mix(@height_sunk_to(), 1, @risen()) }
 
-fn Fall.lowest_height(self) -> F32 { saturate(1 - @age / sinking_seconds).pow(1.4) }
+// The height that it has got down to, from which it rises if it's taken back.
+fn Fall.height_sunk_to(self) -> F32 { saturate(1 - @age / sinking_seconds).pow(1.4) }
 
 // From 0.0 until it's taken back to 1.0 when it's out of sight.
 fn Fall.risen(self) -> F32 { saturate((@rise?.seconds else 0) / rising_seconds) }
 
 // A sinking whale swings slowly round, and its body flexes. A rising one keeps its last pose.
 pub fn Fall.posed(self) -> Whale {
-  height = @lowest_height()
+  height = @height_sunk_to()
   tailward = @whale.tailward.rotate(direction(height * @whale.curl))
   Whale { ..@whale, tailward, curl: @whale.curl * (1 + sin(height * 7) * 0.6) }
 }
@@ -105,70 +118,19 @@ pub fn Fall.distance_in_picture(self, place: Vec2) -> F32 {
   min(on_floor, outline.distance(@posed(), @whale.at + (place - @whale.at) / scale) * scale)
 }
 
-pub fn Fall.step(edit self, carcass: Carcass, seconds: F32) {
-  claim if seconds >= 0 and old @has_landed() { @has_landed() }
-
-  // A whale that's taken back on its way down never lands.
-  claim if old @is_rising() and not old @has_landed() { not @has_landed() }
-
-  if @has_landed() or not @is_rising() { @age += seconds }
-
-  // It has left the ledger, and goes up looking as it did then.
-  if edit @rise is some(rise) {
-    rise.seconds += seconds
-    return
-  }
-
-  @depths.follow(carcass, seconds)
-}
-
 // This is 1.0 until the whale is all but eaten, or well on its way back up, and then fades to 0.0.
 pub fn Fall.remaining(self) -> F32 { @depths.remaining() * opacity_at(@risen()) }
 
-// Whether the other whales and the animals are as they were, and no energy has come in.
-spec fn rots_only(whale: WhaleId, before: Ledger, now: Ledger) -> Bool {
-  now.animals == before.animals
-    and now.lowered == before.lowered
-    and now.spent >= before.spent
-    and none_grows(before, now)
-    and every other, carcass in before.whales { other == whale or now.whales[other] == carcass }
+// ## For the claims
+
+// Whether one of these falls is that whale, and has ever landed.
+pub spec fn is_down(whale: WhaleId, falls: [Fall]) -> Bool {
+  any fall in falls { fall.id == whale and fall.has_ever_landed() }
 }
 
-// Skips ahead to when only the bones are left. All the rest is tallied as spent.
-pub fn Fall.strip(edit self, edit ledger: Ledger) {
-  claim @has_landed()
-  claim rots_only(@id, old ledger, ledger)
-
-  @age = 120
-  for id in 0..patch_count {
-    invariant rots_only(@id, old ledger, ledger)
-
-    for layer in [Layer.hide, :flesh] {
-      invariant rots_only(@id, old ledger, ledger)
-
-      ledger.rot(@id, id, layer, ledger.whales[@id].patches[id].left(layer))
-    }
-  }
-
-  @depths.catch_up(ledger.whales[@id])
-}
-
-// For one beat, whatever lies open rots a little, and gives off its smell.
-pub fn Fall.rot(self, edit ledger: Ledger, edit plume: Plume) {
-  claim rots_only(@id, old ledger, ledger)
-
-  for id in 0..patch_count {
-    for layer in Layer.all {
-      ledger.rot(@id, id, layer, @whale.species.bulk * layer.richness / beats_to_rot)
-    }
-
-    plume.release(@whale.patch_center(id), reek(ledger.whales[@id].patches[id]))
+// Whether every diner is at a whale that has landed.
+pub spec fn has_diners_only_at(falls: [Fall], ledger: Ledger) -> Bool {
+  every animal in ledger.animals {
+    if animal.activity is :feeding(whale) { is_down(whale, falls) }
   }
 }
-
-// How much of each smell a patch gives off in a beat.
-pub fn reek(patch: Patch) -> Vec3 {
-  vec3(open_bulk(patch, :hide), open_bulk(patch, :flesh), open_bulk(patch, :bone)) * 3.5
-}
-
-fn open_bulk(patch: Patch, layer: Layer) -> F32 { F32(patch.open(layer)) / F32(layer.richness) }

@@ -58,7 +58,7 @@ pub fn act(
   // It only joins a whale that has landed, and that's within its reach.
   claim if ledger.animals[id].activity is :feeding(whale) and was.activity != :feeding(whale) {
     any fall in around.falls {
-      fall.id == whale and fall.has_landed() and fall.is_within(reach, (old body).at)
+      fall.id == whale and fall.has_ever_landed() and fall.is_within(reach, (old body).at)
     }
   }
 
@@ -138,7 +138,9 @@ fn search(id: AnimalId, edit body: Body, edit ledger: Ledger, around: Surroundin
 
 fn food_within_reach(kind: Kind, at: Vec2, ledger: Ledger, falls: [Fall]) -> WhaleId? {
   found = try falls.first_where(fall => {
-    fall.has_landed() and fall.is_within(reach, at) and ledger.whales[fall.id].open(kind.layer) > 0
+    fall.has_ever_landed()
+      and fall.is_within(reach, at)
+      and ledger.whales[fall.id].open(kind.layer) > 0
   })
 
   found.id

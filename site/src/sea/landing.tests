@@ -43,7 +43,7 @@ test "a humpback that's lowered on open mud lands on the click" {
 
 test "a whale keeps its room while it sinks, and as a skeleton" {
   var world = World.opening()
-  expect world.falls[0].depths.mean() > 2 and not world.falls[1].has_landed()
+  expect world.falls[0].depths.mean() > 2 and not world.falls[1].has_ever_landed()
   for whale in whales(world) { expect world.lower(:minke, whale.at) }
   expect drawn.lie_apart(whales(world))
 }

@@ -6,6 +6,7 @@ import ../rules/carcass { Carcass }
 import ../rules/kinds { Kind }
 import ../rules/ledger { Ledger, none_grows }
 import ./current { Current }
+import ./decay
 import ./fall { Fall, has_diners_only_at, is_down }
 import ./foraging { Surroundings, between }
 import ./landing
@@ -49,7 +50,7 @@ pub type World {
     if fall.is_rising() {
       @ledger.whales[fall.id].energy() == 0
     } else {
-      fall.has_landed() or @ledger.whales[fall.id] == Carcass.new(fall.whale.species.bulk)
+      fall.has_ever_landed() or @ledger.whales[fall.id] == Carcass.new(fall.whale.species.bulk)
     }
   }
   // A whale has no diners before it has landed, or after it has gone.
@@ -78,7 +79,7 @@ pub fn World.opening() -> World {
 
   var world = World.new(1)
   _ = world.lower(:humpback, vec2(108, 58))
-  world.falls[0].strip(edit world.ledger)
+  decay.strip(edit world.falls[0], edit world.ledger)
   for (kind, count) in [(Kind.hagfish, 22), (:amphipod, 220), (:worm, 380)] {
     world.population.gather(kind, count, world.falls[0], edit world.ledger, edit world.rng)
   }
@@ -247,7 +248,7 @@ fn World.beat(edit self) {
       is_down(id, @falls) or @ledger.whales[id] == carcass
     }
 
-    if fall.has_landed() { fall.rot(edit @ledger, edit @plume) }
+    if fall.has_ever_landed() { decay.rot(fall, edit @ledger, edit @plume) }
   }
 
   @plume.drift(@current, beat_seconds)

@@ -259,7 +259,7 @@ test "the first screen's whales aren't taken back, and the new one lands as usua
   world.advance(4)
   alone.advance(4)
   expect world.falls == alone.falls and world.ledger == alone.ledger
-  expect world.falls[1].has_landed() and world.ledger.lowered == 163_200_000
+  expect world.falls[1].has_ever_landed() and world.ledger.lowered == 163_200_000
 }
 
 test "a sinking whale goes up from where it was, never lands, and has gone in two seconds" {
@@ -274,7 +274,7 @@ test "a sinking whale goes up from where it was, never lands, and has gone in tw
   expect world.falls[2].height() == height
 
   while world.falls.get(2) is some(fall) {
-    expect not fall.has_landed() and fall.height() >= height and fall.posed() == pose
+    expect not fall.has_ever_landed() and fall.height() >= height and fall.posed() == pose
     height = fall.height()
     world.advance(frame)
     expect world.time < deadline
@@ -298,7 +298,7 @@ test "whales are taken back newest first, one at a time, and the others land whe
   expect world.take_back() and rising(world) == [:humpback]
   world.advance(3.1)
   expect world.falls.size == 3 and world.ledger.lowered == 204_000_000
-  expect world.falls[2].has_landed() and world.falls[2].whale.at == vec2(100, 20)
+  expect world.falls[2].has_ever_landed() and world.falls[2].whale.at == vec2(100, 20)
 }
 
 test "a rising whale keeps its room and its place among the eight until it's out of sight" {
