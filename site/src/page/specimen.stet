@@ -54,15 +54,11 @@ fn weighing(world: World, id: AnimalId) -> Weighing? {
       limit_label: "Loses the trail below",
       limit: foraging.faintest_trail,
     }
-    :feeding(whale) => {
-      open = world.ledger.whales[whale].open(animal.kind.layer)
-      share = kinds.share(animal.kind, open, world.ledger.crowd(animal.kind, whale))
-      Weighing {
-        label: "Its share",
-        amount: share,
-        limit_label: "Cost of staying",
-        limit: animal.cost(),
-      }
+    :feeding(whale) => Weighing {
+      label: "Its share",
+      amount: world.ledger.share(animal.kind, whale),
+      limit_label: "Cost of staying",
+      limit: animal.cost(),
     }
     :leaving | :gone => none
   }

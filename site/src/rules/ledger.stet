@@ -209,9 +209,7 @@ pub fn Ledger.sniff(edit self, id: AnimalId, smell: Smell) {
 
   claim counts_only(before, @animals[id], old @tallies, @tallies)
 
-  was_on_trip = @animals[id].is_on_trip()
-  @animals[id].sniff(smell)
-  if @animals[id].is_on_trip() != was_on_trip { @tallies.count(@animals[id]) }
+  @tallies.track(edit @animals[id], (edit animal) => animal.sniff(smell))
 }
 
 // A swimmer lies down, at no cost. A diner has to leave first.
@@ -224,9 +222,7 @@ pub fn Ledger.rest(edit self, id: AnimalId) {
   claim enters(Entry {}, before.trip, @animals[id].trip)
   claim counts_only(before, @animals[id], old @tallies, @tallies)
 
-  was_on_trip = @animals[id].is_on_trip()
-  @animals[id].rest()
-  if @animals[id].is_on_trip() != was_on_trip { @tallies.count(@animals[id]) }
+  @tallies.track(edit @animals[id], (edit animal) => animal.rest())
 }
 
 // Charges an animal for a beat of whatever it's doing. It starves if that takes all that it has.
@@ -244,9 +240,9 @@ pub fn Ledger.burn(edit self, id: AnimalId) {
     @crowds[whale][Int(animal.kind)] -= 1
   }
 
-  was_on_trip = animal.is_on_trip()
-  @spent += animal.spend(animal.cost())
-  if animal.is_on_trip() != was_on_trip { @tallies.count(animal) }
+  var paid = 0
+  @tallies.track(edit animal, (edit payer) => { paid = payer.spend(payer.cost()) })
+  @spent += paid
 }
 
 // Microbes burn a little of whatever lies open, so the scraps that diners leave don't cover the
@@ -262,9 +258,14 @@ pub fn Ledger.rot(edit self, whale: WhaleId, patch: PatchId, layer: Layer, amoun
 
 // ## Feeding
 
-// Whether this kind would get more than it costs to stay at a whale, in a crowd of this size.
-fn Ledger.repays(self, kind: Kind, whale: WhaleId, crowd: Size) -> Bool {
-  kinds.share(kind, @whales[whale].open(kind.layer), crowd) > kind.feeding_cost
+// What each diner of a kind gets in a beat at a whale, if this many more join those that are there.
+pub fn Ledger.share(self, kind: Kind, whale: WhaleId, joining: Size = 0) -> Reserve {
+  kinds.share(kind, @whales[whale].open(kind.layer), @crowd(kind, whale) + joining)
+}
+
+// Whether that's more than it costs to stay.
+fn Ledger.repays(self, kind: Kind, whale: WhaleId, joining: Size = 0) -> Bool {
+  @share(kind, whale, joining) > kind.feeding_cost
 }
 
 // A searcher that reaches a whale joins in if a share would repay it, and otherwise turns away.
@@ -284,7 +285,7 @@ pub fn Ledger.arrive(edit self, id: AnimalId, whale: WhaleId) {
 
   if @animals[id].activity != :searching { return }
   kind = @animals[id].kind
-  if @repays(kind, whale, @crowd(kind, whale) + 1) {
+  if @repays(kind, whale, joining: 1) {
     @animals[id].sit_down(whale)
     @crowds[whale][Int(kind)] += 1
   } else {
@@ -309,7 +310,7 @@ pub fn Ledger.reconsider(edit self, id: AnimalId) {
 
   :feeding(whale) = @animals[id].activity else return
   kind = @animals[id].kind
-  if not @repays(kind, whale, @crowd(kind, whale)) {
+  if not @repays(kind, whale) {
     @animals[id].leave()
     @crowds[whale][Int(kind)] -= 1
   }
@@ -338,8 +339,8 @@ pub fn Ledger.bite(edit self, id: AnimalId, patch: PatchId) {
 
   :feeding(whale) = @animals[id].activity else return
   kind = @animals[id].kind
-  share = kinds.share(kind, @whales[whale].open(kind.layer), @crowd(kind, whale))
-  food = @whales[whale].remove(patch, kind.layer, min(share, @animals[id].appetite()))
+  wanted = min(@share(kind, whale), @animals[id].appetite())
+  food = @whales[whale].remove(patch, kind.layer, wanted)
   @animals[id].swallow(food)
 }
 

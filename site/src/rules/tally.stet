@@ -13,8 +13,14 @@ pub fn Tallies.new() -> Tallies { Tallies {} }
 
 pub fn Tallies.of(self, kind: Kind, temper: Temper) -> Tally { @groups[Int(kind)][Int(temper)] }
 
-// Counts the trip that an animal has just begun, or just ended.
-pub fn Tallies.count(edit self, animal: Animal) {
+// Makes a change to an animal, and counts the trip that this begins or ends, if any.
+pub fn Tallies.track(edit self, edit animal: Animal, change: fn(edit Animal)) {
+  was_on_trip = animal.is_on_trip()
+  change(edit animal)
+  if animal.is_on_trip() != was_on_trip { @count(animal) }
+}
+
+fn Tallies.count(edit self, animal: Animal) {
   trip = animal.trip else panic("only a trip is counted")
   edit tally = @groups[Int(animal.kind)][Int(animal.temper())]
   match trip.verdict {
