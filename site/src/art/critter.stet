@@ -59,7 +59,8 @@ pub fn is_visible(animal: Animal, body: Body) -> Bool {
 
 pub fn all(kind: Kind, world: World) -> List<Critter> {
   var found = List<Critter>()
-  for id in population.first_place(kind)..population.first_place(kind) + population.room_for(kind) {
+  places = population.places_of(kind)
+  for id in places.start..places.end {
     (animal, body) = (world.ledger.animals[id], world.population.bodies[id])
     if is_visible(animal, body) { found.push(Critter.of(animal, body)) }
   }

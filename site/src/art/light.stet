@@ -1,5 +1,6 @@
 // The light that everything is drawn in, and a few formulas that the shaders share.
 import shading { Rgb, Vec2, exp, noise, rgb, saturate, smoothstep, sqrt, vec2, vec3 }
+import ../rules/animal { max_whales }
 import ../sea/current { Current }
 import ../sea/plain
 
@@ -13,7 +14,7 @@ const lamplight = rgb(0.85, 0.85, 0.68)
 pub data Pool { at: Vec2 = Vec2.zero(), radius: F32 = 1.0, strength: F32 = 0.0 }
 
 // `pixel` is the width of one pixel on the plain.
-pub data Light { time: F32, pixel: F32, current: Current, pools: [Pool; 8] }
+pub data Light { time: F32, pixel: F32, current: Current, pools: [Pool; max_whales] }
 
 pub fn Light.at(self, place: Vec2) -> Rgb {
   var pooled: F32 = 0

@@ -4,6 +4,7 @@ import browser
 import gpu
 import graphics { Frame, RenderPass }
 import shading { Camera2d, smoothstep, transparent }
+import ../rules/animal { max_whales }
 import ../sea/fall { Fall }
 import ../sea/world { World }
 import ./amphipods
@@ -93,8 +94,8 @@ fn draw_whales(edit pass: RenderPass, falls: [Fall], light: Light) {
 }
 
 // A lamp comes on over each whale as it sinks, and dims as its bones are eaten or it goes back up.
-fn pools_of_light(world: World) -> [Pool; 8] {
-  var pools = [Pool {}; 8]
+fn pools_of_light(world: World) -> [Pool; max_whales] {
+  var pools = [Pool {}; max_whales]
   for fall in world.falls {
     radius = fall.whale.species.length * 0.47
     pools[fall.id] = Pool {

@@ -103,8 +103,8 @@ fn energy_in(account: Account, world: World) -> Int {
 }
 
 fn census_of(kind: Kind, world: World) -> Census {
-  first = population.first_place(kind)
-  animals = world.ledger.animals[first..first + population.room_for(kind)]
+  places = population.places_of(kind)
+  animals = world.ledger.animals[places.start..places.end]
   Census {
     kind,
     resting: animals.count(animal => animal.activity == :resting),

@@ -7,6 +7,7 @@ import ../rules/animal { WhaleId }
 import ../rules/kinds { Kind }
 import ../rules/ledger { AnimalId, Ledger, changes_only, loses_only, none_grows }
 import ./body { Body }
+import ./chance { between }
 import ./current { Current }
 import ./fall { Fall }
 import ./plain
@@ -20,9 +21,6 @@ const reach: F32 = 5.0
 pub const faintest_trail = 15
 
 pub data Surroundings { falls: [Fall], plume: read Plume, current: Current }
-
-// A random number from `low` to `high`.
-pub fn between(edit rng: Rng, low: F32, high: F32) -> F32 { low + F32(rng.float()) * (high - low) }
 
 pub fn act(
   id: AnimalId,

@@ -99,7 +99,7 @@ test "those that leave a whale swim off, and lie down within a quarter of a minu
 
 test "a resting animal glides to a stop in two seconds, and then doesn't stir" {
   set_time_limit(5m)
-  var beats_at_rest = List.filled(population.places().size, 0)
+  var beats_at_rest = List.filled(population.kinds_by_place().size, 0)
   watch(400, (before, now) => {
     for id, animal in now.ledger.animals {
       beats_at_rest[id] = if animal.activity == :resting { beats_at_rest[id] + 1 } else { 0 }

@@ -7,13 +7,14 @@ import ../rules/carcass { patch_count }
 import ../rules/kinds { Caution, Kind }
 import ../rules/ledger { AnimalId, Ledger, none_grows }
 import ./body { Body }
+import ./chance { between }
 import ./fall { Fall, has_diners_only_at, is_down }
-import ./foraging { Surroundings, between }
+import ./foraging { Surroundings }
 import ./plain
 import ./spine { Spine, joint_count }
 
 // The most of each kind that the plain has room for.
-pub table room_for(kind: Kind) -> Size {
+table room_for(kind: Kind) -> Size {
   :hagfish  => 120
   :amphipod => 1700
   :worm     => 1800
@@ -29,14 +30,23 @@ pub table usual_number(kind: Kind) -> Size {
 // A starved animal's husk lies where it fell for this long, and its place isn't used meanwhile.
 pub const husk_seconds: F32 = 20.0
 
-pub fn first_place(kind: Kind) -> AnimalId {
-  Kind.all[..Int(kind)].sum(earlier => room_for(earlier))
+// The kind of each place in the ledger.
+pub fn kinds_by_place() -> List<Kind> {
+  Kind.all.flat_map(kind => List.filled(room_for(kind), kind))
 }
 
-// The kind of each place in the ledger. Hagfish come first.
-pub fn places() -> List<Kind> { Kind.all.flat_map(kind => List.filled(room_for(kind), kind)) }
+// A run of places in the ledger, which stops just before `end`.
+pub data Places { start: AnimalId, end: AnimalId }
 
-// Only the hagfish have `spines`. `starved` counts the deaths of each kind.
+pub fn places_of(kind: Kind) -> Places {
+  start = Kind.all[..Int(kind)].sum(earlier => room_for(earlier))
+  Places { start, end: start + room_for(kind) }
+}
+
+// Only the hagfish have spines. They come first, so a hagfish's id is its spine's index too.
+expect places_of(:hagfish).start == 0
+
+// `starved` counts the deaths of each kind.
 pub type Population {
   pub readonly bodies: List<Body>,
   pub readonly spines: List<Spine>,
@@ -197,7 +207,8 @@ fn Population.admit(
 }
 
 fn Population.vacancy(self, kind: Kind, ledger: Ledger) -> AnimalId? {
-  for id in first_place(kind)..first_place(kind) + room_for(kind) {
+  places = places_of(kind)
+  for id in places.start..places.end {
     if ledger.animals[id].is_vacant(kind) and @bodies[id].since >= husk_seconds { return id }
   }
 

@@ -5,10 +5,11 @@ import ../rules/animal { WhaleId, max_whales }
 import ../rules/carcass { Carcass }
 import ../rules/kinds { Kind }
 import ../rules/ledger { Ledger, none_grows }
+import ./chance { between }
 import ./current { Current }
 import ./decay
 import ./fall { Fall, has_diners_only_at, is_down }
-import ./foraging { Surroundings, between }
+import ./foraging { Surroundings }
 import ./landing
 import ./plume { Plume }
 import ./population { Population }
@@ -60,7 +61,7 @@ pub type World {
   claim every method except [lower, take_back] { @ledger.lowered == old @ledger.lowered }
 
 pub fn World.new(seed: Int) -> World {
-  var ledger = Ledger.new(population.places()), rng = random.new(seed)
+  var ledger = Ledger.new(population.kinds_by_place()), rng = random.new(seed)
   animals = Population.new(edit ledger, edit rng)
   World {
     ledger,
@@ -98,8 +99,9 @@ pub fn World.promising_place(edit self) -> Vec2 {
 }
 
 fn World.audience(self, place: Vec2) -> Int {
+  hagfish = population.places_of(:hagfish)
   var count = 0
-  for id in 0..population.room_for(:hagfish) {
+  for id in hagfish.start..hagfish.end {
     way = (@population.bodies[id].at - place).normalize_or_zero()
     is_downstream = way.dot(direction(@current.goal)) > 0.85
     if is_downstream and @ledger.animals[id].activity == :resting { count += 1 }
