@@ -31,7 +31,7 @@ claim never uses Fall.take_back except [World.take_back]
 claim never uses World.take_back except [session.obey]
 
 // The view is only sent to a whale or an animal by way of what the viewer is watching.
-claim never uses Camera.notice except [Focus.notice]
+claim never uses Camera.bring_into_view except [Focus.go_to_new_whale]
 claim never uses Camera.look_at except [Focus.click]
 claim never uses Camera.close_in except [Focus.follow]
 claim never uses Camera.keep_on except [Focus.keep_up]
@@ -53,7 +53,7 @@ view Page() {
   >
     <SeaView/>
     if session.lacks_gpu {
-      <p class="notice" role="alert">"This page needs a browser that has WebGPU."</p>
+      <p class="no-gpu" role="alert">"This page needs a browser that has WebGPU."</p>
     } else if session.figures is some(figures) {
       <Heading story={figures.story}>
         if session.subject is :animal(quarry) { <FollowedCard seen={quarry.seen}/> }

@@ -115,7 +115,7 @@ pub fn Camera.pull_back(edit self) {
 }
 
 // Glides over to a place that's out of view or nearly so, unless it's zoomed in.
-pub fn Camera.notice(edit self, place: Vec2) {
+pub fn Camera.bring_into_view(edit self, place: Vec2) {
   off_center = (@pixel_over(place) / @window - vec2(0.5, 0.5)).max_abs_component()
   if off_center > 0.4 and @closeness() != :zoomed_in {
     @aim(:visiting, Framing { ..@goal, center: place })

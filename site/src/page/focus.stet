@@ -62,11 +62,13 @@ pub fn Focus.widen(edit self, edit lens: Camera) {
 }
 
 // Goes to a whale that has just been lowered, if it's out of view.
-pub fn Focus.notice(self, fall: Fall, edit lens: Camera) {
+pub fn Focus.go_to_new_whale(self, fall: Fall, edit lens: Camera) {
   // A natural fall never takes the view from what the viewer chose to watch.
   claim self is :nothing or fall.is_viewers or identical(lens, old lens)
 
-  if self is :nothing or (fall.is_viewers and not @is_following()) { lens.notice(fall.whale.at) }
+  if self is :nothing or (fall.is_viewers and not @is_following()) {
+    lens.bring_into_view(fall.whale.at)
+  }
 }
 
 // This runs at every frame, so it sees an animal or a whale go before another can take its id.

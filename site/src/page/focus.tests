@@ -108,7 +108,7 @@ test "in any window, a natural fall draws the view only if nothing is being watc
     lens.glide(9)
     focus.keep_up(world, edit lens)
     (watched, before) = (copy focus, copy lens)
-    focus.notice(world.falls[3], edit lens)
+    focus.go_to_new_whale(world.falls[3], edit lens)
     focus.keep_up(world, edit lens)
     expect focus == watched and (focus == :nothing or lens == before)
     if lens != before { moves += 1 }
@@ -125,7 +125,7 @@ test "once a whale has gone, a phone's view goes to the next, unless the viewer 
   lens.zoom_by(scale)
   lens.glide(9)
   focus.keep_up(World.new(1), edit lens)
-  focus.notice(world.falls[1], edit lens)
+  focus.go_to_new_whale(world.falls[1], edit lens)
   expect (lens.target() == world.falls[1].whale.at) == (scale == 1)
 }
 
@@ -348,13 +348,13 @@ test "a tap shows a whale a fifth larger, and a second brings back the first sca
   wait(500ms)
   var twin = twin_of(tab), lens = camera_in(width, height), focus = Focus.nothing
   tab.tap("Where the energy is")
-  focus.notice(twin.falls[1], edit lens)
+  focus.go_to_new_whale(twin.falls[1], edit lens)
   lens.glide(9)
   if is_blue {
     tab.tap("Blue")
     tab.tap("Lower a whale")
     expect twin.lower(:blue, twin.promising_place(), is_viewers: true)
-    focus.notice(twin.falls[2], edit lens)
+    focus.go_to_new_whale(twin.falls[2], edit lens)
   } else {
     tab.press("p")
   }

@@ -34,8 +34,8 @@ pub view Books(figures: Report, fits_beside_title: Bool, is_following: Bool) {
     </summary>
     <dl>
       for balance in figures.balances {
-        <div class="swatched of-{balance.account.name}">
-          <dt>{balance.account.label}</dt>
+        <div class="swatched of-{balance.store.name}">
+          <dt>{balance.store.label}</dt>
           <dd>{balance.energy.with_commas()}</dd>
         </div>
       }
@@ -53,8 +53,8 @@ pub view Books(figures: Report, fits_beside_title: Bool, is_following: Bool) {
 view EnergyBar(figures: Report) {
   <span class="bar" aria-hidden="true">
     for balance in figures.balances {
-      if balance.account == :spent { continue }
-      <span class="of-{balance.account.name}" style.flex-grow={balance.energy}></span>
+      if balance.store == :spent { continue }
+      <span class="of-{balance.store.name}" style.flex-grow={balance.energy}></span>
     }
   </span>
 }

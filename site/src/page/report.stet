@@ -11,15 +11,15 @@ import ./focus { Focus }
 import ./specimen
 
 // Where energy can be.
-pub table Account | label: Str {
-  hide            | "In hide"
-  flesh           | "In flesh"
-  bone            | "In bone"
-  animals         | "In animals"
-  spent           | "Spent"
+pub table Store | label: Str {
+  hide          | "In hide"
+  flesh         | "In flesh"
+  bone          | "In bone"
+  animals       | "In animals"
+  spent         | "Spent"
 }
 
-pub data Balance { key account: Account, energy: Int }
+pub data Balance { key store: Store, energy: Int }
 
 // `swimming` counts both those that are searching and those that are leaving.
 pub data Census { key kind: Kind, resting: Int, swimming: Int, feeding: Int, starved: Int }
@@ -60,15 +60,15 @@ pub fn Report.of(world: World, subject: Focus = :nothing) -> Report {
   claim result.balances.sum(balance => balance.energy) == result.lowered + result.brought
   claim every layer: Layer {
     row = result.balances[Int(layer)]
-    row.account.name == layer.name
+    row.store.name == layer.name
       and row.energy == world.ledger.whales.sum(whale => whale.left(layer))
   }
 
   claim every row in result.balances {
-    if row.account == :spent { row.energy == world.ledger.spent }
+    if row.store == :spent { row.energy == world.ledger.spent }
   }
 
-  claim result.balances.map(row => row.account) == Account.all
+  claim result.balances.map(row => row.store) == Store.all
 
   // Every group has its own tally there, and that adds up too.
   claim result.gamblers.size == 6
@@ -83,7 +83,7 @@ pub fn Report.of(world: World, subject: Focus = :nothing) -> Report {
 
   Report {
     story: story(world, subject),
-    balances: Account.all.map(account => Balance { account, energy: energy_in(account, world) }),
+    balances: Store.all.map(store => Balance { store, energy: energy_in(store, world) }),
     lowered: world.ledger.lowered,
     brought: world.ledger.brought,
     census: Kind.all.map(kind => census_of(kind, world)),
@@ -92,8 +92,8 @@ pub fn Report.of(world: World, subject: Focus = :nothing) -> Report {
   }
 }
 
-fn energy_in(account: Account, world: World) -> Int {
-  match account {
+fn energy_in(store: Store, world: World) -> Int {
+  match store {
     :hide => world.ledger.whales.sum(whale => whale.left(:hide))
     :flesh => world.ledger.whales.sum(whale => whale.left(:flesh))
     :bone => world.ledger.whales.sum(whale => whale.left(:bone))

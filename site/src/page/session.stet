@@ -35,7 +35,7 @@ pub table Pace | rate: F32 {
 
 var screen: HTMLCanvasElement? = none
 var scene: Scene? = none
-var whales_noticed = 0
+var whales_seen = 0
 var orders: List<Order> = []
 pub var lacks_gpu = false
 pub var lens = Camera()
@@ -170,9 +170,9 @@ fn end_pause() {
 fn show(world: World, canvas: HTMLCanvasElement, seconds: F32) {
   graphics.resize_to_display(canvas, most_pixels: 3_000_000)
   @lens.resize(vec2(F32(canvas.client_width), F32(canvas.client_height)))
-  if world.whale_count > @whales_noticed and world.falls.last() is some(newest) {
-    @subject.notice(newest, edit @lens)
-    @whales_noticed = world.whale_count
+  if world.whale_count > @whales_seen and world.falls.last() is some(newest) {
+    @subject.go_to_new_whale(newest, edit @lens)
+    @whales_seen = world.whale_count
   }
 
   @subject.keep_up(world, edit @lens)

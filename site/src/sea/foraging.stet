@@ -14,7 +14,7 @@ import ./plain
 import ./plume { Plume }
 import ./seats { Seats }
 
-// A searcher notices food that's this many meters away, and needs its nose no longer.
+// A searcher finds food that's this many meters away, and needs its nose no longer.
 const reach: F32 = 5.0
 
 // A searcher can follow a smell that's fainter than any that would have woken it.

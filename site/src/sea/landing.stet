@@ -28,7 +28,7 @@ const rows = 30
 // to `swing` from `heading`.
 data Poses { at: Vec2, shift: F32, heading: F32, swing: F32 = pi }
 
-type Verdict = clear | cramped | unsure
+type Fit = clear | cramped | unsure
 
 // The whale lands on `wanted` if that's roomy, and the result is none only if no place is. `seed`
 // picks its curl, and the way that it faces if it can.
@@ -75,18 +75,18 @@ fn search(all: Poses, shape: [Disc], chart: Room) -> Poses? {
 
 // Only the middle pose is measured. In any other, a disc is at most `play` from where it is in that
 // one, and so has at most that much more room.
-fn Poses.judge(self, shape: [Disc], chart: Room) -> Verdict {
+fn Poses.judge(self, shape: [Disc], chart: Room) -> Fit {
   tailward = direction(@heading)
-  var verdict = Verdict.clear
+  var fit = Fit.clear
   for disc in shape {
     gap = chart.around(@at + disc.at.rotate(tailward)) - disc.radius
     if gap >= surely_clear { continue }
     play = @shift * 1.42 + @swing * disc.at.length()
     if gap + play < surely_cramped { return :cramped }
-    verdict = :unsure
+    fit = :unsure
   }
 
-  verdict
+  fit
 }
 
 // Halves the swing or the shift. Any mix of the two would do, and this one was the quickest.
