@@ -240,9 +240,7 @@ pub fn Ledger.burn(edit self, id: AnimalId) {
     @crowds[whale][Int(animal.kind)] -= 1
   }
 
-  var paid = 0
-  @tallies.track(edit animal, (edit payer) => { paid = payer.spend(payer.cost()) })
-  @spent += paid
+  @spent += @tallies.track(edit animal, (edit payer) => payer.spend(payer.cost()))
 }
 
 // Microbes burn a little of whatever lies open, so the scraps that diners leave don't cover the
@@ -259,7 +257,7 @@ pub fn Ledger.rot(edit self, whale: WhaleId, patch: PatchId, layer: Layer, amoun
 // ## Feeding
 
 // What each diner of a kind gets in a beat at a whale, if this many more join those that are there.
-pub fn Ledger.share(self, kind: Kind, whale: WhaleId, joining: Size = 0) -> Reserve {
+pub inline fn Ledger.share(self, kind: Kind, whale: WhaleId, joining: Size = 0) -> Reserve {
   kinds.share(kind, @whales[whale].open(kind.layer), @crowd(kind, whale) + joining)
 }
 

@@ -13,11 +13,13 @@ pub fn Tallies.new() -> Tallies { Tallies {} }
 
 pub fn Tallies.of(self, kind: Kind, temper: Temper) -> Tally { @groups[Int(kind)][Int(temper)] }
 
-// Makes a change to an animal, and counts the trip that this begins or ends, if any.
-pub fn Tallies.track(edit self, edit animal: Animal, change: fn(edit Animal)) {
+// Makes a change to an animal, and counts the trip that this begins or ends, if any. It runs for
+// every animal in every beat, so it's inlined.
+pub inline fn Tallies.track<T>(edit self, edit animal: Animal, change: fn(edit Animal) -> T) -> T {
   was_on_trip = animal.is_on_trip()
-  change(edit animal)
+  answer = change(edit animal)
   if animal.is_on_trip() != was_on_trip { @count(animal) }
+  answer
 }
 
 fn Tallies.count(edit self, animal: Animal) {
