@@ -4,7 +4,7 @@ import ../sea/world { World }
 import ./colors { is_skin, pixel_color }
 import ./layout { expect_apart_in_window, sweep_windows }
 import ./readings { energy_figures, story }
-import ./viewer { open_paused, open_sea }
+import ./viewer { open_paused, open_sea, open_undrawn }
 
 with test_tabs
 
@@ -60,6 +60,23 @@ test "the census counts the hagfish, who are soon feeding in fast forward" {
   wait(3s)
   expect tab.texts(css(".of-hagfish .feeding")) != ["0 feeding"]
   expect story(tab) == "Hagfish are opening the humpback whale's hide."
+}
+
+test "left alone, the first whale goes through to its red garden as README.md says" {
+  set_time_limit(10m)
+  tab = open_undrawn()
+  tab.set_frame_rate(4)
+  tab.press("f")
+
+  // These end 15, 60 and 90 of the world's seconds in.
+  for (time, line) in [
+    (3s, "Hagfish are opening the humpback whale's hide."),
+    (9s, "Amphipods are cleaning the flesh from the humpback whale."),
+    (6s, "Bone worms are making a red garden of the humpback whale."),
+  ] {
+    wait(time)
+    expect story(tab) == line
+  }
 }
 
 test "on a phone, the books start closed, the controls fit, and the view moves to the whale" {
